@@ -1,0 +1,24 @@
+import ./heater { Heater }
+import ./reading { Reading }
+
+pub const hour = 3600
+pub const day = 86_400
+
+// Midnight in UTC at the start of 2027.
+pub const first_day = 20_819
+pub const start = first_day * day
+
+pub const family_heater = Heater {
+  liters: 200,
+  element_watts: 3000,
+  label_loss_watts: 68,
+  thermostat: 60_000,
+  room: 20_000,
+  inlet: 10_000,
+  utc_offset_seconds: 0,
+}
+
+// A reading that's taken some seconds after `start`.
+pub fn at(seconds: Int, top: Int = 60_000, bottom: Int = 60_000, watts: Int = 0) -> Reading {
+  Reading { time: start + seconds, watts, top, bottom }
+}

@@ -1,0 +1,88 @@
+// A heater's fixed facts, and how much heat its two temperatures stand for.
+
+import ./reading { Sample }
+
+// Water's heat capacity, in joules for each liter and kelvin.
+pub const water_capacity = 4186
+pub const millijoules_per_wh = 3_600_000
+const shower_temperature = 40_000
+
+// Describes a heater and where it stands. Temperatures are in thousandths of a degree Celsius.
+pub data Heater {
+  // From 5 to 5,000.
+  liters: Int,
+  // The power that it draws while it heats, from 100 to 100,000.
+  element_watts: Int,
+  // The standing loss on its energy label, for water 45 K above the room. From 1 to 2,000.
+  label_loss_watts: Int,
+  // The thermostat's setting, from 40,000 to 95,000.
+  thermostat: Int,
+  // The usual temperature of the room, from -20,000 to 40,000.
+  room: Int,
+  // The usual temperature of the cold water, from 0 to 35,000.
+  inlet: Int,
+  // Local time minus UTC, within 14 hours either way. Days begin at local midnight.
+  utc_offset_seconds: Int,
+}
+
+// The field of a Heater that's out of range.
+pub type BadHeater =
+  | liters
+  | element_watts
+  | label_loss_watts
+  | thermostat
+  | room
+  | inlet
+  | utc_offset_seconds
+
+pub type ValidHeater = Heater where it.problem() is none
+
+fn Heater.problem(self) -> BadHeater? {
+  if not 5 <= @liters <= 5000 { return :liters }
+  if not 100 <= @element_watts <= 100_000 { return :element_watts }
+  if not 1 <= @label_loss_watts <= 2000 { return :label_loss_watts }
+  if not 40_000 <= @thermostat <= 95_000 { return :thermostat }
+  if not -20_000 <= @room <= 40_000 { return :room }
+  if not 0 <= @inlet <= 35_000 { return :inlet }
+  if not -50_400 <= @utc_offset_seconds <= 50_400 { return :utc_offset_seconds }
+  none
+}
+
+pub fn Heater.validated(self) -> ValidHeater fails BadHeater {
+  if @problem() is some(problem) { fail problem }
+  self
+}
+
+// An estimate of the heat in a tank, which takes its temperature to fall evenly from top to bottom.
+pub data Heat {
+  // The heat above that of a tank of cold water. It's negative if the tank is colder than that.
+  stored_wh: Int,
+  // How much water at 40 degrees could be mixed from what's at least that hot.
+  shower_liters: Int,
+}
+
+pub fn ValidHeater.heat(self, sample: Sample) -> Heat {
+  Heat {
+    stored_wh: @stored_millijoules(sample).floor_div(millijoules_per_wh),
+    shower_liters: @shower_liters(sample),
+  }
+}
+
+pub type Stored = Int where -2_500_000_000_000 <= it <= 2_500_000_000_000
+
+pub fn ValidHeater.stored_millijoules(self, sample: Sample) -> Stored {
+  @liters * (water_capacity / 2) * (sample.top + sample.bottom - 2 * @inlet)
+}
+
+fn ValidHeater.shower_liters(self, sample: Sample) -> Int {
+  claim result >= 0
+  claim if sample.top < shower_temperature { result == 0 }
+
+  if sample.top < shower_temperature { return 0 }
+
+  // Only the water down to this temperature is hot enough to use.
+  coolest = max(sample.bottom, shower_temperature)
+  mixed = @liters * (sample.top + coolest - 2 * @inlet) / (2 * (shower_temperature - @inlet))
+  if sample.bottom >= shower_temperature { return mixed }
+  mixed * (sample.top - shower_temperature) / (sample.top - sample.bottom)
+}

@@ -1,0 +1,42 @@
+// What the gateway pushes, and the ranges that a working clock, meter and sensor stay in.
+
+// The last second of the year 9999. A time in milliseconds is later than this, and so is refused.
+pub const max_time = 253_402_300_799
+pub const max_watts = 100_000
+pub const min_temperature = -20_000
+pub const max_temperature = 110_000
+
+pub type Time = Int where 0 <= it <= max_time
+
+// One reading of a tank. The fields have no ranges, because a C call that breaks a range aborts.
+pub data Reading {
+  // Seconds since 1970, in UTC.
+  time: Int,
+  // The mean electric power since the reading before, from 0 to 100,000.
+  watts: Int,
+  // The water near the top, in thousandths of a degree Celsius, from -20,000 to 110,000.
+  top: Int,
+  // The water at the height of the lowest element, in the same unit and range.
+  bottom: Int,
+}
+
+// Why a reading was refused. It's out of order unless it's later than the last one that was taken.
+pub type BadReading = bad_time | bad_power | bad_top | bad_bottom | out_of_order
+
+// A reading whose numbers are in range.
+pub type Sample = Reading where it.is_plausible()
+
+pub fn Reading.is_plausible(self) -> Bool {
+  0 <= @time <= max_time
+    and 0 <= @watts <= max_watts
+    and min_temperature <= @top <= max_temperature
+    and min_temperature <= @bottom <= max_temperature
+}
+
+pub fn Reading.validated(self) -> Sample fails BadReading {
+  if not 0 <= @time <= max_time { fail :bad_time }
+  if not 0 <= @watts <= max_watts { fail :bad_power }
+  if not min_temperature <= @top <= max_temperature { fail :bad_top }
+  if not min_temperature <= @bottom <= max_temperature { fail :bad_bottom }
+  self
+}

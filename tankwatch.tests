@@ -1,0 +1,43 @@
+import ./fixtures { at, family_heater, start }
+
+fn heat_at(top: Int, bottom: Int) -> Heat? {
+  var tank = Tank.new(family_heater)
+  tank.push(at(0, top, bottom))
+  tank.heat_remaining()
+}
+
+test "the heat remaining follows the two temperatures" {
+  expect Tank.new(family_heater).heat_remaining() is none
+
+  // 200 liters that are 50 K above the inlet hold 11.6 kWh, and mix down to 333 liters.
+  expect heat_at(60_000, 60_000) == Heat { stored_wh: 11_627, shower_liters: 333 }
+
+  // The upper half is hot enough. Its mean is 50 degrees, so its 100 liters make 133.
+  expect heat_at(60_000, 20_000) == Heat { stored_wh: 6976, shower_liters: 133 }
+  expect heat_at(40_000, 40_000) == Heat { stored_wh: 6976, shower_liters: 200 }
+  expect heat_at(39_999, 39_999) == Heat { stored_wh: 6976, shower_liters: 0 }
+  expect heat_at(10_000, 10_000) == Heat { stored_wh: 0, shower_liters: 0 }
+}
+
+test "a heater that can't be real is refused, by the name of the field" {
+  expect Tank.new(Heater { ..family_heater, liters: 0 }) fails :liters
+  expect Tank.new(Heater { ..family_heater, element_watts: 3 }) fails :element_watts
+  expect Tank.new(Heater { ..family_heater, label_loss_watts: 0 }) fails :label_loss_watts
+  expect Tank.new(Heater { ..family_heater, thermostat: 60 }) fails :thermostat
+  expect Tank.new(Heater { ..family_heater, room: 40_001 }) fails :room
+  expect Tank.new(Heater { ..family_heater, inlet: -1 }) fails :inlet
+  expect Tank.new(Heater { ..family_heater, utc_offset_seconds: 50_401 }) fails :utc_offset_seconds
+}
+
+test "a bad reading is refused, and changes nothing" {
+  var tank = Tank.new(family_heater)
+  tank.push(at(60))
+  before = copy tank
+
+  expect tank.push(Reading { ..at(0), time: start * 1000 }) fails :bad_time
+  expect tank.push(at(120, watts: -1)) fails :bad_power
+  expect tank.push(at(120, top: -127_000)) fails :bad_top
+  expect tank.push(at(120, bottom: Int.max_value())) fails :bad_bottom
+  expect tank.push(at(each(0, 60))) fails :out_of_order
+  expect tank == before
+}
