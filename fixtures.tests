@@ -1,5 +1,6 @@
 import ./heater { Heater }
 import ./reading { Reading }
+import ./tankwatch { Tank, Update }
 
 pub const hour = 3600
 pub const day = 86_400
@@ -21,4 +22,21 @@ pub const family_heater = Heater {
 // A reading that's taken some seconds after `start`.
 pub fn at(seconds: Int, top: Int = 60_000, bottom: Int = 60_000, watts: Int = 0) -> Reading {
   Reading { time: start + seconds, watts, top, bottom }
+}
+
+// Pushes readings, and returns the updates that aren't empty.
+pub fn feed(edit tank: Tank, readings: [Reading]) -> List<Update> {
+  var updates = List<Update>()
+  for reading in readings {
+    update = tank.push(reading)
+    if update != Update {} { updates.push(update) }
+  }
+
+  updates
+}
+
+// The same, for a family's heater that has had no readings yet.
+pub fn watch(readings: [Reading]) -> List<Update> {
+  var tank = Tank.new(family_heater)
+  feed(edit tank, readings)
 }

@@ -40,3 +40,16 @@ pub fn Reading.validated(self) -> Sample fails BadReading {
   if not min_temperature <= @bottom <= max_temperature { fail :bad_bottom }
   self
 }
+
+// The time from `start` until `end`, in seconds since 1970.
+pub data Span { start: Time, end: Time }
+
+// Nothing is assumed about a longer silence than this.
+pub const max_step_seconds = 900
+
+// Two readings in a row.
+pub data Step { from: Sample, to: Sample } where from.time < to.time
+
+pub fn Step.seconds(self) -> Int { @to.time - @from.time }
+
+pub fn Step.is_gap(self) -> Bool { @seconds() > max_step_seconds }

@@ -2,7 +2,7 @@ import ./fixtures { at, family_heater, start }
 
 fn heat_at(top: Int, bottom: Int) -> Heat? {
   var tank = Tank.new(family_heater)
-  tank.push(at(0, top, bottom))
+  _ = tank.push(at(0, top, bottom))
   tank.heat_remaining()
 }
 
@@ -31,7 +31,7 @@ test "a heater that can't be real is refused, by the name of the field" {
 
 test "a bad reading is refused, and changes nothing" {
   var tank = Tank.new(family_heater)
-  tank.push(at(60))
+  _ = tank.push(at(60))
   before = copy tank
 
   expect tank.push(Reading { ..at(0), time: start * 1000 }) fails :bad_time

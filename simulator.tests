@@ -1,0 +1,129 @@
+// A stratified tank for the tests. It shares no code with the library, and knows the true energies
+// that the library can only estimate.
+
+import random
+
+import ./fixtures { day, hour, start }
+import ./reading { Reading }
+
+const layer_count = 20
+const layer_liters = 10.0
+const layer_capacity = layer_liters * 4186.0
+const step_seconds = 30
+
+// The share of the difference between two layers that's conducted in one step.
+const conduction = 0.0015
+
+// A tap that's open at the same time each day.
+pub data Tap { from: Int, minutes: Int, liters_per_minute: F64 }
+
+pub const family_taps: List<Tap> = [
+  Tap { from: 7 * hour, minutes: 8, liters_per_minute: 6.0 },
+  Tap { from: 12 * hour, minutes: 2, liters_per_minute: 5.0 },
+  Tap { from: 19 * hour, minutes: 10, liters_per_minute: 7.0 },
+]
+
+pub data Simulator {
+  taps: List<Tap> = family_taps,
+  element_watts: F64 = 3000.0,
+  // The layer that holds the element and its thermostat, counted from the bottom.
+  element_layer: Int = 1,
+  // A timer lets it heat only before this time of day.
+  heats_until: Int = day,
+  watts_per_kelvin: F64 = 1.5,
+  room: F64 = 20.0,
+  leak_liters_per_hour: F64 = 0.0,
+  seconds_per_reading: Int = 60,
+  layers: [F64; layer_count] = [60.0; layer_count],
+  // The sensors lag behind the water.
+  top: F64 = 60.0,
+  bottom: F64 = 60.0,
+  is_heating: Bool = false,
+  seconds: Int = 0,
+  noise: random.Rng = random.new(1),
+  drawn_joules: F64 = 0.0,
+  lost_joules: F64 = 0.0,
+}
+
+// Runs for a while, and returns the readings that a gateway would push.
+pub fn Simulator.run(edit self, seconds: Int) -> List<Reading> {
+  var readings = List<Reading>()
+  for _ in 0..seconds / @seconds_per_reading {
+    var joules = 0.0
+    for _ in 0..@seconds_per_reading / step_seconds { joules += @step() }
+    watts = whole(joules / F64(@seconds_per_reading))
+    top = @sense(@top)
+    bottom = @sense(@bottom)
+    readings.push(Reading { time: start + @seconds, watts, top, bottom })
+  }
+
+  readings
+}
+
+// A sensor is off by up to 0.05 K, and reads in tenths of a degree.
+fn Simulator.sense(edit self, celsius: F64) -> Int {
+  whole(celsius * 10.0 + @noise.float() - 0.5) * 100
+}
+
+pub fn whole(x: F64) -> Int { x.round().to_int() else panic("the simulation has diverged") }
+
+// Returns the electric energy that the step took.
+fn Simulator.step(edit self) -> F64 {
+  @draw()
+  @cool()
+  joules = @heat()
+  @rise()
+  @top += (@layers[layer_count - 2] - @top) * 0.3
+  @bottom += (@layers[2] - @bottom) * 0.3
+  @seconds += step_seconds
+  joules
+}
+
+fn Simulator.draw(edit self) {
+  var per_minute = @leak_liters_per_hour / 60.0
+  for tap in @taps {
+    if 0 <= @seconds % day - tap.from < tap.minutes * 60 { per_minute += tap.liters_per_minute }
+  }
+
+  share = per_minute * F64(step_seconds) / 60.0 / layer_liters
+  @drawn_joules += share * layer_capacity * (@layers[layer_count - 1] - 10.0)
+  for i in reverse 1..layer_count { @layers[i] += (@layers[i - 1] - @layers[i]) * share }
+  @layers[0] += (10.0 - @layers[0]) * share
+}
+
+fn Simulator.cool(edit self) {
+  for i in 0..layer_count {
+    joules = @watts_per_kelvin / F64(layer_count) * (@layers[i] - @room) * F64(step_seconds)
+    @layers[i] -= joules / layer_capacity
+    @lost_joules += joules
+  }
+
+  for i in 1..layer_count {
+    conducted = (@layers[i] - @layers[i - 1]) * conduction
+    @layers[i] -= conducted
+    @layers[i - 1] += conducted
+  }
+}
+
+fn Simulator.heat(edit self) -> F64 {
+  sensed = @layers[@element_layer + 1]
+  @is_heating = @seconds % day < @heats_until and sensed < if @is_heating { 60.0 } else { 55.0 }
+  joules = if @is_heating { @element_watts * F64(step_seconds) } else { 0.0 }
+  @layers[@element_layer] += joules / layer_capacity
+  joules
+}
+
+// Warm water rises, and mixes with the cooler water above it.
+fn Simulator.rise(edit self) {
+  var low = 0
+  while low < layer_count {
+    var high = low + 1, total = @layers[low]
+    while high < layer_count and @layers[high] < total / F64(high - low) {
+      total += @layers[high]
+      high += 1
+    }
+
+    for i in low..high { @layers[i] = total / F64(high - low) }
+    low = high
+  }
+}
