@@ -14,8 +14,8 @@
 ## Rules that must always hold
 1. Each day's energy balances to the watt-hour: reheating = use + loss + change in stored heat +
    the stated unexplained remainder.
-2. No metered energy is lost or counted twice, and each account opens with the stored heat that the
-   one before closed with.
+2. While readings keep coming, no metered energy is lost or counted twice, and each account opens
+   with the stored heat that the one before closed with.
 3. A period with a detected draw never trains the cooling rate.
 4. One unusual day alone never produces a wear warning.
 5. A bad reading is refused and changes nothing, and no reading crashes the gateway.

@@ -1,11 +1,17 @@
 // A heater's fixed facts, and how much heat its two temperatures stand for.
 
-import ./reading { Sample }
+import ./reading { Sample, Step, Time }
 
 // Water's heat capacity, in joules for each liter and kelvin.
 pub const water_capacity = 4186
 pub const millijoules_per_wh = 3_600_000
+pub const day_seconds = 86_400
 const shower_temperature = 40_000
+
+// A cooling rate: the milliwatts that are lost for each kelvin that the water is above the room.
+// The limit is the largest tank falling through the sensors' whole range in an hour.
+pub const max_rate = 60_000_000
+pub type Rate = Int where 0 <= it <= max_rate
 
 // Describes a heater and where it stands. Temperatures are in thousandths of a degree Celsius.
 pub data Heater {
@@ -52,6 +58,21 @@ pub fn Heater.validated(self) -> ValidHeater fails BadHeater {
   if @problem() is some(problem) { fail problem }
   self
 }
+
+// The local date, as days since 1970.
+pub fn ValidHeater.day_of(self, time: Time) -> Int {
+  (time + @utc_offset_seconds).floor_div(day_seconds)
+}
+
+// The seconds since local midnight.
+pub fn ValidHeater.time_of_day(self, time: Time) -> Int {
+  (time + @utc_offset_seconds).floor_mod(day_seconds)
+}
+
+pub fn ValidHeater.label_rate(self) -> Rate { @label_loss_watts * 1000 / 45 }
+
+// A heater's electronics may draw a few watts all the time.
+pub fn ValidHeater.is_heating(self, step: Step) -> Bool { step.to.watts * 50 >= @element_watts }
 
 // An estimate of the heat in a tank, which takes its temperature to fall evenly from top to bottom.
 pub data Heat {

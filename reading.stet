@@ -53,3 +53,8 @@ pub data Step { from: Sample, to: Sample } where from.time < to.time
 pub fn Step.seconds(self) -> Int { @to.time - @from.time }
 
 pub fn Step.is_gap(self) -> Bool { @seconds() > max_step_seconds }
+
+// The electric energy that the step is known to have taken.
+pub spec fn Step.metered_joules(self) -> Int {
+  if @to.time - @from.time <= 900 { @to.watts * (@to.time - @from.time) } else { 0 }
+}

@@ -4,22 +4,32 @@
 // A panic would abort the gateway, along with every other tank that it watches.
 must not panic
 
-import ./draws { Draws }
+import ./activity { Activity }
 import ./heater { BadHeater, Heat, Heater, ValidHeater }
+import ./ledger { Account, Ledger }
 import ./reading { BadReading, Reading, Sample, Span, Step }
 
 // All that's known about one heater.
 pub type Tank { heater: ValidHeater, run: Run? = none }
+  claim if @run is some(run) { run.is_valid(@heater) }
 
 // What's being followed from one reading to the next. It begins with the first reading.
-type Run { last: Sample, draws: Draws }
-  claim @draws.is_at(@last.time)
+type Run { last: Sample, activity: Activity, ledger: Ledger }
+
+spec fn Run.is_valid(self, heater: ValidHeater) -> Bool {
+  @activity.is_at(@last.time) and @ledger.is_at(heater, @last)
+}
 
 // What a reading has brought to light. Most bring nothing.
 pub data Update {
   // A draw that has ended.
   draw: Span? = none,
+  // A day that has ended.
+  report: Report? = none,
 }
+
+// What's known about one local day.
+pub data Report { account: Account }
 
 // Begins to watch a heater.
 export fn Tank.new(heater: Heater) -> Tank fails BadHeater { Tank { heater: heater.validated() } }
@@ -28,17 +38,25 @@ export fn Tank.new(heater: Heater) -> Tank fails BadHeater { Tank { heater: heat
 export fn Tank.push(edit self, reading: Reading) -> Update fails BadReading {
   claim succeeds == (reading.is_plausible() and old @is_next(reading.time))
   claim if fails { identical(self, old self) }
+  claim if succeeds and result.report is some(report) { report.account.balances() }
 
   sample = reading.validated()
   edit run = @run else {
-    @run = Run { last: sample, draws: Draws.new(sample.time) }
+    @run = Run {
+      last: sample,
+      activity: Activity.new(sample.time),
+      ledger: Ledger.new(@heater, sample),
+    }
+
     return Update {}
   }
 
   if sample.time <= run.last.time { fail :out_of_order }
   step = Step { from: run.last, to: sample }
   run.last = sample
-  Update { draw: run.draws.follow(step) }
+  seen = run.activity.follow(@heater, step)
+  account = run.ledger.follow(@heater, step, @heater.label_rate(), seen.cause)
+  Update { draw: seen.draw, report: account.map(closed => Report { account: closed }) }
 }
 
 spec fn Tank.is_next(self, time: Int) -> Bool {
@@ -47,3 +65,11 @@ spec fn Tank.is_next(self, time: Int) -> Bool {
 
 // Estimates the heat that remained at the last reading. It's none before the first.
 export fn Tank.heat_remaining(self) -> Heat? { @heater.heat(try @run?.last) }
+
+// The account of the current day so far. It's none before the first reading.
+export fn Tank.account_so_far(self) -> Account? {
+  claim if result is some(account) { account.balances() }
+
+  run = try @run
+  run.ledger.account(@heater.day_of(run.last.time))
+}

@@ -1,0 +1,193 @@
+// Keeps each local day's energy account.
+
+import ./heater { Rate, Stored, ValidHeater, day_seconds, millijoules_per_wh }
+import ./reading { Sample, Step, max_watts }
+
+const joules_per_wh = 3600
+
+// One day's energy. reheating = use + loss + stored_change + unexplained, exactly.
+pub data Account {
+  // The local date, as days since 1970.
+  day: Int,
+  // How much of the day the readings cover, out of 86,400.
+  observed_seconds: Int,
+  // The electricity that went in.
+  reheating_wh: Int,
+  // The heat that left in draws. It's never negative.
+  use_wh: Int,
+  // The heat that left through the walls. It's negative if the room has warmed the tank.
+  loss_wh: Int,
+  stored_change_wh: Int,
+  // Heat that left in some other way, or if it's negative, heat that came from nowhere.
+  unexplained_wh: Int,
+  // The stored heat at the start and the end of the account.
+  opening_wh: Int,
+  closing_wh: Int,
+}
+
+pub spec fn Account.balances(self) -> Bool {
+  @reheating_wh == @use_wh + @loss_wh + @stored_change_wh + @unexplained_wh
+    and @stored_change_wh == @closing_wh - @opening_wh
+    and @reheating_wh >= 0
+    and @use_wh >= 0
+}
+
+// What to blame for the heat that a step is missing, once its standing loss has been allowed for.
+// An undecided step gets the cause of the next step that day to have one.
+pub type Cause = draw | undecided | unknown
+
+// These follow from the ranges of readings, heaters and rates.
+const max_loss_milliwatts = 8_000_000_000
+const max_missing_per_second = 6_000_000_000_000
+
+// The flows of a day so far. Those of heat are in millijoules.
+type Totals {
+  seconds: Int where 0 <= it <= day_seconds = 0,
+  joules: Int = 0,
+  loss: Int = 0,
+  use: Int = 0,
+  // The same as `use`, but with what's gone missing in undecided steps.
+  possible_use: Int = 0,
+}
+  where 0 <= joules <= max_watts * seconds
+    and -max_loss_milliwatts * seconds <= loss <= max_loss_milliwatts * seconds
+    and -max_missing_per_second * seconds <= use <= max_missing_per_second * seconds
+    and -max_missing_per_second * seconds <= possible_use <= max_missing_per_second * seconds
+
+// What flows throughout a step.
+type Flow {
+  watts: Int where 0 <= it <= max_watts,
+  loss_milliwatts: Int where -max_loss_milliwatts <= it <= max_loss_milliwatts,
+  cause: Cause,
+}
+
+pub type Ledger {
+  opening: Stored,
+  stored: Stored,
+  // What earlier accounts left over, since they have only whole watt-hours.
+  carried_joules: Int where 0 <= it < joules_per_wh = 0,
+  totals: Totals = Totals {},
+}
+
+pub fn Ledger.new(heater: ValidHeater, first: Sample) -> Ledger {
+  stored = heater.stored_millijoules(first)
+  Ledger { opening: stored, stored }
+}
+
+pub spec fn Ledger.is_at(self, heater: ValidHeater, last: Sample) -> Bool {
+  @totals.seconds <= heater.time_of_day(last.time)
+}
+
+// The metered energy that isn't yet in a closed account.
+pub spec fn Ledger.open_joules(self) -> Int { @carried_joules + @totals.joules }
+
+pub fn Ledger.opening_wh(self) -> Int { @opening.floor_div(millijoules_per_wh) }
+
+// Books one step, and returns the account of the day that it began in, if that day has ended.
+pub fn Ledger.follow(
+  edit self,
+  heater: ValidHeater,
+  step: Step,
+  rate: Rate,
+  cause: Cause,
+) -> Account? {
+  proved require @is_at(heater, step.from)
+  claim @is_at(heater, step.to)
+  claim (result is not none) == (heater.day_of(step.to.time) > heater.day_of(step.from.time))
+  claim @open_joules() + joules_per_wh * (result?.reheating_wh else 0)
+    == old @open_joules() + step.metered_joules()
+  claim @opening_wh() == (result?.closing_wh else old @opening_wh())
+  claim if result is some(account) {
+    account.balances()
+      and account.day == heater.day_of(step.from.time)
+      and account.opening_wh == old @opening_wh()
+  }
+
+  day = heater.day_of(step.from.time)
+  seconds = step.seconds()
+  until_midnight = day_seconds - heater.time_of_day(step.from.time)
+  stored = heater.stored_millijoules(step.to)
+
+  // What changed during a gap is unexplained, and belongs to the day when the readings resume.
+  if step.is_gap() {
+    closed: Account? = if seconds >= until_midnight { @close(day) } else { none }
+    @stored = stored
+    return closed
+  }
+
+  flow = Flow { watts: step.to.watts, loss_milliwatts: loss_milliwatts(heater, step, rate), cause }
+  if seconds < until_midnight {
+    @book(flow, seconds, stored)
+    return none
+  }
+
+  @book(flow, until_midnight, part_way(@stored, stored, until_midnight, seconds))
+  closed = @close(day)
+  if seconds > until_midnight { @book(flow, seconds - until_midnight, stored) }
+  closed
+}
+
+fn loss_milliwatts(heater: ValidHeater, step: Step, rate: Rate) -> Int {
+  mean = (step.from.top + step.from.bottom + step.to.top + step.to.bottom) / 4
+  rate * (mean - heater.room) / 1000
+}
+
+fn part_way(from: Stored, to: Stored, part: Int, whole: Int) -> Stored {
+  proved require 0 < part <= whole <= day_seconds
+
+  from + (to - from) * part / whole
+}
+
+fn Ledger.book(edit self, flow: Flow, seconds: Int, stored: Stored) {
+  proved require 0 < seconds <= day_seconds - @totals.seconds
+
+  joules = flow.watts * seconds
+  loss = flow.loss_milliwatts * seconds
+  missing = joules * 1000 - loss - (stored - @stored)
+  possible_use = if flow.cause is :unknown { @totals.use } else { @totals.possible_use + missing }
+  @stored = stored
+  @totals = Totals {
+    seconds: @totals.seconds + seconds,
+    joules: @totals.joules + joules,
+    loss: @totals.loss + loss,
+    use: if flow.cause is :draw { possible_use } else { @totals.use },
+    possible_use,
+  }
+}
+
+fn Ledger.close(edit self, day: Int) -> Account {
+  account = @account(day)
+  carried_joules = (@carried_joules + @totals.joules) % joules_per_wh
+  self = Ledger { opening: @stored, stored: @stored, carried_joules }
+  account
+}
+
+pub fn Ledger.account(self, day: Int) -> Account {
+  reheating_wh = (@carried_joules + @totals.joules) / joules_per_wh
+  loss_wh = nearest_wh(@totals.loss)
+
+  // The sensors overstate a draw until it's been reheated. If that's after midnight, the correction
+  // can exceed the new day's use, and what's left of it is unexplained.
+  use_wh = max(nearest_wh(@totals.use), 0)
+
+  opening_wh = @opening_wh()
+  closing_wh = @stored.floor_div(millijoules_per_wh)
+  stored_change_wh = closing_wh - opening_wh
+  Account {
+    day,
+    observed_seconds: @totals.seconds,
+    reheating_wh,
+    use_wh,
+    loss_wh,
+    stored_change_wh,
+    unexplained_wh: reheating_wh - use_wh - loss_wh - stored_change_wh,
+    opening_wh,
+    closing_wh,
+  }
+}
+
+fn nearest_wh(millijoules: Int) -> Int {
+  proved require millijoules <= max_missing_per_second * day_seconds
+
+  (millijoules + millijoules_per_wh / 2).floor_div(millijoules_per_wh)
+}

@@ -1,0 +1,91 @@
+import ./fixtures { at, day, family_heater, feed, first_day, hour, watch }
+import ./heater { Heater }
+import ./reading { Reading }
+import ./simulator { Simulator, whole }
+import ./tankwatch { Tank }
+
+fn accounts_of(readings: [Reading]) -> List<Account> {
+  watch(readings).filter_map(update => update.report?.account)
+}
+
+test "use is within 1% of the simulator's true figure" {
+  var home = Simulator {
+    element_layer: 0,
+    seconds_per_reading: each(30, 60, 300),
+    heats_until: each(day, 6 * hour),
+  }
+
+  accounts = accounts_of(home.run(10 * day))
+  use = whole(home.drawn_joules / 3600.0)
+  expect accounts.size == 10
+  expect (accounts.sum(account => account.use_wh) - use).abs() <= use / 100
+}
+
+// A draw leaves cold water below a raised element. Later reheats warm it, with no draw to blame.
+test "the use that the sensors can't see is stated as unexplained" {
+  var home = Simulator { element_layer: 1, seconds_per_reading: each(30, 60, 300) }
+  accounts = accounts_of(home.run(10 * day))
+  use = whole(home.drawn_joules / 3600.0)
+  loss = whole(home.lost_joules / 3600.0)
+  expect (accounts.sum(account => account.use_wh) - use).abs() <= use * 7 / 100
+  expect (accounts.sum(account => account.use_wh + account.unexplained_wh) - use).abs() <= use / 100
+  expect (accounts.sum(account => account.loss_wh) - loss).abs() <= loss / 20
+}
+
+test "a tank that nobody draws from has no use" {
+  var home = Simulator { taps: [] }
+  expect accounts_of(home.run(5 * day)).all(account => account.use_wh == 0)
+}
+
+test "a step across midnight is shared between its days" {
+  var tank = Tank.new(family_heater)
+  updates = feed(edit tank, [at(day - 120, 56_000, 56_000), at(day + 480, 58_000, 58_000, 3000)])
+
+  // Two of the ten minutes are before midnight. The loss is 1.511 W/K at 37 K above the room.
+  expect updates[0].report?.account == Account {
+    day: first_day,
+    observed_seconds: 120,
+    reheating_wh: 100,
+    use_wh: 0,
+    loss_wh: 2,
+    stored_change_wh: 93,
+    unexplained_wh: 5,
+    opening_wh: 10_697,
+    closing_wh: 10_790,
+  }
+
+  today = tank.account_so_far() else panic("it has had readings")
+  expect (today.day, today.reheating_wh, today.opening_wh) == (first_day + 1, 400, 10_790)
+}
+
+test "the slow start of a draw counts as use" {
+  var tank = Tank.new(family_heater)
+  _ = feed(edit tank, List.filled_by(11, i => at(i * 10, bottom: 60_000 - i * 200)))
+
+  // A fall of 2 K in half the tank is 232.6 Wh, of which 1.6 were standing loss.
+  expect tank.account_so_far()?.use_wh == 231
+}
+
+test "days end at local midnight" {
+  var tank = Tank.new(Heater { ..family_heater, utc_offset_seconds: -5 * hour })
+  expect feed(edit tank, [at(-60), at(0), at(5 * hour - 1)]).is_empty()
+  expect tank.push(at(5 * hour)).report?.account.day == first_day - 1
+}
+
+test "parts of a watt-hour are carried to the next day" {
+  readings = [1, 2, 3, 4].flat_map(n => [at(n * day - 900), at(n * day, watts: 3)])
+  expect accounts_of(readings).map(account => account.reheating_wh) == [0, 1, 1, 1]
+}
+
+test "what changes in a gap is unexplained, and days with no readings have no account" {
+  accounts = accounts_of([at(0), at(3 * day + 60, 50_000, 50_000, 3000), at(4 * day)])
+  expect accounts.map(account => account.day - first_day) == [0, 3]
+  expect accounts.map(account => account.unexplained_wh) == [0, 2325]
+  expect accounts.all(account => account.reheating_wh == 0 and account.observed_seconds == 0)
+}
+
+test "an overstated draw before midnight doesn't make the next day's use negative" {
+  accounts =
+    accounts_of([at(day - 60), at(day, bottom: 20_000), at(day + 900, watts: 3000), at(2 * day)])
+  expect accounts[1].use_wh == 0 and accounts[1].unexplained_wh < 0
+}
