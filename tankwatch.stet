@@ -5,13 +5,15 @@
 must not panic
 
 import ./activity { Activity }
+import ./cooling { Cooling }
 import ./heater { BadHeater, Heat, Heater, ValidHeater }
 import ./ledger { Account, Ledger }
 import ./reading { BadReading, Reading, Sample, Span, Step }
 
 // All that's known about one heater.
-pub type Tank { heater: ValidHeater, run: Run? = none }
+pub type Tank { heater: ValidHeater, cooling: Cooling, run: Run? = none }
   claim if @run is some(run) { run.is_valid(@heater) }
+  claim @cooling.trained_until <= @reported_until()
 
 // What's being followed from one reading to the next. It begins with the first reading.
 type Run { last: Sample, activity: Activity, ledger: Ledger }
@@ -24,21 +26,44 @@ spec fn Run.is_valid(self, heater: ValidHeater) -> Bool {
 pub data Update {
   // A draw that has ended.
   draw: Span? = none,
+  // A period that has trained the cooling rate.
+  quiet: Span? = none,
   // A day that has ended.
   report: Report? = none,
 }
 
 // What's known about one local day.
-pub data Report { account: Account }
+pub data Report {
+  account: Account,
+  // The rate that was measured on this day alone, in milliwatts for each kelvin above the room.
+  cooling_rate: Int?,
+}
 
 // Begins to watch a heater.
-export fn Tank.new(heater: Heater) -> Tank fails BadHeater { Tank { heater: heater.validated() } }
+export fn Tank.new(heater: Heater) -> Tank fails BadHeater {
+  valid = heater.validated()
+  Tank { heater: valid, cooling: Cooling.new(valid) }
+}
 
 // Takes the next reading. One that's refused changes nothing.
 export fn Tank.push(edit self, reading: Reading) -> Update fails BadReading {
   claim succeeds == (reading.is_plausible() and old @is_next(reading.time))
   claim if fails { identical(self, old self) }
   claim if succeeds and result.report is some(report) { report.account.balances() }
+
+  // Draws and quiet hours are reported in order, and never overlap.
+  claim @reported_until() >= old @reported_until()
+  claim if succeeds and result.draw is some(draw) {
+    old @reported_until() <= draw.start < draw.end <= @reported_until()
+  }
+
+  claim if succeeds and result.quiet is some(quiet) {
+    result.draw is none and old @reported_until() <= quiet.start < quiet.end <= @reported_until()
+  }
+
+  // Only the quiet hours that are reported train the cooling rate.
+  claim Cooling.train.calls.size == if succeeds and result.quiet is not none { 1 } else { 0 }
+  claim every Cooling.train(_, _, hour) returned _ { succeeds and result.quiet == hour.span() }
 
   sample = reading.validated()
   edit run = @run else {
@@ -55,9 +80,18 @@ export fn Tank.push(edit self, reading: Reading) -> Update fails BadReading {
   step = Step { from: run.last, to: sample }
   run.last = sample
   seen = run.activity.follow(@heater, step)
-  account = run.ledger.follow(@heater, step, @heater.label_rate(), seen.cause)
-  Update { draw: seen.draw, report: account.map(closed => Report { account: closed }) }
+  closed = run.ledger.follow(@heater, step, @cooling.rate, seen.cause)
+  if seen.quiet is some(hour) { @cooling.train(@heater, hour) }
+
+  var update = Update { draw: seen.draw, quiet: seen.quiet?.span() }
+  if closed is some(account) {
+    update.report = Report { account, cooling_rate: @cooling.close_day() }
+  }
+
+  update
 }
+
+spec fn Tank.reported_until(self) -> Int { @run?.activity.reported_until() else 0 }
 
 spec fn Tank.is_next(self, time: Int) -> Bool {
   if @run is some(run) { time > run.last.time } else { true }
@@ -72,4 +106,10 @@ export fn Tank.account_so_far(self) -> Account? {
 
   run = try @run
   run.ledger.account(@heater.day_of(run.last.time))
+}
+
+// The learned cooling rate, in milliwatts for each kelvin above the room. Until there is one,
+// accounts go by the label.
+export fn Tank.cooling_rate(self) -> Int? {
+  if @cooling.is_learned() { @cooling.rate } else { none }
 }

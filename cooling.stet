@@ -1,0 +1,75 @@
+// Learns the cooling rate from quiet hours. It goes by the top sensor, since cold water that seeps
+// in would make the bottom one blame the insulation.
+
+import ./heater { Rate, ValidHeater, max_rate, water_capacity }
+import ./reading { Sample, Span, Time }
+
+pub const hour_seconds = 3600
+
+// Closer to the room than this, a tank cools too slowly to measure.
+const min_above_room = 15_000
+
+// A day with fewer quiet hours says too little.
+const min_quiet_hours = 3
+const week = 7
+
+// An hour, or a little more, in which the tank only stood.
+pub data QuietHour { from: Sample, to: Sample } where to.time - from.time >= hour_seconds
+
+pub fn QuietHour.span(self) -> Span { Span { start: @from.time, end: @to.time } }
+
+pub type Cooling {
+  // The median of `recent`, or the label's rate until there's one.
+  pub readonly rate: Rate,
+  // The rates of the last days that had one.
+  recent: List<Rate> where it.size <= week = [],
+  // The day's quiet hours so far, and the sum of their rates.
+  pub readonly hours: Time = 0,
+  pub readonly rate_sum: Int = 0,
+  pub readonly trained_until: Time = 0,
+} where hours * hour_seconds <= trained_until and -max_rate * hours <= rate_sum <= max_rate * hours
+
+pub fn Cooling.new(heater: ValidHeater) -> Cooling { Cooling { rate: heater.label_rate() } }
+
+pub fn Cooling.is_learned(self) -> Bool { not @recent.is_empty() }
+
+pub fn Cooling.train(edit self, heater: ValidHeater, hour: QuietHour) {
+  proved require @trained_until <= hour.from.time and is_measurable(heater, hour)
+
+  @trained_until = hour.to.time
+  @hours += 1
+  @rate_sum += rate_in(heater, hour)
+}
+
+pub fn is_measurable(heater: ValidHeater, hour: QuietHour) -> Bool {
+  min(hour.from.top, hour.to.top) >= heater.room + min_above_room
+}
+
+// Noise can make one hour's rate negative. It's kept, so that the next hour cancels it.
+fn rate_in(heater: ValidHeater, hour: QuietHour) -> Int {
+  proved require is_measurable(heater, hour)
+  claim -max_rate <= result <= max_rate
+
+  lost_millijoules = heater.liters * water_capacity * (hour.from.top - hour.to.top)
+  above_room = (hour.from.top + hour.to.top) / 2 - heater.room
+  lost_millijoules * 1000 / above_room / (hour.to.time - hour.from.time)
+}
+
+// Ends a day, and returns its own rate if it had enough quiet hours.
+pub fn Cooling.close_day(edit self) -> Rate? {
+  measured = if @hours >= min_quiet_hours { Rate.of(@rate_sum / @hours) } else { none }
+  (@hours, @rate_sum) = (0, 0)
+  rate = try measured
+
+  if @recent.size == week { _ = @recent.remove(0) }
+  @recent.push(rate)
+  @rate = median(@recent)
+  rate
+}
+
+// Of two in the middle, this is the higher.
+fn median(rates: [Rate]) -> Rate {
+  proved require not rates.is_empty()
+
+  rates.sorted()[rates.size / 2]
+}

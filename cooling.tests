@@ -1,0 +1,106 @@
+import ./fixtures { at, day, family_heater, feed, hour, start, watch }
+import ./heater { Heater }
+import ./reading { Reading }
+import ./simulator { Simulator, Tap, family_taps, whole }
+import ./tankwatch { Tank }
+
+fn learned_rate(tank: Tank) -> Int { tank.cooling_rate() else panic("no rate was learned") }
+
+// The quiet hours in five hours of slow cooling, by the minute that each began, after `change` has
+// had its way with each minute's reading.
+fn quiet_minutes(change: fn(Int, Reading) -> Reading?) -> List<Int> {
+  readings = List.filled_by(301, minute => minute).filter_map(minute => {
+    change(minute, at(minute * 60, 60_000 - minute * 5, 60_000 - minute * 5))
+  })
+
+  watch(readings).filter_map(update => update.quiet).map(quiet => (quiet.start - start) / 60)
+}
+
+test "the true rate is learned to within 10%, whatever the label says" {
+  var home = Simulator {
+    watts_per_kelvin: each(0.9, 1.5, 3.0),
+    seconds_per_reading: each(60, 300),
+    element_layer: each(0, 1),
+  }
+
+  var tank = Tank.new(family_heater)
+  expect tank.cooling_rate() is none
+  _ = feed(edit tank, home.run(7 * day))
+  truth = whole(home.watts_per_kelvin * 1000.0)
+  expect (learned_rate(tank) - truth).abs() <= truth / 10
+}
+
+test "accounts use the learned rate" {
+  var home = Simulator {}, tank = Tank.new(Heater { ..family_heater, label_loss_watts: 200 })
+  _ = feed(edit tank, home.run(7 * day))
+  home.lost_joules = 0.0
+  loss = feed(edit tank, home.run(day)).sum(update => update.report?.account.loss_wh else 0)
+  truth = whole(home.lost_joules / 3600.0)
+  expect (loss - truth).abs() <= truth / 10
+}
+
+// The night's tap opens just before a quiet hour would end, and only shows at a sensor after it.
+test "no quiet hour has a tap running in it" {
+  var home = Simulator {
+    taps: family_taps + [Tap { from: 210 * 60, minutes: 5, liters_per_minute: 3.0 }],
+  }
+
+  hours = watch(home.run(3 * day)).filter_map(update => update.quiet)
+  expect hours.size >= 24
+  for quiet in hours {
+    for tap in home.taps {
+      opened = quiet.end / day * day + tap.from
+      expect not quiet.start <= opened < quiet.end
+    }
+  }
+}
+
+test "a draw that's too small to reach a sensor is missed, but doesn't spoil the rate" {
+  var home = Simulator { taps: [Tap { from: 3 * hour, minutes: 1, liters_per_minute: 4.0 }] }
+  var tank = Tank.new(family_heater)
+  expect feed(edit tank, home.run(7 * day)).all(update => update.draw is none)
+  expect (learned_rate(tank) - 1500).abs() <= 150
+}
+
+test "quiet hours follow one another, once the tank has settled" {
+  expect quiet_minutes((_, reading) => reading) == [30, 90, 150, 210]
+}
+
+test "heating, a gap or a glitch discards the hour that it's in" {
+  expect quiet_minutes((minute, reading) => Reading {
+    ..reading,
+    watts: if minute == 100 { 60 } else { 59 },
+  }) == [30, 130, 190]
+
+  expect quiet_minutes((minute, reading) => if 84 < minute < 100 { none } else { reading })
+    == [130, 190]
+  expect quiet_minutes((minute, reading) => if minute == 90 {
+    Reading { ..reading, top: 85_000 }
+  } else {
+    reading
+  }) == [125, 185]
+}
+
+test "a draw that's noticed after an hour was up still discards that hour" {
+  // The bottom starts to fall at minute 88, and has fallen enough to be a draw at minute 92.
+  minutes = quiet_minutes((minute, reading) => {
+    Reading { ..reading, bottom: reading.bottom - (minute - 88).clamp(0, 4) * 400 }
+  })
+
+  expect minutes == [126, 186]
+}
+
+test "nothing is learned while a draw couldn't be seen, or the tank is near the room" {
+  expect quiet_minutes((_, reading) => Reading { ..reading, bottom: 30_000 }).is_empty()
+  expect quiet_minutes((_, reading) => Reading { ..reading, top: 34_000, bottom: 34_000 })
+    .is_empty()
+}
+
+test "one drafty day barely moves the rate" {
+  var home = Simulator {}, tank = Tank.new(family_heater)
+  _ = feed(edit tank, home.run(7 * day))
+  before = learned_rate(tank)
+  home.watts_per_kelvin = 6.0
+  _ = feed(edit tank, home.run(day))
+  expect (learned_rate(tank) - before).abs() <= before / 20
+}
