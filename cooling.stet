@@ -3,6 +3,7 @@
 
 import ./heater { Rate, ValidHeater, max_rate, water_capacity }
 import ./reading { Sample, Span, Time }
+import ./wear { Finding }
 
 pub const hour_seconds = 3600
 
@@ -23,6 +24,8 @@ pub type Cooling {
   pub readonly rate: Rate,
   // The rates of the last days that had one.
   recent: List<Rate> where it.size <= week = [],
+  // The median of the first seven.
+  baseline: Rate? = none,
   // The day's quiet hours so far, and the sum of their rates.
   pub readonly hours: Time = 0,
   pub readonly rate_sum: Int = 0,
@@ -55,16 +58,41 @@ fn rate_in(heater: ValidHeater, hour: QuietHour) -> Int {
   lost_millijoules * 1000 / above_room / (hour.to.time - hour.from.time)
 }
 
-// Ends a day, and returns its own rate if it had enough quiet hours.
-pub fn Cooling.close_day(edit self) -> Rate? {
-  measured = if @hours >= min_quiet_hours { Rate.of(@rate_sum / @hours) } else { none }
-  (@hours, @rate_sum) = (0, 0)
-  rate = try measured
+// One day's evidence about the insulation. Rates are in milliwatts for each kelvin above the room.
+pub data InsulationEvidence {
+  quiet_hours: Int,
+  // The cooling rate of this day alone. It's none with fewer than three quiet hours.
+  rate: Int?,
+  // A faster rate than this is suspect.
+  limit: Int,
+}
 
+pub fn InsulationEvidence.finding(self) -> Finding {
+  rate = @rate else return :unknown
+  if rate > @limit { :suspect } else { :no_sign }
+}
+
+pub fn Cooling.close_day(edit self, heater: ValidHeater) -> InsulationEvidence {
+  measured = if @hours >= min_quiet_hours { Rate.of(@rate_sum / @hours) } else { none }
+  evidence = InsulationEvidence { quiet_hours: @hours, rate: measured, limit: @limit(heater) }
+  (@hours, @rate_sum) = (0, 0)
+  if measured is some(rate) { @learn(rate) }
+  evidence
+}
+
+// The limit is 40% above the tank's own first week, which leaves room for a cold season. That week
+// only counts within a factor of two of the label, since the tank may have been worn already.
+fn Cooling.limit(self, heater: ValidHeater) -> Int {
+  label = heater.label_rate()
+  usual = @baseline?.clamp(label / 2, label * 2) else label * 2
+  usual * 140 / 100
+}
+
+fn Cooling.learn(edit self, rate: Rate) {
   if @recent.size == week { _ = @recent.remove(0) }
   @recent.push(rate)
   @rate = median(@recent)
-  rate
+  if @baseline is none and @recent.size == week { @baseline = @rate }
 }
 
 // Of two in the middle, this is the higher.

@@ -1,6 +1,7 @@
 import ./heater { Heater }
 import ./reading { Reading }
-import ./tankwatch { Tank, Update }
+import ./tankwatch { Report, Tank, Update }
+import ./wear { Health }
 
 pub const hour = 3600
 pub const day = 86_400
@@ -39,4 +40,11 @@ pub fn feed(edit tank: Tank, readings: [Reading]) -> List<Update> {
 pub fn watch(readings: [Reading]) -> List<Update> {
   var tank = Tank.new(family_heater)
   feed(edit tank, readings)
+}
+
+pub fn reports(updates: [Update]) -> List<Report> { updates.filter_map(update => update.report) }
+
+// The position of the first report that has a warning of some fault.
+pub fn first_warning(days: [Report], fault: fn(Report) -> Health) -> Int? {
+  days.find_where(report => fault(report).warning != :no_warning)
 }

@@ -59,8 +59,10 @@ pub fn Heater.validated(self) -> ValidHeater fails BadHeater {
   self
 }
 
-// The local date, as days since 1970.
-pub fn ValidHeater.day_of(self, time: Time) -> Int {
+// A local date, as days since 1970. West of Greenwich, the clock's first hours are in 1969.
+pub type Day = Int where -1 <= it <= 3_000_000
+
+pub fn ValidHeater.day_of(self, time: Time) -> Day {
   (time + @utc_offset_seconds).floor_div(day_seconds)
 }
 

@@ -1,6 +1,6 @@
 // Keeps each local day's energy account.
 
-import ./heater { Rate, Stored, ValidHeater, day_seconds, millijoules_per_wh }
+import ./heater { Day, Rate, Stored, ValidHeater, day_seconds, millijoules_per_wh }
 import ./reading { Sample, Step, max_watts }
 
 const joules_per_wh = 3600
@@ -8,7 +8,7 @@ const joules_per_wh = 3600
 // One day's energy. reheating = use + loss + stored_change + unexplained, exactly.
 pub data Account {
   // The local date, as days since 1970.
-  day: Int,
+  day: Day,
   // How much of the day the readings cover, out of 86,400.
   observed_seconds: Int,
   // The electricity that went in.
@@ -155,14 +155,14 @@ fn Ledger.book(edit self, flow: Flow, seconds: Int, stored: Stored) {
   }
 }
 
-fn Ledger.close(edit self, day: Int) -> Account {
+fn Ledger.close(edit self, day: Day) -> Account {
   account = @account(day)
   carried_joules = (@carried_joules + @totals.joules) % joules_per_wh
   self = Ledger { opening: @stored, stored: @stored, carried_joules }
   account
 }
 
-pub fn Ledger.account(self, day: Int) -> Account {
+pub fn Ledger.account(self, day: Day) -> Account {
   reheating_wh = (@carried_joules + @totals.joules) / joules_per_wh
   loss_wh = nearest_wh(@totals.loss)
 

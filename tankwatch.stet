@@ -5,10 +5,11 @@
 must not panic
 
 import ./activity { Activity }
-import ./cooling { Cooling }
+import ./cooling { Cooling, InsulationEvidence }
 import ./heater { BadHeater, Heat, Heater, ValidHeater }
 import ./ledger { Account, Ledger }
 import ./reading { BadReading, Reading, Sample, Span, Step }
+import ./wear { Health, Watch }
 
 // All that's known about one heater.
 pub type Tank { heater: ValidHeater, cooling: Cooling, run: Run? = none }
@@ -16,10 +17,12 @@ pub type Tank { heater: ValidHeater, cooling: Cooling, run: Run? = none }
   claim @cooling.trained_until <= @reported_until()
 
 // What's being followed from one reading to the next. It begins with the first reading.
-type Run { last: Sample, activity: Activity, ledger: Ledger }
+type Run { last: Sample, activity: Activity, ledger: Ledger, insulation_watch: Watch = Watch.new() }
 
 spec fn Run.is_valid(self, heater: ValidHeater) -> Bool {
-  @activity.is_at(@last.time) and @ledger.is_at(heater, @last)
+  @activity.is_at(@last.time)
+    and @ledger.is_at(heater, @last)
+    and @is_before(heater.day_of(@last.time))
 }
 
 // What a reading has brought to light. Most bring nothing.
@@ -35,8 +38,8 @@ pub data Update {
 // What's known about one local day.
 pub data Report {
   account: Account,
-  // The rate that was measured on this day alone, in milliwatts for each kelvin above the room.
-  cooling_rate: Int?,
+  failing_insulation: Health,
+  insulation_evidence: InsulationEvidence,
 }
 
 // Begins to watch a heater.
@@ -85,11 +88,30 @@ export fn Tank.push(edit self, reading: Reading) -> Update fails BadReading {
 
   var update = Update { draw: seen.draw, quiet: seen.quiet?.span() }
   if closed is some(account) {
-    update.report = Report { account, cooling_rate: @cooling.close_day() }
+    update.report = run.close_day(account, @cooling.close_day(@heater))
   }
 
   update
 }
+
+// Insulation fails slowly and is measured with noise, so it gets more days than the other faults.
+const insulation_days = 5
+
+fn Run.close_day(edit self, account: Account, insulation: InsulationEvidence) -> Report {
+  proved require @is_before(account.day)
+
+  Report {
+    account,
+    failing_insulation: @insulation_watch.record(
+      account.day,
+      insulation.finding(),
+      insulation_days,
+    ),
+    insulation_evidence: insulation,
+  }
+}
+
+spec fn Run.is_before(self, day: Int) -> Bool { @insulation_watch.is_before(day) }
 
 spec fn Tank.reported_until(self) -> Int { @run?.activity.reported_until() else 0 }
 
