@@ -62,7 +62,7 @@ fn rate_in(heater: ValidHeater, hour: QuietHour) -> Int {
 pub data InsulationEvidence {
   quiet_hours: Int,
   // The cooling rate of this day alone. It's none with fewer than three quiet hours.
-  rate: Int?,
+  rate: Rate?,
   // A faster rate than this is suspect.
   limit: Int,
 }

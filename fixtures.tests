@@ -1,6 +1,7 @@
 import ./heater { Heater }
+import ./inspection { Report }
 import ./reading { Reading }
-import ./tankwatch { Report, Tank, Update }
+import ./tankwatch { Tank, Update }
 import ./wear { Health }
 
 pub const hour = 3600

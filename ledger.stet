@@ -32,6 +32,14 @@ pub spec fn Account.balances(self) -> Bool {
     and @use_wh >= 0
 }
 
+// No day's figures are anywhere near overflowing.
+pub spec fn Account.is_in_range(self) -> Bool {
+  0 <= @reheating_wh <= 10_000_000 and -10_000_000 <= @stored_change_wh <= 10_000_000
+}
+
+// Says whether the readings cover enough of the day to say what didn't happen in it.
+pub fn Account.is_well_observed(self) -> Bool { @observed_seconds >= 20 * 3600 }
+
 // What to blame for the heat that a step is missing, once its standing loss has been allowed for.
 // An undecided step gets the cause of the next step that day to have one.
 pub type Cause = draw | undecided | unknown
@@ -99,6 +107,7 @@ pub fn Ledger.follow(
   claim @opening_wh() == (result?.closing_wh else old @opening_wh())
   claim if result is some(account) {
     account.balances()
+      and account.is_in_range()
       and account.day == heater.day_of(step.from.time)
       and account.opening_wh == old @opening_wh()
   }

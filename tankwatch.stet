@@ -5,11 +5,11 @@
 must not panic
 
 import ./activity { Activity }
-import ./cooling { Cooling, InsulationEvidence }
+import ./cooling { Cooling }
 import ./heater { BadHeater, Heat, Heater, ValidHeater }
+import ./inspection { Inspection, Report }
 import ./ledger { Account, Ledger }
 import ./reading { BadReading, Reading, Sample, Span, Step }
-import ./wear { Health, Watch }
 
 // All that's known about one heater.
 pub type Tank { heater: ValidHeater, cooling: Cooling, run: Run? = none }
@@ -17,12 +17,13 @@ pub type Tank { heater: ValidHeater, cooling: Cooling, run: Run? = none }
   claim @cooling.trained_until <= @reported_until()
 
 // What's being followed from one reading to the next. It begins with the first reading.
-type Run { last: Sample, activity: Activity, ledger: Ledger, insulation_watch: Watch = Watch.new() }
+type Run { last: Sample, activity: Activity, ledger: Ledger, inspection: Inspection }
 
 spec fn Run.is_valid(self, heater: ValidHeater) -> Bool {
   @activity.is_at(@last.time)
     and @ledger.is_at(heater, @last)
-    and @is_before(heater.day_of(@last.time))
+    and @inspection.is_at(@last.time)
+    and @inspection.is_before(heater.day_of(@last.time))
 }
 
 // What a reading has brought to light. Most bring nothing.
@@ -33,13 +34,6 @@ pub data Update {
   quiet: Span? = none,
   // A day that has ended.
   report: Report? = none,
-}
-
-// What's known about one local day.
-pub data Report {
-  account: Account,
-  failing_insulation: Health,
-  insulation_evidence: InsulationEvidence,
 }
 
 // Begins to watch a heater.
@@ -74,6 +68,7 @@ export fn Tank.push(edit self, reading: Reading) -> Update fails BadReading {
       last: sample,
       activity: Activity.new(sample.time),
       ledger: Ledger.new(@heater, sample),
+      inspection: Inspection.new(sample.time),
     }
 
     return Update {}
@@ -84,34 +79,17 @@ export fn Tank.push(edit self, reading: Reading) -> Update fails BadReading {
   run.last = sample
   seen = run.activity.follow(@heater, step)
   closed = run.ledger.follow(@heater, step, @cooling.rate, seen.cause)
+  run.inspection.follow(@heater, step)
   if seen.quiet is some(hour) { @cooling.train(@heater, hour) }
 
   var update = Update { draw: seen.draw, quiet: seen.quiet?.span() }
   if closed is some(account) {
-    update.report = run.close_day(account, @cooling.close_day(@heater))
+    insulation = @cooling.close_day(@heater)
+    update.report = run.inspection.close_day(@heater, account, insulation, @cooling.rate, step.from)
   }
 
   update
 }
-
-// Insulation fails slowly and is measured with noise, so it gets more days than the other faults.
-const insulation_days = 5
-
-fn Run.close_day(edit self, account: Account, insulation: InsulationEvidence) -> Report {
-  proved require @is_before(account.day)
-
-  Report {
-    account,
-    failing_insulation: @insulation_watch.record(
-      account.day,
-      insulation.finding(),
-      insulation_days,
-    ),
-    insulation_evidence: insulation,
-  }
-}
-
-spec fn Run.is_before(self, day: Int) -> Bool { @insulation_watch.is_before(day) }
 
 spec fn Tank.reported_until(self) -> Int { @run?.activity.reported_until() else 0 }
 

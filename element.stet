@@ -1,0 +1,96 @@
+// Gathers one day's evidence of a dead element.
+
+import ./heater { ValidHeater }
+import ./ledger { Account }
+import ./reading { Sample, Step, Time, min_temperature }
+import ./wear { Finding }
+
+// A working thermostat doesn't let the top get this far below its setting.
+const max_sag = 10_000
+
+// A reading's power is a mean, so it's only sure to be the element's own in a long run of short
+// steps.
+const steady_run_seconds = 1800
+const steady_step_seconds = 300
+
+// `no_heat`: it drew no power all day, though the top has cooled or the bottom has gone cold.
+// `low_power`: it heated at less than two thirds of its rating, as when one of a pair has died.
+// `cold_bottom`: the top was heated but the bottom never was, as when a lower element has died.
+// `unclear`: the day shows neither a symptom nor a working element.
+pub type Symptom = unclear | working | no_heat | low_power | cold_bottom
+
+// One day's evidence about the elements. Temperatures are in thousandths of a degree Celsius.
+pub data ElementEvidence {
+  symptom: Symptom,
+  peak_watts: Int,
+  warmest_top: Int,
+  warmest_bottom: Int,
+  closing_top: Int,
+  closing_bottom: Int,
+}
+
+pub fn ElementEvidence.finding(self) -> Finding {
+  match @symptom {
+    :unclear => :unknown
+    :working => :no_sign
+    :no_heat | :low_power | :cold_bottom => :suspect
+  }
+}
+
+pub type ElementDay {
+  has_heated: Bool = false,
+  has_heated_steadily: Bool = false,
+  steady_since: Time? = none,
+  peak_watts: Int = 0,
+  warmest_top: Int = min_temperature,
+  warmest_bottom: Int = min_temperature,
+}
+
+pub fn ElementDay.new() -> ElementDay { ElementDay {} }
+
+pub fn ElementDay.follow(edit self, heater: ValidHeater, step: Step) {
+  is_heating = not step.is_gap() and heater.is_heating(step)
+  is_steady = is_heating and step.seconds() <= steady_step_seconds
+  @steady_since = if is_steady { @steady_since else step.from.time } else { none }
+  if step.is_gap() { return }
+
+  if is_heating { @has_heated = true }
+  if @steady_since is some(since) and step.to.time - since >= steady_run_seconds {
+    @has_heated_steadily = true
+  }
+
+  @peak_watts = max(@peak_watts, step.to.watts)
+  @warmest_top = max(@warmest_top, step.to.top)
+  @warmest_bottom = max(@warmest_bottom, step.to.bottom)
+}
+
+pub fn ElementDay.evidence(
+  self,
+  heater: ValidHeater,
+  account: Account,
+  last: Sample,
+) -> ElementEvidence {
+  ElementEvidence {
+    symptom: if account.is_well_observed() { @symptom(heater, last) } else { :unclear },
+    peak_watts: @peak_watts,
+    warmest_top: @warmest_top,
+    warmest_bottom: @warmest_bottom,
+    closing_top: last.top,
+    closing_bottom: last.bottom,
+  }
+}
+
+fn ElementDay.symptom(self, heater: ValidHeater, last: Sample) -> Symptom {
+  hot = heater.thermostat - max_sag
+  warm = (heater.inlet + heater.thermostat) / 2
+  if not @has_heated {
+    return if last.top < hot or last.bottom < warm { :no_heat } else { :unclear }
+  }
+
+  has_full_power = @peak_watts >= heater.element_watts * 2 / 3
+  if @has_heated_steadily and not has_full_power { return :low_power }
+
+  is_bottom_heated = @warmest_bottom >= warm
+  if @warmest_top >= hot and not is_bottom_heated { return :cold_bottom }
+  if has_full_power and is_bottom_heated { :working } else { :unclear }
+}

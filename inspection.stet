@@ -1,0 +1,79 @@
+// Puts each day's report together, from its account and its evidence of each fault.
+
+import ./cooling { InsulationEvidence }
+import ./element { ElementDay, ElementEvidence }
+import ./heater { Rate, ValidHeater }
+import ./ledger { Account }
+import ./reading { Sample, Step, Time }
+import ./trickle { TrickleDay, TrickleEvidence }
+import ./wear { Health, Watch }
+
+// What's known about one local day.
+pub data Report {
+  account: Account,
+  dead_element: Health,
+  failing_insulation: Health,
+  trickle: Health,
+  element_evidence: ElementEvidence,
+  insulation_evidence: InsulationEvidence,
+  trickle_evidence: TrickleEvidence,
+}
+
+// The suspect days that a warning takes. Insulation fails slowly and is measured with noise, so it
+// gets more.
+const element_days = 3
+const insulation_days = 5
+const trickle_days = 3
+
+pub type Inspection {
+  element_day: ElementDay = ElementDay.new(),
+  trickle_day: TrickleDay,
+  element_watch: Watch = Watch.new(),
+  insulation_watch: Watch = Watch.new(),
+  trickle_watch: Watch = Watch.new(),
+}
+
+pub fn Inspection.new(now: Time) -> Inspection { Inspection { trickle_day: TrickleDay.new(now) } }
+
+pub spec fn Inspection.is_at(self, now: Int) -> Bool { @trickle_day.is_at(now) }
+
+pub spec fn Inspection.is_before(self, day: Int) -> Bool {
+  @element_watch.is_before(day)
+    and @insulation_watch.is_before(day)
+    and @trickle_watch.is_before(day)
+}
+
+pub fn Inspection.follow(edit self, heater: ValidHeater, step: Step) {
+  proved require @is_at(step.from.time)
+
+  @element_day.follow(heater, step)
+  @trickle_day.follow(heater, step)
+}
+
+pub fn Inspection.close_day(
+  edit self,
+  heater: ValidHeater,
+  account: Account,
+  insulation: InsulationEvidence,
+  learned_rate: Rate,
+  last: Sample,
+) -> Report {
+  proved require @is_before(account.day) and account.is_in_range()
+  claim @is_before(account.day + 1)
+
+  day = account.day
+  element = @element_day.evidence(heater, account, last)
+  @element_day = ElementDay.new()
+
+  // The learned rate lags when insulation fails at once, and the difference isn't a trickle.
+  trickle = @trickle_day.close(heater, account, max(learned_rate, insulation.rate else 0))
+  Report {
+    account,
+    dead_element: @element_watch.record(day, element.finding(), element_days),
+    failing_insulation: @insulation_watch.record(day, insulation.finding(), insulation_days),
+    trickle: @trickle_watch.record(day, trickle.finding(), trickle_days),
+    element_evidence: element,
+    insulation_evidence: insulation,
+    trickle_evidence: trickle,
+  }
+}

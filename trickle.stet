@@ -1,0 +1,110 @@
+// Gathers one day's evidence of a continuous trickle.
+//
+// Two sensors can't tell a trickle from cold water that lies below the element, but a meter can.
+// From the end of one reheat to the end of another the tank is in the same state, so what went in
+// has left it. A trickle shows as a tank that never rests for long, and that loses more than its
+// standing loss even in its thriftiest cycle.
+
+import ./cooling { hour_seconds }
+import ./heater { Rate, ValidHeater }
+import ./ledger { Account }
+import ./reading { Sample, Step, Time, max_watts }
+import ./wear { Finding }
+
+// This is a little over a liter of hot water an hour. The least of several noisy cycles reads low,
+// so a trickle has to be about two to be sure of passing it.
+const suspect_watts = 70
+
+// A household's nights are longer than this, so draws alone don't keep a heater from resting.
+const night_seconds = 4 * hour_seconds
+
+// Shorter cycles are joined, so that the sensors' noise is small beside their energy.
+const min_cycle_seconds = 2 * hour_seconds
+
+// One day's evidence of a trickle.
+pub data TrickleEvidence {
+  // The longest time that the heater wasn't seen to heat.
+  longest_rest_seconds: Int,
+  // The least steady outflow of heat, beyond standing loss. It's none if the day has long gaps.
+  outflow_watts: Int?,
+}
+
+pub fn TrickleEvidence.finding(self) -> Finding {
+  watts = @outflow_watts else return :unknown
+  if watts >= suspect_watts and @longest_rest_seconds < night_seconds { :suspect } else { :no_sign }
+}
+
+// The time since the end of a reheat.
+type Cycle { from: Sample, seconds: Time = 0, joules: Int = 0 }
+  where 0 <= joules <= max_watts * seconds
+
+type Outflow = Int where -1_000_000 <= it <= 1_000_000
+
+pub type TrickleDay {
+  heated_at: Time,
+  cycle: Cycle? = none,
+  longest_rest: Int = 0,
+  // Of the day's cycles, and with their standing loss.
+  least_outflow: Outflow? = none,
+}
+
+pub fn TrickleDay.new(now: Time) -> TrickleDay { TrickleDay { heated_at: now } }
+
+pub spec fn TrickleDay.is_at(self, now: Int) -> Bool { (@cycle?.seconds else 0) <= now }
+
+pub fn TrickleDay.follow(edit self, heater: ValidHeater, step: Step) {
+  proved require @is_at(step.from.time)
+  claim @is_at(step.to.time)
+
+  if step.is_gap() or not heater.is_heating(step) {
+    if @heated_at == step.from.time { @end_reheat(heater, step.from) }
+    @longest_rest = max(@longest_rest, step.to.time - @heated_at)
+  } else {
+    @heated_at = step.to.time
+  }
+
+  cycle = @cycle else return
+  @cycle = if step.is_gap() {
+    none
+  } else {
+    seconds = step.seconds()
+    Cycle {
+      ..cycle,
+      seconds: cycle.seconds + seconds,
+      joules: cycle.joules + step.to.watts * seconds,
+    }
+  }
+}
+
+fn TrickleDay.end_reheat(edit self, heater: ValidHeater, now: Sample) {
+  if @cycle is some(cycle) {
+    if cycle.seconds < min_cycle_seconds { return }
+    gained_joules = (heater.stored_millijoules(now) - heater.stored_millijoules(cycle.from)) / 1000
+    outflow = (cycle.joules - gained_joules) / cycle.seconds
+    @least_outflow = min(outflow, @least_outflow else outflow)
+  }
+
+  @cycle = Cycle { from: now }
+}
+
+// Ends a day, on which the tank cooled at `rate`.
+pub fn TrickleDay.close(
+  edit self,
+  heater: ValidHeater,
+  account: Account,
+  rate: Rate,
+) -> TrickleEvidence {
+  proved require account.is_in_range()
+
+  // A leak that the element can't keep up with leaves no cycles, so the whole day stands for one.
+  whole_day = (account.reheating_wh - account.stored_change_wh) / 24
+  outflow = min(whole_day, @least_outflow else whole_day)
+  standing = rate * (heater.thermostat - heater.room) / 1_000_000
+  evidence = TrickleEvidence {
+    longest_rest_seconds: @longest_rest,
+    outflow_watts: if account.is_well_observed() { outflow - standing } else { none },
+  }
+
+  (@longest_rest, @least_outflow) = (0, none)
+  evidence
+}

@@ -1,0 +1,49 @@
+import ./fixtures { day, family_heater, feed, first_warning, hour, reports }
+import ./inspection { Report }
+import ./simulator { Simulator, Tap, family_taps, whole }
+import ./tankwatch { Tank }
+
+// The reports of the week after a healthy home has changed.
+fn week_after(take home: Simulator, change: fn(edit Simulator)) -> List<Report> {
+  var tank = Tank.new(family_heater)
+  _ = feed(edit tank, home.run(7 * day))
+  change(edit home)
+  reports(feed(edit tank, home.run(7 * day)))
+}
+
+test "a trickle is a warning within four days, and isn't taken for another fault" {
+  liters = each(2.0, 4.0, 10.0, 30.0, 80.0)
+  healthy = Simulator { element_layer: each(0, 1), seconds_per_reading: each(60, 300) }
+  days = week_after(healthy, home => home.leak_liters_per_hour = liters)
+  expect first_warning(days, report => report.trickle) is some(2 | 3)
+  expect days[6].trickle.warning == :standing
+  expect first_warning(days, report => report.dead_element) is none
+  expect first_warning(days, report => report.failing_insulation) is none
+}
+
+test "the evidence gives the size of the trickle" {
+  liters = each(4.0, 10.0, 30.0)
+  days = week_after(Simulator {}, home => home.leak_liters_per_hour = liters)
+
+  // The water leaves about 50 K warmer than it came.
+  truth = whole(liters * 4186.0 * 50.0 / 3600.0)
+  watts = days[6].trickle_evidence.outflow_watts else panic("the day had no gaps")
+  expect (watts - truth).abs() <= truth / 5
+}
+
+test "a busy household isn't a trickle" {
+  hourly =
+    List.filled_by(18, i => Tap { from: (6 + i) * hour + 1800, minutes: 3, liters_per_minute: 5.0 })
+  days =
+    week_after(Simulator { element_layer: each(0, 1) }, home => home.taps = family_taps + hourly)
+  expect days.all(report => report.trickle.finding == :no_sign)
+}
+
+test "insulation that fails overnight isn't a trickle" {
+  days = week_after(
+    Simulator { element_layer: each(0, 1) },
+    home => home.watts_per_kelvin = each(3.0, 4.5),
+  )
+  expect first_warning(days, report => report.failing_insulation) == 4
+  expect first_warning(days, report => report.trickle) is none
+}
