@@ -19,6 +19,16 @@ pub data Report {
   trickle_evidence: TrickleEvidence,
 }
 
+pub type Fault = dead_element | failing_insulation | trickle
+
+pub fn Report.health(self, fault: Fault) -> Health {
+  match fault {
+    :dead_element => @dead_element
+    :failing_insulation => @failing_insulation
+    :trickle => @trickle
+  }
+}
+
 // The suspect days that a warning takes. Insulation fails slowly and is measured with noise, so it
 // gets more.
 const element_days = 3
@@ -41,6 +51,14 @@ pub spec fn Inspection.is_before(self, day: Int) -> Bool {
   @element_watch.is_before(day)
     and @insulation_watch.is_before(day)
     and @trickle_watch.is_before(day)
+}
+
+pub spec fn Inspection.suspect_days(self, fault: Fault) -> Int {
+  match fault {
+    :dead_element => @element_watch.suspect_days()
+    :failing_insulation => @insulation_watch.suspect_days()
+    :trickle => @trickle_watch.suspect_days()
+  }
 }
 
 pub fn Inspection.follow(edit self, heater: ValidHeater, step: Step) {

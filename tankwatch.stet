@@ -7,7 +7,7 @@ must not panic
 import ./activity { Activity }
 import ./cooling { Cooling }
 import ./heater { BadHeater, Heat, Heater, ValidHeater }
-import ./inspection { Inspection, Report }
+import ./inspection { Fault, Inspection, Report }
 import ./ledger { Account, Ledger }
 import ./reading { BadReading, Reading, Sample, Span, Step }
 
@@ -36,6 +36,14 @@ pub data Update {
   report: Report? = none,
 }
 
+pub fn Update.suspects(self, fault: Fault) -> Bool {
+  @report is some(report) and report.health(fault).finding is :suspect
+}
+
+pub fn Update.warns_of(self, fault: Fault) -> Bool {
+  @report is some(report) and report.health(fault).warning is not :no_warning
+}
+
 // Begins to watch a heater.
 export fn Tank.new(heater: Heater) -> Tank fails BadHeater {
   valid = heater.validated()
@@ -46,7 +54,37 @@ export fn Tank.new(heater: Heater) -> Tank fails BadHeater {
 export fn Tank.push(edit self, reading: Reading) -> Update fails BadReading {
   claim succeeds == (reading.is_plausible() and old @is_next(reading.time))
   claim if fails { identical(self, old self) }
+
+  // A day is reported by the first reading after it, and its account balances.
+  claim if succeeds {
+    @day() == @heater.day_of(reading.time) and @heater == old @heater
+  }
+
+  claim if succeeds and old @day() is some(day) {
+    result.report?.account.day == if @day() == day { none } else { some(day) }
+  }
+
+  claim if succeeds and old @day() is none { result == Update {} }
   claim if succeeds and result.report is some(report) { report.account.balances() }
+
+  // Metered energy and stored heat pass from one account to the next.
+  claim if succeeds {
+    @open_joules() + 3600 * (result.report?.account.reheating_wh else 0)
+      == old @open_joules() + old @metered_joules(reading)
+  }
+
+  claim if succeeds and old @opening_wh() is some(opening) {
+    (result.report?.account.opening_wh else opening) == opening
+      and @opening_wh() == (result.report?.account.closing_wh else opening)
+  }
+
+  // A warning takes three suspect days, and only a suspect report adds one.
+  claim every fault: Fault {
+    if succeeds {
+      @suspect_days(fault) <= old @suspect_days(fault) + if result.suspects(fault) { 1 } else { 0 }
+        and if result.warns_of(fault) { @suspect_days(fault) >= 3 }
+    }
+  }
 
   // Draws and quiet hours are reported in order, and never overlap.
   claim @reported_until() >= old @reported_until()
@@ -91,7 +129,23 @@ export fn Tank.push(edit self, reading: Reading) -> Update fails BadReading {
   update
 }
 
-spec fn Tank.reported_until(self) -> Int { @run?.activity.reported_until() else 0 }
+pub spec fn Tank.day(self) -> Int? { @heater.day_of(try @run?.last.time) }
+
+pub spec fn Tank.open_joules(self) -> Int { @run?.ledger.open_joules() else 0 }
+
+pub spec fn Tank.opening_wh(self) -> Int? { @run?.ledger.opening_wh() }
+
+// The energy that a reading would bring. After a gap, nobody knows.
+pub spec fn Tank.metered_joules(self, reading: Reading) -> Int {
+  seconds = reading.time - (@run?.last.time else reading.time)
+  if seconds <= 15 * 60 { reading.watts * seconds } else { 0 }
+}
+
+pub spec fn Tank.suspect_days(self, fault: Fault) -> Int {
+  @run?.inspection.suspect_days(fault) else 0
+}
+
+pub spec fn Tank.reported_until(self) -> Int { @run?.activity.reported_until() else 0 }
 
 spec fn Tank.is_next(self, time: Int) -> Bool {
   if @run is some(run) { time > run.last.time } else { true }

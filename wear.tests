@@ -1,5 +1,6 @@
 import ./fixtures { day, family_heater, feed, first_day, first_warning, reports, watch }
-import ./simulator { Simulator }
+import ./inspection { Fault }
+import ./simulator { Simulator, family_taps }
 import ./tankwatch { Tank }
 
 // A day is written as S for suspect, n for no sign or ? for unknown. What comes back has R where a
@@ -68,4 +69,53 @@ test "one unusually good day in the first week doesn't make the others look bad"
   home.watts_per_kelvin = 1.5
   expect reports(watch(first + home.run(14 * day)))
     .all(report => report.failing_insulation.finding != :suspect)
+}
+
+// What can go wrong for a day.
+data Mishap {
+  power: Int where 0 <= it <= 2,
+  extra_loss: Int where 0 <= it <= 20,
+  leak: Int where 0 <= it <= 100,
+  begins_at_half_hour: Int where 0 <= it < 48,
+  has_raised_element: Bool,
+}
+
+// The proof counts suspect dates. This checks that a mishap's aftermath doesn't add to them.
+test "any one unusual 24 hours brings no warning" (mishap: Mishap, is_in_first_week: Bool) {
+  usual = Simulator {
+    seconds_per_reading: 300,
+    element_layer: if mishap.has_raised_element { 1 } else { 0 },
+  }
+
+  var home = copy usual
+  var readings =
+    home.run((if is_in_first_week { 0 } else { 8 * day }) + mishap.begins_at_half_hour * 1800)
+  home.element_watts = F64(mishap.power * 1500)
+  home.watts_per_kelvin += F64(mishap.extra_loss)
+  home.leak_liters_per_hour = F64(mishap.leak)
+  readings += home.run(day)
+  home.element_watts = usual.element_watts
+  home.watts_per_kelvin = usual.watts_per_kelvin
+  home.leak_liters_per_hour = 0.0
+  readings += home.run(9 * day)
+
+  expect watch(readings).all(update => Fault.all.all(fault => not update.warns_of(fault)))
+}
+
+test "a healthy heater isn't suspect" {
+  var home = Simulator {
+    taps: each(family_taps, []),
+    element_layer: each(0, 1),
+    heats_until: each(day, 6 * 3600),
+    seconds_per_reading: each(60, 300, 900),
+  }
+
+  // A heater on a timer begins full, skips its first night and is then drawn cold. That day is just
+  // like one on which its element died.
+  days = watch(home.run(30 * day)).filter(update => update.report is not none)
+  for i, update in days {
+    skips_a_night = i == 0 and home.heats_until < day and not home.taps.is_empty()
+    expect update.suspects(:dead_element) == skips_a_night
+    expect not update.suspects(:failing_insulation) and not update.suspects(:trickle)
+  }
 }
