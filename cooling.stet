@@ -34,6 +34,10 @@ pub type Cooling {
 
 pub fn Cooling.new(heater: ValidHeater) -> Cooling { Cooling { rate: heater.label_rate() } }
 
+pub fn Cooling.without_today(self) -> Cooling {
+  Cooling { rate: @rate, recent: @recent, baseline: @baseline }
+}
+
 pub fn Cooling.is_learned(self) -> Bool { not @recent.is_empty() }
 
 pub fn Cooling.train(edit self, heater: ValidHeater, hour: QuietHour) {

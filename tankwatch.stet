@@ -151,6 +151,17 @@ spec fn Tank.is_next(self, time: Int) -> Bool {
   if @run is some(run) { time > run.last.time } else { true }
 }
 
+// Lets the next reading have any time. Call this when the gateway's clock has been set back, since
+// one reading from the future would otherwise shut out all the rest. The learned rates are kept.
+// The current day is dropped, and so are the suspect days, or a date could count twice.
+export fn Tank.reset_clock(edit self) {
+  claim every time: Int { @is_next(time) }
+  claim every fault: Fault { @suspect_days(fault) == 0 }
+  claim @cooling.rate == old @cooling.rate
+
+  self = Tank { heater: @heater, cooling: @cooling.without_today() }
+}
+
 // Estimates the heat that remained at the last reading. It's none before the first.
 export fn Tank.heat_remaining(self) -> Heat? { @heater.heat(try @run?.last) }
 

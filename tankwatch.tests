@@ -1,4 +1,5 @@
-import ./fixtures { at, family_heater, start }
+import ./fixtures { at, day, family_heater, feed, first_day, reports, start }
+import ./simulator { Simulator }
 
 fn heat_at(top: Int, bottom: Int) -> Heat? {
   var tank = Tank.new(family_heater)
@@ -40,4 +41,17 @@ test "a bad reading is refused, and changes nothing" {
   expect tank.push(at(120, bottom: Int.max_value())) fails :bad_bottom
   expect tank.push(at(each(0, 60))) fails :out_of_order
   expect tank == before
+}
+
+test "a tank carries on after its clock has been far in the future" {
+  var home = Simulator {}, tank = Tank.new(family_heater)
+  _ = feed(edit tank, home.run(8 * day) + [at(20_000 * day)])
+  rate = tank.cooling_rate()
+  expect tank.push(at(8 * day + 60)) fails :out_of_order
+
+  tank.reset_clock()
+  expect rate is not none and tank.cooling_rate() == rate
+  [report] = reports(feed(edit tank, home.run(day))) else panic("one day has passed")
+  expect report.account.day == first_day + 8
+  expect report.insulation_evidence.limit < 2300  // It's still judged by its own first week.
 }
