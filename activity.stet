@@ -1,5 +1,7 @@
 // Decides what a tank is doing at each step.
 
+import bytes { Bytes }
+
 import ./cooling { QuietHour, hour_seconds, is_measurable }
 import ./draws { Draws }
 import ./heater { ValidHeater, day_seconds }
@@ -16,7 +18,7 @@ const max_idle_rise = 500
 const sensor_delay_seconds = 300
 
 // What may become a quiet hour. It has its end while it waits to see whether a draw had begun.
-type Candidate { from: Sample, to: Sample? = none }
+data Candidate { from: Sample, to: Sample? = none }
   where if to is some(end) { end.time - from.time >= hour_seconds } else { true }
 
 pub type Activity {
@@ -31,6 +33,8 @@ pub type Activity {
   claim if @candidate is some(candidate) {
     @draws.open is none and (candidate.to else candidate.from).time <= @draws.decided_until()
   }
+
+pub Activity is Bytes
 
 pub data Seen { draw: Span?, quiet: QuietHour?, cause: Cause }
 

@@ -1,6 +1,8 @@
 // Learns the cooling rate from quiet hours. It goes by the top sensor, since cold water that seeps
 // in would make the bottom one blame the insulation.
 
+import bytes { Bytes }
+
 import ./heater { Rate, ValidHeater, max_rate, water_capacity }
 import ./reading { Sample, Span, Time }
 import ./wear { Finding }
@@ -32,10 +34,12 @@ pub type Cooling {
   pub readonly trained_until: Time = 0,
 } where hours * hour_seconds <= trained_until and -max_rate * hours <= rate_sum <= max_rate * hours
 
+pub Cooling is Bytes
+
 pub fn Cooling.new(heater: ValidHeater) -> Cooling { Cooling { rate: heater.label_rate() } }
 
 pub fn Cooling.without_today(self) -> Cooling {
-  Cooling { rate: @rate, recent: @recent, baseline: @baseline }
+  Cooling { rate: @rate, recent: copy @recent, baseline: @baseline }
 }
 
 pub fn Cooling.is_learned(self) -> Bool { not @recent.is_empty() }

@@ -1,5 +1,7 @@
 // Recognizes draws, by temperatures that fall much faster than a standing tank's do.
 
+import bytes { Bytes }
+
 import ./reading { Span, Step, Time }
 
 // These are about the sum of the two temperatures, in thousandths of a kelvin. A slower fall than
@@ -17,6 +19,8 @@ pub type Draws {
   fall_since: Time,
   pub readonly open: Span? = none,
 } where if open is some(draw) { draw.start < draw.end <= fall_since } else { true }
+
+pub Draws is Bytes
 
 pub fn Draws.new(now: Time) -> Draws { Draws { fall_since: now } }
 

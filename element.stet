@@ -1,5 +1,7 @@
 // Gathers one day's evidence of a dead element.
 
+import bytes { Bytes }
+
 import ./heater { ValidHeater }
 import ./ledger { Account }
 import ./reading { Sample, Step, Time, min_temperature }
@@ -45,6 +47,8 @@ pub type ElementDay {
   warmest_top: Int = min_temperature,
   warmest_bottom: Int = min_temperature,
 }
+
+pub ElementDay is Bytes
 
 pub fn ElementDay.new() -> ElementDay { ElementDay {} }
 

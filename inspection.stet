@@ -1,5 +1,7 @@
 // Puts each day's report together, from its account and its evidence of each fault.
 
+import bytes { Bytes }
+
 import ./cooling { InsulationEvidence }
 import ./element { ElementDay, ElementEvidence }
 import ./heater { Rate, ValidHeater }
@@ -42,6 +44,8 @@ pub type Inspection {
   insulation_watch: Watch = Watch.new(),
   trickle_watch: Watch = Watch.new(),
 }
+
+pub Inspection is Bytes
 
 pub fn Inspection.new(now: Time) -> Inspection { Inspection { trickle_day: TrickleDay.new(now) } }
 

@@ -1,5 +1,7 @@
 // Keeps each local day's energy account.
 
+import bytes { Bytes }
+
 import ./heater { Day, Rate, Stored, ValidHeater, day_seconds, millijoules_per_wh }
 import ./reading { Sample, Step, max_watts }
 
@@ -49,7 +51,7 @@ const max_loss_milliwatts = 8_000_000_000
 const max_missing_per_second = 6_000_000_000_000
 
 // The flows of a day so far. Those of heat are in millijoules.
-type Totals {
+data Totals {
   seconds: Int where 0 <= it <= day_seconds = 0,
   joules: Int = 0,
   loss: Int = 0,
@@ -76,6 +78,8 @@ pub type Ledger {
   carried_joules: Int where 0 <= it < joules_per_wh = 0,
   totals: Totals = Totals {},
 }
+
+pub Ledger is Bytes
 
 pub fn Ledger.new(heater: ValidHeater, first: Sample) -> Ledger {
   stored = heater.stored_millijoules(first)

@@ -4,6 +4,9 @@
 // A panic would abort the gateway, along with every other tank that it watches.
 must not panic
 
+import bytes { Bytes }
+import crc
+
 import ./activity { Activity }
 import ./cooling { Cooling }
 import ./heater { BadHeater, Heat, Heater, ValidHeater }
@@ -16,8 +19,10 @@ pub type Tank { heater: ValidHeater, cooling: Cooling, run: Run? = none }
   claim if @run is some(run) { run.is_valid(@heater) }
   claim @cooling.trained_until <= @reported_until()
 
+Tank is Bytes
+
 // What's being followed from one reading to the next. It begins with the first reading.
-type Run { last: Sample, activity: Activity, ledger: Ledger, inspection: Inspection }
+type Run is Bytes { last: Sample, activity: Activity, ledger: Ledger, inspection: Inspection }
 
 spec fn Run.is_valid(self, heater: ValidHeater) -> Bool {
   @activity.is_at(@last.time)
@@ -177,4 +182,19 @@ export fn Tank.account_so_far(self) -> Account? {
 // accounts go by the label.
 export fn Tank.cooling_rate(self) -> Int? {
   if @cooling.is_learned() { @cooling.rate } else { none }
+}
+
+// Returns all that the tank knows, for the gateway to keep across a restart.
+export fn Tank.save(self) -> List<u8> {
+  var saved = bytes.encode(self)
+  saved.put_le32(crc.crc32(0, saved))
+  saved
+}
+
+// Rebuilds a tank from what `save` returned. It's none if the bytes are damaged.
+export fn Tank.restore(saved: [u8]) -> Tank? {
+  size = saved.size - 4
+  checksum = try saved.le32(size)
+  if crc.crc32(0, saved[..size]) != checksum { return none }
+  bytes.try_decode<Tank>(saved[..size])
 }

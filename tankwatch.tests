@@ -55,3 +55,27 @@ test "a tank carries on after its clock has been far in the future" {
   expect report.account.day == first_day + 8
   expect report.insulation_evidence.limit < 2300  // It's still judged by its own first week.
 }
+
+test "a tank that's saved and restored all the time reports just the same" {
+  var home = Simulator { seconds_per_reading: 300 }
+  var readings = home.run(8 * day)
+  home.leak_liters_per_hour = 5.0
+  readings += home.run(4 * day)
+
+  var steady = Tank.new(family_heater), restarted = Tank.new(family_heater)
+  for reading in readings {
+    restarted = Tank.restore(restarted.save()) else panic("it was saved intact")
+    expect restarted.push(reading) == steady.push(reading)
+  }
+}
+
+test "saved bytes that are cut short or changed are refused" {
+  var home = Simulator {}, tank = Tank.new(family_heater)
+  _ = feed(edit tank, home.run(2 * day + 10_000))
+  saved = tank.save()
+  for i in 0..saved.size {
+    var changed = copy saved
+    changed[i] ^= 1
+    expect Tank.restore(saved[..i]) is none and Tank.restore(changed) is none
+  }
+}

@@ -5,6 +5,8 @@
 // has left it. A trickle shows as a tank that never rests for long, and that loses more than its
 // standing loss even in its thriftiest cycle.
 
+import bytes { Bytes }
+
 import ./cooling { hour_seconds }
 import ./heater { Rate, ValidHeater }
 import ./ledger { Account }
@@ -35,7 +37,7 @@ pub fn TrickleEvidence.finding(self) -> Finding {
 }
 
 // The time since the end of a reheat.
-type Cycle { from: Sample, seconds: Time = 0, joules: Int = 0 }
+data Cycle { from: Sample, seconds: Time = 0, joules: Int = 0 }
   where 0 <= joules <= max_watts * seconds
 
 type Outflow = Int where -1_000_000 <= it <= 1_000_000
@@ -47,6 +49,8 @@ pub type TrickleDay {
   // Of the day's cycles, and with their standing loss.
   least_outflow: Outflow? = none,
 }
+
+pub TrickleDay is Bytes
 
 pub fn TrickleDay.new(now: Time) -> TrickleDay { TrickleDay { heated_at: now } }
 

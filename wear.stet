@@ -1,5 +1,7 @@
 // Turns each day's finding about a fault into a warning, once the fault has lasted.
 
+import bytes { Bytes }
+
 import ./heater { Day }
 
 // One unusual 24 hours can touch two dates, so no warning takes fewer than three.
@@ -21,11 +23,13 @@ pub data Health {
   since_day: Int?,
 }
 
-type Suspicion { first_day: Day, last_day: Day, days: Int, is_doubted: Bool = false }
+data Suspicion { first_day: Day, last_day: Day, days: Int, is_doubted: Bool = false }
   where 1 <= days <= last_day - first_day + 1
 
 // Follows one fault from day to day.
 pub type Watch { suspicion: Suspicion? = none }
+
+pub Watch is Bytes
 
 pub fn Watch.new() -> Watch { Watch {} }
 
