@@ -69,7 +69,7 @@ fn rate_in(heater: ValidHeater, hour: QuietHour) -> Int {
 // One day's evidence about the insulation. Rates are in milliwatts for each kelvin above the room.
 pub data InsulationEvidence {
   quiet_hours: Int,
-  // The cooling rate of this day alone. It's none with fewer than three quiet hours.
+  // The cooling rate of this day alone. It's none with fewer than three quiet hours, or a trickle.
   rate: Rate?,
   // A faster rate than this is suspect.
   limit: Int,
@@ -80,8 +80,13 @@ pub fn InsulationEvidence.finding(self) -> Finding {
   if rate > @limit { :suspect } else { :no_sign }
 }
 
-pub fn Cooling.close_day(edit self, heater: ValidHeater) -> InsulationEvidence {
-  measured = if @hours >= min_quiet_hours { Rate.of(@rate_sum / @hours) } else { none }
+pub fn Cooling.todays_rate(self) -> Rate? {
+  if @hours >= min_quiet_hours { Rate.of(@rate_sum / @hours) } else { none }
+}
+
+// In a tank that mixes, a trickle cools the top too, so such a day's rate says nothing.
+pub fn Cooling.close_day(edit self, heater: ValidHeater, had_trickle: Bool) -> InsulationEvidence {
+  measured = if had_trickle { none } else { @todays_rate() }
   evidence = InsulationEvidence { quiet_hours: @hours, rate: measured, limit: @limit(heater) }
   (@hours, @rate_sum) = (0, 0)
   if measured is some(rate) { @learn(rate) }

@@ -2,9 +2,9 @@
 
 import bytes { Bytes }
 
-import ./cooling { InsulationEvidence }
+import ./cooling { Cooling, InsulationEvidence }
 import ./element { ElementDay, ElementEvidence }
-import ./heater { Rate, ValidHeater }
+import ./heater { ValidHeater }
 import ./ledger { Account }
 import ./reading { Sample, Step, Time }
 import ./trickle { TrickleDay, TrickleEvidence }
@@ -76,8 +76,7 @@ pub fn Inspection.close_day(
   edit self,
   heater: ValidHeater,
   account: Account,
-  insulation: InsulationEvidence,
-  learned_rate: Rate,
+  edit cooling: Cooling,
   last: Sample,
 ) -> Report {
   proved require @is_before(account.day) and account.is_in_range()
@@ -88,7 +87,8 @@ pub fn Inspection.close_day(
   @element_day = ElementDay.new()
 
   // The learned rate lags when insulation fails at once, and the difference isn't a trickle.
-  trickle = @trickle_day.close(heater, account, max(learned_rate, insulation.rate else 0))
+  trickle = @trickle_day.close(heater, account, max(cooling.rate, cooling.todays_rate() else 0))
+  insulation = cooling.close_day(heater, had_trickle: trickle.finding() is :suspect)
   Report {
     account,
     dead_element: @element_watch.record(day, element.finding(), element_days),

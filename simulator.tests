@@ -11,9 +11,6 @@ const layer_liters = 10.0
 const layer_capacity = layer_liters * 4186.0
 const step_seconds = 30
 
-// The share of the difference between two layers that's conducted in one step.
-const conduction = 0.0015
-
 // A tap that's open at the same time each day.
 pub data Tap { from: Int, minutes: Int, liters_per_minute: F64 }
 
@@ -32,6 +29,8 @@ pub data Simulator {
   heats_until: Int = day,
   watts_per_kelvin: F64 = 1.5,
   room: F64 = 20.0,
+  // The share of the difference between two layers that passes between them in one step.
+  conduction: F64 = 0.0015,
   leak_liters_per_hour: F64 = 0.0,
   seconds_per_reading: Int = 60,
   layers: [F64; layer_count] = [60.0; layer_count],
@@ -99,7 +98,7 @@ fn Simulator.cool(edit self) {
   }
 
   for i in 1..layer_count {
-    conducted = (@layers[i] - @layers[i - 1]) * conduction
+    conducted = (@layers[i] - @layers[i - 1]) * @conduction
     @layers[i] -= conducted
     @layers[i - 1] += conducted
   }

@@ -35,7 +35,7 @@ spec fn Run.is_valid(self, heater: ValidHeater) -> Bool {
 pub data Update {
   // A draw that has ended.
   draw: Span? = none,
-  // A period that has trained the cooling rate.
+  // An hour in which the tank only stood. Only these train the cooling rate.
   quiet: Span? = none,
   // A day that has ended.
   report: Report? = none,
@@ -127,8 +127,7 @@ export fn Tank.push(edit self, reading: Reading) -> Update fails BadReading {
 
   var update = Update { draw: seen.draw, quiet: seen.quiet?.span() }
   if closed is some(account) {
-    insulation = @cooling.close_day(@heater)
-    update.report = run.inspection.close_day(@heater, account, insulation, @cooling.rate, step.from)
+    update.report = run.inspection.close_day(@heater, account, edit @cooling, step.from)
   }
 
   update

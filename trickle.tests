@@ -47,3 +47,12 @@ test "insulation that fails overnight isn't a trickle" {
   expect first_warning(days, report => report.failing_insulation) == 4
   expect first_warning(days, report => report.trickle) is none
 }
+
+// Here the trickle cools the top too, and is slow enough to leave quiet hours.
+test "a trickle in a tank that mixes doesn't pass for failing insulation, or train the rate" {
+  days = week_after(Simulator { conduction: 0.2 }, home => home.leak_liters_per_hour = 4.0)
+  expect first_warning(days, report => report.trickle) is some(2 | 3)
+  expect first_warning(days, report => report.failing_insulation) is none
+  expect days[6].insulation_evidence.quiet_hours >= 3
+  expect days[6].account.loss_wh <= days[0].account.loss_wh * 11 / 10
+}
