@@ -1,0 +1,53 @@
+#!/bin/sh
+# Builds the library for C, and tests it through the programs in hosts/c.
+set -eu
+
+out=dist/test
+stet build --lib c tankwatch.stet -o $out
+
+# The sanitizers catch a leak or a misuse in the callers.
+build() {
+  cc -O2 -Wall -Wextra -Werror -fsanitize=address,undefined -fno-sanitize-recover -iquote $out \
+    "hosts/c/$1.c" $out/tankwatch_rt.c $out/libtankwatch.a -pthread -o "$out/$1"
+}
+
+build gateway
+build demo_fleet
+
+# Each of the demo's faults brings its own warning and no other, and all 84 accounts balance.
+$out/demo_fleet > $out/readings.txt
+$out/gateway < $out/readings.txt > $out/reports.txt
+grep WARNING $out/reports.txt | cut -d, -f1 > $out/warnings.txt
+diff - $out/warnings.txt <<END
+2027-01-13 dead-element WARNING dead element
+2027-01-14 dripping WARNING trickle
+2027-01-15 wet-foam WARNING failing insulation
+END
+test "$(awk '$3 == "reheating" && $4 == $8 + $11 + $14 + $17' $out/reports.txt | wc -l)" -eq 84
+
+# A bad line is reported, and the lines after it still count.
+status=0
+$out/gateway > $out/mixed.txt 2>&1 <<END || status=$?
+heater attic 0 3000 68 60000 20000 10000 0
+heater attic 200 3000 68 60000 20000 10000 0
+heater attic 200 3000 68 60000 20000 10000 0
+reading cellar 85800 0 60000 60000
+reading attic 85800 0 60000 60000
+reading attic 85800 0 60000 60000
+reading attic 86000 0 -127000 60000
+reading attic 86000 0 60.5 60000
+reading attic 99999999999999999999 0 60000 60000
+
+reading attic 86400 3000 62000 62000
+END
+test $status -eq 1
+diff - $out/mixed.txt <<END
+line 1: the volume is out of range
+line 3: that name is taken
+line 4: no heater has that name
+line 6: it isn't later than the last reading
+line 7: the top temperature is out of range
+line 8: a reading takes 4 numbers
+line 9: a reading takes 4 numbers
+1970-01-01 attic reheating 500 Wh = use 0 + loss 10 + stored 465 + unexplained 25
+END
