@@ -89,3 +89,35 @@ test "an overstated draw before midnight doesn't make the next day's use negativ
     accounts_of([at(day - 60), at(day, bottom: 20_000), at(day + 900, watts: 3000), at(2 * day)])
   expect accounts[1].use_wh == 0 and accounts[1].unexplained_wh < 0
 }
+
+data Jolt {
+  seconds: Int where 1 <= it <= 900,
+  repeats: Int where 1 <= it <= 200,
+  watts: Int where 0 <= it <= 100_000,
+  top: Int where -20_000 <= it <= 110_000,
+  bottom: Int where -20_000 <= it <= 110_000,
+}
+
+test "each day gets the energy of its own seconds, whatever the readings" (jolts: [Jolt]) {
+  var readings: List<Reading> = [at(0)], now = 0
+  var joules_by_day = Map<Int, Int>()
+  for jolt in jolts.first_items(10) {
+    for _ in 0..jolt.repeats {
+      before_midnight = min(jolt.seconds, day - now % day)
+      joules_by_day.get_or_insert(now / day, 0) += jolt.watts * before_midnight
+      joules_by_day.get_or_insert(now / day + 1, 0) += jolt.watts * (jolt.seconds - before_midnight)
+      now += jolt.seconds
+      readings.push(at(now, jolt.top, jolt.bottom, jolt.watts))
+    }
+  }
+
+  accounts = accounts_of(readings)
+  expect accounts.size == now / day
+
+  var joules = 0
+  for i, account in accounts {
+    joules += joules_by_day.get(i) else panic("every day had readings")
+    expect account.observed_seconds == day
+    expect accounts[..i + 1].sum(earlier => earlier.reheating_wh) == joules / 3600
+  }
+}

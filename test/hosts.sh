@@ -11,8 +11,11 @@ build() {
     "hosts/c/$1.c" $out/tankwatch_rt.c $out/libtankwatch.a -pthread -o "$out/$1"
 }
 
+build api_test
 build gateway
 build demo_fleet
+
+$out/api_test
 
 # Each of the demo's faults brings its own warning and no other, and all 84 accounts balance.
 $out/demo_fleet > $out/readings.txt
