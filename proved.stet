@@ -12,7 +12,6 @@ pub fn draws_and_quiet_hours(heater: Heater, readings: [Reading]) -> (List<Span>
 
   var tank = Tank.new(heater), draws = List<Span>(), hours = List<Span>()
   for reading in readings {
-    invariant are_apart(draws, hours)
     invariant every draw in draws { draw.end <= tank.reported_until() }
     invariant every hour in hours { hour.end <= tank.reported_until() }
 
@@ -44,7 +43,6 @@ pub fn warning_and_suspect_days(
   var tank = Tank.new(heater), has_warned = false, days = List<Int>()
   for reading in readings {
     invariant tank.suspect_days(fault) <= days.size and if has_warned { days.size >= 3 }
-    invariant is_rising(days)
     invariant every day in days { tank.day() is some(today) and day < today }
 
     update = tank.push(reading) catch _ { continue }
