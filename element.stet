@@ -53,7 +53,7 @@ pub ElementDay is Bytes
 pub fn ElementDay.new() -> ElementDay { ElementDay {} }
 
 pub fn ElementDay.follow(edit self, heater: ValidHeater, step: Step) {
-  is_heating = not step.is_gap() and heater.is_heating(step)
+  is_heating = heater.is_heating(step)
   is_steady = is_heating and step.seconds() <= steady_step_seconds
   @steady_since = if is_steady { @steady_since else step.from.time } else { none }
   if step.is_gap() { return }

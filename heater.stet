@@ -73,8 +73,10 @@ pub fn ValidHeater.time_of_day(self, time: Time) -> Int {
 
 pub fn ValidHeater.label_rate(self) -> Rate { @label_loss_watts * 1000 / 45 }
 
-// A heater's electronics may draw a few watts all the time.
-pub fn ValidHeater.is_heating(self, step: Step) -> Bool { step.to.watts * 50 >= @element_watts }
+// A heater's electronics may draw a few watts all the time. The power of a gap isn't known.
+pub fn ValidHeater.is_heating(self, step: Step) -> Bool {
+  not step.is_gap() and step.to.watts * 50 >= @element_watts
+}
 
 // An estimate of the heat in a tank, which takes its temperature to fall evenly from top to bottom.
 pub data Heat {

@@ -60,7 +60,7 @@ pub fn TrickleDay.follow(edit self, heater: ValidHeater, step: Step) {
   proved require @is_at(step.from.time)
   claim @is_at(step.to.time)
 
-  if step.is_gap() or not heater.is_heating(step) {
+  if not heater.is_heating(step) {
     if @heated_at == step.from.time { @end_reheat(heater, step.from) }
     @longest_rest = max(@longest_rest, step.to.time - @heated_at)
   } else {
