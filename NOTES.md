@@ -10,6 +10,8 @@
   they're fixed for each heater. A room far colder than stated looks like poor insulation.
 - **Do power and temperatures arrive together?** We took it that they do, and that the power is the
   mean since the reading before.
+- **Are there heaters on off-peak timers?** A trickle isn't found on those, and a day on which one
+  skips its night's heating and is then drawn cold is suspect of a dead element.
 
 ## Rules that must always hold
 1. Each day's energy balances to the watt-hour: reheating = use + loss + change in stored heat +
@@ -19,3 +21,24 @@
 3. A period with a detected draw never trains the cooling rate.
 4. One unusual day alone never produces a wear warning.
 5. A bad reading is refused and changes nothing, and no reading crashes the gateway.
+
+## Other rules
+- A day ends at local midnight, by a fixed offset from UTC with no daylight saving. The first
+  reading at or after midnight brings its report, and a day with no readings has none.
+- More than 15 minutes between readings is a gap. Its power is ignored, and its change in stored
+  heat is unexplained on the day when readings resume.
+- Power below 2% of the element's rating isn't heating, but is still in the account.
+- A draw is a fall of 1 K in the sum of the two temperatures, beyond 7.2 K an hour. It ends after
+  five minutes with no sign of it.
+- Missing heat is use if there was a draw between one reheat and the next, and otherwise
+  unexplained. A fast leak looks like draws, and so counts as use.
+- A quiet hour begins at least 30 minutes after any draw, heating or gap. It needs a warm bottom and
+  a top 15 K above the room, and five more calm minutes after it.
+- A day has its own cooling rate if it has three quiet hours and isn't suspect of a trickle. Accounts
+  use the median of the last seven such days, or the label until there's one.
+- Insulation is judged against the median of the first seven such days, kept within a factor of two
+  of the label. Until then it's judged against twice the label.
+- A day with under 20 hours of readings says nothing about the element or a trickle. A day that says
+  nothing about a fault neither adds to its suspect days nor clears them.
+- Low power only shows in half an hour's unbroken heating, with readings at most five minutes apart.
+- `reset_clock` drops the current day, the suspect days and any warnings, and keeps the rates.
