@@ -1,4 +1,4 @@
-import ./fixtures { at, day, family_heater, feed, hour, start, watch }
+import ./fixtures { at, day, family_heater, feed, hour, report_of, reports, start, watch }
 import ./heater { Heater }
 import ./reading { Reading }
 import ./simulator { Simulator, Tap, family_taps, whole }
@@ -103,4 +103,41 @@ test "one drafty day barely moves the rate" {
   home.watts_per_kelvin = 6.0
   _ = feed(edit tank, home.run(day))
   expect (learned_rate(tank) - before).abs() <= before / 20
+}
+
+// A date with just enough readings for some quiet hours. The tank cools by `fall` in each five
+// minutes, and is 40 K above the room in the middle of the first quiet hour.
+fn quiet_date(date: Int, hours: Int, fall: Int) -> List<Reading> {
+  List.filled_by(8 + 12 * hours, i => {
+    water = 60_000 - (i - 12) * fall
+    at(date * day + i * 300, water, water)
+  })
+}
+
+fn own_rate(hours: Int, fall: Int) -> Int? {
+  evidence = report_of(quiet_date(0, hours, fall)).insulation_evidence
+  expect evidence.quiet_hours == hours
+  evidence.rate
+}
+
+// 200 liters that fall by 0.24 K an hour lose 55.8 W. The three hours are 40, 39.76 and 39.52 K
+// above the room, so their rates are 1,395, 1,403 and 1,412.
+test own_rate {
+  1, 20 => none
+  2, 20 => none
+  3, 20 => 1403
+  3, -5 => none  // It warmed.
+}
+
+// The limit on each of nine days that all cool alike.
+fn limits(fall: Int) -> List<Int> {
+  readings = List.filled_by(10, date => date).flat_map(date => quiet_date(date, 3, fall))
+  reports(watch(readings)).map(report => report.insulation_evidence.limit)
+}
+
+// The label's rate is 1,511, and a limit is 40% above the rate that it goes by.
+test limits {
+  20  => [4230, 4230, 4230, 4230, 4230, 4230, 4230, 1964, 1964]  // Its own 1,403.
+  5   => [4230, 4230, 4230, 4230, 4230, 4230, 4230, 1057, 1057]  // Half the label, and not 349.
+  100 => [4230, 4230, 4230, 4230, 4230, 4230, 4230, 4230, 4230]  // Twice it, and not 7,196.
 }

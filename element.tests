@@ -1,4 +1,6 @@
-import ./fixtures { day, family_heater, feed, first_warning, hour, reports, watch }
+import ./fixtures {
+  at, day, family_heater, feed, first_warning, hour, report_of, reports, steady, watch,
+}
 import ./inspection { Report }
 import ./simulator { Simulator }
 import ./tankwatch { Tank }
@@ -50,4 +52,22 @@ test "a heater on a timer isn't blamed for a night that the gateway missed" {
   var home = Simulator { heats_until: 6 * hour }
   days = reports(watch(home.run(5 * day).filter(reading => reading.time % day > 6 * hour)))
   expect symptoms(days) == [:unclear, :unclear, :unclear, :unclear]
+}
+
+fn symptom_with_no_power(top: Int, bottom: Int) -> Symptom {
+  report_of(steady(at(0, top, bottom), day)).element_evidence.symptom
+}
+
+// Either end is enough: a top over 10 K below the thermostat, or a bottom nearer to the inlet.
+test symptom_with_no_power {
+  50_000, 50_000 => :unclear
+  49_999, 49_999 => :no_heat
+  60_000, 35_000 => :unclear
+  60_000, 34_999 => :no_heat
+}
+
+test "it takes 20 hours of readings to judge the element" {
+  short = steady(at(0, 30_000, 30_000), 20 * hour - 300)
+  expect report_of(short + [at(20 * hour - 1, 30_000, 30_000)]).dead_element.finding == :unknown
+  expect report_of(short + [at(20 * hour, 30_000, 30_000)]).dead_element.finding == :suspect
 }

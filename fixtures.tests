@@ -49,3 +49,14 @@ pub fn reports(updates: [Update]) -> List<Report> { updates.filter_map(update =>
 pub fn first_warning(days: [Report], fault: fn(Report) -> Health) -> Int? {
   days.find_where(report => fault(report).warning != :no_warning)
 }
+
+// Readings that are five minutes apart, and differ from `first` only in their times.
+pub fn steady(first: Reading, seconds: Int) -> List<Reading> {
+  List.filled_by(seconds / 300 + 1, i => Reading { ..first, time: first.time + i * 300 })
+}
+
+// The report of a day that has just these readings.
+pub fn report_of(readings: [Reading]) -> Report {
+  [report] = reports(watch(readings + [at(2 * day)])).first_items(1) else panic("no day ended")
+  report
+}

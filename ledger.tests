@@ -1,4 +1,4 @@
-import ./fixtures { at, day, family_heater, feed, first_day, hour, watch }
+import ./fixtures { at, day, family_heater, feed, first_day, hour, steady, watch }
 import ./heater { Heater }
 import ./reading { Reading }
 import ./simulator { Simulator, whole }
@@ -120,4 +120,18 @@ test "each day gets the energy of its own seconds, whatever the readings" (jolts
     expect account.observed_seconds == day
     expect accounts[..i + 1].sum(earlier => earlier.reheating_wh) == joules / 3600
   }
+}
+
+// The tank is as warm as the room on average, so it has no standing loss. The draw ends at noon.
+test "a draw that's never reheated stops making missing heat into use after a day" {
+  accounts = accounts_of(
+    [at(12 * hour - 300, 35_000, 15_000)]
+      + steady(at(12 * hour, 30_000, 10_000), day - 300)
+      + [at(36 * hour, 29_500, 10_000)]
+      + steady(at(36 * hour + 300, 29_500, 9_600), 300)
+      + steady(at(36 * hour + 900, 30_000, 10_000), 12 * hour)
+  )
+
+  // In the day's last step, half the tank fell by 0.5 K. What came after that isn't use.
+  expect accounts.map(account => account.use_wh) == [1162, 58]
 }

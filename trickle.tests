@@ -1,4 +1,4 @@
-import ./fixtures { day, family_heater, feed, first_warning, hour, reports }
+import ./fixtures { at, day, family_heater, feed, first_warning, hour, report_of, reports, steady }
 import ./inspection { Report }
 import ./simulator { Simulator, Tap, family_taps, whole }
 import ./tankwatch { Tank }
@@ -55,4 +55,12 @@ test "a trickle in a tank that mixes doesn't pass for failing insulation, or tra
   expect first_warning(days, report => report.failing_insulation) is none
   expect days[6].insulation_evidence.quiet_hours >= 3
   expect days[6].account.loss_wh <= days[0].account.loss_wh * 11 / 10
+}
+
+// The heater never rests, and neither gap is long enough to pass for a rest.
+test "it takes 20 hours of readings to judge a trickle" {
+  short = steady(at(0, watts: 600), 10 * hour) + steady(at(12 * hour, watts: 600), 10 * hour - 300)
+  patchy = report_of(short + [at(22 * hour - 1, watts: 600), at(day)])
+  expect patchy.trickle.finding == :unknown and patchy.trickle_evidence.outflow_watts is none
+  expect report_of(short + [at(22 * hour, watts: 600), at(day)]).trickle.finding == :suspect
 }
