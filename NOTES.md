@@ -38,6 +38,8 @@
   use the median of the last seven such days, or the label until there's one.
 - Insulation is judged against the median of the first seven such days, kept within a factor of two
   of the label. Until then it's judged against twice the label.
+- Until four days have had their own rate, a trickle's outflow is what exceeds the label's standing
+  loss, or the learned one if that's more. One unusual day's rate would otherwise bring a warning.
 - A day with under 20 hours of readings says nothing about the element or a trickle. A day that says
   nothing about a fault neither adds to its suspect days nor clears them.
 - Low power only shows in half an hour's unbroken heating, with readings at most five minutes apart.

@@ -16,6 +16,9 @@ const min_above_room = 15_000
 const min_quiet_hours = 3
 const week = 7
 
+// With fewer rates than this, the median can be that of one unusual day.
+const min_trusted_days = 4
+
 // An hour, or a little more, in which the tank only stood.
 pub data QuietHour { from: Sample, to: Sample } where to.time - from.time >= hour_seconds
 
@@ -80,8 +83,23 @@ pub fn InsulationEvidence.finding(self) -> Finding {
   if rate > @limit { :suspect } else { :no_sign }
 }
 
-pub fn Cooling.todays_rate(self) -> Rate? {
+fn Cooling.todays_rate(self) -> Rate? {
   if @hours >= min_quiet_hours { Rate.of(@rate_sum / @hours) } else { none }
+}
+
+// The cooling that's put down to the walls, before the rest of a day's outflow counts as a trickle.
+pub fn Cooling.excused_rate(self, heater: ValidHeater) -> Rate {
+  // One unusual 24 hours can give two dates a rate, and those alone never lower it.
+  claim result >= heater.label_rate() or @recent.count(rate => rate <= result) >= 3
+
+  usual = if @recent.size >= min_trusted_days {
+    median(@recent)
+  } else {
+    max(@rate, heater.label_rate())
+  }
+
+  // The learned rate lags when insulation fails at once, and the difference isn't a trickle.
+  max(usual, @todays_rate() else 0)
 }
 
 // In a tank that mixes, a trickle cools the top too, so such a day's rate says nothing.
@@ -111,6 +129,7 @@ fn Cooling.learn(edit self, rate: Rate) {
 // Of two in the middle, this is the higher.
 fn median(rates: [Rate]) -> Rate {
   proved require not rates.is_empty()
+  claim rates.count(rate => rate < result) <= rates.size / 2 < rates.count(rate => rate <= result)
 
   rates.sorted()[rates.size / 2]
 }

@@ -85,9 +85,7 @@ pub fn Inspection.close_day(
   day = account.day
   element = @element_day.evidence(heater, account, last)
   @element_day = ElementDay.new()
-
-  // The learned rate lags when insulation fails at once, and the difference isn't a trickle.
-  trickle = @trickle_day.close(heater, account, max(cooling.rate, cooling.todays_rate() else 0))
+  trickle = @trickle_day.close(heater, account, cooling.excused_rate(heater))
   insulation = cooling.close_day(heater, had_trickle: trickle.finding() is :suspect)
   Report {
     account,

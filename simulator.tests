@@ -25,6 +25,8 @@ pub data Simulator {
   element_watts: F64 = 3000.0,
   // The layer that holds the element and its thermostat, counted from the bottom.
   element_layer: Int = 1,
+  // The thermostat turns it on below this, and off at 60.
+  turns_on_at: F64 = 55.0,
   // A timer lets it heat only before this time of day.
   heats_until: Int = day,
   watts_per_kelvin: F64 = 1.5,
@@ -106,7 +108,8 @@ fn Simulator.cool(edit self) {
 
 fn Simulator.heat(edit self) -> F64 {
   sensed = @layers[@element_layer + 1]
-  @is_heating = @seconds % day < @heats_until and sensed < if @is_heating { 60.0 } else { 55.0 }
+  @is_heating = @seconds % day < @heats_until
+    and sensed < if @is_heating { 60.0 } else { @turns_on_at }
   joules = if @is_heating { @element_watts * F64(step_seconds) } else { 0.0 }
   @layers[@element_layer] += joules / layer_capacity
   joules

@@ -1,4 +1,5 @@
-import ./fixtures { day, family_heater, feed, first_day, first_warning, reports, watch }
+import ./fixtures { day, family_heater, feed, first_day, first_warning, hour, reports, watch }
+import ./heater { Heater }
 import ./inspection { Fault }
 import ./simulator { Simulator, family_taps }
 import ./tankwatch { Tank }
@@ -100,6 +101,24 @@ test "any one unusual 24 hours brings no warning" (mishap: Mishap, is_in_first_w
   readings += home.run(9 * day)
 
   expect watch(readings).all(update => Fault.all.all(fault => not update.warns_of(fault)))
+}
+
+// A heater that tops itself up every hour has no quiet hours, until a power cut gives it some. If
+// it happens to cool slowly then, that's the only rate that it ever learns. The second cut runs
+// past midnight, and so gives two dates a rate.
+test "the rate of one unusual day doesn't turn the usual standing loss into a trickle" {
+  (from, hours) = each((0, 5), (19 * hour + 1800, 10))
+  var home = Simulator { taps: [], turns_on_at: 59.8, watts_per_kelvin: 2.5, element_layer: 0 }
+  var readings = home.run(3 * day + from)
+  (home.element_watts, home.watts_per_kelvin) = (0.0, 0.3)
+  readings += home.run(hours * hour)
+  (home.element_watts, home.watts_per_kelvin) = (3000.0, 2.5)
+  readings += home.run(7 * day)
+
+  var tank = Tank.new(Heater { ..family_heater, label_loss_watts: 112 })
+  days = reports(feed(edit tank, readings))
+  expect days.count(report => report.insulation_evidence.rate is not none) == hours / 5
+  expect days.all(report => report.trickle.finding == :no_sign)
 }
 
 test "a healthy heater isn't suspect" {
