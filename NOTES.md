@@ -31,7 +31,8 @@
 - A draw is a fall of 1 K in the sum of the two temperatures, beyond 7.2 K an hour. It ends after
   five minutes with no sign of it.
 - Missing heat is use if there was a draw between one reheat and the next, and otherwise
-  unexplained. A fast leak looks like draws, and so counts as use.
+  unexplained. A fast leak looks like draws, and so counts as use. A draw that isn't reheated stops
+  counting after 24 hours, and a draw never takes heat that went missing on an earlier date.
 - A quiet hour begins at least 30 minutes after any draw, heating or gap. It needs a warm bottom and
   a top 15 K above the room, and five more calm minutes after it.
 - A day has its own cooling rate if it has three quiet hours and isn't suspect of a trickle. Accounts

@@ -122,7 +122,9 @@ pub fn Ledger.follow(
   stored = heater.stored_millijoules(step.to)
 
   // What changed during a gap is unexplained, and belongs to the day when the readings resume.
+  // A cycle can still end in one, and then a later draw mustn't take what that cycle was missing.
   if step.is_gap() {
+    if cause is :unknown { @totals.possible_use = @totals.use }
     closed: Account? = if seconds >= until_midnight { @close(day) } else { none }
     @stored = stored
     return closed

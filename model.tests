@@ -1,0 +1,234 @@
+// Works out draws and accounts the slow way, from NOTES.md, and expects just the same of the
+// library. It shares no code with the library. It's told the cooling rate that was in force.
+
+import random
+
+import ./fixtures { at, day, family_heater, start }
+import ./heater { Heater }
+import ./ledger { Account }
+import ./reading { Reading, Span }
+import ./simulator { Simulator }
+import ./tankwatch { Tank }
+
+const millijoules_per_wh = 3_600_000
+
+// The sum of the temperatures, with 7.2 K an hour added back. A draw lowers this by 1 K.
+fn level(reading: Reading) -> Int { reading.top + reading.bottom + 2 * reading.time }
+
+// Returns the finished draws, and for each reading, the last sign of a draw that's running then.
+fn plain_draws(readings: [Reading]) -> (List<Span>, List<Int?>) {
+  var draws = List<Span>(), signs = List<Int?>(), running: Span? = none, peak = readings[0]
+  for i, now in readings {
+    is_gap = i > 0 and now.time - readings[i - 1].time > 900
+    if is_gap or level(now) >= level(peak) {
+      peak = now
+      if running is some(draw) and (is_gap or now.time >= draw.end + 300) {
+        draws.push(draw)
+        running = none
+      }
+    } else if level(peak) - level(now) >= 1000 {
+      running = Span { start: running?.start else peak.time, end: now.time }
+      peak = now
+    }
+
+    signs.push(running?.end)
+  }
+
+  (draws, signs)
+}
+
+// A step, or the part of one that's on one date. Heat is in millijoules.
+data Piece {
+  date: Int,
+  seconds: Int = 0,
+  joules: Int = 0,
+  loss: Int = 0,
+  missing: Int = 0,
+  closing: Int,
+  // The tank hasn't yet recovered from a draw.
+  is_drawn: Bool,
+  // The tank has just settled after a reheat.
+  ends_cycle: Bool,
+}
+
+fn stored(heater: Heater, reading: Reading) -> Int {
+  heater.liters * 4186 * (reading.top + reading.bottom - 2 * heater.inlet) / 2
+}
+
+fn date_of(heater: Heater, time: Int) -> Int { (time + heater.utc_offset_seconds) / day }
+
+fn plain_pieces(heater: Heater, readings: [Reading], rates: [Int]) -> List<Piece> {
+  (_, signs) = plain_draws(readings)
+  var pieces = List<Piece>(), settles_at = 0, drawn_at: Int? = none
+  for i in 1..readings.size {
+    (from, to) = (readings[i - 1], readings[i])
+    seconds = to.time - from.time
+    if seconds <= 900 and to.watts * 100 >= heater.element_watts * 2 { settles_at = to.time + 1800 }
+    if drawn_at is some(time) and (time + 1800 <= settles_at < to.time or to.time > time + day) {
+      drawn_at = none
+    }
+
+    drawn_at = signs[i] else drawn_at
+    is_drawn = drawn_at is not none
+    ends_cycle = not is_drawn and from.time <= settles_at < to.time
+    (first, last) = (stored(heater, from), stored(heater, to))
+    date = date_of(heater, to.time)
+    if seconds > 900 {
+      pieces.push(Piece { date, closing: last, is_drawn: false, ends_cycle })
+      continue
+    }
+
+    above_room = (from.top + from.bottom + to.top + to.bottom) / 4 - heater.room
+    loss_milliwatts = rates[i] * above_room / 1000
+    before = max(date * day - heater.utc_offset_seconds - from.time, 0)
+    midnight = first + (last - first) * before / seconds
+    parts = [(date - 1, before, first, midnight), (date, seconds - before, midnight, last)]
+    for (part_date, part, opening, closing) in parts[if before > 0 { 0 } else { 1 }..] {
+      (joules, loss) = (to.watts * part, loss_milliwatts * part)
+      missing = joules * 1000 - loss - (closing - opening)
+      pieces.push(Piece {
+        date: part_date,
+        seconds: part,
+        joules,
+        loss,
+        missing,
+        closing,
+        is_drawn,
+        ends_cycle,
+      })
+    }
+  }
+
+  pieces
+}
+
+// In each of a day's cycles, what's missing is use up to the end of the last draw's effects.
+fn plain_use(pieces: [Piece]) -> Int {
+  var use = 0
+  for cycle in pieces.split_where(piece => piece.ends_cycle) {
+    last = cycle.find_last_where(piece => piece.is_drawn) else continue
+    use += cycle[..last + 1].sum(piece => piece.missing)
+  }
+
+  use
+}
+
+fn rounded_wh(millijoules: Int) -> Int {
+  (millijoules + millijoules_per_wh / 2).floor_div(millijoules_per_wh)
+}
+
+// The last account is of the day so far.
+fn plain_accounts(heater: Heater, readings: [Reading], rates: [Int]) -> List<Account> {
+  first = Piece {
+    date: date_of(heater, readings[0].time),
+    closing: stored(heater, readings[0]),
+    is_drawn: false,
+    ends_cycle: false,
+  }
+
+  all_pieces = [first] + plain_pieces(heater, readings, rates)
+  var accounts = List<Account>(), joules = 0
+  for pieces in all_pieces.chunks_by(piece => piece.date) {
+    joules += pieces.sum(piece => piece.joules)
+    reheating_wh = joules / 3600 - accounts.sum(account => account.reheating_wh)
+    use_wh = max(rounded_wh(plain_use(pieces)), 0)
+    loss_wh = rounded_wh(pieces.sum(piece => piece.loss))
+    opening_wh = accounts.last()?.closing_wh else first.closing.floor_div(millijoules_per_wh)
+    closing_wh = pieces[pieces.size - 1].closing.floor_div(millijoules_per_wh)
+    accounts.push(Account {
+      day: pieces[0].date,
+      observed_seconds: pieces.sum(piece => piece.seconds),
+      reheating_wh,
+      use_wh,
+      loss_wh,
+      stored_change_wh: closing_wh - opening_wh,
+      unexplained_wh: reheating_wh + opening_wh - use_wh - loss_wh - closing_wh,
+      opening_wh,
+      closing_wh,
+    })
+  }
+
+  accounts
+}
+
+// Expects the library to agree with the model, and returns their accounts.
+fn compare(heater: Heater, readings: [Reading]) -> List<Account> {
+  var tank = Tank.new(heater), rates = List<Int>()
+  var draws = List<Span>(), accounts = List<Account>()
+  for reading in readings {
+    rates.push(tank.cooling_rate() else heater.label_loss_watts * 1000 / 45)
+    update = tank.push(reading)
+    if update.draw is some(draw) { draws.push(draw) }
+    if update.report is some(report) { accounts.push(report.account) }
+  }
+
+  accounts.push(tank.account_so_far() else panic("it has had readings"))
+  expect draws == plain_draws(readings).0
+  expected = plain_accounts(heater, readings, rates)
+  expect accounts.size == expected.size
+  for i, account in accounts { expect account == expected[i] }
+  accounts
+}
+
+test "three months of a household's accounts are exact" {
+  var home = Simulator { seconds_per_reading: each(60, 300), element_layer: each(0, 1) }
+  accounts = compare(Heater { ..family_heater, utc_offset_seconds: 17_777 }, home.run(90 * day))
+  expect accounts.size == 91 and accounts[..90].all(account => account.use_wh > 2000)
+}
+
+// Spells of standing, heating, draws, slower falls and silence, in any order. Their lengths and
+// slopes are often right on a rule's limit.
+fn erratic_readings(seed: Int, days: Int) -> List<Reading> {
+  var rng = random.new(seed), now = at(rng.below(day)), readings: List<Reading> = [now]
+  while now.time < start + days * day {
+    seconds = [1, 7, 60, 60, 299, 300, 300, 600, 900, 1 + rng.below(900)][rng.below(10)]
+
+    // The watts, the change at the top and the bottom in an hour, and the most readings.
+    (watts, top, bottom, count) = match rng.below(10) {
+      0..=2 => ([0, 59][rng.below(2)], -rng.below(400), -rng.below(400), 120)
+      3..=5 => ([60, 3000][rng.below(2)], 60_000 - now.top, 60_000 - now.bottom, 12)
+      6 => (rng.below(2) * 3000, -rng.below(9000), -rng.below(200_000), 4)
+      7 => (0, 0, -[7200, 10_800, 19_200][rng.below(3)], 12)
+      else => (3000, 0, -rng.below(2000), 0)
+    }
+
+    if count == 0 {
+      silence = [901, 1800, 901 + rng.below([3600, 3600, 2 * day][rng.below(3)])][rng.below(3)]
+      now = Reading { ..now, time: now.time + silence, watts, bottom: max(now.bottom + bottom, 0) }
+      readings.push(now)
+      continue
+    }
+
+    for _ in 0..=rng.below(count) {
+      now = Reading {
+        time: now.time + seconds,
+        watts,
+        top: (now.top + top * seconds / 3600).clamp(0, 99_000),
+        bottom: (now.bottom + bottom * seconds / 3600).clamp(0, 99_000),
+      }
+
+      readings.push(now)
+    }
+  }
+
+  readings
+}
+
+test "a year of erratic readings has exact accounts" {
+  accounts = compare(family_heater, erratic_readings(each(1..4), 365))
+  expect accounts.count(account => account.use_wh > 0) > 100
+}
+
+data Site {
+  liters: Int where 5 <= it <= 5000,
+  label_loss_watts: Int where 1 <= it <= 2000,
+  room: Int where -20_000 <= it <= 40_000,
+  inlet: Int where 0 <= it <= 35_000,
+  utc_offset_seconds: Int where -50_400 <= it <= 50_400,
+}
+
+test "any heater's accounts are exact" (site: Site, seed: u32) {
+  Site { liters, label_loss_watts, room, inlet, utc_offset_seconds } = site
+  heater = Heater { ..family_heater, liters, label_loss_watts, room, inlet, utc_offset_seconds }
+  _ = compare(heater, erratic_readings(seed, 14))
+}
