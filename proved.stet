@@ -1,21 +1,41 @@
-// The rules that are about a tank's whole history, proved for any readings at all.
+// The rules that are about a tank's whole history, proved for any calls that a gateway can make.
+// Each function plays a gateway that makes the calls and notes down what it sees. Its notes begin
+// again at `reset_clock`, since times from before that can't be compared with those after.
 
-import ./heater { Heater }
+import ./heater { ValidHeater }
 import ./inspection { Fault }
+import ./ledger { Account }
 import ./reading { Reading, Span }
-import ./tankwatch { Tank }
+import ./tankwatch { Tank, Update, days_for_warning }
 
-// Returns the draws and the quiet hours of a new tank's readings.
-pub fn draws_and_quiet_hours(heater: Heater, readings: [Reading]) -> (List<Span>, List<Span>) {
+// A restart is a `save`, and then a `restore` of those bytes.
+pub type Call = push(Reading) | restart | reset_clock
+
+type RestoreFailed {}
+
+// Makes a call. If that's a reading which the tank takes, it returns the reading and its update.
+fn perform(edit tank: Tank, call: Call) -> (Reading, Update)? {
+  match call {
+    :push(reading) => return (reading, tank.push(reading) catch _ { return none })
+    :restart => tank = Tank.restore(tank.save()) else fail RestoreFailed {}
+    :reset_clock => tank.reset_clock()
+  }
+
+  none
+}
+
+// Returns the draws and the quiet hours that were reported.
+pub fn draws_and_quiet_hours(heater: ValidHeater, calls: [Call]) -> (List<Span>, List<Span>) {
   // No period that trains the cooling rate overlaps a draw, even one that's reported later.
-  claim if succeeds { are_apart(result.0, result.1) }
+  claim succeeds and are_apart(result.0, result.1)
 
   var tank = Tank.new(heater), draws = List<Span>(), hours = List<Span>()
-  for reading in readings {
+  for call in calls {
     invariant every draw in draws { draw.end <= tank.reported_until() }
     invariant every hour in hours { hour.end <= tank.reported_until() }
 
-    update = tank.push(reading) catch _ { continue }
+    if call is :reset_clock { (draws, hours) = ([], []) }
+    (_, update) = perform(edit tank, call) else continue
     if update.draw is some(draw) { draws.push(draw) }
     if update.quiet is some(hour) { hours.push(hour) }
   }
@@ -29,23 +49,24 @@ spec fn are_apart(draws: [Span], hours: [Span]) -> Bool {
   }
 }
 
-// Says whether a new tank's readings bring a warning of a fault, and gives the dates that were
-// suspect of it.
+// Says whether there was a warning of a fault, and gives the dates that were suspect of it.
 pub fn warning_and_suspect_days(
-  heater: Heater,
-  readings: [Reading],
+  heater: ValidHeater,
+  calls: [Call],
   fault: Fault,
 ) -> (Bool, List<Int>) {
-  // A warning takes three different dates, which is more than any 24 hours can touch.
-  claim if succeeds and result.0 { result.1.size >= 3 }
-  claim if succeeds { is_rising(result.1) }
+  // A warning takes at least three different dates, which is more than any 24 hours can touch.
+  claim succeeds and is_rising(result.1)
+  claim if succeeds and result.0 { result.1.size >= days_for_warning(fault) >= 3 }
 
   var tank = Tank.new(heater), has_warned = false, days = List<Int>()
-  for reading in readings {
-    invariant tank.suspect_days(fault) <= days.size and if has_warned { days.size >= 3 }
+  for call in calls {
+    invariant tank.suspect_days(fault) <= days.size
+    invariant if has_warned { days.size >= days_for_warning(fault) }
     invariant every day in days { tank.day() is some(today) and day < today }
 
-    update = tank.push(reading) catch _ { continue }
+    if call is :reset_clock { (has_warned, days) = (false, []) }
+    (_, update) = perform(edit tank, call) else continue
     if update.warns_of(fault) { has_warned = true }
     if update.report is some(report) and update.suspects(fault) { days.push(report.account.day) }
   }
@@ -55,4 +76,51 @@ pub fn warning_and_suspect_days(
 
 spec fn is_rising(days: [Int]) -> Bool {
   every i in 1..days.size { days[i - 1] < days[i] }
+}
+
+// Returns the readings that were taken, and the accounts, of which the last is the day's so far.
+pub fn readings_and_accounts(heater: ValidHeater, calls: [Call]) -> (List<Reading>, List<Account>) {
+  claim succeeds and every account in result.1 { account.balances() }
+  claim if succeeds { follow_on(result.1) }
+
+  // The accounts hold all the metered energy, to the last whole watt-hour, and no more.
+  claim if succeeds {
+    0 <= metered_joules(result.0) - 3600 * result.1.sum(account => account.reheating_wh) < 3600
+  }
+
+  var tank = Tank.new(heater), taken = List<Reading>(), accounts = List<Account>()
+  for call in calls {
+    invariant tank.last() == taken.last()
+    invariant every account in accounts { account.balances() }
+    invariant follow_on(accounts)
+    invariant if accounts.last() is some(latest) {
+      tank.opening_wh() == latest.closing_wh and tank.day() is some(today) and latest.day < today
+    }
+
+    invariant metered_joules(taken)
+      == 3600 * accounts.sum(account => account.reheating_wh) + tank.open_joules()
+
+    if call is :reset_clock { (taken, accounts) = ([], []) }
+    (reading, update) = perform(edit tank, call) else continue
+    taken.push(reading)
+    if update.report is some(report) { accounts.push(report.account) }
+  }
+
+  if tank.account_so_far() is some(account) { accounts.push(account) }
+  (taken, accounts)
+}
+
+// No date has two accounts, and each opens with the stored heat that the one before closed with.
+spec fn follow_on(accounts: [Account]) -> Bool {
+  every i in 1..accounts.size {
+    accounts[i - 1].day < accounts[i].day and accounts[i - 1].closing_wh == accounts[i].opening_wh
+  }
+}
+
+spec fn metered_joules(readings: [Reading]) -> Int {
+  if readings.size < 2 { return 0 }
+  last = readings[readings.size - 1]
+  seconds = last.time - readings[readings.size - 2].time
+  metered_joules(readings[..readings.size - 1])
+    + if seconds <= 900 { last.watts * seconds } else { 0 }
 }

@@ -45,6 +45,10 @@ pub fn Update.suspects(self, fault: Fault) -> Bool {
   @report is some(report) and report.health(fault).finding is :suspect
 }
 
+pub fn Update.clears(self, fault: Fault) -> Bool {
+  @report is some(report) and report.health(fault).finding is :no_sign
+}
+
 pub fn Update.warns_of(self, fault: Fault) -> Bool {
   @report is some(report) and report.health(fault).warning is not :no_warning
 }
@@ -83,11 +87,18 @@ export fn Tank.push(edit self, reading: Reading) -> Update fails BadReading {
       and @opening_wh() == (result.report?.account.closing_wh else opening)
   }
 
-  // A warning takes three suspect days, and only a suspect report adds one.
+  // A suspect report adds one day, and only a report with no sign of the fault can take any away.
   claim every fault: Fault {
     if succeeds {
-      @suspect_days(fault) <= old @suspect_days(fault) + if result.suspects(fault) { 1 } else { 0 }
-        and if result.warns_of(fault) { @suspect_days(fault) >= 3 }
+      @suspect_days(fault) == old @suspect_days(fault) + if result.suspects(fault) { 1 } else { 0 }
+        or (@suspect_days(fault) == 0 and result.clears(fault))
+    }
+  }
+
+  // A report has a warning just when there have been enough suspect days.
+  claim every fault: Fault {
+    if succeeds and result.report is not none {
+      result.warns_of(fault) == (@suspect_days(fault) >= days_for_warning(fault))
     }
   }
 
@@ -133,6 +144,8 @@ export fn Tank.push(edit self, reading: Reading) -> Update fails BadReading {
   update
 }
 
+pub spec fn Tank.last(self) -> Reading? { @run?.last }
+
 pub spec fn Tank.day(self) -> Int? { @heater.day_of(try @run?.last.time) }
 
 pub spec fn Tank.open_joules(self) -> Int { @run?.ledger.open_joules() else 0 }
@@ -147,6 +160,10 @@ pub spec fn Tank.metered_joules(self, reading: Reading) -> Int {
 
 pub spec fn Tank.suspect_days(self, fault: Fault) -> Int {
   @run?.inspection.suspect_days(fault) else 0
+}
+
+pub spec fn days_for_warning(fault: Fault) -> Int {
+  if fault is :failing_insulation { 5 } else { 3 }
 }
 
 pub spec fn Tank.reported_until(self) -> Int { @run?.activity.reported_until() else 0 }
@@ -185,6 +202,8 @@ export fn Tank.cooling_rate(self) -> Int? {
 
 // Returns all that the tank knows, for the gateway to keep across a restart.
 export fn Tank.save(self) -> List<u8> {
+  claim Tank.restore(result) == self
+
   var saved = bytes.encode(self)
   saved.put_le32(crc.crc32(0, saved))
   saved
