@@ -47,6 +47,15 @@ pub spec fn Activity.reported_until(self) -> Int {
   @candidate?.from.time else @draws.decided_until()
 }
 
+// The readings that a quiet hour would begin and end with, as far as they've come.
+pub spec fn Activity.quiet_from(self) -> Sample? { @candidate?.from }
+
+pub spec fn Activity.quiet_to(self) -> Sample? { @candidate?.to }
+
+pub spec fn Activity.open_draw(self) -> Span? { @draws.open }
+
+pub spec fn Activity.fall_so_far(self) -> Int { @draws.fall_so_far() }
+
 pub fn Activity.follow(edit self, heater: ValidHeater, step: Step) -> Seen {
   proved require @is_at(step.from.time)
   claim @is_at(step.to.time) and @reported_until() >= old @reported_until()

@@ -2,7 +2,7 @@
 
 import bytes { Bytes }
 
-import ./reading { Span, Step, Time }
+import ./reading { Reading, Span, Step, Time }
 
 // These are about the sum of the two temperatures, in thousandths of a kelvin. A slower fall than
 // the first is ignored, and a faster one is a draw once it has added up to the second. Adding it
@@ -29,6 +29,14 @@ pub fn Draws.decided_until(self) -> Time { @open?.start else @fall_since }
 
 // Says that it hasn't seen a later time than `now`.
 pub spec fn Draws.is_at(self, now: Int) -> Bool { @fall_since <= now }
+
+pub spec fn Draws.fall_so_far(self) -> Int { @fall }
+
+// How far the sum of the temperatures has fallen beyond 7.2 K an hour, in thousandths of a kelvin.
+// This and the 1,000 that make it a draw are from NOTES.md, and don't use the constants above.
+pub spec fn excess_fall(from: Reading, to: Reading) -> Int {
+  (from.top + from.bottom) - (to.top + to.bottom) - 2 * (to.time - from.time)
+}
 
 // Follows one step, and returns a draw if that's now known to be over.
 pub fn Draws.follow(edit self, step: Step) -> Span? {

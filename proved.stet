@@ -2,6 +2,7 @@
 // Each function plays a gateway that makes the calls and notes down what it sees. Its notes begin
 // again at `reset_clock`, since times from before that can't be compared with those after.
 
+import ./draws { excess_fall }
 import ./heater { ValidHeater }
 import ./inspection { Fault }
 import ./ledger { Account }
@@ -46,6 +47,45 @@ pub fn draws_and_quiet_hours(heater: ValidHeater, calls: [Call]) -> (List<Span>,
 spec fn are_apart(draws: [Span], hours: [Span]) -> Bool {
   every draw in draws {
     every hour in hours { draw.end <= hour.start or hour.end <= draw.start }
+  }
+}
+
+// Returns the readings that were taken, and the quiet hours that were reported.
+pub fn readings_and_quiet_hours(heater: ValidHeater, calls: [Call]) -> (List<Reading>, List<Span>) {
+  // This goes by the readings, so it doesn't hold of a tank that overlooks draws.
+  claim succeeds and every hour in result.1 { only_stood(heater, result.0, hour.start, hour.end) }
+
+  var tank = Tank.new(heater), taken = List<Reading>(), hours = List<Span>()
+  for call in calls {
+    invariant tank.watched_heater() == heater and tank.last() == taken.last()
+    invariant every reading in taken { tank.last() is some(last) and reading.time <= last.time }
+    invariant every hour in hours { tank.last() is some(last) and hour.end <= last.time }
+    invariant every hour in hours { only_stood(heater, taken, hour.start, hour.end) }
+    invariant if tank.quiet_from() is some(from) and tank.last() is some(last) {
+      only_stood(heater, taken, from.time, last.time) and every reading in taken {
+        if reading.time >= from.time { excess_fall(reading, last) <= tank.fall_so_far() }
+      }
+    }
+
+    if call is :reset_clock { (taken, hours) = ([], []) }
+    (reading, update) = perform(edit tank, call) else continue
+    taken.push(reading)
+    if update.quiet is some(hour) { hours.push(hour) }
+  }
+
+  (taken, hours)
+}
+
+// Between two times there's no gap, no heating, and no two readings whose fall makes a draw.
+spec fn only_stood(heater: ValidHeater, readings: [Reading], start: Int, end: Int) -> Bool {
+  every j in 1..readings.size {
+    if start < readings[j].time <= end {
+      readings[j].time - readings[j - 1].time <= 15 * 60
+        and readings[j].watts * 100 < heater.element_watts * 2
+        and every i in 0..j {
+          if start <= readings[i].time { excess_fall(readings[i], readings[j]) < 1000 }
+        }
+    }
   }
 }
 

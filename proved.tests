@@ -18,6 +18,7 @@ test "the gateways note down what came after the last reset" {
   calls = six_days(Simulator { seconds_per_reading: 300 })
   (draws, hours) = draws_and_quiet_hours(family_heater.validated(), calls)
   expect draws.size == 12 and hours.size >= 4 * 8
+  expect readings_and_quiet_hours(family_heater.validated(), calls).1 == hours
   (taken, accounts) = readings_and_accounts(family_heater.validated(), calls)
   expect taken.size == 4 * 288 and accounts.size == 5
 }

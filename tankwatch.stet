@@ -9,6 +9,7 @@ import crc
 
 import ./activity { Activity }
 import ./cooling { Cooling }
+import ./draws { excess_fall }
 import ./heater { BadHeater, Heat, Heater, ValidHeater }
 import ./inspection { Fault, Inspection, Report }
 import ./ledger { Account, Ledger }
@@ -112,6 +113,43 @@ export fn Tank.push(edit self, reading: Reading) -> Update fails BadReading {
     result.draw is none and old @reported_until() <= quiet.start < quiet.end <= @reported_until()
   }
 
+  // A fall that's large enough is a draw, and a draw stays open until it's reported.
+  claim if succeeds and old @last() is some(last) and reading.time - last.time <= 900 {
+    if old @fall_so_far() + excess_fall(last, reading) >= 1000 {
+      @open_draw() is some(draw) and draw.start <= last.time and draw.end == reading.time
+    } else {
+      @fall_so_far() == max(old @fall_so_far() + excess_fall(last, reading), 0)
+    }
+  }
+
+  claim if succeeds and old @open_draw() is some(draw) {
+    result.draw == draw
+      or (@open_draw() is some(longer) and longer.start == draw.start and longer.end >= draw.end)
+  }
+
+  // It's reported at a gap, or once the fall has stopped and five minutes have passed.
+  claim if succeeds and old @open_draw() is some(draw) and old @last() is some(last) {
+    has_stopped = old @fall_so_far() + excess_fall(last, reading) <= 0
+    (result.draw is not none)
+      == (reading.time - last.time > 900 or (has_stopped and reading.time >= draw.end + 300))
+  }
+
+  // A quiet hour runs from one reading that was pushed to another, and only through calm steps.
+  claim if succeeds and result.quiet is some(quiet) {
+    old @quiet_from()?.time == quiet.start and old @quiet_to()?.time == quiet.end
+  }
+
+  claim if succeeds and @quiet_from() is some(from) and from != reading {
+    old @quiet_from() is some(earlier)
+      and (from == earlier or from == old @quiet_to())
+      and old @last() is some(last)
+      and reading.time - last.time <= 900
+      and reading.watts * 100 < @heater.element_watts * 2
+      and @open_draw() is none
+  }
+
+  claim if succeeds and @quiet_to() is some(to) { to == reading or to == old @quiet_to() }
+
   // Only the quiet hours that are reported train the cooling rate.
   claim Cooling.train.calls.size == if succeeds and result.quiet is not none { 1 } else { 0 }
   claim every Cooling.train(_, _, hour) returned _ { succeeds and result.quiet == hour.span() }
@@ -167,6 +205,16 @@ pub spec fn days_for_warning(fault: Fault) -> Int {
 }
 
 pub spec fn Tank.reported_until(self) -> Int { @run?.activity.reported_until() else 0 }
+
+pub spec fn Tank.open_draw(self) -> Span? { @run?.activity.open_draw() }
+
+pub spec fn Tank.fall_so_far(self) -> Int { @run?.activity.fall_so_far() else 0 }
+
+pub spec fn Tank.quiet_from(self) -> Sample? { @run?.activity.quiet_from() }
+
+pub spec fn Tank.quiet_to(self) -> Sample? { @run?.activity.quiet_to() }
+
+pub spec fn Tank.watched_heater(self) -> Heater { @heater }
 
 spec fn Tank.is_next(self, time: Int) -> Bool {
   if @run is some(run) { time > run.last.time } else { true }
