@@ -3,8 +3,8 @@
 
 import bytes { Bytes }
 
-import ./heater { Rate, ValidHeater, max_rate, water_capacity }
-import ./reading { Sample, Span, Time }
+import ./heater { Heater, Rate, ValidHeater, max_rate, water_capacity }
+import ./reading { Reading, Sample, Span, Time }
 import ./wear { Finding }
 
 pub const hour_seconds = 3600
@@ -47,6 +47,8 @@ pub fn Cooling.without_today(self) -> Cooling {
 
 pub fn Cooling.is_learned(self) -> Bool { not @recent.is_empty() }
 
+pub spec fn Cooling.recent_rates(self) -> [Int] { @recent }
+
 pub fn Cooling.train(edit self, heater: ValidHeater, hour: QuietHour) {
   proved require @trained_until <= hour.from.time and is_measurable(heater, hour)
 
@@ -59,10 +61,19 @@ pub fn is_measurable(heater: ValidHeater, hour: QuietHour) -> Bool {
   min(hour.from.top, hour.to.top) >= heater.room + min_above_room
 }
 
+// What the rate between two readings has to be: the heat that the top has lost, for each kelvin
+// that it was above the room and for each second.
+pub spec fn rate_between(heater: Heater, from: Reading, to: Reading) -> Int {
+  above_room = (from.top + to.top) / 2 - heater.room
+  if above_room <= 0 or to.time <= from.time { return 0 }
+  heater.liters * 4186 * (from.top - to.top) * 1000 / above_room / (to.time - from.time)
+}
+
 // Noise can make one hour's rate negative. It's kept, so that the next hour cancels it.
 fn rate_in(heater: ValidHeater, hour: QuietHour) -> Int {
   proved require is_measurable(heater, hour)
   claim -max_rate <= result <= max_rate
+  claim result == rate_between(heater, hour.from, hour.to)
 
   lost_millijoules = heater.liters * water_capacity * (hour.from.top - hour.to.top)
   above_room = (hour.from.top + hour.to.top) / 2 - heater.room
@@ -81,6 +92,11 @@ pub data InsulationEvidence {
 pub fn InsulationEvidence.finding(self) -> Finding {
   rate = @rate else return :unknown
   if rate > @limit { :suspect } else { :no_sign }
+}
+
+// What a day's own rate has to be, given its quiet hours and the sum of their rates.
+pub spec fn own_rate(hours: Int, sum: Int, had_trickle: Bool) -> Int? {
+  if hours >= 3 and sum / hours >= 0 and not had_trickle { sum / hours } else { none }
 }
 
 fn Cooling.todays_rate(self) -> Rate? {
@@ -126,10 +142,14 @@ fn Cooling.learn(edit self, rate: Rate) {
   if @baseline is none and @recent.size == week { @baseline = @rate }
 }
 
-// Of two in the middle, this is the higher.
+// Of two in the middle, the median is the higher.
+pub spec fn is_median(middle: Int, rates: [Int]) -> Bool {
+  rates.count(rate => rate < middle) <= rates.size / 2 < rates.count(rate => rate <= middle)
+}
+
 fn median(rates: [Rate]) -> Rate {
   proved require not rates.is_empty()
-  claim rates.count(rate => rate < result) <= rates.size / 2 < rates.count(rate => rate <= result)
+  claim is_median(result, rates)
 
   rates.sorted()[rates.size / 2]
 }

@@ -2,6 +2,7 @@
 // Each function plays a gateway that makes the calls and notes down what it sees. Its notes begin
 // again at `reset_clock`, since times from before that can't be compared with those after.
 
+import ./cooling { is_median, own_rate, rate_between }
 import ./draws { excess_fall }
 import ./heater { ValidHeater }
 import ./inspection { Fault }
@@ -12,7 +13,9 @@ import ./tankwatch { Tank, Update, days_for_warning }
 // A restart is a `save`, and then a `restore` of those bytes.
 pub type Call = push(Reading) | restart | reset_clock
 
+// These are proved never to happen.
 type RestoreFailed {}
+type NeverPushed {}
 
 // Makes a call. If that's a reading which the tank takes, it returns the reading and its update.
 fn perform(edit tank: Tank, call: Call) -> (Reading, Update)? {
@@ -87,6 +90,57 @@ spec fn only_stood(heater: ValidHeater, readings: [Reading], start: Int, end: In
         }
     }
   }
+}
+
+// Works the cooling rate out from outside the tank. All that it goes by is the readings that were
+// pushed at the ends of the quiet hours, and which days were suspect of a trickle.
+pub fn rate_is_from_quiet_hours(heater: ValidHeater, calls: [Call]) -> ProofOnly<Bool> {
+  claim succeeds and result
+
+  var tank = Tank.new(heater), pushed = Map<Int, Reading>()
+  spec var hour_rates: [Int] = []
+  spec var day_rates: [Int] = []
+  for call in calls {
+    invariant tank.watched_heater() == heater
+    invariant if tank.quiet_from() is some(from) { pushed.get(from.time) == from }
+    invariant if tank.quiet_to() is some(to) { pushed.get(to.time) == to }
+    invariant tank.learned().hours == hour_rates.size
+      and tank.learned().rate_sum == hour_rates.sum()
+    invariant tank.recent_rates() == day_rates.last_items(7)
+    invariant if day_rates.is_empty() {
+      tank.learned().rate == heater.label_loss_watts * 1000 / 45
+    } else {
+      is_median(tank.learned().rate, tank.recent_rates())
+    }
+
+    // A reset drops the current day, and keeps those that have ended.
+    if call is :reset_clock {
+      spec hour_rates = []
+    }
+
+    (reading, update) = perform(edit tank, call) else continue
+    pushed[reading.time] = reading
+    if update.quiet is some(hour) {
+      from = pushed.get(hour.start) else fail NeverPushed {}
+      to = pushed.get(hour.end) else fail NeverPushed {}
+      spec hour_rates = hour_rates + [rate_between(heater, from, to)]
+    }
+
+    if update.report is not none {
+      spec own = own_rate(hour_rates.size, hour_rates.sum(), update.suspects(:trickle))
+      spec day_rates = if own is some(rate) { day_rates + [rate] } else { day_rates }
+      spec hour_rates = []
+    }
+  }
+
+  learned = tank.cooling_rate()
+  proof_only(
+    if learned is some(rate) {
+      is_median(rate, day_rates.last_items(7))
+    } else {
+      day_rates.is_empty()
+    }
+  )
 }
 
 // Says whether there was a warning of a fault, and gives the dates that were suspect of it.

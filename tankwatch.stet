@@ -8,7 +8,7 @@ import bytes { Bytes }
 import crc
 
 import ./activity { Activity }
-import ./cooling { Cooling }
+import ./cooling { Cooling, is_median, own_rate, rate_between }
 import ./draws { excess_fall }
 import ./heater { BadHeater, Heat, Heater, ValidHeater }
 import ./inspection { Fault, Inspection, Report }
@@ -154,6 +154,26 @@ export fn Tank.push(edit self, reading: Reading) -> Update fails BadReading {
   claim Cooling.train.calls.size == if succeeds and result.quiet is not none { 1 } else { 0 }
   claim every Cooling.train(_, _, hour) returned _ { succeeds and result.quiet == hour.span() }
 
+  // Today's rates are those of its quiet hours, and only a day's own rate changes what's learned.
+  claim if succeeds {
+    hours = old @cooling.hours + if result.quiet is none { 0 } else { 1 }
+    sum = old @cooling.rate_sum + if result.quiet is none { 0 } else { old @quiet_rate() }
+    match result.report {
+      none => @cooling.hours == hours and @cooling.rate_sum == sum
+      some(report) => @cooling.hours == 0
+        and report.insulation_evidence.quiet_hours == hours
+        and report.insulation_evidence.rate == own_rate(hours, sum, result.suspects(:trickle))
+    }
+  }
+
+  claim if succeeds {
+    match result.report?.insulation_evidence.rate {
+      none => @recent_rates() == old @recent_rates() and @cooling.rate == old @cooling.rate
+      some(rate) => @recent_rates() == (old @recent_rates()).last_items(6) + [rate]
+        and is_median(@cooling.rate, @recent_rates())
+    }
+  }
+
   sample = reading.validated()
   edit run = @run else {
     @run = Run {
@@ -214,6 +234,15 @@ pub spec fn Tank.quiet_from(self) -> Sample? { @run?.activity.quiet_from() }
 
 pub spec fn Tank.quiet_to(self) -> Sample? { @run?.activity.quiet_to() }
 
+spec fn Tank.quiet_rate(self) -> Int {
+  from = @quiet_from() else return 0
+  rate_between(@heater, from, @quiet_to() else from)
+}
+
+pub spec fn Tank.recent_rates(self) -> [Int] { @cooling.recent_rates() }
+
+pub spec fn Tank.learned(self) -> Cooling { @cooling }
+
 pub spec fn Tank.watched_heater(self) -> Heater { @heater }
 
 spec fn Tank.is_next(self, time: Int) -> Bool {
@@ -226,7 +255,8 @@ spec fn Tank.is_next(self, time: Int) -> Bool {
 export fn Tank.reset_clock(edit self) {
   claim every time: Int { @is_next(time) }
   claim every fault: Fault { @suspect_days(fault) == 0 }
-  claim @cooling.rate == old @cooling.rate
+  claim @cooling.rate == old @cooling.rate and @recent_rates() == old @recent_rates()
+  claim @cooling.hours == 0
 
   self = Tank { heater: @heater, cooling: @cooling.without_today() }
 }
