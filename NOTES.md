@@ -35,12 +35,15 @@
   counting after 24 hours, and a draw never takes heat that went missing on an earlier date.
 - A quiet hour begins at least 30 minutes after any draw, heating or gap. It needs a warm bottom and
   a top 15 K above the room, and five more calm minutes after it.
-- A day has its own cooling rate if it has three quiet hours and isn't suspect of a trickle. Accounts
-  use the median of the last seven such days, or the label until there's one.
+- A day has its own cooling rate if it has three quiet hours and isn't suspect of a trickle, unless
+  it warmed in them on average. Accounts use the median of the last seven such days, or the label
+  until there's one.
 - Insulation is judged against the median of the first seven such days, kept within a factor of two
   of the label. Until then it's judged against twice the label.
 - Until four days have had their own rate, a trickle's outflow is what exceeds the label's standing
   loss, or the learned one if that's more. One unusual day's rate would otherwise bring a warning.
+- A gap counts as time in which the heater rested. So one of four hours that spans midnight gives
+  two days with no sign of a trickle, and its warning has to be raised again.
 - A day with under 20 hours of readings says nothing about the element or a trickle. A day that says
   nothing about a fault neither adds to its suspect days nor clears them.
 - Low power only shows in half an hour's unbroken heating, with readings at most five minutes apart.

@@ -1,4 +1,4 @@
-import ./fixtures { at, day, family_heater, feed, hour, report_of, reports, start, watch }
+import ./fixtures { at, day, family_heater, feed, hour, report_of, reports, start, steady, watch }
 import ./heater { Heater }
 import ./reading { Reading }
 import ./simulator { Simulator, Tap, family_taps, whole }
@@ -140,4 +140,52 @@ test limits {
   20  => [4230, 4230, 4230, 4230, 4230, 4230, 4230, 1964, 1964]  // Its own 1,403.
   5   => [4230, 4230, 4230, 4230, 4230, 4230, 4230, 1057, 1057]  // Half the label, and not 349.
   100 => [4230, 4230, 4230, 4230, 4230, 4230, 4230, 4230, 4230]  // Twice it, and not 7,196.
+}
+
+fn has_quiet_hour(readings: [Reading]) -> Bool {
+  watch(readings).any(update => update.quiet is not none)
+}
+
+test "an hour is only quiet after five more calm minutes" {
+  standing = steady(at(0, bottom: 35_000), 90 * 60)
+  expect has_quiet_hour(standing + [at(95 * 60, bottom: 35_000)])
+  expect not has_quiet_hour(standing + [at(95 * 60 - 1, bottom: 35_000)])
+  expect not has_quiet_hour(standing + [at(95 * 60, bottom: 34_999)])
+}
+
+// Says whether an hour is quiet, if the top has these temperatures at its ends.
+fn is_quiet_between(first: Int, last: Int) -> Bool {
+  has_quiet_hour(steady(at(0, first, 34_000), 55 * 60) + steady(at(hour, last, 34_000), 35 * 60))
+}
+
+test is_quiet_between {
+  50_000, 50_500 => true
+  50_000, 50_501 => false  // Something has warmed it.
+  35_000, 35_000 => true
+  35_000, 34_999 => false  // It's too near the room.
+  34_999, 35_000 => false
+}
+
+test "the rate goes by the top alone" {
+  readings = quiet_date(0, 3, 20).map(reading => Reading { ..reading, bottom: 45_000 })
+  expect report_of(readings).insulation_evidence.rate == 1403
+}
+
+test "a rate that's right on the limit isn't suspect" {
+  expect InsulationEvidence { quiet_hours: 3, rate: 1964, limit: 1964 }.finding() == :no_sign
+  expect InsulationEvidence { quiet_hours: 3, rate: 1965, limit: 1964 }.finding() == :suspect
+}
+
+fn excused_after(rates: [Rate]) -> Int {
+  heater = family_heater.validated()
+  var cooling = Cooling.new(heater)
+  for rate in rates { cooling.learn(rate) }
+  cooling.excused_rate(heater)
+}
+
+test excused_after {
+  []                   => 1511
+  [2000]               => 2000
+  [100, 200, 900]      => 1511
+  [100, 200, 900, 950] => 900
 }

@@ -71,3 +71,48 @@ test "it takes 20 hours of readings to judge the element" {
   expect report_of(short + [at(20 * hour - 1, 30_000, 30_000)]).dead_element.finding == :unknown
   expect report_of(short + [at(20 * hour, 30_000, 30_000)]).dead_element.finding == :suspect
 }
+
+// A day that begins with one run of heating, and has no other.
+fn symptom_after_run(watts: Int, step_seconds: Int, seconds: Int) -> Symptom {
+  run = List.filled_by(seconds.ceil_div(step_seconds) + 1, i => {
+    at(min(i * step_seconds, seconds), watts: watts)
+  })
+
+  report_of(run + steady(at(seconds + 300), 23 * hour)).element_evidence.symptom
+}
+
+// Low power takes half an hour's heating, with readings at most five minutes apart.
+test symptom_after_run {
+  2000, 300, 1800 => :working
+  1999, 300, 1800 => :low_power
+  1999, 300, 1799 => :unclear
+  1999, 301, 1806 => :unclear
+}
+
+fn symptom_with_power(top: Int, bottom: Int) -> Symptom {
+  report_of(steady(at(0, top, bottom, 3000), day)).element_evidence.symptom
+}
+
+test symptom_with_power {
+  50_000, 35_000 => :working
+  50_000, 34_999 => :cold_bottom
+  49_999, 34_999 => :unclear
+}
+
+test "the evidence has the day's own peaks, and nothing from a gap" {
+  readings = [
+    at(0, 70_000, 69_000, 9000),
+    at(300, 61_000, 59_000, 2900),
+    at(hour, 70_000, 69_000, 9000),
+    at(hour + 300, 58_000, 41_000),
+  ]
+
+  expect report_of(readings).element_evidence == ElementEvidence {
+    symptom: :unclear,
+    peak_watts: 2900,
+    warmest_top: 61_000,
+    warmest_bottom: 59_000,
+    closing_top: 58_000,
+    closing_bottom: 41_000,
+  }
+}

@@ -1,4 +1,6 @@
-import ./fixtures { at, day, family_heater, feed, first_warning, hour, report_of, reports, steady }
+import ./fixtures {
+  at, day, family_heater, feed, first_warning, hour, report_of, reports, steady, watch,
+}
 import ./inspection { Report }
 import ./simulator { Simulator, Tap, family_taps, whole }
 import ./tankwatch { Tank }
@@ -63,4 +65,51 @@ test "it takes 20 hours of readings to judge a trickle" {
   patchy = report_of(short + [at(22 * hour - 1, watts: 600), at(day)])
   expect patchy.trickle.finding == :unknown and patchy.trickle_evidence.outflow_watts is none
   expect report_of(short + [at(22 * hour, watts: 600), at(day)]).trickle.finding == :suspect
+}
+
+// The heater rests from midnight, and then draws the same power until the day ends.
+fn finding_after_rest(seconds: Int, watts: Int) -> Finding {
+  readings = steady(at(0), seconds - 1)
+    + [at(seconds)]
+    + steady(at(seconds + 300, watts: watts), day - seconds)
+  report_of(readings).trickle.finding
+}
+
+// The label allows for 60 W.
+test finding_after_rest {
+  1, 131      => :suspect
+  1, 130      => :no_sign
+  14_399, 600 => :suspect
+  14_400, 600 => :no_sign
+}
+
+// Of the day's 14,400 Wh, 2,326 have warmed the tank by 10 K. The rest is 503 W.
+test "heat that stays in the tank isn't outflow" {
+  readings = [at(0, 50_000, 50_000)] + steady(at(300, watts: 600), day - 300)
+  expect report_of(readings).trickle_evidence
+    == TrickleEvidence { longest_rest_seconds: 0, outflow_watts: 503 - 60 }
+}
+
+// One reheat ends after five minutes, and the next some seconds later. That one takes 3,600 kJ, of
+// which 837 warm the tank. After a short rest, it heats at 3,000 W until midnight.
+fn outflow_with_cycle(seconds: Int) -> Int? {
+  end = 300 + seconds
+  readings = [at(0), at(300, watts: 3000)]
+    + steady(at(600), seconds - 900)
+    + [at(end - 300), at(end, 61_000, 61_000, 12_000), at(end + 300, 60_900, 60_900)]
+    + steady(at(end + 600, watts: 3000), day - end)
+  report_of(readings).trickle_evidence.outflow_watts
+}
+
+test outflow_with_cycle {
+  7200 => 323   // It's (3,600 - 837) kJ in two hours, less 60 W.
+  7199 => 2721  // That's too short to stand alone, so the day's 66,750 Wh do.
+}
+
+test "an outage passes for a rest, on both of its dates" {
+  readings = steady(at(0, watts: 600), 22 * hour)
+    + [at(26 * hour), at(26 * hour + 300)]
+    + steady(at(26 * hour + 600, watts: 600), 22 * hour - 900)
+  days = reports(watch(readings + [at(2 * day)]))
+  expect days.map(report => report.trickle.finding) == [:no_sign, :no_sign]
 }
