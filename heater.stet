@@ -63,6 +63,8 @@ pub fn Heater.validated(self) -> ValidHeater fails BadHeater {
 pub type Day = Int where -1 <= it <= 3_000_000
 
 pub fn ValidHeater.day_of(self, time: Time) -> Day {
+  claim result * 86_400 <= time + @utc_offset_seconds < (result + 1) * 86_400
+
   (time + @utc_offset_seconds).floor_div(day_seconds)
 }
 

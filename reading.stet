@@ -27,6 +27,13 @@ pub type BadReading = bad_time | bad_power | bad_top | bad_bottom | out_of_order
 pub type Sample = Reading where it.is_plausible()
 
 pub fn Reading.is_plausible(self) -> Bool {
+  // These are the ranges that callers are promised.
+  claim result
+    == (0 <= @time <= 253_402_300_799
+      and 0 <= @watts <= 100_000
+      and -20_000 <= @top <= 110_000
+      and -20_000 <= @bottom <= 110_000)
+
   0 <= @time <= max_time
     and 0 <= @watts <= max_watts
     and min_temperature <= @top <= max_temperature

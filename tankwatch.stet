@@ -56,6 +56,15 @@ pub fn Update.warns_of(self, fault: Fault) -> Bool {
 
 // Begins to watch a heater.
 export fn Tank.new(heater: Heater) -> Tank fails BadHeater {
+  claim succeeds
+    == (5 <= heater.liters <= 5000
+      and 100 <= heater.element_watts <= 100_000
+      and 1 <= heater.label_loss_watts <= 2000
+      and 40_000 <= heater.thermostat <= 95_000
+      and -20_000 <= heater.room <= 40_000
+      and 0 <= heater.inlet <= 35_000
+      and -14 * 3600 <= heater.utc_offset_seconds <= 14 * 3600)
+
   valid = heater.validated()
   Tank { heater: valid, cooling: Cooling.new(valid) }
 }
