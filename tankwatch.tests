@@ -1,3 +1,5 @@
+import codec
+
 import ./fixtures { at, day, family_heater, feed, first_day, reports, start }
 import ./simulator { Simulator }
 
@@ -78,4 +80,25 @@ test "saved bytes that are cut short or changed are refused" {
     changed[i] ^= 1
     expect Tank.restore(saved[..i]) is none and Tank.restore(changed) is none
   }
+}
+
+// The first release saved this, in the middle of a shower on the tank's ninth day.
+const first_release_save: List<Text> = [
+  "83cb11e85e0764878705c056f35dae785ec7a4dd8ae219204e1844001960ea19102718c819b80b860b04cb05e432",
+  "ba7507a691dfe907d2051f062106fa058605cf0535050519d20519e30519001e1bc0ce416b84c570f8bbebe4f0f2",
+  "857107aa3b326d489a27fd839717845b3aff82241ff4611b1cdc416b1bf0da416b1b1cdc416b001b1cdc416b1b1c",
+  "dc416be01b1cdc416b848d252c7bc385d8c6197c921984e419b80b1b1cdc416b85f41dd58760ad2dbde3ca81f423",
+  "e0862c01d355fe6e81b314d2bcd81bf0da416b19b80b0119c4ea0019c4ea81f423e081f423e084aa3b369dffc9b4",
+  "fc1b1cdc416b83b815f4345cab848d252c7bc385d8c61998e919fce919b80b1b6881416b1aa0bb0d19b45a186b19",
+  "885984232fb393dc97b99d1ce010d03a091c00033d6807855e07f43465932e9c5cab1c840f5b41021a50d3271c84",
+  "0f5b41021b0c0ccd56199c6300ebc11f1b",
+]
+
+// The proof is about one build's `save` and `restore`, which could both change together.
+test "a tank that the first release saved can still be restored" {
+  saved = codec.from_hex(first_release_save.join("")) else panic("it's hex")
+  tank = Tank.restore(saved) else panic("it was saved intact")
+  today = tank.account_so_far() else panic("it has had readings")
+  expect (today.day, today.use_wh) == (first_day + 8, 2691)
+  expect tank.cooling_rate() == 1490
 }
