@@ -147,3 +147,31 @@ test "a cycle ends after a reheat, even if that's during a gap" {
   // Half the tank fell by 10 K, which is 1,163 Wh, and 5 of those were standing loss.
   expect tank.account_so_far()?.use_wh == 1158
 }
+
+// The model in model.tests shares the library's rules, and this shares only physics. The tank is
+// always mixed and its sensors are perfect, so there's nothing for the accounts to miss.
+test "each day's use and loss are true to 3 Wh for a year, in an ideal tank" {
+  var readings: List<Reading> = [at(0)], celsius = 60.0, is_heating = false
+  var used = List.filled(365, 0.0), lost = List.filled(365, 0.0)
+  for minute in 0..365 * 1440 {
+    date = minute / 1440
+    is_drawing = minute % 1440 - 420 is 0..=7 or 0 <= minute % 1440 - 1080 < date % 11
+    is_heating = celsius < if is_heating { 60.0 } else { 55.0 }
+    watts = if is_heating { 3000 } else { 0 }
+    use = if is_drawing { 9.0 * 4186.0 * (celsius - 10.0) } else { 0.0 }
+    loss = 68.0 / 45.0 * (celsius - 20.0) * 60.0
+    celsius += (F64(watts * 60) - use - loss) / (200.0 * 4186.0)
+    used[date] += use / 3600.0
+    lost[date] += loss / 3600.0
+    water = whole(celsius * 1000.0)
+    readings.push(at((minute + 1) * 60, water, water, watts))
+  }
+
+  accounts = accounts_of(readings)
+  expect accounts.size == 365
+  for date, account in accounts {
+    expect (account.use_wh - whole(used[date])).abs() <= 3
+    expect (account.loss_wh - whole(lost[date])).abs() <= 3
+    expect account.unexplained_wh.abs() <= 3
+  }
+}
