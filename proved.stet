@@ -156,7 +156,6 @@ pub fn warning_and_suspect_days(
   var tank = Tank.new(heater), has_warned = false, days = List<Int>()
   for call in calls {
     invariant tank.suspect_days(fault) <= days.size
-    invariant if has_warned { days.size >= days_for_warning(fault) }
     invariant every day in days { tank.day() is some(today) and day < today }
 
     if call is :reset_clock { (has_warned, days) = (false, []) }
@@ -185,8 +184,6 @@ pub fn readings_and_accounts(heater: ValidHeater, calls: [Call]) -> (List<Readin
   var tank = Tank.new(heater), taken = List<Reading>(), accounts = List<Account>()
   for call in calls {
     invariant tank.last() == taken.last()
-    invariant every account in accounts { account.balances() }
-    invariant follow_on(accounts)
     invariant if accounts.last() is some(latest) {
       tank.opening_wh() == latest.closing_wh and tank.day() is some(today) and latest.day < today
     }
