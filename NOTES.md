@@ -42,9 +42,11 @@
   of the label. Until then it's judged against twice the label.
 - Until four days have had their own rate, a trickle's outflow is what exceeds the label's standing
   loss, or the learned one if that's more. One unusual day's rate would otherwise bring a warning.
-- A gap counts as time in which the heater rested. So one of four hours that spans midnight gives
-  two days with no sign of a trickle, and its warning has to be raised again.
+- A gap counts as time in which the heater rested. So one of four hours that spans midnight can give
+  two days with no sign of a trickle, and its warning then has to be raised again.
 - A day with under 20 hours of readings says nothing about the element or a trickle. A day that says
   nothing about a fault neither adds to its suspect days nor clears them.
 - Low power only shows in half an hour's unbroken heating, with readings at most five minutes apart.
 - `reset_clock` drops the current day, the suspect days and any warnings, and keeps the rates.
+- A restored tank carries on from when it was saved. Save after each report, or a restart can bring
+  a second report of that date.

@@ -82,21 +82,42 @@ Two days with no sign of a fault end its warning, and start the count again.
   for hours. In a tank that mixes thoroughly, one of up to 4 can pass for failing insulation.
 
 ## What's proved
-For any readings:
-- Every account balances to the watt-hour, and its use is never negative. The remainder is worked
-  out as the difference, so how small it is, and how the rest is split, are only tested.
-- Each metered joule outside a gap is in exactly one account, or carried to the next. Each account
-  opens with the stored heat that the last one closed with. `reset_clock` begins both afresh.
-- The cooling rate's training is given only the quiet hours that `push` reports, and none of those
-  overlaps a draw that it reports, earlier or later. Finding draws is only tested.
-- A warning takes reports on at least three different dates that were suspect of that fault. Which
-  days are suspect is only tested, including that one bad day's aftermath doesn't add to them.
-- A reading is refused just when it's out of range or out of order, and then changes nothing.
+These hold for any heater that `new` accepts, after any sequence of `push`, `reset_clock`, and
+`save` followed by `restore`. The claims are on `Tank.push` and in proved.stet.
+- **Accounts.** Every account balances to the watt-hour, and its use is never negative. Together
+  they hold all the metered energy outside gaps, to the last whole watt-hour. No date has two, and
+  each opens with the stored heat that the last one closed with. The remainder is worked out as the
+  difference, so its size, and the figures for use, loss and stored heat, are only tested.
+- **Draws.** A fall that adds up to a draw, as NOTES.md defines one, always opens one, unless it's
+  across a gap. It's reported at a gap, or once the fall has stopped and its last sign is five
+  minutes old. That nothing else opens one, and that taps make such falls, are only tested.
+- **Quiet hours.** None overlaps a reported draw, earlier or later. Nor does one hold a gap, any
+  heating, or any two readings whose fall makes a draw. That quiet hours are found at all, and the
+  waits before and after them, are only tested.
+- **The cooling rate** is exactly the median of the last seven days that had their own rate. A day's
+  own rate is the mean of its quiet hours, and each of those comes from the two readings that were
+  pushed at its ends. How near that is to the truth, and the limit for insulation, are only tested.
+- **Warnings.** One takes reports on three different dates that were suspect of that fault, or five
+  for insulation, and comes as soon as the count gets there. Which days are suspect is only tested,
+  and so is that one bad day's aftermath doesn't add to them.
+- **Saving.** `restore` gives back just the tank that was saved. Refusing damaged bytes, and reading
+  those of an earlier release, are only tested.
+- **Refusals.** A heater is refused just when it's out of range, and a reading just when it's out of
+  range or out of order. A refused reading changes nothing.
 - No call overflows or panics. Running out of memory still aborts the process.
 
+The rules that compare times or dates begin afresh at `reset_clock`, which drops the current day's
+energy and any open draw. They also cover only the calls that a tank remembers. One that's restored
+from an old save knows nothing of what it reported since, and may report a date again.
+
 ## What's only tested
-Draws, the learned rate, the heat remaining, local dates, the evidence, saving and the C callers.
-The tests use a simulated tank of 20 layers with noisy, lagging sensors. There, use is within 1% of
-the truth over ten days, or 7% if cold water can lie below the element, and the rate is within 10%.
-**No threshold has been tried on a real heater.** test/hosts.sh runs the C tests, which include a
-year of readings a second apart.
+- Draws and every figure of every account match a plain model exactly, over a year of erratic
+  readings and for heaters of any size (model.tests). The model takes the library's cooling rate.
+- In an ideal, mixed tank, each day's use and loss are within 3 Wh of the truth for a year.
+- In a simulated tank of 20 layers with noisy, lagging sensors, use is within 1% of the truth over
+  ten days, or 7% if cold water can lie below the element, and the rate is within 10%.
+- Each fault's evidence is tested on that tank, and on readings either side of each limit.
+- The heat remaining, the end of a warning and the C callers have example tests. test/hosts.sh runs
+  the C tests, which include a year of readings a second apart.
+
+**No threshold has been tried on a real heater.**
