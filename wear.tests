@@ -1,7 +1,7 @@
 import ./fixtures { day, family_heater, feed, first_day, first_warning, hour, reports, watch }
 import ./heater { Heater }
 import ./inspection { Fault }
-import ./simulator { Simulator, family_taps }
+import ./simulator { Simulator, family_taps, whole }
 import ./tankwatch { Tank }
 
 // A day is written as S for suspect, n for no sign or ? for unknown. What comes back has R where a
@@ -74,6 +74,7 @@ test "one unusually good day in the first week doesn't make the others look bad"
 
 // What can go wrong for a day.
 data Mishap {
+  // In halves of the element's rating.
   power: Int where 0 <= it <= 2,
   extra_loss: Int where 0 <= it <= 20,
   leak: Int where 0 <= it <= 100,
@@ -81,17 +82,16 @@ data Mishap {
   has_raised_element: Bool,
 }
 
-// The proof counts suspect dates. This checks that a mishap's aftermath doesn't add to them.
-test "any one unusual 24 hours brings no warning" (mishap: Mishap, is_in_first_week: Bool) {
-  usual = Simulator {
+// The warnings that a healthy home gets, if it has a mishap after some days.
+fn warnings_after(usual: Simulator, days: Int, mishap: Mishap) -> List<Fault> {
+  var home = Simulator {
+    ..usual,
     seconds_per_reading: 300,
     element_layer: if mishap.has_raised_element { 1 } else { 0 },
   }
 
-  var home = copy usual
-  var readings =
-    home.run((if is_in_first_week { 0 } else { 8 * day }) + mishap.begins_at_half_hour * 1800)
-  home.element_watts = F64(mishap.power * 1500)
+  var readings = home.run(days * day + mishap.begins_at_half_hour * 1800)
+  home.element_watts *= F64(mishap.power) / 2.0
   home.watts_per_kelvin += F64(mishap.extra_loss)
   home.leak_liters_per_hour = F64(mishap.leak)
   readings += home.run(day)
@@ -100,7 +100,27 @@ test "any one unusual 24 hours brings no warning" (mishap: Mishap, is_in_first_w
   home.leak_liters_per_hour = 0.0
   readings += home.run(9 * day)
 
-  expect watch(readings).all(update => Fault.all.all(fault => not update.warns_of(fault)))
+  var tank = Tank.new(Heater { ..family_heater, element_watts: whole(usual.element_watts) })
+  updates = feed(edit tank, readings)
+  Fault.all.filter(fault => updates.any(update => update.warns_of(fault)))
+}
+
+// The proof counts suspect dates. This checks that a mishap's aftermath doesn't add to them.
+test "any one unusual 24 hours brings no warning" (mishap: Mishap, is_in_first_week: Bool) {
+  expect warnings_after(Simulator {}, if is_in_first_week { 0 } else { 8 }, mishap) == []
+}
+
+// The tank is cold when the tap is closed, and the element then runs for more than a day.
+const tap_left_on = Mishap {
+  power: 2,
+  extra_loss: 0,
+  leak: 100,
+  begins_at_half_hour: 8,
+  has_raised_element: true,
+}
+
+test "catching up after a tap was left on isn't a trickle" {
+  expect warnings_after(Simulator { element_watts: 500.0 }, 8, tap_left_on) == []
 }
 
 // A heater that tops itself up every hour has no quiet hours, until a power cut gives it some. If
