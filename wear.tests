@@ -158,3 +158,8 @@ test "a healthy heater isn't suspect" {
     expect not update.suspects(:failing_insulation) and not update.suspects(:trickle)
   }
 }
+
+// The least of these elements takes 23 hours to heat the tank, even with no draws.
+test "one unusual 24 hours brings no warning, however slow the heater" (mishap: Mishap) {
+  expect warnings_after(Simulator { element_watts: each(500.0, 600.0, 1000.0) }, 8, mishap) == []
+}
