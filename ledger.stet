@@ -2,7 +2,7 @@
 
 import bytes { Bytes }
 
-import ./heater { Day, Rate, Stored, ValidHeater, day_seconds, millijoules_per_wh }
+import ./heater { Day, Rate, Stored, ValidHeater, day_seconds, millijoules_per_wh, water_capacity }
 import ./reading { Sample, Step, max_watts }
 
 const joules_per_wh = 3600
@@ -41,6 +41,12 @@ pub spec fn Account.is_in_range(self) -> Bool {
 
 // Says whether the readings cover enough of the day to say what didn't happen in it.
 pub fn Account.is_well_observed(self) -> Bool { @observed_seconds >= 20 * 3600 }
+
+// Says whether the tank ended the day over half a kelvin warmer, as one does while it recovers from
+// an earlier day. No tank does that every day, so this can't hide a lasting fault.
+pub fn Account.has_gained_heat(self, heater: ValidHeater) -> Bool {
+  @stored_change_wh > heater.liters * (water_capacity / 2) / joules_per_wh
+}
 
 // What to blame for the heat that a step is missing, once its standing loss has been allowed for.
 // An undecided step gets the cause of the next step that day to have one.

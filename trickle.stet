@@ -8,7 +8,7 @@
 import bytes { Bytes }
 
 import ./cooling { hour_seconds }
-import ./heater { Rate, ValidHeater }
+import ./heater { Rate, ValidHeater, day_seconds }
 import ./ledger { Account }
 import ./reading { Sample, Step, Time, max_watts }
 import ./wear { Finding }
@@ -27,7 +27,8 @@ const min_cycle_seconds = 2 * hour_seconds
 pub data TrickleEvidence {
   // The longest time that the heater wasn't seen to heat.
   longest_rest_seconds: Int,
-  // The least steady outflow of heat, beyond standing loss. It's none if the day has long gaps.
+  // The least steady outflow of heat, beyond standing loss. It's none if the day can't tell, as
+  // it has long gaps or the heater was still catching up with an earlier day.
   outflow_watts: Int?,
 }
 
@@ -48,6 +49,9 @@ pub type TrickleDay {
   longest_rest: Int = 0,
   // Of the day's cycles, and with their standing loss.
   least_outflow: Outflow? = none,
+  // A run is heating with no break that was seen. Like a rest, it may have begun on an earlier day.
+  run_since: Time? = none,
+  longest_run: Int = 0,
 }
 
 pub TrickleDay is Bytes
@@ -62,9 +66,12 @@ pub fn TrickleDay.follow(edit self, heater: ValidHeater, step: Step) {
 
   if not heater.is_heating(step) {
     if @heated_at == step.from.time { @end_reheat(heater, step.from) }
+    if not step.is_gap() { @run_since = none }
     @longest_rest = max(@longest_rest, step.to.time - @heated_at)
   } else {
-    @heated_at = step.to.time
+    since = @run_since else step.from.time
+    (@heated_at, @run_since) = (step.to.time, since)
+    @longest_run = max(@longest_run, step.to.time - since)
   }
 
   cycle = @cycle else return
@@ -104,11 +111,15 @@ pub fn TrickleDay.close(
   whole_day = (account.reheating_wh - account.stored_change_wh) / 24
   outflow = min(whole_day, @least_outflow else whole_day)
   standing = rate * (heater.thermostat - heater.room) / 1_000_000
-  evidence = TrickleEvidence {
+  var evidence = TrickleEvidence {
     longest_rest_seconds: @longest_rest,
     outflow_watts: if account.is_well_observed() { outflow - standing } else { none },
   }
 
-  (@longest_rest, @least_outflow) = (0, none)
+  // A slow heater can work through the night to refill a tank that was drained the day before.
+  is_catching_up = @longest_run > day_seconds and account.has_gained_heat(heater)
+  if is_catching_up and evidence.finding() is :suspect { evidence.outflow_watts = none }
+
+  (@longest_rest, @longest_run, @least_outflow) = (0, 0, none)
   evidence
 }

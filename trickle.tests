@@ -1,6 +1,7 @@
 import ./fixtures {
   at, day, family_heater, feed, first_warning, hour, report_of, reports, steady, watch,
 }
+import ./heater { Heater }
 import ./inspection { Report }
 import ./simulator { Simulator, Tap, family_taps, whole }
 import ./tankwatch { Tank }
@@ -112,4 +113,32 @@ test "an outage passes for a rest, on both of its dates" {
     + steady(at(26 * hour + 600, watts: 600), 22 * hour - 900)
   days = reports(watch(readings + [at(2 * day)]))
   expect days.map(report => report.trickle.finding) == [:no_sign, :no_sign]
+}
+
+// The findings of the second and third days, if the heater starts some seconds before the second.
+// The tank warms by `rise` on each of them, and the heater has one break as the third begins.
+fn findings_after_run(seconds: Int, rise: Int) -> List<Finding> {
+  (warm, warmer) = (50_000 + rise, 50_000 + 2 * rise)
+  readings = [at(0, 50_000, 50_000)]
+    + steady(at(day - seconds, 50_000, 50_000, 600), seconds)
+    + steady(at(day + 300, warm, warm, 600), day - 300)
+    + [at(2 * day + 300, warm, warm)]
+    + steady(at(2 * day + 600, warmer, warmer, 600), day - 600)
+  reports(watch(readings))[1..].map(report => report.trickle.finding)
+}
+
+// Catching up takes a run of more than 24 hours, and a gain of more than half a kelvin.
+test findings_after_run {
+  300, 505 => [:unknown, :suspect]
+  300, 495 => [:suspect, :suspect]
+  0, 505   => [:suspect, :suspect]
+}
+
+test "a leak that the element can't keep up with is a warning, however slow the heater" {
+  var home = Simulator { element_watts: each(500.0, 1000.0), seconds_per_reading: 300 }
+  var tank = Tank.new(Heater { ..family_heater, element_watts: whole(home.element_watts) })
+  _ = feed(edit tank, home.run(7 * day))
+  home.leak_liters_per_hour = each(5.0, 10.0, 20.0, 80.0)
+  days = reports(feed(edit tank, home.run(7 * day)))
+  expect first_warning(days, report => report.trickle) is some(2 | 3)
 }
