@@ -9,6 +9,7 @@ import ./reading { Reading }
 const layer_count = 20
 const layer_liters = 10.0
 const layer_capacity = layer_liters * 4186.0
+const upper_layer = 14
 const step_seconds = 30
 
 // A tap that's open at the same time each day.
@@ -27,6 +28,8 @@ pub data Simulator {
   element_layer: Int = 1,
   // The thermostat turns it on below this, and off at 60.
   turns_on_at: F64 = 55.0,
+  // A second element keeps the top hot, and the first only gets power when that one is off.
+  has_upper_element: Bool = false,
   // A timer lets it heat only before this time of day.
   heats_until: Int = day,
   watts_per_kelvin: F64 = 1.5,
@@ -40,6 +43,7 @@ pub data Simulator {
   top: F64 = 60.0,
   bottom: F64 = 60.0,
   is_heating: Bool = false,
+  is_upper_heating: Bool = false,
   seconds: Int = 0,
   noise: random.Rng = random.new(1),
   drawn_joules: F64 = 0.0,
@@ -107,11 +111,14 @@ fn Simulator.cool(edit self) {
 }
 
 fn Simulator.heat(edit self) -> F64 {
-  sensed = @layers[@element_layer + 1]
-  @is_heating = @seconds % day < @heats_until
-    and sensed < if @is_heating { 60.0 } else { @turns_on_at }
-  joules = if @is_heating { @element_watts * F64(step_seconds) } else { 0.0 }
-  @layers[@element_layer] += joules / layer_capacity
+  has_power = @seconds % day < @heats_until
+  @is_heating = has_power
+    and @layers[@element_layer + 1] < if @is_heating { 60.0 } else { @turns_on_at }
+  @is_upper_heating = has_power
+    and @has_upper_element
+    and @layers[upper_layer + 1] < if @is_upper_heating { 58.0 } else { 52.0 }
+  joules = if @is_heating or @is_upper_heating { @element_watts * F64(step_seconds) } else { 0.0 }
+  @layers[if @is_upper_heating { upper_layer } else { @element_layer }] += joules / layer_capacity
   joules
 }
 

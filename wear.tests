@@ -1,7 +1,7 @@
 import ./fixtures { day, family_heater, feed, first_day, first_warning, hour, reports, watch }
 import ./heater { Heater }
 import ./inspection { Fault }
-import ./simulator { Simulator, family_taps, whole }
+import ./simulator { Simulator, Tap, family_taps, whole }
 import ./tankwatch { Tank }
 
 // A day is written as S for suspect, n for no sign or ? for unknown. What comes back has R where a
@@ -162,4 +162,17 @@ test "a healthy heater isn't suspect" {
 // The least of these elements takes 23 hours to heat the tank, even with no draws.
 test "one unusual 24 hours brings no warning, however slow the heater" (mishap: Mishap) {
   expect warnings_after(Simulator { element_watts: each(500.0, 600.0, 1000.0) }, 8, mishap) == []
+}
+
+// One person's heater, which has two small elements and only heats at night.
+const night_heater = Simulator {
+  taps: [Tap { from: 7 * hour, minutes: 5, liters_per_minute: 6.0 }],
+  element_watts: 700.0,
+  has_upper_element: true,
+  heats_until: 6 * hour,
+}
+
+test "a tank that takes several nights to refill hasn't a dead element" {
+  from_midnight = Mishap { ..tap_left_on, power: 0, begins_at_half_hour: 0 }
+  expect warnings_after(night_heater, 8, from_midnight) == []
 }
