@@ -176,3 +176,13 @@ test "a tank that takes several nights to refill hasn't a dead element" {
   from_midnight = Mishap { ..tap_left_on, power: 0, begins_at_half_hour: 0 }
   expect warnings_after(night_heater, 8, from_midnight) == []
 }
+
+test "one unusual 24 hours brings no warning on a timer" (mishap: Mishap) {
+  home = Simulator {
+    ..night_heater,
+    element_watts: each(600.0, 1200.0),
+    has_upper_element: each(false, true),
+  }
+
+  expect warnings_after(home, 8, mishap) == []
+}
