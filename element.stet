@@ -75,7 +75,7 @@ pub fn ElementDay.evidence(
   last: Sample,
 ) -> ElementEvidence {
   ElementEvidence {
-    symptom: if account.is_well_observed() { @symptom(heater, last) } else { :unclear },
+    symptom: if account.is_well_observed() { @symptom(heater, account, last) } else { :unclear },
     peak_watts: @peak_watts,
     warmest_top: @warmest_top,
     warmest_bottom: @warmest_bottom,
@@ -84,7 +84,7 @@ pub fn ElementDay.evidence(
   }
 }
 
-fn ElementDay.symptom(self, heater: ValidHeater, last: Sample) -> Symptom {
+fn ElementDay.symptom(self, heater: ValidHeater, account: Account, last: Sample) -> Symptom {
   hot = heater.thermostat - max_sag
   warm = (heater.inlet + heater.thermostat) / 2
   if not @has_heated {
@@ -95,6 +95,10 @@ fn ElementDay.symptom(self, heater: ValidHeater, last: Sample) -> Symptom {
   if @has_heated_steadily and not has_full_power { return :low_power }
 
   is_bottom_heated = @warmest_bottom >= warm
-  if @warmest_top >= hot and not is_bottom_heated { return :cold_bottom }
+  if @warmest_top >= hot and not is_bottom_heated {
+    // A drained tank is refilled from the top, and on a timer that can take days.
+    return if account.has_gained_heat(heater) { :unclear } else { :cold_bottom }
+  }
+
   if has_full_power and is_bottom_heated { :working } else { :unclear }
 }

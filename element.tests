@@ -99,6 +99,26 @@ test symptom_with_power {
   49_999, 34_999 => :unclear
 }
 
+fn symptom_after_warming(rise: Int) -> Symptom {
+  warmed = steady(at(300, 55_000 + rise, 20_000 + rise, 3000), day - 300)
+  report_of([at(0, 55_000, 20_000)] + warmed).element_evidence.symptom
+}
+
+// A tank that gains over half a kelvin in the day may only be refilling.
+test symptom_after_warming {
+  495 => :cold_bottom
+  505 => :unclear
+}
+
+test "a dead lower element is a warning within five days, on a timer or not" {
+  var home = Simulator { has_upper_element: true, heats_until: each(day, 6 * hour) }
+  var tank = Tank.new(family_heater)
+  _ = feed(edit tank, home.run(4 * day))
+  home.turns_on_at = 0.0
+  days = reports(feed(edit tank, home.run(5 * day)))
+  expect first_warning(days, report => report.dead_element) is some(2..=4)
+}
+
 test "the evidence has the day's own peaks, and nothing from a gap" {
   readings = [
     at(0, 70_000, 69_000, 9000),

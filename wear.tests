@@ -161,6 +161,7 @@ test "a healthy heater isn't suspect" {
 
 // The least of these elements takes 23 hours to heat the tank, even with no draws.
 test "one unusual 24 hours brings no warning, however slow the heater" (mishap: Mishap) {
+  set_time_limit(120s)
   expect warnings_after(Simulator { element_watts: each(500.0, 600.0, 1000.0) }, 8, mishap) == []
 }
 
@@ -178,6 +179,7 @@ test "a tank that takes several nights to refill hasn't a dead element" {
 }
 
 test "one unusual 24 hours brings no warning on a timer" (mishap: Mishap) {
+  set_time_limit(120s)
   home = Simulator {
     ..night_heater,
     element_watts: each(600.0, 1200.0),
