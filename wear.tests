@@ -188,3 +188,23 @@ test "one unusual 24 hours brings no warning on a timer" (mishap: Mishap) {
 
   expect warnings_after(home, 8, mishap) == []
 }
+
+// For days after the mishap, the top is reheated at night and then passes its heat to the bottom.
+test "heat that spreads down a refilling tank isn't failing insulation" {
+  home = Simulator {
+    ..night_heater,
+    taps: [Tap { from: 7 * hour, minutes: 5, liters_per_minute: 8.0 }],
+    element_watts: 600.0,
+    conduction: 0.03,
+  }
+
+  cold_night = Mishap {
+    power: 0,
+    extra_loss: 10,
+    leak: 0,
+    begins_at_half_hour: 36,
+    has_raised_element: true,
+  }
+
+  expect warnings_after(home, 8, cold_night) == []
+}
