@@ -208,3 +208,15 @@ test "heat that spreads down a refilling tank isn't failing insulation" {
 
   expect warnings_after(home, 8, cold_night) == []
 }
+
+test "one unusual 24 hours brings no warning, however fast heat spreads" (mishap: Mishap) {
+  set_time_limit(120s)
+  home = Simulator {
+    ..night_heater,
+    taps: [Tap { from: 7 * hour, minutes: 5, liters_per_minute: 8.0 }],
+    element_watts: 600.0,
+    conduction: each(0.01, 0.03, 0.05),
+  }
+
+  expect warnings_after(home, 8, mishap) == []
+}
