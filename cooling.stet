@@ -12,6 +12,9 @@ pub const hour_seconds = 3600
 // Closer to the room than this, a tank cools too slowly to measure.
 const min_above_room = 15_000
 
+// How much warmer than its bottom a tank's top can be while it's measured.
+const max_spread = 10_000
+
 // A day with fewer quiet hours says too little.
 const min_quiet_hours = 3
 const week = 7
@@ -58,7 +61,14 @@ pub fn Cooling.train(edit self, heater: ValidHeater, hour: QuietHour) {
 }
 
 pub fn is_measurable(heater: ValidHeater, hour: QuietHour) -> Bool {
-  min(hour.from.top, hour.to.top) >= heater.room + min_above_room
+  min(hour.from.top, hour.to.top) >= heater.room + min_above_room and not hour.is_layered()
+}
+
+// A top that's far warmer than the bottom passes heat down to it, and the walls would be blamed.
+// A bottom that warms, and gains on the top, shows the same.
+fn QuietHour.is_layered(self) -> Bool {
+  max(@from.top - @from.bottom, @to.top - @to.bottom) > max_spread
+    or @to.bottom - @from.bottom > max(@to.top - @from.top, 0)
 }
 
 // What the rate between two readings has to be: the heat that the top has lost, for each kelvin

@@ -142,20 +142,23 @@ test limits {
   100 => [4230, 4230, 4230, 4230, 4230, 4230, 4230, 4230, 4230]  // Twice it, and not 7,196.
 }
 
-fn has_quiet_hour(readings: [Reading]) -> Bool {
-  watch(readings).any(update => update.quiet is not none)
+fn has_quiet_hour(readings: [Reading], inlet: Int = 10_000) -> Bool {
+  var tank = Tank.new(Heater { ..family_heater, inlet })
+  feed(edit tank, readings).any(update => update.quiet is not none)
 }
 
+// The bottom is only just warm, as it's halfway from the inlet to the top.
 test "an hour is only quiet after five more calm minutes" {
-  standing = steady(at(0, bottom: 35_000), 90 * 60)
-  expect has_quiet_hour(standing + [at(95 * 60, bottom: 35_000)])
-  expect not has_quiet_hour(standing + [at(95 * 60 - 1, bottom: 35_000)])
-  expect not has_quiet_hour(standing + [at(95 * 60, bottom: 34_999)])
+  standing = steady(at(0, 48_000, 39_000), 90 * 60)
+  expect has_quiet_hour(standing + [at(95 * 60, 48_000, 39_000)], inlet: 30_000)
+  expect not has_quiet_hour(standing + [at(95 * 60 - 1, 48_000, 39_000)], inlet: 30_000)
+  expect not has_quiet_hour(standing + [at(95 * 60, 48_000, 38_999)], inlet: 30_000)
 }
 
 // Says whether an hour is quiet, if the top has these temperatures at its ends.
 fn is_quiet_between(first: Int, last: Int) -> Bool {
-  has_quiet_hour(steady(at(0, first, 34_000), 55 * 60) + steady(at(hour, last, 34_000), 35 * 60))
+  bottom = first - 5000
+  has_quiet_hour(steady(at(0, first, bottom), 55 * 60) + steady(at(hour, last, bottom), 35 * 60))
 }
 
 test is_quiet_between {
@@ -166,8 +169,23 @@ test is_quiet_between {
   34_999, 35_000 => false
 }
 
+// The same for the bottom, below a top that goes from 60 degrees to `top`.
+fn is_quiet_with_bottom(first: Int, last: Int, top: Int) -> Bool {
+  has_quiet_hour(steady(at(0, 60_000, first), 55 * 60) + steady(at(hour, top, last), 35 * 60))
+}
+
+test is_quiet_with_bottom {
+  50_000, 50_000, 60_000 => true
+  49_999, 49_800, 59_800 => false  // It's over 10 K below the top.
+  50_000, 49_999, 60_000 => false
+  55_000, 55_000, 59_800 => true
+  55_000, 55_001, 59_800 => false  // The top's heat has gone into it.
+  55_000, 55_100, 60_100 => true
+  55_000, 55_101, 60_100 => false
+}
+
 test "the rate goes by the top alone" {
-  readings = quiet_date(0, 3, 20).map(reading => Reading { ..reading, bottom: 45_000 })
+  readings = quiet_date(0, 3, 20).map(reading => Reading { ..reading, bottom: 52_000 })
   expect report_of(readings).insulation_evidence.rate == 1403
 }
 
