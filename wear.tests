@@ -141,6 +141,23 @@ test "the rate of one unusual day doesn't turn the usual standing loss into a tr
   expect days.all(report => report.trickle.finding == :no_sign)
 }
 
+// This one loses twice what its label says, which it learns in a power cut on its first day.
+test "one unusual day's two rates don't outvote a true one" {
+  var home = Simulator { taps: [], turns_on_at: 59.8, watts_per_kelvin: 4.0, element_layer: 0 }
+  home.element_watts = 0.0
+  var readings = home.run(5 * hour)
+  home.element_watts = 3000.0
+  readings += home.run(3 * day + 14 * hour + 1800)
+  (home.element_watts, home.watts_per_kelvin) = (0.0, 0.3)
+  readings += home.run(10 * hour)
+  (home.element_watts, home.watts_per_kelvin) = (3000.0, 4.0)
+  readings += home.run(7 * day)
+
+  days = reports(watch(readings))
+  expect days.count(report => report.insulation_evidence.rate is not none) == 3
+  expect first_warning(days, report => report.trickle) is none
+}
+
 test "a healthy heater isn't suspect" {
   var home = Simulator {
     taps: each(family_taps, []),
