@@ -115,8 +115,10 @@ fn Cooling.todays_rate(self) -> Rate? {
 
 // The cooling that's put down to the walls, before the rest of a day's outflow counts as a trickle.
 pub fn Cooling.excused_rate(self, heater: ValidHeater) -> Rate {
-  // One unusual 24 hours can give two dates a rate, and those alone never lower it.
+  // One unusual 24 hours can give two dates a rate. Those alone never take it below the label, or
+  // below the rates of all the other days.
   claim result >= heater.label_rate() or @recent.count(rate => rate <= result) >= 3
+  claim @recent.count(rate => rate <= result) >= min(@recent.size, 3)
 
   usual = if @recent.size >= min_trusted_days {
     median(@recent)
