@@ -123,7 +123,7 @@ pub fn Cooling.excused_rate(self, heater: ValidHeater) -> Rate {
   usual = if @recent.size >= min_trusted_days {
     median(@recent)
   } else {
-    max(@rate, heater.label_rate())
+    max(@recent.max() else 0, heater.label_rate())
   }
 
   // The learned rate lags when insulation fails at once, and the difference isn't a trickle.

@@ -205,5 +205,6 @@ test excused_after {
   []                   => 1511
   [2000]               => 2000
   [100, 200, 900]      => 1511
+  [2000, 100, 200]     => 2000
   [100, 200, 900, 950] => 900
 }
