@@ -142,3 +142,26 @@ test "a leak that the element can't keep up with is a warning, however slow the 
   days = reports(feed(edit tank, home.run(7 * day)))
   expect first_warning(days, report => report.trickle) is some(2 | 3)
 }
+
+// A household that draws once an hour, from 6:00 until its last hour.
+data Household {
+  last_hour: Int where 18 <= it <= 23,
+  minute: Int where 0 <= it <= 45,
+  liters: Int where 1 <= it <= 15,
+}
+
+fn is_ever_suspect(household: Household, turns_on_at: F64) -> Bool {
+  taps = List.filled_by(household.last_hour - 5, i => Tap {
+    from: (6 + i) * hour + household.minute * 60,
+    minutes: 2,
+    liters_per_minute: F64(household.liters) / 2.0,
+  })
+
+  var home = Simulator { taps, turns_on_at, element_layer: 0, seconds_per_reading: 300 }
+  watch(home.run(4 * day)).any(update => update.suspects(:trickle))
+}
+
+// Its heater never rests for four hours, and has just one cycle with no draw in it.
+test "the evening's last draw doesn't make the night a trickle" {
+  expect not is_ever_suspect(Household { last_hour: 23, minute: 30, liters: 9 }, 59.0)
+}
