@@ -165,3 +165,7 @@ fn is_ever_suspect(household: Household, turns_on_at: F64) -> Bool {
 test "the evening's last draw doesn't make the night a trickle" {
   expect not is_ever_suspect(Household { last_hour: 23, minute: 30, liters: 9 }, 59.0)
 }
+
+test "a household that sleeps isn't suspect, whatever its thermostat" (household: Household) {
+  expect not is_ever_suspect(household, each(55.0, 58.0, 59.0, 59.2, 59.5, 59.8))
+}
