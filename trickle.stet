@@ -45,7 +45,9 @@ type Outflow = Int where -1_000_000 <= it <= 1_000_000
 
 pub type TrickleDay {
   heated_at: Time,
+  // The first has any short cycles joined to it, and the second has none.
   cycle: Cycle? = none,
+  latest_cycle: Cycle? = none,
   longest_rest: Int = 0,
   // Of the day's cycles, and with their standing loss.
   least_outflow: Outflow? = none,
@@ -58,7 +60,9 @@ pub TrickleDay is Bytes
 
 pub fn TrickleDay.new(now: Time) -> TrickleDay { TrickleDay { heated_at: now } }
 
-pub spec fn TrickleDay.is_at(self, now: Int) -> Bool { (@cycle?.seconds else 0) <= now }
+pub spec fn TrickleDay.is_at(self, now: Int) -> Bool {
+  (@cycle?.seconds else 0) <= now and (@latest_cycle?.seconds else 0) <= now
+}
 
 pub fn TrickleDay.follow(edit self, heater: ValidHeater, step: Step) {
   proved require @is_at(step.from.time)
@@ -74,28 +78,34 @@ pub fn TrickleDay.follow(edit self, heater: ValidHeater, step: Step) {
     @longest_run = max(@longest_run, step.to.time - since)
   }
 
-  cycle = @cycle else return
-  @cycle = if step.is_gap() {
-    none
-  } else {
-    seconds = step.seconds()
-    Cycle {
-      ..cycle,
-      seconds: cycle.seconds + seconds,
-      joules: cycle.joules + step.to.watts * seconds,
-    }
-  }
+  @cycle = extended(@cycle, step)
+  @latest_cycle = extended(@latest_cycle, step)
 }
 
-fn TrickleDay.end_reheat(edit self, heater: ValidHeater, now: Sample) {
-  if @cycle is some(cycle) {
-    if cycle.seconds < min_cycle_seconds { return }
-    gained_joules = (heater.stored_millijoules(now) - heater.stored_millijoules(cycle.from)) / 1000
-    outflow = (cycle.joules - gained_joules) / cycle.seconds
-    @least_outflow = min(outflow, @least_outflow else outflow)
-  }
+fn extended(cycle: Cycle?, step: Step) -> Cycle? {
+  proved require (cycle?.seconds else 0) <= step.from.time
 
-  @cycle = Cycle { from: now }
+  if step.is_gap() { return none }
+  Cycle { from, seconds, joules } = try cycle
+  Cycle { from, seconds: seconds + step.seconds(), joules: joules + step.to.watts * step.seconds() }
+}
+
+// A cycle that's long enough also counts alone. Otherwise the night's only one could be joined to
+// the short one before it, which has the evening's last draw.
+fn TrickleDay.end_reheat(edit self, heater: ValidHeater, now: Sample) {
+  @measure(heater, @cycle, now)
+  @measure(heater, @latest_cycle, now)
+  is_too_short = @cycle is some(cycle) and cycle.seconds < min_cycle_seconds
+  if not is_too_short { @cycle = Cycle { from: now } }
+  @latest_cycle = Cycle { from: now }
+}
+
+fn TrickleDay.measure(edit self, heater: ValidHeater, ended: Cycle?, now: Sample) {
+  cycle = ended else return
+  if cycle.seconds < min_cycle_seconds { return }
+  gained_joules = (heater.stored_millijoules(now) - heater.stored_millijoules(cycle.from)) / 1000
+  outflow = (cycle.joules - gained_joules) / cycle.seconds
+  @least_outflow = min(outflow, @least_outflow else outflow)
 }
 
 // Ends a day, on which the tank cooled at `rate`.
