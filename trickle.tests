@@ -5,6 +5,7 @@ import ./heater { Heater }
 import ./inspection { Report }
 import ./simulator { Simulator, Tap, family_taps, whole }
 import ./tankwatch { Tank }
+import ./wear { Warning }
 
 // The reports of the week after a healthy home has changed.
 fn week_after(take home: Simulator, change: fn(edit Simulator)) -> List<Report> {
@@ -168,4 +169,18 @@ test "the evening's last draw doesn't make the night a trickle" {
 
 test "a household that sleeps isn't suspect, whatever its thermostat" (household: Household) {
   expect not is_ever_suspect(household, each(55.0, 58.0, 59.0, 59.2, 59.5, 59.8))
+}
+
+// A leaking tank's warnings from its third day, if readings stop at some minute of its fifth.
+fn warnings_with_outage(liters: F64, from: Int, minutes: Int) -> List<Warning> {
+  var home = Simulator { leak_liters_per_hour: liters, seconds_per_reading: 300 }
+  var readings = home.run(4 * day + from * 60)
+  _ = home.run(minutes * 60)
+  readings += home.run(9 * day - home.seconds)
+  reports(watch(readings))[2..].map(report => report.trickle.warning)
+}
+
+test "an outage across midnight doesn't end a warning" {
+  expect warnings_with_outage(10.0, 20 * 60 + 30, 5 * 60)
+    == [:raised, :standing, :standing, :standing, :standing, :standing, :standing]
 }
