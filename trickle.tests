@@ -184,3 +184,9 @@ test "an outage across midnight doesn't end a warning" {
   expect warnings_with_outage(10.0, 20 * 60 + 30, 5 * 60)
     == [:raised, :standing, :standing, :standing, :standing, :standing, :standing]
 }
+
+test "no outage ends the warning of a trickle that goes on" {
+  minutes = each(20, 120, 230, 250, 400, 1800)
+  warnings = warnings_with_outage(each(3.0, 10.0, 80.0), each(0..24) * 60 + 30, minutes)
+  expect warnings[0] == :raised and warnings[1..].all(warning => warning == :standing)
+}
