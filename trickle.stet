@@ -28,7 +28,7 @@ pub data TrickleEvidence {
   // The longest time that the heater wasn't seen to heat.
   longest_rest_seconds: Int,
   // The least steady outflow of heat, beyond standing loss. It's none if the day can't tell, as
-  // it has long gaps or the heater was still catching up with an earlier day.
+  // its gaps are long or could hide a rest, or the heater was catching up with an earlier day.
   outflow_watts: Int?,
 }
 
@@ -49,6 +49,9 @@ pub type TrickleDay {
   cycle: Cycle? = none,
   latest_cycle: Cycle? = none,
   longest_rest: Int = 0,
+  // The seconds of gaps since `heated_at`, and the day's longest rest if those are left out.
+  unseen: Time = 0,
+  longest_seen_rest: Int = 0,
   // Of the day's cycles, and with their standing loss.
   least_outflow: Outflow? = none,
   // A run is heating with no break that was seen. Like a rest, it may have begun on an earlier day.
@@ -61,7 +64,7 @@ pub TrickleDay is Bytes
 pub fn TrickleDay.new(now: Time) -> TrickleDay { TrickleDay { heated_at: now } }
 
 pub spec fn TrickleDay.is_at(self, now: Int) -> Bool {
-  (@cycle?.seconds else 0) <= now and (@latest_cycle?.seconds else 0) <= now
+  (@cycle?.seconds else 0) <= now and (@latest_cycle?.seconds else 0) <= now and @unseen <= now
 }
 
 pub fn TrickleDay.follow(edit self, heater: ValidHeater, step: Step) {
@@ -69,12 +72,18 @@ pub fn TrickleDay.follow(edit self, heater: ValidHeater, step: Step) {
   claim @is_at(step.to.time)
 
   if not heater.is_heating(step) {
-    if @heated_at == step.from.time { @end_reheat(heater, step.from) }
-    if not step.is_gap() { @run_since = none }
+    if step.is_gap() {
+      @unseen += step.seconds()
+    } else {
+      if @heated_at == step.from.time { @end_reheat(heater, step.from) }
+      @run_since = none
+    }
+
     @longest_rest = max(@longest_rest, step.to.time - @heated_at)
+    @longest_seen_rest = max(@longest_seen_rest, step.to.time - @heated_at - @unseen)
   } else {
     since = @run_since else step.from.time
-    (@heated_at, @run_since) = (step.to.time, since)
+    (@heated_at, @run_since, @unseen) = (step.to.time, since, 0)
     @longest_run = max(@longest_run, step.to.time - since)
   }
 
@@ -121,15 +130,18 @@ pub fn TrickleDay.close(
   whole_day = (account.reheating_wh - account.stored_change_wh) / 24
   outflow = min(whole_day, @least_outflow else whole_day)
   standing = rate * (heater.thermostat - heater.room) / 1_000_000
-  var evidence = TrickleEvidence {
-    longest_rest_seconds: @longest_rest,
-    outflow_watts: if account.is_well_observed() { outflow - standing } else { none },
-  }
 
   // A slow heater can work through the night to refill a tank that was drained the day before.
   is_catching_up = @longest_run > day_seconds and account.has_gained_heat(heater)
-  if is_catching_up and evidence.finding() is :suspect { evidence.outflow_watts = none }
+  may_have_rested = @longest_rest >= night_seconds
+  looks_suspect = outflow - standing >= suspect_watts and @longest_seen_rest < night_seconds
+  is_in_doubt = looks_suspect and (is_catching_up or may_have_rested)
+  can_tell = account.is_well_observed() and not is_in_doubt
+  evidence = TrickleEvidence {
+    longest_rest_seconds: @longest_rest,
+    outflow_watts: if can_tell { outflow - standing } else { none },
+  }
 
-  (@longest_rest, @longest_run, @least_outflow) = (0, 0, none)
+  (@longest_rest, @longest_seen_rest, @longest_run, @least_outflow) = (0, 0, 0, none)
   evidence
 }

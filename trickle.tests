@@ -108,12 +108,28 @@ test outflow_with_cycle {
   7199 => 2721  // That's too short to stand alone, so the day's 66,750 Wh do.
 }
 
-test "an outage passes for a rest, on both of its dates" {
+test "an outage that could hide a rest says nothing, on either of its dates" {
   readings = steady(at(0, watts: 600), 22 * hour)
     + [at(26 * hour), at(26 * hour + 300)]
     + steady(at(26 * hour + 600, watts: 600), 22 * hour - 900)
   days = reports(watch(readings + [at(2 * day)]))
-  expect days.map(report => report.trickle.finding) == [:no_sign, :no_sign]
+  expect days.map(report => report.trickle.finding) == [:unknown, :unknown]
+}
+
+// The heater rests from midnight, with an hour's gap in that, and then heats until the day ends.
+fn finding_after_broken_rest(seconds: Int) -> Finding {
+  readings = steady(at(0), hour)
+    + steady(at(2 * hour), seconds - 2 * hour - 1)
+    + [at(seconds)]
+    + steady(at(seconds + 300, watts: 600), day - seconds)
+  report_of(readings).trickle.finding
+}
+
+test finding_after_broken_rest {
+  14_399 => :suspect
+  14_400 => :unknown
+  17_999 => :unknown
+  18_000 => :no_sign
 }
 
 // The findings of the second and third days, if the heater starts some seconds before the second.
