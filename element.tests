@@ -54,6 +54,20 @@ test "a heater on a timer isn't blamed for a night that the gateway missed" {
   expect symptoms(days) == [:unclear, :unclear, :unclear, :unclear]
 }
 
+// A healthy heater on a timer, whose gateway is silent for the same minutes of each day. Its first
+// day is left out, since it begins full and skips that night.
+fn is_suspect_with_outage(from: Int, minutes: Int) -> Bool {
+  var home = Simulator { heats_until: 6 * hour, seconds_per_reading: 300 }
+  readings = home.run(6 * day).filter(reading => (reading.time / 60 - from) % 1440 >= minutes)
+  watch(readings)
+    .filter(update => update.report is not none)[1..]
+    .any(update => update.suspects(:dead_element))
+}
+
+test "a heater isn't blamed for a reheat that fell in a short outage" {
+  expect not is_suspect_with_outage(5, 200)
+}
+
 fn symptom_with_no_power(top: Int, bottom: Int) -> Symptom {
   report_of(steady(at(0, top, bottom), day)).element_evidence.symptom
 }
