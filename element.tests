@@ -68,6 +68,10 @@ test "a heater isn't blamed for a reheat that fell in a short outage" {
   expect not is_suspect_with_outage(5, 200)
 }
 
+test "no daily outage makes a healthy element suspect" {
+  expect not is_suspect_with_outage(each(0..48) * 30 + 5, each(20, 120, 200, 230, 400))
+}
+
 fn symptom_with_no_power(top: Int, bottom: Int) -> Symptom {
   report_of(steady(at(0, top, bottom), day)).element_evidence.symptom
 }
