@@ -10,6 +10,9 @@ import ./wear { Finding }
 // A working thermostat doesn't let the top get this far below its setting.
 const max_sag = 10_000
 
+// A tank has been heated in a gap if the sum of its two temperatures has risen by this much.
+const unseen_heating_rise = 2000
+
 // A reading's power is a mean, so it's only sure to be the element's own in a long run of short
 // steps.
 const steady_run_seconds = 1800
@@ -52,13 +55,21 @@ pub ElementDay is Bytes
 
 pub fn ElementDay.new() -> ElementDay { ElementDay {} }
 
+// Begins the day that a step ends in. A gap's heating may have come on either side of midnight.
+pub fn ElementDay.after(step: Step) -> ElementDay { ElementDay { has_heated: hides_heating(step) } }
+
+fn hides_heating(step: Step) -> Bool {
+  rise = step.to.top + step.to.bottom - step.from.top - step.from.bottom
+  step.is_gap() and rise >= unseen_heating_rise
+}
+
 pub fn ElementDay.follow(edit self, heater: ValidHeater, step: Step) {
   is_heating = heater.is_heating(step)
   is_steady = is_heating and step.seconds() <= steady_step_seconds
   @steady_since = if is_steady { @steady_since else step.from.time } else { none }
+  if is_heating or hides_heating(step) { @has_heated = true }
   if step.is_gap() { return }
 
-  if is_heating { @has_heated = true }
   if @steady_since is some(since) and step.to.time - since >= steady_run_seconds {
     @has_heated_steadily = true
   }

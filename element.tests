@@ -72,6 +72,23 @@ test "no daily outage makes a healthy element suspect" {
   expect not is_suspect_with_outage(each(0..48) * 30 + 5, each(20, 120, 200, 230, 400))
 }
 
+// A cold tank that's never seen to heat, and whose two temperatures rise during a gap.
+fn symptom_after_gap(rise: Int) -> Symptom {
+  resumed = steady(at(hour, 30_000 + rise, 30_000 + rise), 23 * hour)
+  report_of([at(0, 30_000, 30_000)] + resumed).element_evidence.symptom
+}
+
+test symptom_after_gap {
+  999  => :no_heat
+  1000 => :unclear
+}
+
+test "heating in a gap across midnight counts for both of its dates" {
+  readings =
+    steady(at(0, 30_000, 30_000), 23 * hour) + steady(at(25 * hour, 32_000, 32_000), 2 * day)
+  expect symptoms(reports(watch(readings))) == [:unclear, :unclear, :no_heat]
+}
+
 fn symptom_with_no_power(top: Int, bottom: Int) -> Symptom {
   report_of(steady(at(0, top, bottom), day)).element_evidence.symptom
 }
@@ -86,8 +103,11 @@ test symptom_with_no_power {
 
 test "it takes 20 hours of readings to judge the element" {
   short = steady(at(0, 30_000, 30_000), 20 * hour - 300)
-  expect report_of(short + [at(20 * hour - 1, 30_000, 30_000)]).dead_element.finding == :unknown
-  expect report_of(short + [at(20 * hour, 30_000, 30_000)]).dead_element.finding == :suspect
+  still_cold = at(day, 30_000, 30_000)
+  patchy = report_of(short + [at(20 * hour - 1, 30_000, 30_000), still_cold])
+  expect patchy.dead_element.finding == :unknown
+  observed = report_of(short + [at(20 * hour, 30_000, 30_000), still_cold])
+  expect observed.dead_element.finding == :suspect
 }
 
 // A day that begins with one run of heating, and has no other.

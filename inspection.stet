@@ -6,7 +6,7 @@ import ./cooling { Cooling, InsulationEvidence }
 import ./element { ElementDay, ElementEvidence }
 import ./heater { ValidHeater }
 import ./ledger { Account }
-import ./reading { Sample, Step, Time }
+import ./reading { Step, Time }
 import ./trickle { TrickleDay, TrickleEvidence }
 import ./wear { Health, Watch }
 
@@ -77,14 +77,14 @@ pub fn Inspection.close_day(
   heater: ValidHeater,
   account: Account,
   edit cooling: Cooling,
-  last: Sample,
+  step: Step,
 ) -> Report {
   proved require @is_before(account.day) and account.is_in_range()
   claim @is_before(account.day + 1)
 
   day = account.day
-  element = @element_day.evidence(heater, account, last)
-  @element_day = ElementDay.new()
+  element = @element_day.evidence(heater, account, step.from)
+  @element_day = ElementDay.after(step)
   trickle = @trickle_day.close(heater, account, cooling.excused_rate(heater))
   insulation = cooling.close_day(heater, had_trickle: trickle.finding() is :suspect)
   Report {

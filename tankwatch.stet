@@ -205,7 +205,7 @@ export fn Tank.push(edit self, reading: Reading) -> Update fails BadReading {
 
   var update = Update { draw: seen.draw, quiet: seen.quiet?.span() }
   if closed is some(account) {
-    update.report = run.inspection.close_day(@heater, account, edit @cooling, step.from)
+    update.report = run.inspection.close_day(@heater, account, edit @cooling, step)
   }
 
   update
