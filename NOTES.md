@@ -1,6 +1,21 @@
 # Notes
 
 ## Open questions for the owner
+- **Are any heaters too small for their households?** One that works through every night gets a
+  trickle warning, and one whose timer is too short to reach the bottom gets one of a dead element.
+  We left that, as such a home runs short of hot water. Sparing them would hide some real faults.
+- **Should a trickle's 70 W grow with the tank?** In a tank of 300 liters or more with a precise
+  thermostat, warming the water below the element can take that much all night. A healthy one can
+  then get a warning, or be so near one that a single day tips it. A higher limit hides small leaks.
+- **Do any thermostats hold the water within about 1 K?** Those heaters rest too briefly for quiet
+  hours, so failing insulation goes unseen, or passes for a trickle once it's bad enough. Nor is it
+  seen in a tank whose top always stands over 10 K above its bottom.
+- **Should suspect days expire?** Only days with no sign clear them, so unrelated days that are
+  months apart can add up, if all those between said nothing.
+- **Is a cold tank that heats for a minute a day a dead element?** Today it's unclear, and gets no
+  warning, since a household that had used all its hot water would look much the same.
+- **Can a reading's power be trusted after more than 15 minutes?** We ignore it. So a meter that
+  reports every quarter of an hour loses that quarter's energy each time that it's a second late.
 - **Is a dead element a wear warning, which has to wait?** We took it that it is. Its evidence is
   in the first day's report, but the warning needs three days, since one unusual 24 hours can touch
   two dates.
@@ -11,7 +26,8 @@
 - **Do power and temperatures arrive together?** We took it that they do, and that the power is the
   mean since the reading before.
 - **Are there heaters on off-peak timers?** A trickle isn't found on those, and a day on which one
-  skips its night's heating and is then drawn cold is suspect of a dead element.
+  skips its night's heating and is then drawn cold is suspect of a dead element. So is a day on
+  which an idle one sags 10 K before its timer comes on, and those can add up to a warning.
 
 ## Rules that must always hold
 1. Each day's energy balances to the watt-hour: reheating = use + loss + change in stored heat +
@@ -34,16 +50,21 @@
   unexplained. A fast leak looks like draws, and so counts as use. A draw that isn't reheated stops
   counting after 24 hours, and a draw never takes heat that went missing on an earlier date.
 - A quiet hour begins at least 30 minutes after any draw, heating or gap. It needs a warm bottom and
-  a top 15 K above the room, and five more calm minutes after it.
+  a top 15 K above the room, and five more calm minutes after it. At both its ends the top is at
+  most 10 K above the bottom, and the bottom hasn't warmed in it, unless the top has by as much.
 - A day has its own cooling rate if it has three quiet hours and isn't suspect of a trickle, unless
   it warmed in them on average. Accounts use the median of the last seven such days, or the label
   until there's one.
 - Insulation is judged against the median of the first seven such days, kept within a factor of two
   of the label. Until then it's judged against twice the label.
 - Until four days have had their own rate, a trickle's outflow is what exceeds the label's standing
-  loss, or the learned one if that's more. One unusual day's rate would otherwise bring a warning.
-- A gap counts as time in which the heater rested. So one of four hours that spans midnight can give
-  two days with no sign of a trickle, and its warning then has to be raised again.
+  loss, or the highest of those days' if that's more. One unusual day's rate would otherwise bring a
+  warning.
+- A day that ends over 0.5 K warmer than it began may be recovering from an earlier one. It isn't
+  suspect for a cold bottom, nor of a trickle if its heating had run unbroken for over 24 hours.
+- A day says nothing about a trickle if only a rest that includes a gap would clear it.
+- If the sum of the two temperatures rises by 2 K in a gap, the heater is taken to have heated, on
+  the dates at both ends of the gap.
 - A day with under 20 hours of readings says nothing about the element or a trickle. A day that says
   nothing about a fault neither adds to its suspect days nor clears them.
 - Low power only shows in half an hour's unbroken heating, with readings at most five minutes apart.

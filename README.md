@@ -63,7 +63,8 @@ The generated tankwatch.h describes every field. Each function's name begins `ta
 
 Push a reading every five minutes or more often, with the mean power since the one before and
 temperatures good to 0.1 K. The bottom sensor belongs at the height of the lowest element. A tank
-must be used by one thread at a time.
+must be used by one thread at a time. Bytes that an earlier release saved can be restored, but an
+earlier release can't restore this one's.
 
 ## Warnings
 | Fault | A day is suspect if | Suspect days for a warning |
@@ -80,6 +81,8 @@ Two days with no sign of a fault end its warning, and start the count again.
   from one day to the next.
 - A trickle shows from about 2 liters an hour, and not at all on a heater that a timer keeps off
   for hours. In a tank that mixes thoroughly, one of up to 4 can pass for failing insulation.
+- A healthy heater can get a warning if it's too small for its household, and a precise thermostat
+  can hide failing insulation. NOTES.md has these and other open questions.
 
 ## What's proved
 These hold for any heater that `new` accepts, after any sequence of `push`, `reset_clock`, and
@@ -91,15 +94,17 @@ These hold for any heater that `new` accepts, after any sequence of `push`, `res
 - **Draws.** A fall that adds up to a draw, as NOTES.md defines one, always opens one, unless it's
   across a gap. It's reported at a gap, or once the fall has stopped and its last sign is five
   minutes old. That nothing else opens one, and that taps make such falls, are only tested.
-- **Quiet hours.** None overlaps a reported draw, earlier or later. Nor does one hold a gap, any
-  heating, or any two readings whose fall makes a draw. That quiet hours are found at all, and the
-  waits before and after them, are only tested.
+- **Quiet hours.** None overlaps a reported draw, earlier or later. Nor does one hold a gap,
+  power of 2% of the element's rating or more, or any two readings whose fall makes a draw. That
+  quiet hours are found at all, the waits before and after them, and that a layered tank has none,
+  are only tested.
 - **The cooling rate** is exactly the median of the last seven days that had their own rate. A day's
   own rate is the mean of its quiet hours, and each of those comes from the two readings that were
   pushed at its ends. How near that is to the truth, and the limit for insulation, are only tested.
 - **Warnings.** One takes reports on three different dates that were suspect of that fault, or five
   for insulation, and comes as soon as the count gets there. Which days are suspect is only tested,
-  and so is that one bad day's aftermath doesn't add to them.
+  and so is that one bad day's aftermath doesn't add to them. So "one unusual day never brings a
+  warning" isn't guaranteed, and it can fail on a heater whose usual days are nearly suspect.
 - **Saving.** `restore` gives back just the tank that was saved. Refusing damaged bytes, and reading
   those of an earlier release, are only tested.
 - **Refusals.** A heater is refused just when it's out of range, and a reading just when it's out of
@@ -117,6 +122,9 @@ from an old save knows nothing of what it reported since, and may report a date 
 - In a simulated tank of 20 layers with noisy, lagging sensors, use is within 1% of the truth over
   ten days, or 7% if cold water can lie below the element, and the rate is within 10%.
 - Each fault's evidence is tested on that tank, and on readings either side of each limit.
+- Random 24-hour mishaps bring no warning on that tank, with a slow element, two elements, a timer
+  or heat that spreads quickly. An outage doesn't end a trickle's warning, and a daily one doesn't
+  make a healthy element suspect.
 - The heat remaining, the end of a warning and the C callers have example tests. test/hosts.sh runs
   the C tests, which include a year of readings a second apart.
 
