@@ -1,6 +1,6 @@
 import codec
 
-import ./fixtures { at, day, family_heater, feed, first_day, reports, start }
+import ./fixtures { at, day, family_heater, feed, first_day, hour, reports, start, steady }
 import ./simulator { Simulator }
 
 fn heat_at(top: Int, bottom: Int) -> Heat? {
@@ -64,10 +64,10 @@ test "a tank that's saved and restored all the time reports just the same" {
   home.leak_liters_per_hour = 5.0
   readings += home.run(4 * day)
 
-  var steady = Tank.new(family_heater), restarted = Tank.new(family_heater)
+  var running = Tank.new(family_heater), restarted = Tank.new(family_heater)
   for reading in readings {
     restarted = Tank.restore(restarted.save()) else panic("it was saved intact")
-    expect restarted.push(reading) == steady.push(reading)
+    expect restarted.push(reading) == running.push(reading)
   }
 }
 
@@ -94,11 +94,50 @@ const first_release_save: List<Text> = [
   "0f5b41021b0c0ccd56199c6300ebc11f1b",
 ]
 
+fn restored(hex: [Text]) -> Tank {
+  saved = codec.from_hex(hex.join("")) else panic("it's hex")
+  Tank.restore(saved) else panic("it was saved intact")
+}
+
 // The proof is about one build's `save` and `restore`, which could both change together.
 test "a tank that the first release saved can still be restored" {
-  saved = codec.from_hex(first_release_save.join("")) else panic("it's hex")
-  tank = Tank.restore(saved) else panic("it was saved intact")
+  tank = restored(first_release_save)
   today = tank.account_so_far() else panic("it has had readings")
   expect (today.day, today.use_wh) == (first_day + 8, 2691)
   expect tank.cooling_rate() == 1490
+}
+
+// Each release saved one of these at noon on a tank's ninth day. It had cooled too fast for five
+// days and then drawn 600 W without a break, so it had a warning of every fault.
+const first_release_warnings: List<Text> = [
+  "83cb11e85e0764878705c056f35dae785ec7a4dd8ae219204e1844001960ea19102718c819b80b860b04cb05e432",
+  "ba7507a691dfe905e41382138413af13af130019af13e0001b1c773d6b84c570f8bbebe4f0f2857107aa3b326d48",
+  "9a27fd839717845b3affe01b4021426b001b4021426b1b4021426be0e0848d252c7bc385d8c61960ea1960ea1958",
+  "021b4021426b85f41dd58760ad2dbde3ca81f423841b24b428953e866d0500195351195751862c01d355fe6e81b3",
+  "14d2bcd81b8078416b195802011960ea011960ea81f423841b24b428953e866d0300195851195a5181f423841b24",
+  "b428953e866d0300195851195a5184aa3b369dffc9b4fc1b4021426b83b815f4345cab848d252c7bc385d8c61960",
+  "ea19c4ea19b0041ba8813d6b1b008ed00a1a989f04e00084232fb393dc97b99d1c00e90cbf091c00e90cbf09855e",
+  "07f43465932e9c5cab1c008ef301041b00828b01001c004200070219c0a800531cb032",
+]
+
+const second_release_warnings: List<Text> = [
+  "83cb11e85e0764878705c056f35dae785ec7a4dd8ae219204e1844001960ea19102718c819b80b860b04cb05e432",
+  "ba7507a691dfe905e41382138413af13af130019af13e0001b1c773d6b84c570f8bbebe4f0f2857107aa3b326d48",
+  "9a27fd839717845b3affe01b4021426b001b4021426b1b4021426be0e0848d252c7bc385d8c61960ea1960ea1958",
+  "021b4021426b85f41dd58760ad2dbde3ca81f423841b24b428953e866d0500195351195751862c01d355fe6e81b3",
+  "14d2bcd81b8078416b195802011960ea011960ea81f423841b24b428953e866d0300195851195a5181f423841b24",
+  "b428953e866d0300195851195a51897d025a35aa3be43c369ddbc5ffc9accfb4fc001b00843d6b1b4021426b83b8",
+  "15f4345cab848d252c7bc385d8c61960ea19c4ea19b0041ba8813d6b1b008ed00a1a989f0483b815f4345cab848d",
+  "252c7bc385d8c61960ea19c4ea19b0041ba8813d6b1b008ed00a1a989f041a409d04e0000084232fb393dc97b99d",
+  "1c00e90cbf091c00e90cbf09855e07f43465932e9c5cab1c008ef301041b00828b01001c004200070219c0a80011",
+  "d2085c",
+]
+
+test "the warnings that either earlier release saved are still standing" {
+  var tank = restored(each(first_release_warnings, second_release_warnings))
+  afternoon = steady(at(8 * day + 12 * hour + 300, watts: 600), 12 * hour - 300)
+  [report] = reports(feed(edit tank, afternoon)) else panic("one day has ended")
+  expect report.account.reheating_wh == 14_400
+  expect Fault.all.all(fault => report.health(fault).warning == :standing)
+  expect Fault.all.map(fault => report.health(fault).suspect_days) == [4, 5, 4]
 }
