@@ -1,5 +1,5 @@
 import ./fixtures {
-  at, day, family_heater, feed, first_warning, hour, report_of, reports, steady, watch,
+  at, day, family_heater, feed, first_warning, for_days, hour, report_of, reports, steady, watch,
 }
 import ./inspection { Report }
 import ./simulator { Simulator }
@@ -173,4 +173,24 @@ test "the evidence has the day's own peaks, and nothing from a gap" {
     closing_top: 58_000,
     closing_bottom: 41_000,
   }
+}
+
+// Three days of a tank with a cold bottom, which heats for some minutes from 3:00.
+fn days_heating_for(minutes: Int, top: Int) -> List<Report> {
+  reports(watch(for_days(3, time => {
+    at(time, top, 15_000, if 0 < time % day - 3 * hour <= minutes * 60 { 3000 } else { 0 })
+  })))
+}
+
+test "a cold tank that heats for under an hour a day is a warning on the third" {
+  (minutes, wh) = each((10, 500), (55, 2750))
+  days = days_heating_for(minutes, 25_000)
+  expect days.map(report => report.account.reheating_wh) == [wh, wh, wh]
+  expect symptoms(days) == [:no_heat, :no_heat, :no_heat]
+  expect days.map(report => report.dead_element.warning) == [:no_warning, :no_warning, :raised]
+}
+
+test "an hour's heating, or a top that's halfway to the thermostat, leaves a day unclear" {
+  (minutes, top) = each((60, 25_000), (10, 35_000))
+  expect symptoms(days_heating_for(minutes, top)) == [:unclear, :unclear, :unclear]
 }

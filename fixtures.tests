@@ -55,6 +55,11 @@ pub fn steady(first: Reading, seconds: Int) -> List<Reading> {
   List.filled_by(seconds / 300 + 1, i => Reading { ..first, time: first.time + i * 300 })
 }
 
+// Five-minute readings for some days, which `reading` makes from the seconds after `start`.
+pub fn for_days(days: Int, reading: fn(Int) -> Reading) -> List<Reading> {
+  List.filled_by(days * day / 300 + 1, i => reading(i * 300))
+}
+
 // The report of a day that has just these readings.
 pub fn report_of(readings: [Reading]) -> Report {
   [report] = reports(watch(readings + [at(2 * day)])).first_items(1) else panic("no day ended")
