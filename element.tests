@@ -1,6 +1,7 @@
 import ./fixtures {
   at, day, family_heater, feed, first_warning, for_days, hour, report_of, reports, steady, watch,
 }
+import ./heater { Heater }
 import ./inspection { Report }
 import ./simulator { Simulator }
 import ./tankwatch { Tank }
@@ -193,4 +194,26 @@ test "a cold tank that heats for under an hour a day is a warning on the third" 
 test "an hour's heating, or a top that's halfway to the thermostat, leaves a day unclear" {
   (minutes, top) = each((60, 25_000), (10, 35_000))
   expect symptoms(days_heating_for(minutes, top)) == [:unclear, :unclear, :unclear]
+}
+
+// A heater that only has power for the first minutes of each day, which is too little for a family.
+data CutOut {
+  minutes: Int where 0 <= it <= 45,
+  kilowatts: Int where 1 <= it <= 3,
+  element_layer: Int where 0 <= it <= 1,
+}
+
+test "a home that's left cold gets a warning, however briefly its heater runs" (cut: CutOut) {
+  var home = Simulator {
+    element_watts: F64(cut.kilowatts * 1000),
+    element_layer: cut.element_layer,
+    seconds_per_reading: 300,
+  }
+
+  var tank = Tank.new(Heater { ..family_heater, element_watts: cut.kilowatts * 1000 })
+  _ = feed(edit tank, home.run(2 * day))
+  home.heats_until = cut.minutes * 60
+  days = reports(feed(edit tank, home.run(7 * day)))
+  expect days[6].element_evidence.warmest_top < 35_000
+  expect days[6].dead_element.warning != :no_warning
 }
