@@ -12,8 +12,6 @@
   seen in a tank whose top always stands over 10 K above its bottom.
 - **Should suspect days expire?** Only days with no sign clear them, so unrelated days that are
   months apart can add up, if all those between said nothing.
-- **Is a cold tank that heats for a minute a day a dead element?** Today it's unclear, and gets no
-  warning, since a household that had used all its hot water would look much the same.
 - **Can a reading's power be trusted after more than 15 minutes?** We ignore it. So a meter that
   reports every quarter of an hour loses that quarter's energy each time that it's a second late.
 - **Is a dead element a wear warning, which has to wait?** We took it that it is. Its evidence is
@@ -62,6 +60,10 @@
   warning.
 - A day that ends over 0.5 K warmer than it began may be recovering from an earlier one. It isn't
   suspect for a cold bottom, nor of a trickle if its heating had run unbroken for over 24 hours.
+- A day that would otherwise say nothing about the element is `no_heat` if its warmest top is below
+  halfway from the inlet to the thermostat, and its reheating is less than an hour at the element's
+  rating. That doesn't apply if the heater is taken to have heated in a gap, or may have, on a day
+  that an earlier release saved after any heating.
 - A day says nothing about a trickle if only a rest that includes a gap would clear it.
 - If the sum of the two temperatures rises by 2 K in a gap, the heater is taken to have heated, on
   the dates at both ends of the gap.

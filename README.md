@@ -69,7 +69,7 @@ earlier release can't restore this one's.
 ## Warnings
 | Fault | A day is suspect if | Suspect days for a warning |
 |-|-|-|
-| Dead element | the tank wanted heat and drew none, heated at under two thirds of its rating, or heated only its top | 3 |
+| Dead element | the tank wanted heat and drew none, stayed cold on less than an hour's power, heated at under two thirds of its rating, or heated only its top | 3 |
 | Failing insulation | it cooled over 40% faster than in its first week | 5 |
 | Trickle | the heater never rested for four hours, and always lost 70 W or more beyond its standing loss | 3 |
 

@@ -18,7 +18,8 @@ const unseen_heating_rise = 2000
 const steady_run_seconds = 1800
 const steady_step_seconds = 300
 
-// `no_heat`: it drew no power all day, though the top has cooled or the bottom has gone cold.
+// `no_heat`: it drew no power all day, though the top has cooled or the bottom has gone cold. Or it
+// drew less than an hour's worth, though the top was cold all day.
 // `low_power`: it heated at less than two thirds of its rating, as when one of a pair has died.
 // `cold_bottom`: the top was heated but the bottom never was, as when a lower element has died.
 // `unclear`: the day shows neither a symptom nor a working element.
@@ -43,7 +44,7 @@ pub fn ElementEvidence.finding(self) -> Finding {
 }
 
 pub type ElementDay {
-  has_heated: Bool = false,
+  has_heated_in_gap: Bool = false,
   has_heated_steadily: Bool = false,
   steady_since: Time? = none,
   peak_watts: Int = 0,
@@ -51,12 +52,16 @@ pub type ElementDay {
   warmest_bottom: Int = min_temperature,
 }
 
-pub ElementDay is Bytes
+// Earlier releases set this for any heating. So a day that one of them saved after it had heated
+// isn't suspect for heating too little.
+pub ElementDay is Bytes { has_heated_in_gap as "has_heated" }
 
 pub fn ElementDay.new() -> ElementDay { ElementDay {} }
 
 // Begins the day that a step ends in. A gap's heating may have come on either side of midnight.
-pub fn ElementDay.after(step: Step) -> ElementDay { ElementDay { has_heated: hides_heating(step) } }
+pub fn ElementDay.after(step: Step) -> ElementDay {
+  ElementDay { has_heated_in_gap: hides_heating(step) }
+}
 
 fn hides_heating(step: Step) -> Bool {
   rise = step.to.top + step.to.bottom - step.from.top - step.from.bottom
@@ -64,10 +69,9 @@ fn hides_heating(step: Step) -> Bool {
 }
 
 pub fn ElementDay.follow(edit self, heater: ValidHeater, step: Step) {
-  is_heating = heater.is_heating(step)
-  is_steady = is_heating and step.seconds() <= steady_step_seconds
+  is_steady = heater.is_heating(step) and step.seconds() <= steady_step_seconds
   @steady_since = if is_steady { @steady_since else step.from.time } else { none }
-  if is_heating or hides_heating(step) { @has_heated = true }
+  if hides_heating(step) { @has_heated_in_gap = true }
   if step.is_gap() { return }
 
   if @steady_since is some(since) and step.to.time - since >= steady_run_seconds {
@@ -86,7 +90,7 @@ pub fn ElementDay.evidence(
   last: Sample,
 ) -> ElementEvidence {
   ElementEvidence {
-    symptom: if account.is_well_observed() { @symptom(heater, account, last) } else { :unclear },
+    symptom: @symptom(heater, account, last),
     peak_watts: @peak_watts,
     warmest_top: @warmest_top,
     warmest_bottom: @warmest_bottom,
@@ -96,9 +100,26 @@ pub fn ElementDay.evidence(
 }
 
 fn ElementDay.symptom(self, heater: ValidHeater, account: Account, last: Sample) -> Symptom {
+  if not account.is_well_observed() { return :unclear }
+  seen = @seen_in_readings(heater, account, last)
+  if seen is :unclear and @has_heated_too_little(heater, account) { :no_heat } else { seen }
+}
+
+// A household can keep a working heater's tank cold, but then the heater runs for hours.
+fn ElementDay.has_heated_too_little(self, heater: ValidHeater, account: Account) -> Bool {
+  has_stayed_cold = @warmest_top < (heater.inlet + heater.thermostat).ceil_div(2)
+  has_stayed_cold and account.reheating_wh < heater.element_watts and not @has_heated_in_gap
+}
+
+fn ElementDay.seen_in_readings(
+  self,
+  heater: ValidHeater,
+  account: Account,
+  last: Sample,
+) -> Symptom {
   hot = heater.thermostat - max_sag
   warm = (heater.inlet + heater.thermostat) / 2
-  if not @has_heated {
+  if not @has_heated_in_gap and not heater.is_heating_power(@peak_watts) {
     return if last.top < hot or last.bottom < warm { :no_heat } else { :unclear }
   }
 

@@ -1,5 +1,6 @@
 import ./fixtures {
-  at, day, family_heater, feed, first_warning, for_days, hour, report_of, reports, steady, watch,
+  at, day, family_heater, feed, first_warning, for_days, hour, report_of, reports, start, steady,
+  watch,
 }
 import ./heater { Heater }
 import ./inspection { Report }
@@ -194,6 +195,40 @@ test "a cold tank that heats for under an hour a day is a warning on the third" 
 test "an hour's heating, or a top that's halfway to the thermostat, leaves a day unclear" {
   (minutes, top) = each((60, 25_000), (10, 35_000))
   expect symptoms(days_heating_for(minutes, top)) == [:unclear, :unclear, :unclear]
+}
+
+// A day whose only power is in its first six minutes, so that ten of these watts make a watt-hour.
+fn symptom_after_burst(watts: Int, top: Int, bottom: Int, hours: Int) -> Symptom {
+  rest = steady(at(660, top, bottom), hours * hour - 660)
+  readings = [at(0, top, bottom), at(360, top, bottom, watts)] + rest
+  report_of(readings + [at(day, top, bottom)]).element_evidence.symptom
+}
+
+test symptom_after_burst {
+  29_999, 34_999, 15_000, 24 => :no_heat
+  30_000, 34_999, 15_000, 24 => :unclear
+  29_999, 35_000, 15_000, 24 => :unclear
+  29_999, 34_999, 15_000, 20 => :unclear  // Its readings stop a minute short of 20 hours.
+  29_999, 34_999, 35_000, 24 => :working  // Only a day that would be unclear is changed.
+}
+
+// A cold tank that's seen to heat for five minutes on each of three days. Its two temperatures rise
+// in a two-hour gap.
+fn symptoms_with_gap(gap_hour: Int, rise: Int) -> List<Symptom> {
+  from = gap_hour * hour
+  readings = for_days(3, time => {
+    water = if time > from { 25_000 + rise } else { 25_000 }
+    at(time, water, water, if time % day == 3 * hour { 3000 } else { 0 })
+  })
+
+  symptoms(reports(watch(readings.filter(now => not from < now.time - start < from + 2 * hour))))
+}
+
+test symptoms_with_gap {
+  0, 999   => [:no_heat, :no_heat, :no_heat]
+  0, 1000  => [:unclear, :no_heat, :no_heat]
+  12, 1000 => [:unclear, :no_heat, :no_heat]
+  23, 1000 => [:unclear, :unclear, :no_heat]
 }
 
 // A heater that only has power for the first minutes of each day, which is too little for a family.

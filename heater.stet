@@ -75,9 +75,14 @@ pub fn ValidHeater.time_of_day(self, time: Time) -> Int {
 
 pub fn ValidHeater.label_rate(self) -> Rate { @label_loss_watts * 1000 / 45 }
 
-// A heater's electronics may draw a few watts all the time. The power of a gap isn't known.
+// A heater's electronics may draw a few watts all the time.
+pub fn ValidHeater.is_heating_power(self, watts: Int) -> Bool {
+  watts >= @element_watts.ceil_div(50)
+}
+
+// The power of a gap isn't known.
 pub fn ValidHeater.is_heating(self, step: Step) -> Bool {
-  not step.is_gap() and step.to.watts * 50 >= @element_watts
+  not step.is_gap() and @is_heating_power(step.to.watts)
 }
 
 // An estimate of the heat in a tank, which takes its temperature to fall evenly from top to bottom.
