@@ -237,3 +237,15 @@ test "one unusual 24 hours brings no warning, however fast heat spreads" (mishap
 
   expect warnings_after(home, 8, mishap) == []
 }
+
+// One person's heater, whose timer gives it 50 minutes a night. That's enough to keep it hot.
+const short_timer_heater = Simulator {
+  taps: [Tap { from: 7 * hour, minutes: 2, liters_per_minute: 5.0 }],
+  turns_on_at: 59.0,
+  heats_until: 50 * 60,
+}
+
+test "a tank that refills on a short timer hasn't a dead element" {
+  no_mishap = Mishap { ..tap_left_on, leak: 0 }
+  expect warnings_after(short_timer_heater, 8, each(no_mishap, tap_left_on)) == []
+}
