@@ -249,3 +249,10 @@ test "a tank that refills on a short timer hasn't a dead element" {
   no_mishap = Mishap { ..tap_left_on, leak: 0 }
   expect warnings_after(short_timer_heater, 8, each(no_mishap, tap_left_on)) == []
 }
+
+test "one unusual 24 hours brings no warning, however short the timer" (mishap: Mishap) {
+  set_time_limit(120s)
+  (watts, minutes) = each((3000.0, 40), (3000.0, 55), (6000.0, 20))
+  home = Simulator { ..short_timer_heater, element_watts: watts, heats_until: minutes * 60 }
+  expect warnings_after(home, 8, mishap) == []
+}
