@@ -64,6 +64,8 @@
   halfway from the inlet to the thermostat, and its reheating is less than an hour at the element's
   rating. That doesn't apply if the heater is taken to have heated in a gap, or may have, on a day
   that an earlier release saved after any heating.
+- Such a day stays unclear if it would raise the warning and ends over 0.5 K warmer than it began.
+  On a timer of under an hour, one unusual day would otherwise bring a warning as the tank refills.
 - A day says nothing about a trickle if only a rest that includes a gap would clear it.
 - If the sum of the two temperatures rises by 2 K in a gap, the heater is taken to have heated, on
   the dates at both ends of the gap.

@@ -83,14 +83,16 @@ pub fn ElementDay.follow(edit self, heater: ValidHeater, step: Step) {
   @warmest_bottom = max(@warmest_bottom, step.to.bottom)
 }
 
+// `would_warn` says that a suspect day would raise the warning.
 pub fn ElementDay.evidence(
   self,
   heater: ValidHeater,
   account: Account,
   last: Sample,
+  would_warn: Bool,
 ) -> ElementEvidence {
   ElementEvidence {
-    symptom: @symptom(heater, account, last),
+    symptom: @symptom(heater, account, last, would_warn),
     peak_watts: @peak_watts,
     warmest_top: @warmest_top,
     warmest_bottom: @warmest_bottom,
@@ -99,10 +101,19 @@ pub fn ElementDay.evidence(
   }
 }
 
-fn ElementDay.symptom(self, heater: ValidHeater, account: Account, last: Sample) -> Symptom {
+fn ElementDay.symptom(
+  self,
+  heater: ValidHeater,
+  account: Account,
+  last: Sample,
+  would_warn: Bool,
+) -> Symptom {
   if not account.is_well_observed() { return :unclear }
   seen = @seen_in_readings(heater, account, last)
-  if seen is :unclear and @has_heated_too_little(heater, account) { :no_heat } else { seen }
+  if seen is not :unclear or not @has_heated_too_little(heater, account) { return seen }
+
+  // On a short timer, a tank that one unusual day has drained stays cold for days as it refills.
+  if would_warn and account.has_gained_heat(heater) { :unclear } else { :no_heat }
 }
 
 // A household can keep a working heater's tank cold, but then the heater runs for hours.

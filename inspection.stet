@@ -83,7 +83,8 @@ pub fn Inspection.close_day(
   claim @is_before(account.day + 1)
 
   day = account.day
-  element = @element_day.evidence(heater, account, step.from)
+  would_warn = @element_watch.suspect_days() == element_days - 1
+  element = @element_day.evidence(heater, account, step.from, would_warn)
   @element_day = ElementDay.after(step)
   trickle = @trickle_day.close(heater, account, cooling.excused_rate(heater))
   insulation = cooling.close_day(heater, had_trickle: trickle.finding() is :suspect)
