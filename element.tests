@@ -269,3 +269,24 @@ test "a home that's left cold gets a warning, however briefly its heater runs" (
   expect days[6].element_evidence.warmest_top < 35_000
   expect days[6].dead_element.warning != :no_warning
 }
+
+// A tank that's always 11 K below its thermostat, and heats for an hour on some of its days.
+fn days_heating_on(heated: [Int], count: Int) -> List<Report> {
+  reports(watch(for_days(count, time => {
+    is_heating = heated.has(time / day + 1) and 2 * hour < time % day <= 3 * hour
+    at(time, 49_000, 49_000, if is_heating { 3000 } else { 0 })
+  })))
+}
+
+test "one working day clears the suspect days before a warning" {
+  days = days_heating_on([2, 4, 6], 6)
+  expect days.map(report => report.dead_element.suspect_days) == [1, 0, 1, 0, 1, 0]
+  expect first_warning(days, report => report.dead_element) is none
+}
+
+test "it takes two working days in a row to end a warning" {
+  days = days_heating_on([4, 6, 7], 7)
+  expect days.map(report => report.dead_element.suspect_days) == [1, 2, 3, 3, 4, 4, 0]
+  expect days.map(report => report.dead_element.warning)
+    == [:no_warning, :no_warning, :raised, :standing, :standing, :standing, :no_warning]
+}
