@@ -290,3 +290,22 @@ test "it takes two working days in a row to end a warning" {
   expect days.map(report => report.dead_element.warning)
     == [:no_warning, :no_warning, :raised, :standing, :standing, :standing, :no_warning]
 }
+
+// A healthy heater on a night timer, in an empty home.
+data IdleHome {
+  thermostat_band: Int where 1 <= it <= 10,
+  timer_hours: Int where 2 <= it <= 8,
+  tenths_of_watts_per_kelvin: Int where 8 <= it <= 20,
+}
+
+test "an empty home gets no warning, whatever its thermostat and timer" (idle: IdleHome) {
+  var home = Simulator {
+    taps: [],
+    turns_on_at: F64(60 - idle.thermostat_band),
+    heats_until: idle.timer_hours * hour,
+    watts_per_kelvin: F64(idle.tenths_of_watts_per_kelvin) / 10.0,
+    seconds_per_reading: 300,
+  }
+
+  expect not watch(home.run(14 * day)).any(update => update.warns_of(:dead_element))
+}

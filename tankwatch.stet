@@ -105,6 +105,11 @@ export fn Tank.push(edit self, reading: Reading) -> Update fails BadReading {
     }
   }
 
+  // Until there's a warning, no suspect day outlasts one on which the element was seen to work.
+  claim if succeeds and old @suspect_days(:dead_element) < days_for_warning(:dead_element) {
+    if result.report?.element_evidence.symptom == :working { @suspect_days(:dead_element) == 0 }
+  }
+
   // A report has a warning just when there have been enough suspect days.
   claim every fault: Fault {
     if succeeds and result.report is not none {
