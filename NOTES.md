@@ -25,7 +25,7 @@
   mean since the reading before.
 - **Are there heaters on off-peak timers?** A trickle isn't found on those, and a day on which one
   skips its night's heating and is then drawn cold is suspect of a dead element. So is a day on
-  which an idle one sags 10 K before its timer comes on, and those can add up to a warning.
+  which an idle one sags 10 K before its timer comes on.
 
 ## Rules that must always hold
 1. Each day's energy balances to the watt-hour: reheating = use + loss + change in stored heat +

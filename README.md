@@ -73,7 +73,8 @@ earlier release can't restore this one's.
 | Failing insulation | it cooled over 40% faster than in its first week | 5 |
 | Trickle | the heater never rested for four hours, and always lost 70 W or more beyond its standing loss | 3 |
 
-Two days with no sign of a fault end its warning, and start the count again.
+Two days with no sign of a fault end its warning, and start the count again. Until a dead element's
+warning has been raised, one day that shows a working element is enough to start its count again.
 
 ## What two sensors can't see
 - Draws of a few liters may never reach a sensor, and their heat can end up unexplained.
@@ -83,6 +84,8 @@ Two days with no sign of a fault end its warning, and start the count again.
   for hours. In a tank that mixes thoroughly, one of up to 4 can pass for failing insulation.
 - A healthy heater can get a warning if it's too small for its household, and a precise thermostat
   can hide failing insulation. NOTES.md has these and other open questions.
+- A day on which an idle heater's timer skips a night is suspect. One night at low power between two
+  of those brings a warning.
 
 ## What's proved
 These hold for any heater that `new` accepts, after any sequence of `push`, `reset_clock`, and

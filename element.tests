@@ -309,3 +309,19 @@ test "an empty home gets no warning, whatever its thermostat and timer" (idle: I
 
   expect not watch(home.run(14 * day)).any(update => update.warns_of(:dead_element))
 }
+
+// It stops at any half hour of two days, in which an idle heater on a timer has one suspect day.
+type HalfHour = Int where 0 <= it < 96
+
+test "an element that stops is a warning on its third suspect day" (stops_at: HalfHour) {
+  var home = each(Simulator {}, Simulator { taps: [], turns_on_at: 52.0, heats_until: 6 * hour })
+  home.seconds_per_reading = 300
+  before = home.run(4 * day + stops_at * 1800)
+  home.element_watts = 0.0
+  days = reports(watch(before + home.run(7 * day)))
+  worked = days.find_last_where(report => report.element_evidence.symptom == :working)
+    else panic("it was healthy")
+  suspect = days[worked..].filter(report => report.dead_element.finding == :suspect)
+  expect suspect.first_items(4).map(report => report.dead_element.warning)
+    == [:no_warning, :no_warning, :raised, :standing]
+}

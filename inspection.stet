@@ -90,7 +90,8 @@ pub fn Inspection.close_day(
   insulation = cooling.close_day(heater, had_trickle: trickle.finding() is :suspect)
   Report {
     account,
-    dead_element: @element_watch.record(day, element.finding(), element_days),
+    // An idle heater on a timer may only heat every second night, and looks dead in between.
+    dead_element: @element_watch.record(day, element.finding(), element_days, one_day_clears: true),
     failing_insulation: @insulation_watch.record(day, insulation.finding(), insulation_days),
     trickle: @trickle_watch.record(day, trickle.finding(), trickle_days),
     element_evidence: element,

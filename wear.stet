@@ -39,8 +39,15 @@ pub spec fn Watch.is_before(self, day: Int) -> Bool {
   if @suspicion is some(suspicion) { suspicion.last_day < day } else { true }
 }
 
-// Records a day. Two days with no sign, and no suspect one between them, rule the fault out.
-pub fn Watch.record(edit self, day: Day, finding: Finding, needed: DaysNeeded) -> Health {
+// Records a day. Two days with no sign, and no suspect one between them, rule the fault out. With
+// `one_day_clears`, one is enough until there's a warning.
+pub fn Watch.record(
+  edit self,
+  day: Day,
+  finding: Finding,
+  needed: DaysNeeded,
+  one_day_clears: Bool = false,
+) -> Health {
   proved require @is_before(day)
   claim @is_before(day + 1)
   claim result.finding == finding and result.suspect_days == @suspect_days()
@@ -56,6 +63,7 @@ pub fn Watch.record(edit self, day: Day, finding: Finding, needed: DaysNeeded) -
   had_warning = @suspect_days() >= needed
   @suspicion = match finding {
     :unknown => @suspicion
+    :no_sign if one_day_clears and not had_warning => none
     :no_sign => doubted(@suspicion)
     :suspect => Suspicion {
       first_day: @suspicion?.first_day else day,

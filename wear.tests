@@ -1,4 +1,6 @@
-import ./fixtures { day, family_heater, feed, first_day, first_warning, hour, reports, watch }
+import ./fixtures {
+  at, day, family_heater, feed, first_day, first_warning, for_days, hour, reports, watch,
+}
 import ./heater { Heater }
 import ./inspection { Fault }
 import ./simulator { Simulator, Tap, family_taps, whole }
@@ -6,7 +8,7 @@ import ./tankwatch { Tank }
 
 // A day is written as S for suspect, n for no sign or ? for unknown. What comes back has R where a
 // warning is raised, and w where it stands.
-fn warnings(days: Str) -> Text {
+fn warnings(days: Str, one_day_clears: Bool) -> Text {
   var fault = Watch {}, marks = ""
   for i, letter in days.bytes {
     finding: Finding = match letter {
@@ -15,7 +17,7 @@ fn warnings(days: Str) -> Text {
       else => :unknown
     }
 
-    marks.add(match fault.record(i, finding, 3).warning {
+    marks.add(match fault.record(i, finding, 3, one_day_clears).warning {
       :no_warning => "."
       :raised => "R"
       :standing => "w"
@@ -26,12 +28,16 @@ fn warnings(days: Str) -> Text {
 }
 
 test warnings {
-  "nSSnnSSn"   => "........"
-  "SSSS"       => "..Rw"
-  "S??S??S"    => "......R"
-  "SnSnS"      => "....R"
-  "SSSn?nSSS"  => "..Rww...R"
-  "SSSnSnS???" => "..Rwwwwwww"
+  "nSSnnSSn", false   => "........"
+  "SSSS", false       => "..Rw"
+  "S??S??S", false    => "......R"
+  "SnSnS", false      => "....R"
+  "SSSn?nSSS", false  => "..Rww...R"
+  "SSSnSnS???", false => "..Rwwwwwww"
+  "SSnSSnSSS", true   => "........R"
+  "S??S??S", true     => "......R"
+  "SSSn?nSSS", true   => "..Rww...R"
+  "SSSnSnS???", true  => "..Rwwwwwww"
 }
 
 test "insulation that slowly fails is noticed" {
@@ -52,6 +58,20 @@ test "insulation that was bad from the start is judged by the label" {
   days = reports(watch(home.run(6 * day)))
   expect first_warning(days, report => report.failing_insulation) == 4
   expect days[5].failing_insulation.since_day == first_day
+}
+
+test "one good day doesn't clear the suspect days of insulation or a trickle" {
+  var home = Simulator {}
+  drafty = List.filled_by(9, i => i).flat_map(i => {
+    home.watts_per_kelvin = if i % 2 == 0 { 5.0 } else { 1.5 }
+    home.run(day)
+  })
+
+  expect reports(watch(drafty)).map(report => report.failing_insulation.suspect_days)
+    == [1, 1, 2, 2, 3, 3, 4, 4, 5]
+
+  leaky = for_days(5, time => at(time, watts: if time % (2 * day) <= day { 600 } else { 0 }))
+  expect reports(watch(leaky)).map(report => report.trickle.suspect_days) == [1, 1, 2, 2, 3]
 }
 
 test "a room that's 10 K colder than stated isn't failing insulation" {
@@ -255,4 +275,25 @@ test "one unusual 24 hours brings no warning, however short the timer" (mishap: 
   (watts, minutes) = each((3000.0, 40), (3000.0, 55), (6000.0, 20))
   home = Simulator { ..short_timer_heater, element_watts: watts, heats_until: minutes * 60 }
   expect warnings_after(home, 8, mishap) == []
+}
+
+// Every second day of this home is suspect already, since it only heats on the nights between.
+const empty_home = Simulator { taps: [], turns_on_at: 52.0, heats_until: 6 * hour }
+
+test "a day's leak, draft or power cut brings no warning in an empty home" (mishap: Mishap) {
+  set_time_limit(120s)
+  expect warnings_after(empty_home, each(8, 9), Mishap { ..mishap, power: each(0, 2) }) == []
+}
+
+// README.md gives this limit. The same readings come from an element that weakens and then stops.
+test "a night at half power between two skipped nights makes three suspect days" {
+  weak_night = Mishap {
+    power: 1,
+    extra_loss: 0,
+    leak: 0,
+    begins_at_half_hour: 4,
+    has_raised_element: false,
+  }
+
+  expect warnings_after(empty_home, 9, weak_night) == [:dead_element]
 }
