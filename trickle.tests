@@ -1,5 +1,5 @@
 import ./fixtures {
-  at, day, family_heater, feed, first_warning, hour, report_of, reports, steady, watch,
+  at, day, family_heater, feed, first_warning, for_days, hour, report_of, reports, steady, watch,
 }
 import ./heater { Heater }
 import ./inspection { Report }
@@ -205,4 +205,25 @@ test "no outage ends the warning of a trickle that goes on" {
   minutes = each(20, 120, 230, 250, 400, 1800)
   warnings = warnings_with_outage(each(3.0, 10.0, 80.0), each(0..24) * 60 + 30, minutes)
   expect warnings[0] == :raised and warnings[1..].all(warning => warning == :standing)
+}
+
+// Three days of a tank with a label of 90 W, which heats for five minutes in each hour.
+fn days_topping_up(liters: Int, watts: Int) -> List<Report> {
+  var tank = Tank.new(Heater { ..family_heater, liters, label_loss_watts: 90 })
+  readings = for_days(3, time => at(time, watts: if time % hour == 1800 { watts } else { 0 }))
+  reports(feed(edit tank, readings))
+}
+
+test "an outflow just under the limit for a tank's size is no sign of a trickle" {
+  (liters, watts, outflow) = each((400, 2628, 139), (100, 1788, 69))
+  days = days_topping_up(liters, watts)
+  expect days.map(report => report.trickle_evidence.outflow_watts) == [outflow, outflow, outflow]
+  expect days.all(report => report.trickle.finding == :no_sign)
+}
+
+test "an outflow on that limit is a warning on the third day" {
+  (liters, watts, outflow) = each((400, 2640, 140), (100, 1800, 70))
+  days = days_topping_up(liters, watts)
+  expect days.map(report => report.trickle_evidence.outflow_watts) == [outflow, outflow, outflow]
+  expect days.map(report => report.trickle.warning) == [:no_warning, :no_warning, :raised]
 }
