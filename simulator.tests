@@ -7,8 +7,6 @@ import ./fixtures { day, hour, start }
 import ./reading { Reading }
 
 const layer_count = 20
-const layer_liters = 10.0
-const layer_capacity = layer_liters * 4186.0
 const upper_layer = 14
 const step_seconds = 30
 
@@ -22,6 +20,7 @@ pub const family_taps: List<Tap> = [
 ]
 
 pub data Simulator {
+  liters: F64 = 200.0,
   taps: List<Tap> = family_taps,
   element_watts: F64 = 3000.0,
   // The layer that holds the element and its thermostat, counted from the bottom.
@@ -72,6 +71,10 @@ fn Simulator.sense(edit self, celsius: F64) -> Int {
 
 pub fn whole(x: F64) -> Int { x.round().to_int() else panic("the simulation has diverged") }
 
+fn Simulator.layer_liters(self) -> F64 { @liters / F64(layer_count) }
+
+fn Simulator.layer_capacity(self) -> F64 { @layer_liters() * 4186.0 }
+
 // Returns the electric energy that the step took.
 fn Simulator.step(edit self) -> F64 {
   @draw()
@@ -90,8 +93,8 @@ fn Simulator.draw(edit self) {
     if 0 <= @seconds % day - tap.from < tap.minutes * 60 { per_minute += tap.liters_per_minute }
   }
 
-  share = per_minute * F64(step_seconds) / 60.0 / layer_liters
-  @drawn_joules += share * layer_capacity * (@layers[layer_count - 1] - 10.0)
+  share = per_minute * F64(step_seconds) / 60.0 / @layer_liters()
+  @drawn_joules += share * @layer_capacity() * (@layers[layer_count - 1] - 10.0)
   for i in reverse 1..layer_count { @layers[i] += (@layers[i - 1] - @layers[i]) * share }
   @layers[0] += (10.0 - @layers[0]) * share
 }
@@ -99,7 +102,7 @@ fn Simulator.draw(edit self) {
 fn Simulator.cool(edit self) {
   for i in 0..layer_count {
     joules = @watts_per_kelvin / F64(layer_count) * (@layers[i] - @room) * F64(step_seconds)
-    @layers[i] -= joules / layer_capacity
+    @layers[i] -= joules / @layer_capacity()
     @lost_joules += joules
   }
 
@@ -118,7 +121,7 @@ fn Simulator.heat(edit self) -> F64 {
     and @has_upper_element
     and @layers[upper_layer + 1] < if @is_upper_heating { 58.0 } else { 52.0 }
   joules = if @is_heating or @is_upper_heating { @element_watts * F64(step_seconds) } else { 0.0 }
-  @layers[if @is_upper_heating { upper_layer } else { @element_layer }] += joules / layer_capacity
+  @layers[if @is_upper_heating { upper_layer } else { @element_layer }] += joules / @layer_capacity()
   joules
 }
 

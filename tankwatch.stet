@@ -117,6 +117,13 @@ export fn Tank.push(edit self, reading: Reading) -> Update fails BadReading {
     }
   }
 
+  // A day is suspect of a trickle just when it has no long rest, and an outflow of both 70 W and
+  // 0.35 W a liter, rounded down.
+  claim if succeeds and result.report?.trickle_evidence is some(evidence) {
+    result.suspects(:trickle) == (evidence.longest_rest_seconds < 4 * 3600
+      and evidence.outflow_watts is some(watts) and watts >= 70 and (watts + 1) * 100 > @heater.liters * 35)
+  }
+
   // Draws and quiet hours are reported in order, and never overlap.
   claim @reported_until() >= old @reported_until()
   claim if succeeds and result.draw is some(draw) {

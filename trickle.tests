@@ -227,3 +227,32 @@ test "an outflow on that limit is a warning on the third day" {
   expect days.map(report => report.trickle_evidence.outflow_watts) == [outflow, outflow, outflow]
   expect days.map(report => report.trickle.warning) == [:no_warning, :no_warning, :raised]
 }
+
+// A family's tank with water below its element, and a thermostat of 2 K or less.
+data LargeTank {
+  liters: Int where 200 <= it <= 1000,
+  band_tenths: Int where 3 <= it <= 20,
+  element_layer: Int where 1 <= it <= 2,
+}
+
+fn large_tank_days(large: LargeTank, leak_liters_per_hour: F64) -> List<Report> {
+  var home = Simulator {
+    liters: F64(large.liters),
+    turns_on_at: 60.0 - F64(large.band_tenths) / 10.0,
+    element_layer: large.element_layer,
+    watts_per_kelvin: 2.0,
+    leak_liters_per_hour,
+    seconds_per_reading: 300,
+  }
+
+  var tank = Tank.new(Heater { ..family_heater, liters: large.liters, label_loss_watts: 90 })
+  reports(feed(edit tank, home.run(10 * day)))
+}
+
+test "a tank of any size gets a trickle warning only if it leaks" (large: LargeTank) {
+  expect first_warning(large_tank_days(large, 0.0), report => report.trickle) is none
+
+  // Each liter an hour carries off 58 W, so this is over twice the limit.
+  leaking = large_tank_days(large, F64(large.liters) / 50.0)
+  expect first_warning(leaking, report => report.trickle) is some(2 | 3)
+}
