@@ -4,9 +4,6 @@
 - **Are any heaters too small for their households?** One that works through every night gets a
   trickle warning, and one whose timer is too short to reach the bottom gets one of a dead element.
   We left that, as such a home runs short of hot water. Sparing them would hide some real faults.
-- **Should a trickle's 70 W grow with the tank?** In a tank of 300 liters or more with a precise
-  thermostat, warming the water below the element can take that much all night. A healthy one can
-  then get a warning, or be so near one that a single day tips it. A higher limit hides small leaks.
 - **Do any thermostats hold the water within about 1 K?** Those heaters rest too briefly for quiet
   hours, so failing insulation goes unseen, or passes for a trickle once it's bad enough. Nor is it
   seen in a tank whose top always stands over 10 K above its bottom.

@@ -71,7 +71,7 @@ earlier release can't restore this one's.
 |-|-|-|
 | Dead element | the tank wanted heat and drew none, stayed cold on less than an hour's power, heated at under two thirds of its rating, or heated only its top | 3 |
 | Failing insulation | it cooled over 40% faster than in its first week | 5 |
-| Trickle | the heater never rested for four hours, and always lost 70 W or more beyond its standing loss | 3 |
+| Trickle | the heater never rested for four hours, and beyond its standing loss always lost at least 70 W, and at least 0.35 W a liter, rounded down | 3 |
 
 Two days with no sign of a fault end its warning, and start the count again. Until a dead element's
 warning has been raised, one day that shows a working element is enough to start its count again.

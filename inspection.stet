@@ -87,13 +87,13 @@ pub fn Inspection.close_day(
   element = @element_day.evidence(heater, account, step.from, would_warn)
   @element_day = ElementDay.after(step)
   trickle = @trickle_day.close(heater, account, cooling.excused_rate(heater))
-  insulation = cooling.close_day(heater, had_trickle: trickle.finding() is :suspect)
+  insulation = cooling.close_day(heater, had_trickle: trickle.finding(heater) is :suspect)
   Report {
     account,
     // An idle heater on a timer may only heat every second night, and looks dead in between.
     dead_element: @element_watch.record(day, element.finding(), element_days, one_day_clears: true),
     failing_insulation: @insulation_watch.record(day, insulation.finding(), insulation_days),
-    trickle: @trickle_watch.record(day, trickle.finding(), trickle_days),
+    trickle: @trickle_watch.record(day, trickle.finding(heater), trickle_days),
     element_evidence: element,
     insulation_evidence: insulation,
     trickle_evidence: trickle,

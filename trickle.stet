@@ -13,9 +13,10 @@ import ./ledger { Account }
 import ./reading { Sample, Step, Time, max_watts }
 import ./wear { Finding }
 
-// This is a little over a liter of hot water an hour. The least of several noisy cycles reads low,
-// so a trickle has to be about two to be sure of passing it.
-const suspect_watts = 70
+// 70 W is a little over a liter of hot water an hour. The least of several noisy cycles reads low,
+// so a trickle has to be about two to be sure of passing it. A large tank gets a higher limit, as
+// it takes more to warm the water below its element.
+fn suspect_watts(heater: ValidHeater) -> Int { max(70, heater.liters * 35 / 100) }
 
 // A household's nights are longer than this, so draws alone don't keep a heater from resting.
 const night_seconds = 4 * hour_seconds
@@ -32,9 +33,13 @@ pub data TrickleEvidence {
   outflow_watts: Int?,
 }
 
-pub fn TrickleEvidence.finding(self) -> Finding {
+pub fn TrickleEvidence.finding(self, heater: ValidHeater) -> Finding {
   watts = @outflow_watts else return :unknown
-  if watts >= suspect_watts and @longest_rest_seconds < night_seconds { :suspect } else { :no_sign }
+  if watts >= suspect_watts(heater) and @longest_rest_seconds < night_seconds {
+    :suspect
+  } else {
+    :no_sign
+  }
 }
 
 // The time since the end of a reheat.
@@ -134,7 +139,7 @@ pub fn TrickleDay.close(
   // A slow heater can work through the night to refill a tank that was drained the day before.
   is_catching_up = @longest_run > day_seconds and account.has_gained_heat(heater)
   may_have_rested = @longest_rest >= night_seconds
-  looks_suspect = outflow - standing >= suspect_watts and @longest_seen_rest < night_seconds
+  looks_suspect = outflow - standing >= suspect_watts(heater) and @longest_seen_rest < night_seconds
   is_in_doubt = looks_suspect and (is_catching_up or may_have_rested)
   can_tell = account.is_well_observed() and not is_in_doubt
   evidence = TrickleEvidence {

@@ -228,6 +228,20 @@ test "an outflow on that limit is a warning on the third day" {
   expect days.map(report => report.trickle.warning) == [:no_warning, :no_warning, :raised]
 }
 
+// A 400-liter tank's only rest has an hour's gap in it, and then it heats for 20 hours.
+fn large_tank_finding_after_broken_rest(watts: Int) -> Finding {
+  var tank = Tank.new(Heater { ..family_heater, liters: 400 })
+  rest = steady(at(0), hour) + steady(at(2 * hour), 2 * hour)
+  heating = steady(at(4 * hour + 300, watts: watts), 20 * hour - 300)
+  reports(feed(edit tank, rest + heating))[0].trickle.finding
+}
+
+// The gap only matters if the outflow reaches that tank's own limit. These make 139 W and 140 W.
+test large_tank_finding_after_broken_rest {
+  239 => :no_sign
+  240 => :unknown
+}
+
 // A family's tank with water below its element, and a thermostat of 2 K or less.
 data LargeTank {
   liters: Int where 200 <= it <= 1000,
