@@ -1,6 +1,6 @@
 import ./fixtures {
-  at, day, family_heater, feed, first_warning, for_days, hour, report_of, reports, start, steady,
-  watch,
+  at, day, family_heater, feed, first_warning, for_days, hour, jittery, report_of, reports, start,
+  steady, watch,
 }
 import ./heater { Heater }
 import ./inspection { Report }
@@ -48,6 +48,11 @@ test "a repair ends the warning after two days" {
 test "short reheats between slow readings aren't low power" {
   var home = Simulator { taps: [], seconds_per_reading: 900 }
   expect reports(watch(home.run(7 * day))).all(report => report.dead_element.finding != :suspect)
+}
+
+test "a dead element is found from a quarter-hourly meter with a second's jitter" {
+  days = reports(watch(jittery(at(0, 30_000, 30_000), 3)))
+  expect first_warning(days, report => report.dead_element) == 2
 }
 
 test "a heater on a timer isn't blamed for a night that the gateway missed" {

@@ -60,6 +60,11 @@ pub fn for_days(days: Int, reading: fn(Int) -> Reading) -> List<Reading> {
   List.filled_by(days * day / 300 + 1, i => reading(i * 300))
 }
 
+// Readings like `first` from a quarter-hourly meter, which come 901 and 899 seconds apart by turns.
+pub fn jittery(first: Reading, days: Int) -> List<Reading> {
+  List.filled_by(days * 96 + 1, i => Reading { ..first, time: first.time + i * 900 + i % 2 })
+}
+
 // The report of a day that has just these readings.
 pub fn report_of(readings: [Reading]) -> Report {
   [report] = reports(watch(readings + [at(2 * day)])).first_items(1) else panic("no day ended")

@@ -1,4 +1,4 @@
-import ./fixtures { at, day, family_heater, feed, first_day, hour, steady, watch }
+import ./fixtures { at, day, family_heater, feed, first_day, hour, jittery, steady, watch }
 import ./heater { Heater }
 import ./reading { Reading }
 import ./simulator { Simulator, whole }
@@ -88,6 +88,22 @@ test "an overstated draw before midnight doesn't make the next day's use negativ
   accounts =
     accounts_of([at(day - 60), at(day, bottom: 20_000), at(day + 900, watts: 3000), at(2 * day)])
   expect accounts[1].use_wh == 0 and accounts[1].unexplained_wh < 0
+}
+
+test "a quarter-hourly meter with a second's jitter loses no energy" {
+  [account] = accounts_of(jittery(at(0, watts: 100), 1)) else panic("one day has ended")
+  expect (account.reheating_wh, account.observed_seconds) == (2400, day)
+}
+
+fn reheating_after(seconds: Int) -> Int? {
+  var tank = Tank.new(family_heater)
+  _ = feed(edit tank, [at(0), at(seconds, watts: 1500)])
+  tank.account_so_far()?.reheating_wh
+}
+
+test reheating_after {
+  960 => 400
+  961 => 0
 }
 
 data Jolt {
