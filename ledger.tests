@@ -107,7 +107,7 @@ test reheating_after {
 }
 
 data Jolt {
-  seconds: Int where 1 <= it <= 900,
+  seconds: Int where 1 <= it <= 960,
   repeats: Int where 1 <= it <= 200,
   watts: Int where 0 <= it <= 100_000,
   top: Int where -20_000 <= it <= 110_000,

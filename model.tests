@@ -19,7 +19,7 @@ fn level(reading: Reading) -> Int { reading.top + reading.bottom + 2 * reading.t
 fn plain_draws(readings: [Reading]) -> (List<Span>, List<Int?>) {
   var draws = List<Span>(), signs = List<Int?>(), running: Span? = none, peak = readings[0]
   for i, now in readings {
-    is_gap = i > 0 and now.time - readings[i - 1].time > 900
+    is_gap = i > 0 and now.time - readings[i - 1].time > 960
     if is_gap or level(now) >= level(peak) {
       peak = now
       if running is some(draw) and (is_gap or now.time >= draw.end + 300) {
@@ -63,7 +63,7 @@ fn plain_pieces(heater: Heater, readings: [Reading], rates: [Int]) -> List<Piece
   for i in 1..readings.size {
     (from, to) = (readings[i - 1], readings[i])
     seconds = to.time - from.time
-    if seconds <= 900 and to.watts * 100 >= heater.element_watts * 2 { settles_at = to.time + 1800 }
+    if seconds <= 960 and to.watts * 100 >= heater.element_watts * 2 { settles_at = to.time + 1800 }
     if drawn_at is some(time) and (time + 1800 <= settles_at < to.time or to.time > time + day) {
       drawn_at = none
     }
@@ -73,7 +73,7 @@ fn plain_pieces(heater: Heater, readings: [Reading], rates: [Int]) -> List<Piece
     ends_cycle = not is_drawn and from.time <= settles_at < to.time
     (first, last) = (stored(heater, from), stored(heater, to))
     date = date_of(heater, to.time)
-    if seconds > 900 {
+    if seconds > 960 {
       pieces.push(Piece { date, closing: last, is_drawn: false, ends_cycle })
       continue
     }
@@ -181,7 +181,7 @@ test "three months of a household's accounts are exact" {
 fn erratic_readings(seed: Int, days: Int) -> List<Reading> {
   var rng = random.new(seed), now = at(rng.below(day)), readings: List<Reading> = [now]
   while now.time < start + days * day {
-    seconds = [1, 7, 60, 60, 299, 300, 300, 600, 900, 1 + rng.below(900)][rng.below(10)]
+    seconds = [1, 7, 60, 60, 299, 300, 300, 600, 900, 901, 960, 1 + rng.below(960)][rng.below(12)]
 
     // The watts, the change at the top and the bottom in an hour, and the most readings.
     (watts, top, bottom, count) = match rng.below(10) {
@@ -193,7 +193,7 @@ fn erratic_readings(seed: Int, days: Int) -> List<Reading> {
     }
 
     if count == 0 {
-      silence = [901, 1800, 901 + rng.below([3600, 3600, 2 * day][rng.below(3)])][rng.below(3)]
+      silence = [961, 1800, 961 + rng.below([3600, 3600, 2 * day][rng.below(3)])][rng.below(3)]
       now = Reading { ..now, time: now.time + silence, watts, bottom: max(now.bottom + bottom, 0) }
       readings.push(now)
       continue

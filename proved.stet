@@ -83,7 +83,7 @@ pub fn readings_and_quiet_hours(heater: ValidHeater, calls: [Call]) -> (List<Rea
 spec fn only_stood(heater: ValidHeater, readings: [Reading], start: Int, end: Int) -> Bool {
   every j in 1..readings.size {
     if start < readings[j].time <= end {
-      readings[j].time - readings[j - 1].time <= 15 * 60
+      readings[j].time - readings[j - 1].time <= 16 * 60
         and readings[j].watts * 100 < heater.element_watts * 2
         and every i in 0..j {
           if start <= readings[i].time { excess_fall(readings[i], readings[j]) < 1000 }
@@ -213,5 +213,5 @@ spec fn metered_joules(readings: [Reading]) -> Int {
   last = readings[readings.size - 1]
   seconds = last.time - readings[readings.size - 2].time
   metered_joules(readings[..readings.size - 1])
-    + if seconds <= 900 { last.watts * seconds } else { 0 }
+    + if seconds <= 16 * 60 { last.watts * seconds } else { 0 }
 }

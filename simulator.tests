@@ -121,7 +121,8 @@ fn Simulator.heat(edit self) -> F64 {
     and @has_upper_element
     and @layers[upper_layer + 1] < if @is_upper_heating { 58.0 } else { 52.0 }
   joules = if @is_heating or @is_upper_heating { @element_watts * F64(step_seconds) } else { 0.0 }
-  @layers[if @is_upper_heating { upper_layer } else { @element_layer }] += joules / @layer_capacity()
+  @layers[if @is_upper_heating { upper_layer } else { @element_layer }] += joules
+    / @layer_capacity()
   joules
 }
 

@@ -120,8 +120,11 @@ export fn Tank.push(edit self, reading: Reading) -> Update fails BadReading {
   // A day is suspect of a trickle just when it has no long rest, and an outflow of both 70 W and
   // 0.35 W a liter, rounded down.
   claim if succeeds and result.report?.trickle_evidence is some(evidence) {
-    result.suspects(:trickle) == (evidence.longest_rest_seconds < 4 * 3600
-      and evidence.outflow_watts is some(watts) and watts >= 70 and (watts + 1) * 100 > @heater.liters * 35)
+    result.suspects(:trickle)
+      == (evidence.longest_rest_seconds < 4 * 3600
+        and evidence.outflow_watts is some(watts)
+        and watts >= 70
+        and (watts + 1) * 100 > @heater.liters * 35)
   }
 
   // Draws and quiet hours are reported in order, and never overlap.
@@ -135,7 +138,7 @@ export fn Tank.push(edit self, reading: Reading) -> Update fails BadReading {
   }
 
   // A fall that's large enough is a draw, and a draw stays open until it's reported.
-  claim if succeeds and old @last() is some(last) and reading.time - last.time <= 900 {
+  claim if succeeds and old @last() is some(last) and reading.time - last.time <= 960 {
     if old @fall_so_far() + excess_fall(last, reading) >= 1000 {
       @open_draw() is some(draw) and draw.start <= last.time and draw.end == reading.time
     } else {
@@ -152,7 +155,7 @@ export fn Tank.push(edit self, reading: Reading) -> Update fails BadReading {
   claim if succeeds and old @open_draw() is some(draw) and old @last() is some(last) {
     has_stopped = old @fall_so_far() + excess_fall(last, reading) <= 0
     (result.draw is not none)
-      == (reading.time - last.time > 900 or (has_stopped and reading.time >= draw.end + 300))
+      == (reading.time - last.time > 960 or (has_stopped and reading.time >= draw.end + 300))
   }
 
   // A quiet hour runs from one reading that was pushed to another, and only through calm steps.
@@ -164,7 +167,7 @@ export fn Tank.push(edit self, reading: Reading) -> Update fails BadReading {
     old @quiet_from() is some(earlier)
       and (from == earlier or from == old @quiet_to())
       and old @last() is some(last)
-      and reading.time - last.time <= 900
+      and reading.time - last.time <= 960
       and reading.watts * 100 < @heater.element_watts * 2
       and @open_draw() is none
   }
@@ -234,7 +237,7 @@ pub spec fn Tank.opening_wh(self) -> Int? { @run?.ledger.opening_wh() }
 // The energy that a reading would bring. After a gap, nobody knows.
 pub spec fn Tank.metered_joules(self, reading: Reading) -> Int {
   seconds = reading.time - (@run?.last.time else reading.time)
-  if seconds <= 15 * 60 { reading.watts * seconds } else { 0 }
+  if seconds <= 16 * 60 { reading.watts * seconds } else { 0 }
 }
 
 pub spec fn Tank.suspect_days(self, fault: Fault) -> Int {
