@@ -9,8 +9,6 @@
   seen in a tank whose top always stands over 10 K above its bottom.
 - **Should suspect days expire?** Only days with no sign clear them, so unrelated days that are
   months apart can add up, if all those between said nothing.
-- **Can a reading's power be trusted after more than 15 minutes?** We ignore it. So a meter that
-  reports every quarter of an hour loses that quarter's energy each time that it's a second late.
 - **Is a dead element a wear warning, which has to wait?** We took it that it is. Its evidence is
   in the first day's report, but the warning needs three days, since one unusual 24 hours can touch
   two dates.
@@ -27,8 +25,8 @@
 ## Rules that must always hold
 1. Each day's energy balances to the watt-hour: reheating = use + loss + change in stored heat +
    the stated unexplained remainder.
-2. While readings keep coming, no metered energy is lost or counted twice, and each account opens
-   with the stored heat that the one before closed with.
+2. While readings come at most 16 minutes apart, no metered energy is lost or counted twice. Each
+   account opens with the stored heat that the one before closed with.
 3. A period with a detected draw never trains the cooling rate.
 4. One unusual day alone never produces a wear warning.
 5. A bad reading is refused and changes nothing, and no reading crashes the gateway.
@@ -36,7 +34,7 @@
 ## Other rules
 - A day ends at local midnight, by a fixed offset from UTC with no daylight saving. The first
   reading at or after midnight brings its report, and a day with no readings has none.
-- More than 15 minutes between readings is a gap. Its power is ignored, and its change in stored
+- More than 16 minutes between readings is a gap. Its power is ignored, and its change in stored
   heat is unexplained on the day when readings resume.
 - Power below 2% of the element's rating isn't heating, but is still in the account.
 - A draw is a fall of 1 K in the sum of the two temperatures, beyond 7.2 K an hour. It ends after

@@ -66,13 +66,18 @@ test "quiet hours follow one another, once the tank has settled" {
   expect quiet_minutes((_, reading) => reading) == [30, 90, 150, 210]
 }
 
+test "16 minutes between readings doesn't discard an hour" {
+  expect quiet_minutes((minute, reading) => if 44 < minute < 60 { none } else { reading })
+    == [30, 90, 150, 210]
+}
+
 test "heating, a gap or a glitch discards the hour that it's in" {
   expect quiet_minutes((minute, reading) => Reading {
     ..reading,
     watts: if minute == 100 { 60 } else { 59 },
   }) == [30, 130, 190]
 
-  expect quiet_minutes((minute, reading) => if 84 < minute < 100 { none } else { reading })
+  expect quiet_minutes((minute, reading) => if 83 < minute < 100 { none } else { reading })
     == [130, 190]
   expect quiet_minutes((minute, reading) => if minute == 90 {
     Reading { ..reading, top: 85_000 }

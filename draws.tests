@@ -34,6 +34,6 @@ test "a short pause doesn't split a draw, and a long one does" {
 }
 
 test "a gap ends a draw, and a fall across it isn't one" {
-  readings = [at(0), at(60, bottom: 50_000), at(961, bottom: 20_000), at(1500, bottom: 20_000)]
+  readings = [at(0), at(60, bottom: 50_000), at(1021, bottom: 20_000), at(1500, bottom: 20_000)]
   expect draws_in(readings) == [Span { start, end: start + 60 }]
 }

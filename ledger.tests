@@ -156,9 +156,9 @@ test "a draw that's never reheated stops making missing heat into use after a da
 // a cycle later.
 test "a cycle ends after a reheat, even if that's during a gap" {
   reheat = [at(0), at(300, watts: 3000), at(1200), at(1800)]
-  resumed = at(1800 + each(900, 901))
+  resumed = at(1800 + each(960, 961))
   var tank = Tank.new(family_heater)
-  _ = feed(edit tank, reheat + [resumed, at(3000, bottom: 50_000)])
+  _ = feed(edit tank, reheat + [resumed, at(3060, bottom: 50_000)])
 
   // Half the tank fell by 10 K, which is 1,163 Wh, and 5 of those were standing loss.
   expect tank.account_so_far()?.use_wh == 1158

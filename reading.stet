@@ -51,8 +51,8 @@ pub fn Reading.validated(self) -> Sample fails BadReading {
 // The time from `start` until `end`, in seconds since 1970.
 pub data Span { start: Time, end: Time }
 
-// Nothing is assumed about a longer silence than this.
-pub const max_step_seconds = 900
+// Nothing is assumed about a longer silence than this. It lets a quarter-hourly meter be late.
+pub const max_step_seconds = 960
 
 // Two readings in a row.
 pub data Step { from: Sample, to: Sample } where from.time < to.time
@@ -63,5 +63,5 @@ pub fn Step.is_gap(self) -> Bool { @seconds() > max_step_seconds }
 
 // The electric energy that the step is known to have taken.
 pub spec fn Step.metered_joules(self) -> Int {
-  if @to.time - @from.time <= 900 { @to.watts * (@to.time - @from.time) } else { 0 }
+  if @to.time - @from.time <= 960 { @to.watts * (@to.time - @from.time) } else { 0 }
 }
