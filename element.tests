@@ -4,6 +4,7 @@ import ./fixtures {
 }
 import ./heater { Heater }
 import ./inspection { Report }
+import ./reading { Reading }
 import ./simulator { Simulator }
 import ./tankwatch { Tank }
 
@@ -94,6 +95,30 @@ test "heating in a gap across midnight counts for both of its dates" {
   readings =
     steady(at(0, 30_000, 30_000), 23 * hour) + steady(at(25 * hour, 32_000, 32_000), 2 * day)
   expect symptoms(reports(watch(readings))) == [:unclear, :unclear, :no_heat]
+}
+
+test "a sensor that recovers after a draw doesn't hide a dead element" {
+  readings = for_days(1, time => at(time, 45_000, if time < 12 * hour { 20_000 } else { 23_000 }))
+  expect symptoms(reports(watch(readings))) == [:no_heat]
+}
+
+// The time since the reading before, which is never a gap, and where the sensors have got to.
+data Swing {
+  seconds: Int where 60 <= it <= 960,
+  top: Int where 0 <= it < 50_000,
+  bottom: Int where 0 <= it <= 60_000,
+}
+
+test "only a gap can hide heating, however the sensors swing" (first: Swing, others: [Swing]) {
+  swings = [first] + others
+  var readings = List<Reading>(), time = 0
+  while time < 2 * day + 960 {
+    swing = swings[readings.size % swings.size]
+    readings.push(at(time, swing.top, swing.bottom))
+    time += swing.seconds
+  }
+
+  expect symptoms(reports(watch(readings))) == [:no_heat, :no_heat]
 }
 
 fn symptom_with_no_power(top: Int, bottom: Int) -> Symptom {
