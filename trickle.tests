@@ -132,6 +132,20 @@ test finding_after_broken_rest {
   18_000 => :no_sign
 }
 
+// After an outage from its first reading, a heater draws 600 W, but rests until 6:00 on day 3.
+fn days_after_outage(seconds: Int) -> List<Report> {
+  readings =
+    for_days(3, time => at(time, watts: if 0 < time - 2 * day <= 6 * hour { 0 } else { 600 }))
+  reports(watch([at(0)] + readings[seconds / 300..]))
+}
+
+test "an outage casts doubt only on the rest that it falls in" {
+  days = days_after_outage(each(1200, 3 * hour, 12 * hour, day))
+  expect days[2].trickle_evidence
+    == TrickleEvidence { longest_rest_seconds: 21_600, outflow_watts: 390 }
+  expect days[1..].map(report => report.trickle.finding) == [:suspect, :no_sign]
+}
+
 // The findings of the second and third days, if the heater starts some seconds before the second.
 // The tank warms by `rise` on each of them, and the heater has one break as the third begins.
 fn findings_after_run(seconds: Int, rise: Int) -> List<Finding> {
