@@ -1,27 +1,5 @@
 # Notes
 
-## Open questions for the owner
-- **Are any heaters too small for their households?** One that works through every night gets a
-  trickle warning, and one whose timer is too short to reach the bottom gets one of a dead element.
-  We left that, as such a home runs short of hot water. Sparing them would hide some real faults.
-- **Do any thermostats hold the water within about 1 K?** Those heaters rest too briefly for quiet
-  hours, so failing insulation goes unseen, or passes for a trickle once it's bad enough. Nor is it
-  seen in a tank whose top always stands over 10 K above its bottom.
-- **Should suspect days expire?** Only days with no sign clear them, so unrelated days that are
-  months apart can add up, if all those between said nothing.
-- **Is a dead element a wear warning, which has to wait?** We took it that it is. Its evidence is
-  in the first day's report, but the warning needs three days, since one unusual 24 hours can touch
-  two dates.
-- **Does the gateway know when a heater is switched off?** Power and temperatures can't tell that
-  from a dead element, so a heater that's left off for days gets the same warning.
-- **Does the gateway know the room's and the cold water's temperatures?** The spec gives neither, so
-  they're fixed for each heater. A room far colder than stated looks like poor insulation.
-- **Do power and temperatures arrive together?** We took it that they do, and that the power is the
-  mean since the reading before.
-- **Are there heaters on off-peak timers?** A trickle isn't found on those, and a day on which one
-  skips its night's heating and is then drawn cold is suspect of a dead element. So is a day on
-  which an idle one sags 10 K before its timer comes on.
-
 ## Rules that must always hold
 1. Each day's energy balances to the watt-hour: reheating = use + loss + change in stored heat +
    the stated unexplained remainder.
@@ -30,6 +8,7 @@
 3. A period with a detected draw never trains the cooling rate.
 4. One unusual day alone never produces a wear warning.
 5. A bad reading is refused and changes nothing, and no reading crashes the gateway.
+6. An element that stops altogether gets its warning on its third suspect day.
 
 ## Other rules
 - A day ends at local midnight, by a fixed offset from UTC with no daylight saving. The first

@@ -61,10 +61,15 @@ The generated tankwatch.h describes every field. Each function's name begins `ta
 | `save`, `restore` | Turn a tank into checksummed bytes and back. Free the bytes with `tankwatch_drop_U8List`. |
 | `reset_clock` | Call it when the gateway's clock has been set back, or readings stay `out_of_order`. |
 
-Push a reading every five minutes or more often, with the mean power since the one before and
-temperatures good to 0.1 K. The bottom sensor belongs at the height of the lowest element. A tank
-must be used by one thread at a time. Bytes that an earlier release saved can be restored, but an
-earlier release can't restore this one's.
+Push a reading every five minutes or more often. Its power and temperatures have to arrive together,
+with the mean power since the reading before, and temperatures good to 0.1 K. Slower readings can't
+show low power, and more than 16 minutes between two is a gap, whose energy isn't counted. The
+bottom sensor belongs at the height of the lowest element. A tank must be used by one thread at a
+time.
+
+Bytes that either earlier release saved can be restored, with their warnings standing. Going back
+isn't supported: the first release can't restore this one's bytes, and the second may misjudge the
+element on the day that they were saved.
 
 ## Warnings
 | Fault | A day is suspect if | Suspect days for a warning |
@@ -76,24 +81,46 @@ earlier release can't restore this one's.
 Two days with no sign of a fault end its warning, and start the count again. Until a dead element's
 warning has been raised, one day that shows a working element is enough to start its count again.
 
-## What two sensors can't see
+## Limits
+Two sensors can't see everything.
 - Draws of a few liters may never reach a sensor, and their heat can end up unexplained.
 - The heat remaining is rough between a draw and its reheat. If midnight falls there, some use moves
   from one day to the next.
-- A trickle shows from about 2 liters an hour, and not at all on a heater that a timer keeps off
-  for hours. In a tank that mixes thoroughly, one of up to 4 can pass for failing insulation.
-- A healthy heater can get a warning if it's too small for its household, and a precise thermostat
-  can hide failing insulation. NOTES.md has these and other open questions.
-- A day on which an idle heater's timer skips a night is suspect. One night at low power between two
-  of those brings a warning.
+- A trickle shows from about 2 liters an hour in a tank of up to 200 liters. The limit grows with a
+  larger tank, so its smallest trickles go unseen. In a tank that mixes thoroughly, a trickle of up
+  to 4 liters an hour, or more in a large tank, can pass for failing insulation.
+- With a thermostat of about 1 K or less, failing insulation may go unseen, or pass for a trickle.
+  Nor is it seen in a tank whose top always stands over 10 K above its bottom.
+
+A warning goes by the count of suspect days.
+- A dead element is a wear warning, so it waits for three days, though its evidence is in the first
+  day's report. For a cold tank that heats briefly, it also waits while the tank gains over 0.5 K a
+  day, since it may be refilling after one unusual day.
+- Suspect days don't expire. Days that are months apart add up, if those between said nothing.
+- A heater that works only every second day gets no warning.
+- A heater that's too small for its household gets a warning and keeps it, as that home needs a
+  visit. It's of a trickle if it works all night, or of a dead element if its timer is too short.
+
+The gateway has no way to tell the library about these.
+- **Timers.** A trickle isn't found on a heater that a timer keeps off for hours. A day on which it
+  skips a night, and then sags 10 K or is drawn cold, is suspect of a dead element. So one night at
+  low power, between two such days, brings a warning.
+- **Heaters that are switched off or turned down.** One that's off for days gets a dead element
+  warning. So may one that's turned below halfway from the inlet to its stated thermostat.
+- **Rooms and inlets that vary.** Both are fixed for each heater, so a room that's far colder than
+  stated looks like failing insulation.
+
+A tank that's restored from an old save may report a date again, and after `reset_clock` a warning
+may be raised again.
 
 ## What's proved
 These hold for any heater that `new` accepts, after any sequence of `push`, `reset_clock`, and
 `save` followed by `restore`. The claims are on `Tank.push` and in proved.stet.
 - **Accounts.** Every account balances to the watt-hour, and its use is never negative. Together
-  they hold all the metered energy outside gaps, to the last whole watt-hour. No date has two, and
-  each opens with the stored heat that the last one closed with. The remainder is worked out as the
-  difference, so its size, and the figures for use, loss and stored heat, are only tested.
+  they hold all the energy of readings at most 16 minutes apart, to the last whole watt-hour. No
+  date has two, and each opens with the stored heat that the last one closed with. The remainder is
+  worked out as the difference, so its size, and the figures for use, loss and stored heat, are only
+  tested.
 - **Draws.** A fall that adds up to a draw, as NOTES.md defines one, always opens one, unless it's
   across a gap. It's reported at a gap, or once the fall has stopped and its last sign is five
   minutes old. That nothing else opens one, and that taps make such falls, are only tested.
@@ -105,9 +132,12 @@ These hold for any heater that `new` accepts, after any sequence of `push`, `res
   own rate is the mean of its quiet hours, and each of those comes from the two readings that were
   pushed at its ends. How near that is to the truth, and the limit for insulation, are only tested.
 - **Warnings.** One takes reports on three different dates that were suspect of that fault, or five
-  for insulation, and comes as soon as the count gets there. Which days are suspect is only tested,
-  and so is that one bad day's aftermath doesn't add to them. So "one unusual day never brings a
-  warning" isn't guaranteed, and it can fail on a heater whose usual days are nearly suspect.
+  for insulation, and comes as soon as the count gets there. Until a dead element's is raised, a day
+  that's reported as `working` clears its count. A day is suspect of a trickle just when the rest
+  and outflow in its report meet the limits above. Those two figures, and which days are suspect of
+  the other faults, are only tested. So is that one bad day's aftermath doesn't add to them. So "one
+  unusual day never brings a warning" isn't guaranteed, and it can fail on a heater whose usual days
+  are suspect, or nearly so.
 - **Saving.** `restore` gives back just the tank that was saved. Refusing damaged bytes, and reading
   those of an earlier release, are only tested.
 - **Refusals.** A heater is refused just when it's out of range, and a reading just when it's out of
@@ -125,9 +155,12 @@ from an old save knows nothing of what it reported since, and may report a date 
 - In a simulated tank of 20 layers with noisy, lagging sensors, use is within 1% of the truth over
   ten days, or 7% if cold water can lie below the element, and the rate is within 10%.
 - Each fault's evidence is tested on that tank, and on readings either side of each limit.
-- Random 24-hour mishaps bring no warning on that tank, with a slow element, two elements, a timer
-  or heat that spreads quickly. An outage doesn't end a trickle's warning, and a daily one doesn't
-  make a healthy element suspect.
+- A family's heater that cuts out within 45 minutes each day gets a warning within a week, and one
+  that stops gets it on its third suspect day. An empty home on a timer gets none, and a tank of up
+  to 1,000 liters with a precise thermostat gets no trickle warning unless it leaks.
+- Random 24-hour mishaps bring no warning on that tank, with a slow element, two elements, a long or
+  short timer, or heat that spreads quickly. An outage doesn't end a trickle's warning, or keep a
+  later rest from counting, and a daily one doesn't make a healthy element suspect.
 - The heat remaining, the end of a warning and the C callers have example tests. test/hosts.sh runs
   the C tests, which include a year of readings a second apart.
 
