@@ -7,10 +7,22 @@
    account opens with the stored heat that the one before closed with.
 3. A period with a detected draw never trains the cooling rate.
 4. One unusual day alone never produces a wear warning.
-5. A bad reading is refused and changes nothing, and no reading crashes the gateway.
+5. Bad readings and bad conditions are refused and change nothing, and none crashes the gateway.
 6. An element that stops altogether gets its warning on its third suspect day.
+7. A tank that's never told any conditions gives every answer that it gave before there were
+   conditions, and no alert.
+8. An alert takes 30 unbroken minutes of stalled readings, and always comes then, unless one stands.
+9. A day that's held off throughout is never suspect of a dead element or a trickle, and never
+   clears either.
 
 ## Other rules
+- The conditions are a setting from 5 to 95 °C, a room from −20 to 40 °C, and a supply that's on,
+  off or unknown. The first that's out of range, in that order, refuses all three.
+- The latest conditions apply to each later reading, and to its whole time since the reading before,
+  on both sides of a midnight. A tank begins with its heater's setting and room, and an unknown
+  supply.
+- A heater is held off while its supply is off or its setting is under 40 °C. Its energy, draws and
+  quiet hours count as usual, and so does any heating that's seen then.
 - A day ends at local midnight, by a fixed offset from UTC with no daylight saving. The first
   reading at or after midnight brings its report, and a day with no readings has none.
 - More than 16 minutes between readings is a gap. Its power is ignored, and its change in stored
@@ -21,8 +33,9 @@
 - Missing heat is use if there was a draw between one reheat and the next, and otherwise
   unexplained. A fast leak looks like draws, and so counts as use. A draw that isn't reheated stops
   counting after 24 hours, and a draw never takes heat that went missing on an earlier date.
-- A quiet hour begins at least 30 minutes after any draw, heating or gap. It needs a warm bottom and
-  a top 15 K above the room, and five more calm minutes after it. At both its ends the top is at
+- Standing loss uses each reading's room, and a quiet hour's rate the mean of the rooms at its ends.
+- A quiet hour begins at least 30 minutes after any draw, heating or gap. It needs a warm bottom,
+  and five more calm minutes after it. At each end the top is 15 K above that end's room and at
   most 10 K above the bottom, and the bottom hasn't warmed in it, unless the top has by as much.
 - A day has its own cooling rate if it has three quiet hours and isn't suspect of a trickle, unless
   it warmed in them on average. Accounts use the median of the last seven such days, or the label
@@ -34,18 +47,34 @@
   warning.
 - A day that ends over 0.5 K warmer than it began may be recovering from an earlier one. It isn't
   suspect for a cold bottom, nor of a trickle if its heating had run unbroken for over 24 hours.
+- The element is judged by the lowest setting in the day's observed time, held off or not. A day
+  with no heating is judged by its last reading before midnight that wasn't held off, though its
+  closing temperatures are those of the very last.
 - A day that would otherwise say nothing about the element is `no_heat` if its warmest top is below
-  halfway from the inlet to the thermostat, and its reheating is less than an hour at the element's
+  halfway from the inlet to that setting, and its reheating is less than an hour at the element's
   rating. That doesn't apply if the heater is taken to have heated in a gap, or may have, on a day
   that an earlier release saved after any heating.
 - Such a day stays unclear if it would raise the warning and ends over 0.5 K warmer than it began.
   On a timer of under an hour, one unusual day would otherwise bring a warning as the tank refills.
-- A day says nothing about a trickle if only a rest that includes a gap would clear it.
+- A trickle's standing loss uses the most that the setting was above the room in the day's observed
+  time, or zero if it never was.
+- A day says nothing about a trickle if only a rest that includes a gap or held-off time would clear
+  it. Held-off time doesn't break a cycle.
 - If the sum of the two temperatures rises by 2 K in a gap, the heater is taken to have heated, on
   the dates at both ends of the gap.
-- A day with under 20 hours of readings says nothing about the element or a trickle. A day that says
-  nothing about a fault neither adds to its suspect days nor clears them.
+- A day says nothing about the element or a trickle unless it has 20 hours of readings, of which at
+  least 30 minutes weren't held off. A day that says nothing about a fault neither adds to its
+  suspect days nor clears them.
 - Low power only shows in half an hour's unbroken heating, with readings at most five minutes apart.
-- `reset_clock` drops the current day, the suspect days and any warnings, and keeps the rates.
+- A reading is stalled if the supply is on, the heater is neither held off nor heating, and the
+  bottom is below halfway from the inlet to the setting. It stands for its time since the reading
+  before. Any other reading, or a gap, ends the stall.
+- An alert stands, through gaps and any conditions, until a reading is heating with its bottom at or
+  above halfway to that reading's setting. The reading that ends a gap can't end one, as its power
+  is ignored. An alert changes no suspect days.
+- `reset_clock` drops the current day, the suspect days, any warnings, the stall and the alert. It
+  keeps the rates and the conditions.
+- A save keeps the conditions, the stall and the alert. One from an earlier release restores as a
+  tank that was never told any conditions.
 - A restored tank carries on from when it was saved. Save after each report, or a restart can bring
   a second report of that date.
