@@ -1,10 +1,12 @@
 // Works out draws and accounts the slow way, from NOTES.md, and expects just the same of the
 // library. It shares no code with the library. It's told the cooling rate that was in force.
 
+import crc
 import random
 
 import ./fixtures { at, day, family_heater, start }
 import ./heater { Heater }
+import ./inspection { Fault }
 import ./ledger { Account }
 import ./reading { Reading, Span }
 import ./simulator { Simulator }
@@ -231,4 +233,26 @@ test "any heater's accounts are exact" (site: Site, seed: u32) {
   Site { liters, label_loss_watts, room, inlet, utc_offset_seconds } = site
   heater = Heater { ..family_heater, liters, label_loss_watts, room, inlet, utc_offset_seconds }
   _ = compare(heater, erratic_readings(seed, 14))
+}
+
+// A checksum of a year's answers from a tank that's never told any conditions. It leaves out draws
+// and accounts, which the model covers.
+fn answers_checksum(seed: Int, thermostat: Int, room: Int) -> u32 {
+  var tank = Tank.new(Heater { ..family_heater, thermostat, room }), answers = ""
+  for reading in erratic_readings(seed, 365) {
+    update = tank.push(reading)
+    if update.quiet is some(quiet) { answers.add("{quiet}") }
+    report = update.report else continue
+    answers.add("{report.element_evidence} {report.insulation_evidence} {report.trickle_evidence}")
+    for fault in Fault.all { answers.add("{report.health(fault)}") }
+  }
+
+  crc.crc32(0, answers)
+}
+
+// These came from the third release, which was the last without conditions.
+test answers_checksum {
+  1, 60_000, 20_000  => 2_259_991_199
+  2, 40_000, -20_000 => 3_856_807_344
+  3, 94_999, 39_999  => 564_121_736
 }

@@ -141,3 +141,35 @@ test "the warnings that either earlier release saved are still standing" {
   expect Fault.all.all(fault => report.health(fault).warning == :standing)
   expect Fault.all.map(fault => report.health(fault).suspect_days) == [4, 5, 4]
 }
+
+// The third release saved these from a tank that stood at 55 degrees for its first day. At 21:30 a
+// quiet hour had both its ends, and at midnight nothing of the new day had been observed.
+const third_release_evening: List<Text> = [
+  "83cb11e85e0764878705c056f35dae785ec7a4dd8ae219204e1844001960ea19102718c819b80b860b04cb05e432",
+  "ba7507a691df401419e705e0001bc80c386b84c570f8bbebe4f0f2857107aa3b326d489a27fd839717845b3affe0",
+  "1bd81a386b00001b80ec366b82610ab815848d252c7bc385d8c619d8d619d8d6001bd81a386b848d252c7bc385d8",
+  "c619d8d619d8d6001bc80c386be0848d252c7bc385d8c619d8d619d8d6001bd81a386b85f41dd58760ad2dbde3ca",
+  "81f423e0862c01d355fe6e81b314d2bcd8e0000019d8d60019d8d681f423e081f423e0897d025a35aa3be43c369d",
+  "dbc5ffc9accfb4fc1a582e01e01b80ec366b83b815f4345cab848d252c7bc385d8c619d8d619d8d6001b80ec366b",
+  "001a582e0183b815f4345cab848d252c7bc385d8c619d8d619d8d6001b80ec366b001a582e0100e0001a582e0184",
+  "232fb393dc97b99d1c809e8bc5081c809e8bc508855e07f43465932e9c5cab3b37c9faf300001b38c9faf31a582e",
+  "01004bf726bf",
+]
+
+const third_release_midnight: List<Text> = [
+  "83cb11e85e0764878705c056f35dae785ec7a4dd8ae219204e1844001960ea19102718c819b80b860b04cb05e432",
+  "ba7507a691df41000000e0001bf836386b84c570f8bbebe4f0f2857107aa3b326d489a27fd839717845b3affe01b",
+  "003e386b00001b80ec366b82610ab815e0848d252c7bc385d8c619d8d619d8d6001bf836386be0848d252c7bc385",
+  "d8c619d8d619d8d6001b003e386b85f41dd58760ad2dbde3ca81f423e0862c01d355fe6e81b314d2bcd8e0000039",
+  "1f4e00391f4e81f423e081f423e0897d025a35aa3be43c369ddbc5ffc9accfb4fc00e01b80ec366b83b815f4345c",
+  "ab848d252c7bc385d8c619d8d619d8d6001b80ec366b001a80510183b815f4345cab848d252c7bc385d8c619d8d6",
+  "19d8d6001b80ec366b001a80510100e0000084232fb393dc97b99d1c809e8bc5081c809e8bc508855e07f4346593",
+  "2e9c5cab000000000000862d0442",
+]
+
+test "the third release's saves restore as just the tank that their readings make" {
+  (saved, seconds) = each((third_release_evening, 21 * hour + 1800), (third_release_midnight, day))
+  var tank = Tank.new(family_heater)
+  _ = feed(edit tank, steady(at(0, 55_000, 55_000), seconds))
+  expect restored(saved) == tank
+}
