@@ -1,3 +1,4 @@
+import ./conditions { Conditions, supply_unknown }
 import ./heater { Heater }
 import ./inspection { Report }
 import ./reading { Reading }
@@ -41,6 +42,36 @@ pub fn feed(edit tank: Tank, readings: [Reading]) -> List<Update> {
 pub fn watch(readings: [Reading]) -> List<Update> {
   var tank = Tank.new(family_heater)
   feed(edit tank, readings)
+}
+
+// Conditions that are those of the family's heater, unless stated.
+pub fn told(
+  thermostat: Int = 60_000,
+  room: Int = 20_000,
+  supply: Int = supply_unknown,
+) -> Conditions {
+  Conditions { thermostat, room, supply }
+}
+
+// Like `feed`, but before each reading the tank is told the conditions for its seconds after
+// `start`.
+pub fn feed_told(
+  edit tank: Tank,
+  readings: [Reading],
+  conditions: fn(Int) -> Conditions,
+) -> List<Update> {
+  var updates = List<Update>()
+  for reading in readings {
+    tank.set_conditions(conditions(reading.time - start))
+    updates += feed(edit tank, [reading])
+  }
+
+  updates
+}
+
+pub fn watch_told(readings: [Reading], conditions: fn(Int) -> Conditions) -> List<Update> {
+  var tank = Tank.new(family_heater)
+  feed_told(edit tank, readings, conditions)
 }
 
 pub fn reports(updates: [Update]) -> List<Report> { updates.filter_map(update => update.report) }

@@ -1,5 +1,6 @@
 // A heater's fixed facts, and how much heat its two temperatures stand for.
 
+import ./conditions { Conditions, ValidConditions, supply_unknown }
 import ./reading { Sample, Step, Time }
 
 // Water's heat capacity, in joules for each liter and kelvin.
@@ -21,9 +22,9 @@ pub data Heater {
   element_watts: Int,
   // The standing loss on its energy label, for water 45 K above the room. From 1 to 2,000.
   label_loss_watts: Int,
-  // The thermostat's setting, from 40,000 to 95,000.
+  // The thermostat's setting until the tank is told its conditions, from 40,000 to 95,000.
   thermostat: Int,
-  // The usual temperature of the room, from -20,000 to 40,000.
+  // The temperature of the room until then, from -20,000 to 40,000.
   room: Int,
   // The usual temperature of the cold water, from 0 to 35,000.
   inlet: Int,
@@ -57,6 +58,11 @@ fn Heater.problem(self) -> BadHeater? {
 pub fn Heater.validated(self) -> ValidHeater fails BadHeater {
   if @problem() is some(problem) { fail problem }
   self
+}
+
+// The conditions of a tank that has never been told any.
+pub fn ValidHeater.usual_conditions(self) -> ValidConditions {
+  Conditions { thermostat: @thermostat, room: @room, supply: supply_unknown }
 }
 
 // A local date, as days since 1970. West of Greenwich, the clock's first hours are in 1969.

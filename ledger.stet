@@ -136,7 +136,7 @@ pub fn Ledger.follow(
     return closed
   }
 
-  flow = Flow { watts: step.to.watts, loss_milliwatts: loss_milliwatts(heater, step, rate), cause }
+  flow = Flow { watts: step.to.watts, loss_milliwatts: loss_milliwatts(step, rate), cause }
   if seconds < until_midnight {
     @book(flow, seconds, stored)
     return none
@@ -148,9 +148,9 @@ pub fn Ledger.follow(
   closed
 }
 
-fn loss_milliwatts(heater: ValidHeater, step: Step, rate: Rate) -> Int {
+fn loss_milliwatts(step: Step, rate: Rate) -> Int {
   mean = (step.from.top + step.from.bottom + step.to.top + step.to.bottom) / 4
-  rate * (mean - heater.room) / 1000
+  rate * (mean - step.conditions.room) / 1000
 }
 
 fn part_way(from: Stored, to: Stored, part: Int, whole: Int) -> Stored {

@@ -1,5 +1,7 @@
 // What the gateway pushes, and the ranges that a working clock, meter and sensor stay in.
 
+import ./conditions { ValidConditions }
+
 // The last second of the year 9999. A time in milliseconds is later than this, and so is refused.
 pub const max_time = 253_402_300_799
 pub const max_watts = 100_000
@@ -54,8 +56,8 @@ pub data Span { start: Time, end: Time }
 // Nothing is assumed about a longer silence than this. It lets a quarter-hourly meter be late.
 pub const max_step_seconds = 960
 
-// Two readings in a row.
-pub data Step { from: Sample, to: Sample } where from.time < to.time
+// Two readings in a row, and the conditions that apply to all the time between them.
+pub data Step { from: Sample, to: Sample, conditions: ValidConditions } where from.time < to.time
 
 pub fn Step.seconds(self) -> Int { @to.time - @from.time }
 

@@ -8,6 +8,7 @@ import bytes { Bytes }
 import crc
 
 import ./activity { Activity }
+import ./conditions { BadConditions, Conditions, ValidConditions }
 import ./cooling { Cooling, is_median, own_rate, rate_between }
 import ./draws { excess_fall }
 import ./heater { BadHeater, Heat, Heater, ValidHeater }
@@ -16,11 +17,31 @@ import ./ledger { Account, Ledger }
 import ./reading { BadReading, Reading, Sample, Span, Step }
 
 // All that's known about one heater.
-pub type Tank { heater: ValidHeater, cooling: Cooling, run: Run? = none }
+pub type Tank {
+  heater: ValidHeater,
+  conditions: ValidConditions,
+  cooling: Cooling,
+  run: Run? = none,
+}
   claim if @run is some(run) { run.is_valid(@heater) }
   claim @cooling.trained_until <= @reported_until()
 
-Tank is Bytes
+Tank is Bytes {
+  is_saved = true
+  version = 2
+
+  fn upgrade(take old: TankV1) -> Tank {
+    conditions = old.heater.usual_conditions()
+    Tank { heater: old.heater, conditions, cooling: old.cooling, run: old.run }
+  }
+}
+
+// A tank as the releases before conditions saved it.
+type TankV1 is Bytes { heater: ValidHeater, cooling: Cooling, run: Run? = none }
+  claim if @run is some(run) { run.is_valid(@heater) }
+  claim @cooling.trained_until <= @reported_until()
+
+spec fn TankV1.reported_until(self) -> Int { @run?.activity.reported_until() else 0 }
 
 // What's being followed from one reading to the next. It begins with the first reading.
 type Run is Bytes { last: Sample, activity: Activity, ledger: Ledger, inspection: Inspection }
@@ -66,7 +87,20 @@ export fn Tank.new(heater: Heater) -> Tank fails BadHeater {
       and -14 * 3600 <= heater.utc_offset_seconds <= 14 * 3600)
 
   valid = heater.validated()
-  Tank { heater: valid, cooling: Cooling.new(valid) }
+  Tank { heater: valid, conditions: valid.usual_conditions(), cooling: Cooling.new(valid) }
+}
+
+// Tells a tank its conditions. They apply to each later reading, and to its whole time since the
+// reading before. Conditions that are refused change nothing.
+export fn Tank.set_conditions(edit self, conditions: Conditions) fails BadConditions {
+  claim succeeds
+    == (5000 <= conditions.thermostat <= 95_000
+      and -20_000 <= conditions.room <= 40_000
+      and 0 <= conditions.supply <= 2)
+  claim @conditions == if succeeds { conditions } else { old @conditions }
+  claim identical(self, Tank { ..old self, conditions: @conditions })
+
+  @conditions = conditions.validated()
 }
 
 // Takes the next reading. One that's refused changes nothing.
@@ -211,7 +245,7 @@ export fn Tank.push(edit self, reading: Reading) -> Update fails BadReading {
   }
 
   if sample.time <= run.last.time { fail :out_of_order }
-  step = Step { from: run.last, to: sample }
+  step = Step { from: run.last, to: sample, conditions: @conditions }
   run.last = sample
   seen = run.activity.follow(@heater, step)
   closed = run.ledger.follow(@heater, step, @cooling.rate, seen.cause)
@@ -274,15 +308,17 @@ spec fn Tank.is_next(self, time: Int) -> Bool {
 }
 
 // Lets the next reading have any time. Call this when the gateway's clock has been set back, since
-// one reading from the future would otherwise shut out all the rest. The learned rates are kept.
-// The current day is dropped, and so are the suspect days, or a date could count twice.
+// one reading from the future would otherwise shut out all the rest. The learned rates and the
+// conditions are kept. The current day is dropped, and so are the suspect days, or a date could
+// count twice.
 export fn Tank.reset_clock(edit self) {
   claim every time: Int { @is_next(time) }
   claim every fault: Fault { @suspect_days(fault) == 0 }
   claim @cooling.rate == old @cooling.rate and @recent_rates() == old @recent_rates()
   claim @cooling.hours == 0
+  claim @conditions == old @conditions
 
-  self = Tank { heater: @heater, cooling: @cooling.without_today() }
+  self = Tank { heater: @heater, conditions: @conditions, cooling: @cooling.without_today() }
 }
 
 // Estimates the heat that remained at the last reading. It's none before the first.

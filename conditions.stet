@@ -1,0 +1,33 @@
+// What the gateway says about a heater's setting, room and supply, which can change at any time.
+
+// The supply is a number and not a variant, because a C call that passes a bad case aborts.
+export const supply_unknown = 0
+export const supply_on = 1
+export const supply_off = 2
+
+// Temperatures are in thousandths of a degree Celsius.
+pub data Conditions {
+  // The thermostat's setting, from 5,000 to 95,000.
+  thermostat: Int,
+  // The temperature of the room, from -20,000 to 40,000.
+  room: Int,
+  // One of `supply_on`, `supply_off` (by a switch or a timer) and `supply_unknown`.
+  supply: Int,
+}
+
+// The first field of some Conditions that's out of range.
+pub type BadConditions = thermostat | room | supply
+
+pub type ValidConditions = Conditions where it.problem() is none
+
+fn Conditions.problem(self) -> BadConditions? {
+  if not 5000 <= @thermostat <= 95_000 { return :thermostat }
+  if not -20_000 <= @room <= 40_000 { return :room }
+  if not supply_unknown <= @supply <= supply_off { return :supply }
+  none
+}
+
+pub fn Conditions.validated(self) -> ValidConditions fails BadConditions {
+  if @problem() is some(problem) { fail problem }
+  self
+}
