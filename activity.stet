@@ -2,6 +2,7 @@
 
 import bytes { Bytes }
 
+import ./conditions { Room }
 import ./cooling { QuietHour, hour_seconds, is_measurable }
 import ./draws { Draws }
 import ./heater { ValidHeater, day_seconds }
@@ -18,8 +19,13 @@ const max_idle_rise = 500
 const sensor_delay_seconds = 300
 
 // What may become a quiet hour. It has its end while it waits to see whether a draw had begun.
-data Candidate { from: Sample, to: Sample? = none }
+// Until then, both rooms are that of its start.
+data Candidate { from: Sample, to: Sample? = none, from_room: Room = 0, to_room: Room = 0 }
   where if to is some(end) { end.time - from.time >= hour_seconds } else { true }
+
+fn Candidate.new(from: Sample, room: Room) -> Candidate {
+  Candidate { from, from_room: room, to_room: room }
+}
 
 pub type Activity {
   draws: Draws,
@@ -40,6 +46,13 @@ pub data Seen { draw: Span?, quiet: QuietHour?, cause: Cause }
 
 pub fn Activity.new(now: Time) -> Activity { Activity { draws: Draws.new(now), disturbed_at: now } }
 
+// Fills in the rooms, which the releases before conditions didn't save.
+pub fn Activity.assume_room(edit self, room: Room) {
+  if @candidate is some(saved) {
+    @candidate = Candidate { ..saved, from_room: room, to_room: room }
+  }
+}
+
 pub spec fn Activity.is_at(self, now: Int) -> Bool { @draws.is_at(now) }
 
 // Every draw and quiet hour that has been reported ends by this time, and the rest start after it.
@@ -51,6 +64,10 @@ pub spec fn Activity.reported_until(self) -> Int {
 pub spec fn Activity.quiet_from(self) -> Sample? { @candidate?.from }
 
 pub spec fn Activity.quiet_to(self) -> Sample? { @candidate?.to }
+
+pub spec fn Activity.quiet_from_room(self) -> Int { @candidate?.from_room else 0 }
+
+pub spec fn Activity.quiet_to_room(self) -> Int { @candidate?.to_room else 0 }
 
 pub spec fn Activity.open_draw(self) -> Span? { @draws.open }
 
@@ -67,7 +84,7 @@ pub fn Activity.follow(edit self, heater: ValidHeater, step: Step) -> Seen {
     result.draw is none
       and old @reported_until() <= hour.from.time
       and hour.to.time <= @reported_until()
-      and is_measurable(heater, hour)
+      and is_measurable(hour)
   }
 
   now = step.to.time
@@ -80,7 +97,7 @@ pub fn Activity.follow(edit self, heater: ValidHeater, step: Step) -> Seen {
   if heater.is_heating(step) { @heated_at = now }
   if @has_recovered(now) { @drawn_at = none }
   if @draws.open is some(open) { @drawn_at = open.end }
-  Seen { draw, quiet: @finish_quiet_hour(heater, step.to), cause: @cause(step) }
+  Seen { draw, quiet: @finish_quiet_hour(step.to, step.conditions.room), cause: @cause(step) }
 }
 
 fn is_calm(heater: ValidHeater, step: Step, quiet_from: Sample?) -> Bool {
@@ -91,25 +108,28 @@ fn is_calm(heater: ValidHeater, step: Step, quiet_from: Sample?) -> Bool {
 }
 
 // An hour neither starts nor ends in a fall that may yet turn out to be a draw.
-fn Activity.finish_quiet_hour(edit self, heater: ValidHeater, now: Sample) -> QuietHour? {
+fn Activity.finish_quiet_hour(edit self, now: Sample, room: Room) -> QuietHour? {
   proved require @is_at(now.time)
 
   if @draws.decided_until() < now.time or now.time - @disturbed_at < settle_seconds { return none }
 
-  Candidate { from, to } = @candidate else {
-    @candidate = Candidate { from: now }
+  Candidate { from, to, from_room, to_room } = @candidate else {
+    @candidate = Candidate.new(now, room)
     return none
   }
 
   end = to else {
-    if now.time - from.time >= hour_seconds { @candidate = Candidate { from, to: now } }
+    if now.time - from.time >= hour_seconds {
+      @candidate = Candidate { from, to: now, from_room, to_room: room }
+    }
+
     return none
   }
 
   if now.time - end.time < sensor_delay_seconds { return none }
-  @candidate = Candidate { from: end }
-  hour = QuietHour { from, to: end }
-  if is_measurable(heater, hour) { hour } else { none }
+  @candidate = Candidate.new(end, to_room)
+  hour = QuietHour { from, to: end, from_room, to_room }
+  if is_measurable(hour) { hour } else { none }
 }
 
 // Two sensors can't say how much of a tank a draw has replaced, but the energy that refills it

@@ -18,6 +18,7 @@ pub data Conditions {
 // The first field of some Conditions that's out of range.
 pub type BadConditions = thermostat | room | supply
 
+pub type Room = Int where -20_000 <= it <= 40_000
 pub type ValidConditions = Conditions where it.problem() is none
 
 fn Conditions.problem(self) -> BadConditions? {

@@ -3,6 +3,7 @@
 
 import bytes { Bytes }
 
+import ./conditions { Room }
 import ./heater { Heater, Rate, ValidHeater, max_rate, water_capacity }
 import ./reading { Reading, Sample, Span, Time }
 import ./wear { Finding }
@@ -22,8 +23,9 @@ const week = 7
 // With fewer rates than this, the median can be that of one unusual day.
 const min_trusted_days = 4
 
-// An hour, or a little more, in which the tank only stood.
-pub data QuietHour { from: Sample, to: Sample } where to.time - from.time >= hour_seconds
+// An hour, or a little more, in which the tank only stood, and the rooms at its two ends.
+pub data QuietHour { from: Sample, to: Sample, from_room: Room, to_room: Room }
+  where to.time - from.time >= hour_seconds
 
 pub fn QuietHour.span(self) -> Span { Span { start: @from.time, end: @to.time } }
 
@@ -53,15 +55,16 @@ pub fn Cooling.is_learned(self) -> Bool { not @recent.is_empty() }
 pub spec fn Cooling.recent_rates(self) -> [Int] { @recent }
 
 pub fn Cooling.train(edit self, heater: ValidHeater, hour: QuietHour) {
-  proved require @trained_until <= hour.from.time and is_measurable(heater, hour)
+  proved require @trained_until <= hour.from.time and is_measurable(hour)
 
   @trained_until = hour.to.time
   @hours += 1
   @rate_sum += rate_in(heater, hour)
 }
 
-pub fn is_measurable(heater: ValidHeater, hour: QuietHour) -> Bool {
-  min(hour.from.top, hour.to.top) >= heater.room + min_above_room and not hour.is_layered()
+pub fn is_measurable(hour: QuietHour) -> Bool {
+  min(hour.from.top - hour.from_room, hour.to.top - hour.to_room) >= min_above_room
+    and not hour.is_layered()
 }
 
 // A top that's far warmer than the bottom passes heat down to it, and the walls would be blamed.
@@ -72,21 +75,27 @@ fn QuietHour.is_layered(self) -> Bool {
 }
 
 // What the rate between two readings has to be: the heat that the top has lost, for each kelvin
-// that it was above the room and for each second.
-pub spec fn rate_between(heater: Heater, from: Reading, to: Reading) -> Int {
-  above_room = (from.top + to.top) / 2 - heater.room
+// that it was above the mean of their rooms and for each second.
+pub spec fn rate_between(
+  heater: Heater,
+  from: Reading,
+  to: Reading,
+  from_room: Int,
+  to_room: Int,
+) -> Int {
+  above_room = (from.top + to.top) / 2 - (from_room + to_room) / 2
   if above_room <= 0 or to.time <= from.time { return 0 }
   heater.liters * 4186 * (from.top - to.top) * 1000 / above_room / (to.time - from.time)
 }
 
 // Noise can make one hour's rate negative. It's kept, so that the next hour cancels it.
 fn rate_in(heater: ValidHeater, hour: QuietHour) -> Int {
-  proved require is_measurable(heater, hour)
+  proved require is_measurable(hour)
   claim -max_rate <= result <= max_rate
-  claim result == rate_between(heater, hour.from, hour.to)
+  claim result == rate_between(heater, hour.from, hour.to, hour.from_room, hour.to_room)
 
   lost_millijoules = heater.liters * water_capacity * (hour.from.top - hour.to.top)
-  above_room = (hour.from.top + hour.to.top) / 2 - heater.room
+  above_room = (hour.from.top + hour.to.top) / 2 - (hour.from_room + hour.to_room) / 2
   lost_millijoules * 1000 / above_room / (hour.to.time - hour.from.time)
 }
 

@@ -1,4 +1,7 @@
-import ./fixtures { at, day, family_heater, feed, hour, report_of, reports, start, steady, watch }
+import ./fixtures {
+  at, day, family_heater, feed, for_days, hour, report_of, reports, start, steady, told, watch,
+  watch_told,
+}
 import ./heater { Heater }
 import ./reading { Reading }
 import ./simulator { Simulator, Tap, family_taps, whole }
@@ -212,4 +215,42 @@ test excused_after {
   [100, 200, 900]      => 1511
   [2000, 100, 200]     => 2000
   [100, 200, 900, 950] => 900
+}
+
+test "the rate goes by the room that the tank is told" {
+  readings = for_days(1, time => at(time, 60_000 - time / 15, 60_000 - time / 15))
+  evidence = reports(watch_told(readings, _ => told(room: 5000)))[0].insulation_evidence
+  expect evidence.quiet_hours == 23 and evidence.rate == 1071
+  expect report_of(readings).insulation_evidence.rate == 1505
+}
+
+// The rate of the three hours in `own_rate`, if the room is at 0 degrees for just one reading.
+fn rate_with_cold_room_at(minute: Int) -> Int? {
+  readings = quiet_date(0, 3, 20) + [at(day)]
+  updates = watch_told(readings, time => told(room: if time == minute * 60 { 0 } else { 20_000 }))
+  reports(updates)[0].insulation_evidence.rate
+}
+
+// With 10 K more above the room, those hours' rates are 1,116, 1,121 and 1,127.
+test rate_with_cold_room_at {
+  30  => 1310
+  60  => 1403  // Only an hour's ends count.
+  90  => 1216  // This ends one hour and begins the next.
+  95  => 1403  // The reading that reports an hour isn't its end.
+  210 => 1308
+}
+
+// Says whether a tank at 45 degrees has a quiet hour, with these rooms at its ends and 40 between.
+fn is_quiet_in_rooms(first: Int, last: Int) -> Bool {
+  updates = watch_told(steady(at(0, 45_000, 45_000), 95 * 60), time => {
+    told(room: if time == 30 * 60 { first } else if time == 90 * 60 { last } else { 40_000 })
+  })
+
+  updates.any(update => update.quiet is not none)
+}
+
+test is_quiet_in_rooms {
+  30_000, 30_000 => true
+  30_001, 0      => false
+  0, 30_001      => false
 }

@@ -2,6 +2,7 @@
 // Each function plays a gateway that makes the calls and notes down what it sees. Its notes begin
 // again at `reset_clock`, since times from before that can't be compared with those after.
 
+import ./conditions { Conditions, ValidConditions }
 import ./cooling { is_median, own_rate, rate_between }
 import ./draws { excess_fall }
 import ./heater { ValidHeater }
@@ -11,7 +12,7 @@ import ./reading { Reading, Span }
 import ./tankwatch { Tank, Update, days_for_warning }
 
 // A restart is a `save`, and then a `restore` of those bytes.
-pub type Call = push(Reading) | restart | reset_clock
+pub type Call = push(Reading) | set_conditions(Conditions) | restart | reset_clock
 
 // These are proved never to happen.
 type RestoreFailed {}
@@ -21,11 +22,18 @@ type NeverPushed {}
 fn perform(edit tank: Tank, call: Call) -> (Reading, Update)? {
   match call {
     :push(reading) => return (reading, tank.push(reading) catch _ { return none })
+    :set_conditions(conditions) => tank.set_conditions(conditions) catch _ { return none }
     :restart => tank = Tank.restore(tank.save()) else fail RestoreFailed {}
     :reset_clock => tank.reset_clock()
   }
 
   none
+}
+
+// The conditions that apply after a call, which are the latest that were in range.
+fn conditions_after(before: ValidConditions, call: Call) -> ValidConditions {
+  :set_conditions(told) = call else return before
+  told.validated() catch _ { before }
 }
 
 // Returns the draws and the quiet hours that were reported.
@@ -93,17 +101,21 @@ spec fn only_stood(heater: ValidHeater, readings: [Reading], start: Int, end: In
 }
 
 // Works the cooling rate out from outside the tank. All that it goes by is the readings that were
-// pushed at the ends of the quiet hours, and which days were suspect of a trickle.
+// pushed at the ends of the quiet hours, their rooms, and which days were suspect of a trickle.
 pub fn rate_is_from_quiet_hours(heater: ValidHeater, calls: [Call]) -> ProofOnly<Bool> {
   claim succeeds and result
 
-  var tank = Tank.new(heater), pushed = Map<Int, Reading>()
+  var tank = Tank.new(heater), conditions = heater.usual_conditions()
+  var pushed = Map<Int, (Reading, Int)>()
   spec var hour_rates: [Int] = []
   spec var day_rates: [Int] = []
   for call in calls {
-    invariant tank.watched_heater() == heater
-    invariant if tank.quiet_from() is some(from) { pushed.get(from.time) == from }
-    invariant if tank.quiet_to() is some(to) { pushed.get(to.time) == to }
+    invariant tank.watched_heater() == heater and tank.latest_conditions() == conditions
+    invariant if tank.quiet_from() is some(from) {
+      pushed.get(from.time) == (from, tank.quiet_from_room())
+    }
+
+    invariant if tank.quiet_to() is some(to) { pushed.get(to.time) == (to, tank.quiet_to_room()) }
     invariant tank.learned().hours == hour_rates.size
       and tank.learned().rate_sum == hour_rates.sum()
     invariant tank.recent_rates() == day_rates.last_items(7)
@@ -118,12 +130,13 @@ pub fn rate_is_from_quiet_hours(heater: ValidHeater, calls: [Call]) -> ProofOnly
       spec hour_rates = []
     }
 
+    conditions = conditions_after(conditions, call)
     (reading, update) = perform(edit tank, call) else continue
-    pushed[reading.time] = reading
+    pushed[reading.time] = (reading, conditions.room)
     if update.quiet is some(hour) {
-      from = pushed.get(hour.start) else fail NeverPushed {}
-      to = pushed.get(hour.end) else fail NeverPushed {}
-      spec hour_rates = hour_rates + [rate_between(heater, from, to)]
+      (from, from_room) = pushed.get(hour.start) else fail NeverPushed {}
+      (to, to_room) = pushed.get(hour.end) else fail NeverPushed {}
+      spec hour_rates = hour_rates + [rate_between(heater, from, to, from_room, to_room)]
     }
 
     if update.report is not none {

@@ -32,7 +32,9 @@ Tank is Bytes {
 
   fn upgrade(take old: TankV1) -> Tank {
     conditions = old.heater.usual_conditions()
-    Tank { heater: old.heater, conditions, cooling: old.cooling, run: old.run }
+    var run = old.run
+    if edit run is some(saved) { saved.activity.assume_room(conditions.room) }
+    Tank { heater: old.heater, conditions, cooling: old.cooling, run }
   }
 }
 
@@ -107,6 +109,7 @@ export fn Tank.set_conditions(edit self, conditions: Conditions) fails BadCondit
 export fn Tank.push(edit self, reading: Reading) -> Update fails BadReading {
   claim succeeds == (reading.is_plausible() and old @is_next(reading.time))
   claim if fails { identical(self, old self) }
+  claim @conditions == old @conditions
 
   // A day is reported by the first reading after it, and its account balances.
   claim if succeeds {
@@ -208,6 +211,22 @@ export fn Tank.push(edit self, reading: Reading) -> Update fails BadReading {
 
   claim if succeeds and @quiet_to() is some(to) { to == reading or to == old @quiet_to() }
 
+  // Each of its ends keeps the room that applied to that reading.
+  claim if succeeds and @quiet_from() is some(from) {
+    @quiet_from_room()
+      == if from == reading {
+        @conditions.room
+      } else if from == old @quiet_from() {
+        old @quiet_from_room()
+      } else {
+        old @quiet_to_room()
+      }
+  }
+
+  claim if succeeds and @quiet_to() is some(to) {
+    @quiet_to_room() == if to == reading { @conditions.room } else { old @quiet_to_room() }
+  }
+
   // Only the quiet hours that are reported train the cooling rate.
   claim Cooling.train.calls.size == if succeeds and result.quiet is not none { 1 } else { 0 }
   claim every Cooling.train(_, _, hour) returned _ { succeeds and result.quiet == hour.span() }
@@ -292,9 +311,13 @@ pub spec fn Tank.quiet_from(self) -> Sample? { @run?.activity.quiet_from() }
 
 pub spec fn Tank.quiet_to(self) -> Sample? { @run?.activity.quiet_to() }
 
+pub spec fn Tank.quiet_from_room(self) -> Int { @run?.activity.quiet_from_room() else 0 }
+
+pub spec fn Tank.quiet_to_room(self) -> Int { @run?.activity.quiet_to_room() else 0 }
+
 spec fn Tank.quiet_rate(self) -> Int {
   from = @quiet_from() else return 0
-  rate_between(@heater, from, @quiet_to() else from)
+  rate_between(@heater, from, @quiet_to() else from, @quiet_from_room(), @quiet_to_room())
 }
 
 pub spec fn Tank.recent_rates(self) -> [Int] { @cooling.recent_rates() }
@@ -302,6 +325,8 @@ pub spec fn Tank.recent_rates(self) -> [Int] { @cooling.recent_rates() }
 pub spec fn Tank.learned(self) -> Cooling { @cooling }
 
 pub spec fn Tank.watched_heater(self) -> Heater { @heater }
+
+pub spec fn Tank.latest_conditions(self) -> Conditions { @conditions }
 
 spec fn Tank.is_next(self, time: Int) -> Bool {
   if @run is some(run) { time > run.last.time } else { true }
