@@ -32,3 +32,6 @@ pub fn Conditions.validated(self) -> ValidConditions fails BadConditions {
   if @problem() is some(problem) { fail problem }
   self
 }
+
+// A heater that's switched off or turned down isn't expected to keep its water hot.
+pub fn Conditions.is_held_off(self) -> Bool { @supply == supply_off or @thermostat < 40_000 }

@@ -1,7 +1,9 @@
 import ./fixtures {
-  at, day, family_heater, feed, for_days, hour, reports, steady, told, watch, watch_told,
+  at, day, family_heater, feed, for_days, hour, reports, steady, supplied, told, watch, watch_told,
 }
+import ./inspection { Fault }
 import ./tankwatch { Tank }
+import ./wear { Finding }
 
 test "conditions that are out of range are refused by the first bad one, and change nothing" {
   var tank = Tank.new(family_heater)
@@ -48,4 +50,37 @@ test "a save and a reset of the clock both keep the conditions" {
   tank.reset_clock()
   tank = Tank.restore(tank.save()) else panic("it was saved intact")
   expect reports(feed(edit tank, steady(at(0), day)))[0].account.loss_wh == 2176
+}
+
+test "a cold tank that's switched off or turned down says nothing, and gets no warning" {
+  conditions = each(told(supply: supply_off), told(39_999, supply: supply_on))
+  days = reports(watch_told(for_days(3, time => at(time, 20_000, 20_000)), _ => conditions))
+  expect days.map(report => report.account.held_off_seconds) == [day, day, day]
+  for report in days {
+    expect report.element_evidence.symptom == :unclear
+    expect report.trickle_evidence.outflow_watts is none
+    expect Fault.all.all(fault => report.health(fault).warning == :no_warning)
+  }
+}
+
+test "a setting of 40 degrees isn't held off" {
+  readings = for_days(3, time => at(time, 20_000, 20_000))
+  days = reports(watch_told(readings, _ => told(40_000, supply: supply_on)))
+  expect days.map(report => report.account.held_off_seconds) == [0, 0, 0]
+  expect days.map(report => report.dead_element.warning) == [:no_warning, :no_warning, :raised]
+}
+
+// What a cold tank's day says of its element and a trickle, if its supply is on only from 3:00.
+fn findings_with_supply_for(seconds: Int) -> (Finding, Finding) {
+  off_at = 3 * hour + seconds
+  readings = steady(at(0, 20_000, 20_000), off_at - 1) + steady(at(off_at, 20_000, 20_000), day)
+  updates = watch_told(readings, time => supplied(3 * hour < time <= off_at))
+  report = reports(updates)[0]
+  (report.dead_element.finding, report.trickle.finding)
+}
+
+test findings_with_supply_for {
+  1500 => (:unknown, :unknown)
+  1799 => (:unknown, :unknown)
+  1800 => (:suspect, :no_sign)
 }

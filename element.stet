@@ -108,7 +108,7 @@ fn ElementDay.symptom(
   last: Sample,
   would_warn: Bool,
 ) -> Symptom {
-  if not account.is_well_observed() { return :unclear }
+  if not account.can_be_judged() { return :unclear }
   seen = @seen_in_readings(heater, account, last)
   if seen is not :unclear or not @has_heated_too_little(heater, account) { return seen }
 

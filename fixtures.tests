@@ -1,4 +1,4 @@
-import ./conditions { Conditions, supply_unknown }
+import ./conditions { Conditions, supply_off, supply_on, supply_unknown }
 import ./heater { Heater }
 import ./inspection { Report }
 import ./reading { Reading }
@@ -51,6 +51,10 @@ pub fn told(
   supply: Int = supply_unknown,
 ) -> Conditions {
   Conditions { thermostat, room, supply }
+}
+
+pub fn supplied(is_on: Bool) -> Conditions {
+  told(supply: if is_on { supply_on } else { supply_off })
 }
 
 // Like `feed`, but before each reading the tank is told the conditions for its seconds after

@@ -13,6 +13,8 @@ pub data Account {
   day: Day,
   // How much of the day the readings cover, out of 86,400.
   observed_seconds: Int,
+  // How many of those had the supply off, or a setting under 40 degrees.
+  held_off_seconds: Int,
   // The electricity that went in.
   reheating_wh: Int,
   // The heat that left in draws. It's never negative.
@@ -39,8 +41,11 @@ pub spec fn Account.is_in_range(self) -> Bool {
   0 <= @reheating_wh <= 10_000_000 and -10_000_000 <= @stored_change_wh <= 10_000_000
 }
 
-// Says whether the readings cover enough of the day to say what didn't happen in it.
-pub fn Account.is_well_observed(self) -> Bool { @observed_seconds >= 20 * 3600 }
+// Says whether the readings cover enough of the day to say what didn't happen in it, and the heater
+// was free to work for half an hour of that.
+pub fn Account.can_be_judged(self) -> Bool {
+  @observed_seconds >= 20 * 3600 and @held_off_seconds <= @observed_seconds - 30 * 60
+}
 
 // Says whether the tank ended the day over half a kelvin warmer, as one does while it recovers from
 // an earlier day. No tank does that every day, so this can't hide a lasting fault.
@@ -59,13 +64,15 @@ const max_missing_per_second = 6_000_000_000_000
 // The flows of a day so far. Those of heat are in millijoules.
 data Totals {
   seconds: Int where 0 <= it <= day_seconds = 0,
+  held_off_seconds: Int = 0,
   joules: Int = 0,
   loss: Int = 0,
   use: Int = 0,
   // The same as `use`, but with what's gone missing in undecided steps.
   possible_use: Int = 0,
 }
-  where 0 <= joules <= max_watts * seconds
+  where 0 <= held_off_seconds <= seconds
+    and 0 <= joules <= max_watts * seconds
     and -max_loss_milliwatts * seconds <= loss <= max_loss_milliwatts * seconds
     and -max_missing_per_second * seconds <= use <= max_missing_per_second * seconds
     and -max_missing_per_second * seconds <= possible_use <= max_missing_per_second * seconds
@@ -75,6 +82,7 @@ type Flow {
   watts: Int where 0 <= it <= max_watts,
   loss_milliwatts: Int where -max_loss_milliwatts <= it <= max_loss_milliwatts,
   cause: Cause,
+  is_held_off: Bool,
 }
 
 pub type Ledger {
@@ -136,7 +144,13 @@ pub fn Ledger.follow(
     return closed
   }
 
-  flow = Flow { watts: step.to.watts, loss_milliwatts: loss_milliwatts(step, rate), cause }
+  flow = Flow {
+    watts: step.to.watts,
+    loss_milliwatts: loss_milliwatts(step, rate),
+    cause,
+    is_held_off: step.conditions.is_held_off(),
+  }
+
   if seconds < until_midnight {
     @book(flow, seconds, stored)
     return none
@@ -169,6 +183,7 @@ fn Ledger.book(edit self, flow: Flow, seconds: Int, stored: Stored) {
   @stored = stored
   @totals = Totals {
     seconds: @totals.seconds + seconds,
+    held_off_seconds: @totals.held_off_seconds + if flow.is_held_off { seconds } else { 0 },
     joules: @totals.joules + joules,
     loss: @totals.loss + loss,
     use: if flow.cause is :draw { possible_use } else { @totals.use },
@@ -197,6 +212,7 @@ pub fn Ledger.account(self, day: Day) -> Account {
   Account {
     day,
     observed_seconds: @totals.seconds,
+    held_off_seconds: @totals.held_off_seconds,
     reheating_wh,
     use_wh,
     loss_wh,

@@ -45,6 +45,7 @@ test "a step across midnight is shared between its days" {
   expect updates[0].report?.account == Account {
     day: first_day,
     observed_seconds: 120,
+    held_off_seconds: 0,
     reheating_wh: 100,
     use_wh: 0,
     loss_wh: 2,

@@ -4,6 +4,7 @@
 import crc
 import random
 
+import ./conditions { Conditions, supply_off, supply_on, supply_unknown }
 import ./fixtures { at, day, family_heater, start }
 import ./heater { Heater }
 import ./inspection { Fault }
@@ -43,6 +44,7 @@ fn plain_draws(readings: [Reading]) -> (List<Span>, List<Int?>) {
 data Piece {
   date: Int,
   seconds: Int = 0,
+  is_held_off: Bool = false,
   joules: Int = 0,
   loss: Int = 0,
   missing: Int = 0,
@@ -59,7 +61,12 @@ fn stored(heater: Heater, reading: Reading) -> Int {
 
 fn date_of(heater: Heater, time: Int) -> Int { (time + heater.utc_offset_seconds) / day }
 
-fn plain_pieces(heater: Heater, readings: [Reading], rates: [Int]) -> List<Piece> {
+fn plain_pieces(
+  heater: Heater,
+  readings: [Reading],
+  conditions: [Conditions],
+  rates: [Int],
+) -> List<Piece> {
   (_, signs) = plain_draws(readings)
   var pieces = List<Piece>(), settles_at = 0, drawn_at: Int? = none
   for i in 1..readings.size {
@@ -80,7 +87,7 @@ fn plain_pieces(heater: Heater, readings: [Reading], rates: [Int]) -> List<Piece
       continue
     }
 
-    above_room = (from.top + from.bottom + to.top + to.bottom) / 4 - heater.room
+    above_room = (from.top + from.bottom + to.top + to.bottom) / 4 - conditions[i].room
     loss_milliwatts = rates[i] * above_room / 1000
     before = max(date * day - heater.utc_offset_seconds - from.time, 0)
     midnight = first + (last - first) * before / seconds
@@ -91,6 +98,7 @@ fn plain_pieces(heater: Heater, readings: [Reading], rates: [Int]) -> List<Piece
       pieces.push(Piece {
         date: part_date,
         seconds: part,
+        is_held_off: conditions[i].supply == supply_off or conditions[i].thermostat < 40_000,
         joules,
         loss,
         missing,
@@ -120,7 +128,12 @@ fn rounded_wh(millijoules: Int) -> Int {
 }
 
 // The last account is of the day so far.
-fn plain_accounts(heater: Heater, readings: [Reading], rates: [Int]) -> List<Account> {
+fn plain_accounts(
+  heater: Heater,
+  readings: [Reading],
+  conditions: [Conditions],
+  rates: [Int],
+) -> List<Account> {
   first = Piece {
     date: date_of(heater, readings[0].time),
     closing: stored(heater, readings[0]),
@@ -128,7 +141,7 @@ fn plain_accounts(heater: Heater, readings: [Reading], rates: [Int]) -> List<Acc
     ends_cycle: false,
   }
 
-  all_pieces = [first] + plain_pieces(heater, readings, rates)
+  all_pieces = [first] + plain_pieces(heater, readings, conditions, rates)
   var accounts = List<Account>(), joules = 0
   for pieces in all_pieces.chunks_by(piece => piece.date) {
     joules += pieces.sum(piece => piece.joules)
@@ -140,6 +153,7 @@ fn plain_accounts(heater: Heater, readings: [Reading], rates: [Int]) -> List<Acc
     accounts.push(Account {
       day: pieces[0].date,
       observed_seconds: pieces.sum(piece => piece.seconds),
+      held_off_seconds: pieces.filter(piece => piece.is_held_off).sum(piece => piece.seconds),
       reheating_wh,
       use_wh,
       loss_wh,
@@ -153,11 +167,20 @@ fn plain_accounts(heater: Heater, readings: [Reading], rates: [Int]) -> List<Acc
   accounts
 }
 
-// Expects the library to agree with the model, and returns their accounts.
-fn compare(heater: Heater, readings: [Reading]) -> List<Account> {
+// Expects the library to agree with the model, and returns their accounts. `changes` has the
+// conditions that are told, by the time of the reading that follows.
+fn compare(
+  heater: Heater,
+  readings: [Reading],
+  changes: Map<Int, Conditions> = Map(),
+) -> List<Account> {
   var tank = Tank.new(heater), rates = List<Int>()
   var draws = List<Span>(), accounts = List<Account>()
+  var conditions = List<Conditions>()
+  first = Conditions { thermostat: heater.thermostat, room: heater.room, supply: supply_unknown }
   for reading in readings {
+    if changes.get(reading.time) is some(change) { tank.set_conditions(change) }
+    conditions.push(changes.get(reading.time) else conditions.last() else first)
     rates.push(tank.cooling_rate() else heater.label_loss_watts * 1000 / 45)
     update = tank.push(reading)
     if update.draw is some(draw) { draws.push(draw) }
@@ -166,7 +189,7 @@ fn compare(heater: Heater, readings: [Reading]) -> List<Account> {
 
   accounts.push(tank.account_so_far() else panic("it has had readings"))
   expect draws == plain_draws(readings).0
-  expected = plain_accounts(heater, readings, rates)
+  expected = plain_accounts(heater, readings, conditions, rates)
   expect accounts.size == expected.size
   for i, account in accounts { expect account == expected[i] }
   accounts
@@ -233,6 +256,26 @@ test "any heater's accounts are exact" (site: Site, seed: u32) {
   Site { liters, label_loss_watts, room, inlet, utc_offset_seconds } = site
   heater = Heater { ..family_heater, liters, label_loss_watts, room, inlet, utc_offset_seconds }
   _ = compare(heater, erratic_readings(seed, 14))
+}
+
+// Any conditions at all, before about one reading in twenty.
+fn erratic_changes(seed: Int, readings: [Reading]) -> Map<Int, Conditions> {
+  var rng = random.new(seed), changes = Map<Int, Conditions>()
+  for reading in readings {
+    if rng.below(20) > 0 { continue }
+    changes[reading.time] = Conditions {
+      thermostat: [39_999, 40_000, 95_000, 5000 + rng.below(90_001)][rng.below(4)],
+      room: rng.below(60_001) - 20_000,
+      supply: [supply_on, supply_on, supply_off, supply_unknown][rng.below(4)],
+    }
+  }
+
+  changes
+}
+
+test "accounts are exact, whatever conditions are told" (seed: u32) {
+  readings = erratic_readings(seed, 14)
+  _ = compare(family_heater, readings, erratic_changes(seed, readings))
 }
 
 // A checksum of a year's answers from a tank that's never told any conditions. It leaves out draws

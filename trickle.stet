@@ -141,7 +141,7 @@ pub fn TrickleDay.close(
   may_have_rested = @longest_rest >= night_seconds
   looks_suspect = outflow - standing >= suspect_watts(heater) and @longest_seen_rest < night_seconds
   is_in_doubt = looks_suspect and (is_catching_up or may_have_rested)
-  can_tell = account.is_well_observed() and not is_in_doubt
+  can_tell = account.can_be_judged() and not is_in_doubt
   evidence = TrickleEvidence {
     longest_rest_seconds: @longest_rest,
     outflow_watts: if can_tell { outflow - standing } else { none },
