@@ -18,12 +18,15 @@ pub data Conditions {
 // The first field of some Conditions that's out of range.
 pub type BadConditions = thermostat | room | supply
 
+pub const max_setting = 95_000
+
+pub type Setting = Int where 5000 <= it <= max_setting
 pub type Room = Int where -20_000 <= it <= 40_000
 pub type ValidConditions = Conditions where it.problem() is none
 
 fn Conditions.problem(self) -> BadConditions? {
-  if not 5000 <= @thermostat <= 95_000 { return :thermostat }
-  if not -20_000 <= @room <= 40_000 { return :room }
+  if Setting.of(@thermostat) is none { return :thermostat }
+  if Room.of(@room) is none { return :room }
   if not supply_unknown <= @supply <= supply_off { return :supply }
   none
 }

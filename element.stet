@@ -2,6 +2,7 @@
 
 import bytes { Bytes }
 
+import ./conditions { Setting, ValidConditions, max_setting }
 import ./heater { ValidHeater }
 import ./ledger { Account }
 import ./reading { Sample, Step, Time, min_temperature }
@@ -50,6 +51,7 @@ pub type ElementDay {
   peak_watts: Int = 0,
   warmest_top: Int = min_temperature,
   warmest_bottom: Int = min_temperature,
+  lowest_setting: Setting = max_setting,
 }
 
 // Earlier releases set this for any heating. So a day that one of them saved after it had heated
@@ -83,16 +85,22 @@ pub fn ElementDay.follow(edit self, heater: ValidHeater, step: Step) {
   @warmest_bottom = max(@warmest_bottom, step.to.bottom)
 }
 
-// `would_warn` says that a suspect day would raise the warning.
+pub fn ElementDay.observe(edit self, conditions: ValidConditions) {
+  @lowest_setting = min(@lowest_setting, conditions.thermostat)
+}
+
+// `last_free` is the last reading that wasn't held off, and `would_warn` says that a suspect day
+// would raise the warning.
 pub fn ElementDay.evidence(
   self,
   heater: ValidHeater,
   account: Account,
   last: Sample,
+  last_free: Sample?,
   would_warn: Bool,
 ) -> ElementEvidence {
   ElementEvidence {
-    symptom: @symptom(heater, account, last, would_warn),
+    symptom: @symptom(heater, account, last_free, would_warn),
     peak_watts: @peak_watts,
     warmest_top: @warmest_top,
     warmest_bottom: @warmest_bottom,
@@ -105,11 +113,11 @@ fn ElementDay.symptom(
   self,
   heater: ValidHeater,
   account: Account,
-  last: Sample,
+  last_free: Sample?,
   would_warn: Bool,
 ) -> Symptom {
   if not account.can_be_judged() { return :unclear }
-  seen = @seen_in_readings(heater, account, last)
+  seen = @seen_in_readings(heater, account, last_free)
   if seen is not :unclear or not @has_heated_too_little(heater, account) { return seen }
 
   // On a short timer, a tank that one unusual day has drained stays cold for days as it refills.
@@ -118,7 +126,7 @@ fn ElementDay.symptom(
 
 // A household can keep a working heater's tank cold, but then the heater runs for hours.
 fn ElementDay.has_heated_too_little(self, heater: ValidHeater, account: Account) -> Bool {
-  has_stayed_cold = @warmest_top < (heater.inlet + heater.thermostat).ceil_div(2)
+  has_stayed_cold = @warmest_top < (heater.inlet + @lowest_setting).ceil_div(2)
   has_stayed_cold and account.reheating_wh < heater.element_watts and not @has_heated_in_gap
 }
 
@@ -126,12 +134,13 @@ fn ElementDay.seen_in_readings(
   self,
   heater: ValidHeater,
   account: Account,
-  last: Sample,
+  last_free: Sample?,
 ) -> Symptom {
-  hot = heater.thermostat - max_sag
-  warm = (heater.inlet + heater.thermostat) / 2
+  hot = @lowest_setting - max_sag
+  warm = (heater.inlet + @lowest_setting) / 2
   if not @has_heated_in_gap and not heater.is_heating_power(@peak_watts) {
-    return if last.top < hot or last.bottom < warm { :no_heat } else { :unclear }
+    wanted_heat = last_free is some(last) and (last.top < hot or last.bottom < warm)
+    return if wanted_heat { :no_heat } else { :unclear }
   }
 
   has_full_power = @peak_watts >= heater.element_watts * 2 / 3

@@ -1,6 +1,6 @@
 import ./fixtures {
   at, day, family_heater, feed, first_warning, for_days, hour, jittery, report_of, reports, start,
-  steady, watch,
+  steady, supplied, told, watch, watch_told,
 }
 import ./heater { Heater }
 import ./inspection { Report }
@@ -354,4 +354,54 @@ test "an element that stops is a warning on its third suspect day" (stops_at: Ha
   suspect = days[worked..].filter(report => report.dead_element.finding == :suspect)
   expect suspect.first_items(4).map(report => report.dead_element.warning)
     == [:no_warning, :no_warning, :raised, :standing]
+}
+
+test "a day with no heating is judged by its last reading that wasn't held off" {
+  readings = for_days(4, time => at(time, 55_000, if time < 12 * hour { 55_000 } else { 20_000 }))
+  days = reports(watch_told(readings, time => supplied(0 < time % day <= 6 * hour)))
+  expect days.all(report => report.account.held_off_seconds == 64_800)
+  expect symptoms(days) == [:unclear, :no_heat, :no_heat, :no_heat]
+  expect first_warning(days, report => report.dead_element) == 3
+  expect days[0].element_evidence.closing_bottom == 20_000
+  expect reports(watch(readings))[0].element_evidence.symptom == :no_heat
+}
+
+test "the reading at midnight doesn't judge the day that it ends" {
+  readings = for_days(1, time => at(time, 55_000, if time < 12 * hour { 55_000 } else { 20_000 }))
+  days = reports(watch_told(readings, time => supplied(time % day <= 6 * hour)))
+  expect symptoms(days) == [:unclear]
+}
+
+// A day whose noon reading alone has this setting and power.
+fn symptom_with_noon(setting: Int, watts: Int, top: Int, bottom: Int) -> Symptom {
+  readings = for_days(1, time => at(time, top, bottom, if time == 12 * hour { watts } else { 0 }))
+  updates = watch_told(readings, time => told(if time == 12 * hour { setting } else { 60_000 }))
+  reports(updates)[0].element_evidence.symptom
+}
+
+// Every limit goes by the day's lowest setting.
+test symptom_with_noon {
+  55_000, 0, 45_000, 45_000    => :unclear
+  55_001, 0, 45_000, 45_000    => :no_heat
+  95_000, 0, 50_000, 50_000    => :unclear
+  30_000, 0, 20_000, 20_000    => :unclear  // It counts though it's held off.
+  50_000, 3000, 40_000, 30_000 => :working
+  50_000, 3000, 40_000, 29_999 => :cold_bottom
+  50_000, 3000, 30_000, 20_000 => :unclear
+  50_000, 3000, 29_999, 20_000 => :no_heat
+}
+
+// Two days at 45 degrees. Only the first reading after 23:55 is told a setting that excuses that.
+fn symptoms_with_low_setting_for(seconds: Int) -> List<Symptom> {
+  low_at = day - 300 + seconds
+  readings = steady(at(0, 45_000, 45_000), day - 300) + steady(at(low_at, 45_000, 45_000), day)
+  symptoms(
+    reports(watch_told(readings, time => told(if time == low_at { 50_000 } else { 60_000 })))
+  )
+}
+
+test symptoms_with_low_setting_for {
+  300 => [:unclear, :no_heat]
+  301 => [:unclear, :unclear]
+  961 => [:no_heat, :no_heat]  // A gap isn't observed.
 }

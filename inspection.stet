@@ -2,11 +2,12 @@
 
 import bytes { Bytes }
 
+import ./conditions { ValidConditions }
 import ./cooling { Cooling, InsulationEvidence }
 import ./element { ElementDay, ElementEvidence }
 import ./heater { ValidHeater }
 import ./ledger { Account }
-import ./reading { Step, Time }
+import ./reading { Sample, Step, Time }
 import ./trickle { TrickleDay, TrickleEvidence }
 import ./wear { Health, Watch }
 
@@ -70,6 +71,12 @@ pub fn Inspection.follow(edit self, heater: ValidHeater, step: Step) {
 
   @element_day.follow(heater, step)
   @trickle_day.follow(heater, step)
+  if not step.is_gap() { @observe(step.conditions) }
+}
+
+// Notes the conditions of some of the day's observed time.
+pub fn Inspection.observe(edit self, conditions: ValidConditions) {
+  @element_day.observe(conditions)
 }
 
 pub fn Inspection.close_day(
@@ -78,13 +85,14 @@ pub fn Inspection.close_day(
   account: Account,
   edit cooling: Cooling,
   step: Step,
+  last_free: Sample?,
 ) -> Report {
   proved require @is_before(account.day) and account.is_in_range()
   claim @is_before(account.day + 1)
 
   day = account.day
   would_warn = @element_watch.suspect_days() == element_days - 1
-  element = @element_day.evidence(heater, account, step.from, would_warn)
+  element = @element_day.evidence(heater, account, step.from, last_free, would_warn)
   @element_day = ElementDay.after(step)
   trickle = @trickle_day.close(heater, account, cooling.excused_rate(heater))
   insulation = cooling.close_day(heater, had_trickle: trickle.finding(heater) is :suspect)

@@ -109,6 +109,8 @@ pub spec fn Ledger.open_joules(self) -> Int { @carried_joules + @totals.joules }
 
 pub fn Ledger.opening_wh(self) -> Int { @opening.floor_div(millijoules_per_wh) }
 
+pub fn Ledger.has_observed_time(self) -> Bool { @totals.seconds > 0 }
+
 // Books one step, and returns the account of the day that it began in, if that day has ended.
 pub fn Ledger.follow(
   edit self,

@@ -33,7 +33,7 @@ Tank is Bytes {
   fn upgrade(take old: TankV1) -> Tank {
     conditions = old.heater.usual_conditions()
     var run = old.run
-    if edit run is some(saved) { saved.activity.assume_room(conditions.room) }
+    if edit run is some(saved) { saved.assume_conditions(conditions) }
     Tank { heater: old.heater, conditions, cooling: old.cooling, run }
   }
 }
@@ -46,7 +46,21 @@ type TankV1 is Bytes { heater: ValidHeater, cooling: Cooling, run: Run? = none }
 spec fn TankV1.reported_until(self) -> Int { @run?.activity.reported_until() else 0 }
 
 // What's being followed from one reading to the next. It begins with the first reading.
-type Run is Bytes { last: Sample, activity: Activity, ledger: Ledger, inspection: Inspection }
+type Run is Bytes {
+  last: Sample,
+  // The last reading that wasn't held off.
+  last_free: Sample? = none,
+  activity: Activity,
+  ledger: Ledger,
+  inspection: Inspection,
+}
+
+// Fills in what the releases before conditions didn't save, as if these had always applied.
+fn Run.assume_conditions(edit self, usual: ValidConditions) {
+  @last_free = @last
+  @activity.assume_room(usual.room)
+  if @ledger.has_observed_time() { @inspection.observe(usual) }
+}
 
 spec fn Run.is_valid(self, heater: ValidHeater) -> Bool {
   @activity.is_at(@last.time)
@@ -255,6 +269,7 @@ export fn Tank.push(edit self, reading: Reading) -> Update fails BadReading {
   edit run = @run else {
     @run = Run {
       last: sample,
+      last_free: if @conditions.is_held_off() { none } else { sample },
       activity: Activity.new(sample.time),
       ledger: Ledger.new(@heater, sample),
       inspection: Inspection.new(sample.time),
@@ -273,9 +288,13 @@ export fn Tank.push(edit self, reading: Reading) -> Update fails BadReading {
 
   var update = Update { draw: seen.draw, quiet: seen.quiet?.span() }
   if closed is some(account) {
-    update.report = run.inspection.close_day(@heater, account, edit @cooling, step)
+    update.report = run.inspection.close_day(@heater, account, edit @cooling, step, run.last_free)
+
+    // A step that runs past midnight belongs to the new day too.
+    if run.ledger.has_observed_time() { run.inspection.observe(@conditions) }
   }
 
+  if not @conditions.is_held_off() { run.last_free = sample }
   update
 }
 

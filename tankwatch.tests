@@ -1,6 +1,9 @@
 import codec
 
-import ./fixtures { at, day, family_heater, feed, first_day, hour, reports, start, steady }
+import ./element { Symptom }
+import ./fixtures {
+  at, day, family_heater, feed, feed_told, first_day, hour, reports, start, steady, told,
+}
 import ./simulator { Simulator }
 
 fn heat_at(top: Int, bottom: Int) -> Heat? {
@@ -172,4 +175,16 @@ test "the third release's saves restore as just the tank that their readings mak
   var tank = Tank.new(family_heater)
   _ = feed(edit tank, steady(at(0, 55_000, 55_000), seconds))
   expect restored(saved) == tank
+}
+
+// The day in which an old save of that tank is restored, and its setting turned up to 70 degrees.
+fn symptom_when_turned_up(saved: [Text], saved_at: Int) -> Symptom {
+  var tank = restored(saved)
+  readings = steady(at(saved_at + 300, 55_000, 55_000), day)
+  reports(feed_told(edit tank, readings, _ => told(70_000)))[0].element_evidence.symptom
+}
+
+test "the heater's own setting counts for just the time that an old save had observed" {
+  expect symptom_when_turned_up(third_release_evening, 21 * hour + 1800) == :unclear
+  expect symptom_when_turned_up(third_release_midnight, day) == :no_heat
 }
