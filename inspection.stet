@@ -77,6 +77,7 @@ pub fn Inspection.follow(edit self, heater: ValidHeater, step: Step) {
 // Notes the conditions of some of the day's observed time.
 pub fn Inspection.observe(edit self, conditions: ValidConditions) {
   @element_day.observe(conditions)
+  @trickle_day.observe(conditions)
 }
 
 pub fn Inspection.close_day(

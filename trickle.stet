@@ -7,6 +7,7 @@
 
 import bytes { Bytes }
 
+import ./conditions { ValidConditions }
 import ./cooling { hour_seconds }
 import ./heater { Rate, ValidHeater, day_seconds }
 import ./ledger { Account }
@@ -29,7 +30,8 @@ pub data TrickleEvidence {
   // The longest time that the heater wasn't seen to heat.
   longest_rest_seconds: Int,
   // The least steady outflow of heat, beyond standing loss. It's none if the day can't tell, as
-  // its gaps are long or could hide a rest, or the heater was catching up with an earlier day.
+  // its gaps or held-off time are long or could account for a rest, or the heater was catching up
+  // with an earlier day.
   outflow_watts: Int?,
 }
 
@@ -54,7 +56,8 @@ pub type TrickleDay {
   cycle: Cycle? = none,
   latest_cycle: Cycle? = none,
   longest_rest: Int = 0,
-  // The seconds of gaps since `heated_at`, and the day's longest rest if those are left out.
+  // The seconds since `heated_at` that were in gaps or held off, when a call for heat wouldn't have
+  // been seen, and the day's longest rest if those are left out.
   unseen: Time = 0,
   longest_seen_rest: Int = 0,
   // Of the day's cycles, and with their standing loss.
@@ -62,6 +65,8 @@ pub type TrickleDay {
   // A run is heating with no break that was seen. Like a rest, it may have begun on an earlier day.
   run_since: Time? = none,
   longest_run: Int = 0,
+  // The most that the setting has been above the room.
+  most_above_room: Int where 0 <= it <= 115_000 = 0,
 }
 
 pub TrickleDay is Bytes
@@ -77,9 +82,8 @@ pub fn TrickleDay.follow(edit self, heater: ValidHeater, step: Step) {
   claim @is_at(step.to.time)
 
   if not heater.is_heating(step) {
-    if step.is_gap() {
-      @unseen += step.seconds()
-    } else {
+    if step.is_gap() or step.conditions.is_held_off() { @unseen += step.seconds() }
+    if not step.is_gap() {
       if @heated_at == step.from.time { @end_reheat(heater, step.from) }
       @run_since = none
     }
@@ -94,6 +98,10 @@ pub fn TrickleDay.follow(edit self, heater: ValidHeater, step: Step) {
 
   @cycle = extended(@cycle, step)
   @latest_cycle = extended(@latest_cycle, step)
+}
+
+pub fn TrickleDay.observe(edit self, conditions: ValidConditions) {
+  @most_above_room = max(@most_above_room, conditions.thermostat - conditions.room)
 }
 
 fn extended(cycle: Cycle?, step: Step) -> Cycle? {
@@ -134,7 +142,7 @@ pub fn TrickleDay.close(
   // A leak that the element can't keep up with leaves no cycles, so the whole day stands for one.
   whole_day = (account.reheating_wh - account.stored_change_wh) / 24
   outflow = min(whole_day, @least_outflow else whole_day)
-  standing = rate * (heater.thermostat - heater.room) / 1_000_000
+  standing = rate * @most_above_room / 1_000_000
 
   // A slow heater can work through the night to refill a tank that was drained the day before.
   is_catching_up = @longest_run > day_seconds and account.has_gained_heat(heater)
@@ -148,5 +156,6 @@ pub fn TrickleDay.close(
   }
 
   (@longest_rest, @longest_seen_rest, @longest_run, @least_outflow) = (0, 0, 0, none)
+  @most_above_room = 0
   evidence
 }

@@ -1,5 +1,7 @@
+import ./conditions { Conditions, supply_off }
 import ./fixtures {
-  at, day, family_heater, feed, first_warning, for_days, hour, report_of, reports, steady, watch,
+  at, day, family_heater, feed, first_warning, for_days, hour, report_of, reports, steady, supplied,
+  told, watch, watch_told,
 }
 import ./heater { Heater }
 import ./inspection { Report }
@@ -283,4 +285,65 @@ test "a tank of any size gets a trickle warning only if it leaks" (large: LargeT
   // Each liter an hour carries off 58 W, so this is over twice the limit.
   leaking = large_tank_days(large, F64(large.liters) / 50.0)
   expect first_warning(leaking, report => report.trickle) is some(2 | 3)
+}
+
+// The outflows of three days at 600 W, with other conditions for just one reading.
+fn outflows(usual: Conditions, odd: Conditions, odd_at: Int = 12 * hour) -> List<Int?> {
+  readings = steady(at(0, watts: 600), odd_at - 2) + steady(at(odd_at, watts: 600), 3 * day)
+  days = reports(watch_told(readings, time => if time == odd_at { odd } else { usual }))
+  days[..3].map(report => report.trickle_evidence.outflow_watts)
+}
+
+test "standing loss goes by the most that the setting was above the room" {
+  expect outflows(told(), told()) == [540, 540, 540]
+  expect outflows(told(), told(room: 0)) == [510, 540, 540]
+  expect outflows(told(), told(80_000)) == [510, 540, 540]
+  expect outflows(told(50_000, 30_000), told(80_000, 40_000)) == [540, 570, 570]
+  expect outflows(told(40_000, 40_000), told(5000, 40_000)) == [600, 600, 600]
+}
+
+test "a reading's room counts for a new day only if it comes after midnight" {
+  expect outflows(told(), told(room: 0), day) == [510, 540, 540]
+  expect outflows(told(), told(room: 0), day + 1) == [510, 510, 540]
+}
+
+test "switching a leaking heater off doesn't end its warning" {
+  readings = for_days(6, time => at(time, watts: if time <= 3 * day { 600 } else { 0 }))
+  days =
+    reports(watch_told(readings, time => if time > 3 * day { supplied(false) } else { told() }))
+  expect days[3..].all(report => report.trickle.finding == :unknown)
+  expect days[2..].map(report => report.trickle.warning)
+    == [:raised, :standing, :standing, :standing]
+  expect reports(watch(readings))[2..].map(report => report.trickle.warning)
+    == [:raised, :standing, :no_warning, :no_warning]
+}
+
+// The fourth day of a heater that draws 600 W, but rests until 6:00 that day. The first seconds of
+// that rest have these conditions.
+fn evidence_after_rest(conditions: Conditions, seconds: Int) -> (Finding, Int?) {
+  readings =
+    for_days(4, time => at(time, watts: if 0 < time - 3 * day <= 6 * hour { 0 } else { 600 }))
+  updates =
+    watch_told(readings, time => if 0 < time - 3 * day <= seconds { conditions } else { told() })
+  report = reports(updates)[3]
+  expect report.trickle_evidence.longest_rest_seconds == 21_600
+  (report.trickle.finding, report.trickle_evidence.outflow_watts)
+}
+
+test evidence_after_rest {
+  told(), 21_600                   => (:no_sign, 390)
+  told(supply: supply_off), 21_600 => (:unknown, none)
+  told(39_999), 21_600             => (:unknown, none)
+  told(supply: supply_off), 7500   => (:unknown, none)
+  told(supply: supply_off), 7200   => (:no_sign, 390)  // Four hours of it are left.
+}
+
+// From 0:05 to 2:05 it takes 900 kJ, which is 125 W. After a short rest it heats until midnight.
+test "held-off time doesn't break a cycle, or hide the end of a reheat" {
+  readings = for_days(1, time => {
+    at(time, watts: if time == 300 or time == 7500 or time > 7800 { 3000 } else { 0 })
+  })
+
+  days = reports(watch_told(readings, time => supplied(not (300 < time < 7500 or time == 7800))))
+  expect days[0].trickle_evidence.outflow_watts == 125 - 60
 }
