@@ -14,7 +14,8 @@ import ./draws { excess_fall }
 import ./heater { BadHeater, Heat, Heater, ValidHeater }
 import ./inspection { Fault, Inspection, Report }
 import ./ledger { Account, Ledger }
-import ./reading { BadReading, Reading, Sample, Span, Step }
+import ./reading { BadReading, Reading, Sample, Span, Step, Time }
+import ./stall { Alert, Stall, is_stalled }
 
 // All that's known about one heater.
 pub type Tank {
@@ -53,6 +54,7 @@ type Run is Bytes {
   activity: Activity,
   ledger: Ledger,
   inspection: Inspection,
+  stall: Stall = Stall.new(),
 }
 
 // Fills in what the releases before conditions didn't save, as if these had always applied.
@@ -77,6 +79,10 @@ pub data Update {
   quiet: Span? = none,
   // A day that has ended.
   report: Report? = none,
+  // A "not heating" alert that this reading has raised.
+  alert: Alert? = none,
+  // This reading has ended the alert that stood.
+  alert_ended: Bool = false,
 }
 
 pub fn Update.suspects(self, fault: Fault) -> Bool {
@@ -265,6 +271,44 @@ export fn Tank.push(edit self, reading: Reading) -> Update fails BadReading {
     }
   }
 
+  // A stall runs from the reading before its first, and any other reading or a gap ends it.
+  claim if succeeds {
+    if old @last() is some(last)
+        and reading.time - last.time <= 960
+        and is_stalled(@heater, @conditions, reading) {
+      @stalled_since() == (old @stalled_since() else last.time)
+    } else {
+      @stalled_since() is none
+    }
+  }
+
+  // An alert is raised just when a stall has lasted 30 minutes and none stands.
+  claim if succeeds {
+    (result.alert is not none)
+      == (old @alert_since() is none
+        and @stalled_since() is some(since)
+        and reading.time - since >= 30 * 60)
+  }
+
+  claim if succeeds and result.alert is some(raised) {
+    raised.since == @stalled_since() and raised.shower_liters == @heat_remaining()?.shower_liters
+  }
+
+  // It stands until a reading is heating, with its bottom at least halfway to the setting.
+  claim if succeeds {
+    result.alert_ended
+      == (old @alert_since() is not none
+        and old @last() is some(last)
+        and reading.time - last.time <= 960
+        and reading.watts * 100 >= @heater.element_watts * 2
+        and reading.bottom - @heater.inlet >= @conditions.thermostat - reading.bottom)
+  }
+
+  claim if succeeds {
+    @alert_since()
+      == if result.alert_ended { none } else { result.alert?.since else old @alert_since() }
+  }
+
   sample = reading.validated()
   edit run = @run else {
     @run = Run {
@@ -285,8 +329,9 @@ export fn Tank.push(edit self, reading: Reading) -> Update fails BadReading {
   closed = run.ledger.follow(@heater, step, @cooling.rate, seen.cause)
   run.inspection.follow(@heater, step)
   if seen.quiet is some(hour) { @cooling.train(@heater, hour) }
+  (alert, alert_ended) = run.stall.follow(@heater, step)
 
-  var update = Update { draw: seen.draw, quiet: seen.quiet?.span() }
+  var update = Update { draw: seen.draw, quiet: seen.quiet?.span(), alert, alert_ended }
   if closed is some(account) {
     update.report = run.inspection.close_day(@heater, account, edit @cooling, step, run.last_free)
 
@@ -347,6 +392,8 @@ pub spec fn Tank.watched_heater(self) -> Heater { @heater }
 
 pub spec fn Tank.latest_conditions(self) -> Conditions { @conditions }
 
+pub spec fn Tank.stalled_since(self) -> Time? { @run?.stall.since }
+
 spec fn Tank.is_next(self, time: Int) -> Bool {
   if @run is some(run) { time > run.last.time } else { true }
 }
@@ -354,16 +401,20 @@ spec fn Tank.is_next(self, time: Int) -> Bool {
 // Lets the next reading have any time. Call this when the gateway's clock has been set back, since
 // one reading from the future would otherwise shut out all the rest. The learned rates and the
 // conditions are kept. The current day is dropped, and so are the suspect days, or a date could
-// count twice.
+// count twice. So are any stall and alert.
 export fn Tank.reset_clock(edit self) {
   claim every time: Int { @is_next(time) }
   claim every fault: Fault { @suspect_days(fault) == 0 }
   claim @cooling.rate == old @cooling.rate and @recent_rates() == old @recent_rates()
   claim @cooling.hours == 0
+  claim @stalled_since() is none and @alert_since() is none
   claim @conditions == old @conditions
 
   self = Tank { heater: @heater, conditions: @conditions, cooling: @cooling.without_today() }
 }
+
+// When the stall began that raised the standing alert. It's none unless an alert stands.
+export fn Tank.alert_since(self) -> Int? { @run?.stall.alert_since }
 
 // Estimates the heat that remained at the last reading. It's none before the first.
 export fn Tank.heat_remaining(self) -> Heat? { @heater.heat(try @run?.last) }

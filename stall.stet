@@ -1,0 +1,57 @@
+// Raises an alert when a heater that should be heating isn't. Unlike a wear warning, that takes
+// minutes, so it can come while there's still hot water.
+
+import bytes { Bytes }
+
+import ./conditions { Conditions, supply_on }
+import ./heater { Heater, ValidHeater }
+import ./reading { Reading, Step, Time }
+
+const alert_seconds = 1800
+
+// Says that a heater has had power and a cold bottom for 30 minutes, and hasn't heated.
+pub data Alert {
+  // When the stall began, in seconds since 1970.
+  since: Time,
+  // How much water at 40 degrees is left.
+  shower_liters: Int,
+}
+
+pub type Stall {
+  // When the current stall began.
+  pub readonly since: Time? = none,
+  // The same for the stall that raised the standing alert, which may have ended long ago.
+  pub readonly alert_since: Time? = none,
+}
+
+pub Stall is Bytes
+
+pub fn Stall.new() -> Stall { Stall {} }
+
+// This is from NOTES.md, and shares nothing with the code below.
+pub spec fn is_stalled(heater: Heater, conditions: Conditions, reading: Reading) -> Bool {
+  conditions.supply == supply_on
+    and conditions.thermostat >= 40_000
+    and reading.watts * 100 < heater.element_watts * 2
+    and reading.bottom - heater.inlet < conditions.thermostat - reading.bottom
+}
+
+// Follows one step. Returns the alert that it raises, and whether it ends the one that stood.
+pub fn Stall.follow(edit self, heater: ValidHeater, step: Step) -> (Alert?, Bool) {
+  conditions = step.conditions
+  is_heating = heater.is_heating(step)
+  is_bottom_cold = 2 * step.to.bottom < heater.inlet + conditions.thermostat
+  should_heat = conditions.supply == supply_on and not conditions.is_held_off() and is_bottom_cold
+  if is_heating or not should_heat or step.is_gap() {
+    @since = none
+    ends_alert = @alert_since is not none and is_heating and not is_bottom_cold
+    if ends_alert { @alert_since = none }
+    return (none, ends_alert)
+  }
+
+  since = @since else step.from.time
+  @since = since
+  if @alert_since is not none or step.to.time - since < alert_seconds { return (none, false) }
+  @alert_since = since
+  (Alert { since, shower_liters: heater.heat(step.to).shower_liters }, false)
+}
