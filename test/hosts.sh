@@ -28,6 +28,12 @@ diff - $out/warnings.txt <<END
 END
 test "$(awk '$3 == "reheating" && $4 == $8 + $11 + $14 + $17' $out/reports.txt | wc -l)" -eq 84
 
+# Only the dead element brings an alert, and that comes on the day that it dies.
+grep ALERT $out/reports.txt > $out/alerts.txt
+diff - $out/alerts.txt <<END
+2027-01-11 19:30:00 dead-element ALERT not heating since 2027-01-11 19:00:00, with 0 liters left
+END
+
 # A bad line is reported, and the lines after it still count.
 status=0
 $out/gateway > $out/mixed.txt 2>&1 <<END || status=$?
@@ -53,4 +59,36 @@ line 7: the top temperature is out of range
 line 8: a reading takes 4 numbers
 line 9: a reading takes 4 numbers
 1970-01-01 attic reheating 500 Wh = use 0 + loss 10 + stored 465 + unexplained 25
+END
+
+# Bad conditions leave the good ones in force, and an alert and its end are in local time.
+status=0
+$out/gateway > $out/stalled.txt 2>&1 <<END || status=$?
+heater attic 200 3000 68 60000 20000 10000 3600
+conditions attic 60000 20000 off
+reading attic 0 0 60000 20000
+reading attic 900 0 60000 20000
+conditions attic 60000 20000 unknown
+reading attic 1800 0 60000 20000
+conditions attic 60000 20000 on
+conditions cellar 60000 20000 off
+conditions attic 95001 40001 maybe
+conditions attic 60000 40001 off
+conditions attic 60000 20000 maybe
+conditions attic 60000 20000
+conditions attic 60000 20000 off now
+reading attic 2700 0 60000 20000
+reading attic 3600 0 60000 20000
+reading attic 4500 3000 60000 35000
+END
+test $status -eq 1
+diff - $out/stalled.txt <<END
+line 8: no heater has that name
+line 9: the thermostat's setting is out of range
+line 10: the room's temperature is out of range
+line 11: the supply isn't on, off or unknown
+line 12: conditions take 2 numbers and a supply
+line 13: conditions take 2 numbers and a supply
+1970-01-01 02:00:00 attic ALERT not heating since 1970-01-01 01:30:00, with 133 liters left
+1970-01-01 02:15:00 attic ALERT ended
 END

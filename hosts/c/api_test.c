@@ -4,7 +4,7 @@
 
 #include "tankwatch.h"
 
-enum { DAY = 86400 };
+enum { HOUR = 3600, DAY = 86400 };
 
 static tankwatch_Tank new_tank(tankwatch_Heater heater) {
   tankwatch_TankOrBadHeater made = tankwatch_Tank_new(&heater);
@@ -16,6 +16,10 @@ static tankwatch_Update push(tankwatch_Tank *tank, tankwatch_Reading reading) {
   tankwatch_UpdateOrBadReading pushed = tankwatch_Tank_push(tank, &reading);
   assert(pushed.kind == tankwatch_UpdateOrBadReading_ok);
   return pushed.ok;
+}
+
+static bool tell(tankwatch_Tank *tank, tankwatch_Conditions conditions) {
+  return tankwatch_Tank_set_conditions(tank, &conditions).kind == tankwatch_NothingOrBadConditions_ok;
 }
 
 static const tankwatch_Heater family_heater = {
@@ -58,6 +62,44 @@ static void test_wild_numbers_are_refused(void) {
     };
     bool is_sane = !(reading.time || reading.watts || reading.top || reading.bottom);
     assert((tankwatch_Tank_push(&tank, &reading).kind == tankwatch_UpdateOrBadReading_ok) == is_sane);
+  }
+  tankwatch_drop_Tank(&tank);
+}
+
+static void test_wild_conditions_are_refused(void) {
+  tankwatch_Tank tank = new_tank(family_heater);
+  const int64_t degrees[] = {INT64_MIN, 30000, INT64_MAX};
+  const int64_t supplies[] = {INT64_MIN, tankwatch_supply_off, INT64_MAX};
+  for (int i = 0; i < 27; i++) {
+    tankwatch_Conditions conditions = {
+      .thermostat = degrees[i % 3], .room = degrees[i / 3 % 3], .supply = supplies[i / 9],
+    };
+    bool is_sane = i % 3 == 1 && i / 3 % 3 == 1 && i / 9 == 1;
+    assert(tell(&tank, conditions) == is_sane);
+  }
+  tankwatch_drop_Tank(&tank);
+}
+
+// Each day the supply is off until 6:00, and the bottom is cold until the heater runs at 23:00.
+static void test_a_year_of_conditions_a_second_apart(void) {
+  tankwatch_Tank tank = new_tank(family_heater);
+  for (int64_t time = 0; time <= 365 * DAY; time++) {
+    int64_t second = time % DAY, on_at = time - second + 6 * HOUR;
+    bool is_off = 0 < second && time <= on_at, is_heating = second >= 23 * HOUR;
+    assert(tell(&tank, (tankwatch_Conditions){
+      .thermostat = time % 2 ? 40000 : 95000, .room = time % 2 ? 40000 : -20000,
+      .supply = is_off ? tankwatch_supply_off : tankwatch_supply_on,
+    }));
+    tankwatch_Update update = push(&tank, (tankwatch_Reading){
+      .time = time, .watts = is_heating ? 3000 : 0,
+      .top = 60000, .bottom = is_heating ? 60000 : 20000,
+    });
+    assert(update.alert.is_some == (time == on_at + 1800));
+    assert(update.alert_ended == (second == 23 * HOUR));
+    tankwatch_IntOrNone since = tankwatch_Tank_alert_since(&tank);
+    assert(since.is_some == (time >= on_at + 1800 && !is_heating));
+    assert(!since.is_some || since.value == on_at);
+    assert(!update.report.is_some || update.report.value.account.held_off_seconds == 6 * HOUR);
   }
   tankwatch_drop_Tank(&tank);
 }
@@ -118,6 +160,8 @@ static void test_a_year_of_readings_a_second_apart(void) {
 int main(void) {
   test_a_draw_survives_a_restart();
   test_wild_numbers_are_refused();
+  test_wild_conditions_are_refused();
+  test_a_year_of_conditions_a_second_apart();
   test_the_worst_readings_balance();
   test_a_year_of_readings_a_second_apart();
 }

@@ -53,6 +53,7 @@ int main(void) {
   for (int i = 0; i < FLEET_SIZE; i++) {
     waters[i] = (Water){60, 60, false};
     printf("heater %s 200 3000 68 60000 20000 10000 0\n", fleet[i].name);
+    printf("conditions %s 60000 20000 on\n", fleet[i].name);
   }
 
   for (int minute = 0; minute <= DAYS * MINUTES_PER_DAY; minute++) {

@@ -1,7 +1,9 @@
-// A small stand-in for the gateway daemon. It takes heaters and readings from standard input, one
-// on each line, and prints each day's account and each new warning.
+// A small stand-in for the gateway daemon. It takes heaters, conditions and readings from standard
+// input, one on each line. It prints each day's account, each new warning, and each alert and its
+// end, with the heater's local dates and times.
 //
 //   heater NAME LITERS ELEMENT_WATTS LABEL_LOSS_WATTS THERMOSTAT ROOM INLET UTC_OFFSET_SECONDS
+//   conditions NAME THERMOSTAT ROOM on|off|unknown
 //   reading NAME TIME WATTS TOP BOTTOM
 //
 // A bad line is reported and skipped, and makes the exit status 1.
@@ -18,6 +20,7 @@
 typedef struct Site {
   struct Site *next;
   tankwatch_Tank tank;
+  int64_t utc_offset_seconds;
   char name[];
 } Site;
 
@@ -31,6 +34,12 @@ static const char *const heater_problems[] = {
   [tankwatch_BadHeater_room] = "the room's temperature is out of range",
   [tankwatch_BadHeater_inlet] = "the inlet's temperature is out of range",
   [tankwatch_BadHeater_utc_offset_seconds] = "the offset from UTC is out of range",
+};
+
+static const char *const conditions_problems[] = {
+  [tankwatch_BadConditions_thermostat] = "the thermostat's setting is out of range",
+  [tankwatch_BadConditions_room] = "the room's temperature is out of range",
+  [tankwatch_BadConditions_supply] = "the supply isn't on, off or unknown",
 };
 
 static const char *const reading_problems[] = {
@@ -87,7 +96,28 @@ static void print_report(const Site *site, const tankwatch_Report *report) {
   }
 }
 
-// Reads the rest of the line that strtok is in, which has to be just `count` numbers.
+static void print_time(const Site *site, int64_t time) {
+  time_t local = (time_t)(time + site->utc_offset_seconds);
+  char text[32];
+  strftime(text, sizeof text, "%Y-%m-%d %H:%M:%S", gmtime(&local));
+  fputs(text, stdout);
+}
+
+static void print_update(const Site *site, int64_t time, const tankwatch_Update *update) {
+  if (update->report.is_some) print_report(site, &update->report.value);
+  if (update->alert.is_some) {
+    print_time(site, time);
+    printf(" %s ALERT not heating since ", site->name);
+    print_time(site, update->alert.value.since);
+    printf(", with %" PRId64 " liters left\n", update->alert.value.shower_liters);
+  }
+  if (update->alert_ended) {
+    print_time(site, time);
+    printf(" %s ALERT ended\n", site->name);
+  }
+}
+
+// Reads the next `count` words of the line that strtok is in, which have to be numbers.
 static bool read_numbers(int64_t *numbers, int count) {
   for (int i = 0; i < count; i++) {
     char *word = strtok(NULL, blanks), *end;
@@ -96,13 +126,22 @@ static bool read_numbers(int64_t *numbers, int count) {
     numbers[i] = strtoll(word, &end, 10);
     if (errno || *end) return false;
   }
-  return !strtok(NULL, blanks);
+  return true;
 }
 
-// These three return what's wrong with the line, or NULL.
+static bool is_line_finished(void) { return !strtok(NULL, blanks); }
+
+// Any other word gives a number that the library refuses.
+static int64_t supply_named(const char *word) {
+  if (strcmp(word, "on") == 0) return tankwatch_supply_on;
+  if (strcmp(word, "off") == 0) return tankwatch_supply_off;
+  return strcmp(word, "unknown") == 0 ? tankwatch_supply_unknown : -1;
+}
+
+// These four return what's wrong with the line, or NULL.
 static const char *add_heater(Site **sites, const char *name) {
   int64_t n[7];
-  if (!read_numbers(n, 7)) return "a heater takes 7 numbers";
+  if (!read_numbers(n, 7) || !is_line_finished()) return "a heater takes 7 numbers";
   tankwatch_Heater heater = {
     .liters = n[0], .element_watts = n[1], .label_loss_watts = n[2], .thermostat = n[3],
     .room = n[4], .inlet = n[5], .utc_offset_seconds = n[6],
@@ -114,18 +153,31 @@ static const char *add_heater(Site **sites, const char *name) {
   if (!site) abort();
   site->next = *sites;
   site->tank = made.ok;
+  site->utc_offset_seconds = heater.utc_offset_seconds;
   strcpy(site->name, name);
   *sites = site;
   return NULL;
 }
 
+static const char *set_conditions(Site *site) {
+  int64_t n[2];
+  const char *supply = read_numbers(n, 2) ? strtok(NULL, blanks) : NULL;
+  if (!supply || !is_line_finished()) return "conditions take 2 numbers and a supply";
+  tankwatch_Conditions conditions = {
+    .thermostat = n[0], .room = n[1], .supply = supply_named(supply),
+  };
+  tankwatch_NothingOrBadConditions told = tankwatch_Tank_set_conditions(&site->tank, &conditions);
+  if (told.kind == tankwatch_NothingOrBadConditions_failed) return conditions_problems[told.failed];
+  return NULL;
+}
+
 static const char *push_reading(Site *site) {
   int64_t n[4];
-  if (!read_numbers(n, 4)) return "a reading takes 4 numbers";
+  if (!read_numbers(n, 4) || !is_line_finished()) return "a reading takes 4 numbers";
   tankwatch_Reading reading = {.time = n[0], .watts = n[1], .top = n[2], .bottom = n[3]};
   tankwatch_UpdateOrBadReading pushed = tankwatch_Tank_push(&site->tank, &reading);
   if (pushed.kind == tankwatch_UpdateOrBadReading_failed) return reading_problems[pushed.failed];
-  if (pushed.ok.report.is_some) print_report(site, &pushed.ok.report.value);
+  print_update(site, reading.time, &pushed.ok);
   return NULL;
 }
 
@@ -138,8 +190,10 @@ static const char *handle_line(Site **sites, char *line) {
   Site *site = *sites;
   while (site && strcmp(site->name, name) != 0) site = site->next;
   if (strcmp(kind, "heater") == 0) return site ? "that name is taken" : add_heater(sites, name);
-  if (strcmp(kind, "reading") == 0) return site ? push_reading(site) : "no heater has that name";
-  return "it's neither a heater nor a reading";
+  const char *const missing = "no heater has that name";
+  if (strcmp(kind, "conditions") == 0) return site ? set_conditions(site) : missing;
+  if (strcmp(kind, "reading") == 0) return site ? push_reading(site) : missing;
+  return "it isn't a heater, conditions or a reading";
 }
 
 int main(void) {
