@@ -2,7 +2,8 @@ import ./fixtures {
   at, day, family_heater, feed, for_days, hour, reports, steady, supplied, told, watch, watch_told,
 }
 import ./inspection { Fault }
-import ./tankwatch { Tank }
+import ./simulator { Simulator, family_taps }
+import ./tankwatch { Tank, Update }
 import ./wear { Finding }
 
 test "conditions that are out of range are refused by the first bad one, and change nothing" {
@@ -83,4 +84,39 @@ test findings_with_supply_for {
   1500 => (:unknown, :unknown)
   1799 => (:unknown, :unknown)
   1800 => (:suspect, :no_sign)
+}
+
+fn is_alarming(update: Update) -> Bool {
+  update.alert is not none or Fault.all.any(fault => update.warns_of(fault))
+}
+
+data Holiday {
+  begins_at_half_hour: Int where 0 <= it < 48,
+  half_hours: Int where 1 <= it <= 14 * 48,
+  setting: Int where 5 <= it <= 60,
+  is_switched_off: Bool,
+}
+
+test "a healthy heater gets no warning or alert for a holiday" (holiday: Holiday) {
+  set_time_limit(120s)
+  var home = Simulator { seconds_per_reading: 300 }, tank = Tank.new(family_heater)
+  var updates = home.run_told(edit tank, 8 * day + holiday.begins_at_half_hour * 1800)
+  (home.taps, home.setting, home.turns_on_at) = ([], F64(holiday.setting), F64(holiday.setting - 5))
+  if holiday.is_switched_off { home.heats_until = 0 }
+  updates += home.run_told(edit tank, holiday.half_hours * 1800)
+  (home.taps, home.setting, home.turns_on_at, home.heats_until) = (family_taps, 60.0, 55.0, day)
+  updates += home.run_told(edit tank, 5 * day)
+  expect updates.first_where(is_alarming) is none
+}
+
+type Garage = Int where -20 <= it <= 40
+
+test "a garage's temperature brings no warning, and hides no failing insulation" (room: Garage) {
+  set_time_limit(120s)
+  var home = Simulator { seconds_per_reading: 300 }, tank = Tank.new(family_heater)
+  _ = home.run_told(edit tank, 8 * day)
+  home.room = F64(room)
+  expect home.run_told(edit tank, 10 * day).first_where(is_alarming) is none
+  home.watts_per_kelvin = 3.0
+  expect home.run_told(edit tank, 7 * day).any(update => update.warns_of(:failing_insulation))
 }

@@ -3,8 +3,10 @@
 
 import random
 
-import ./fixtures { day, hour, start }
+import ./conditions { supply_off, supply_on }
+import ./fixtures { day, feed_told, hour, start, told }
 import ./reading { Reading }
+import ./tankwatch { Tank, Update }
 
 const layer_count = 20
 const upper_layer = 14
@@ -25,8 +27,9 @@ pub data Simulator {
   element_watts: F64 = 3000.0,
   // The layer that holds the element and its thermostat, counted from the bottom.
   element_layer: Int = 1,
-  // The thermostat turns it on below this, and off at 60.
+  // The thermostat turns it on below the first, and off at its setting.
   turns_on_at: F64 = 55.0,
+  setting: F64 = 60.0,
   // A second element keeps the top hot, and the first only gets power when that one is off.
   has_upper_element: Bool = false,
   // A timer lets it heat only before this time of day.
@@ -62,6 +65,15 @@ pub fn Simulator.run(edit self, seconds: Int) -> List<Reading> {
   }
 
   readings
+}
+
+// Runs for a while under a gateway that tells a tank the true conditions, and returns the updates.
+pub fn Simulator.run_told(edit self, edit tank: Tank, seconds: Int) -> List<Update> {
+  readings = @run(seconds)
+  feed_told(edit tank, readings, time => {
+    supply = if (time - 1) % day < @heats_until { supply_on } else { supply_off }
+    told(whole(@setting * 1000.0), whole(@room * 1000.0), supply)
+  })
 }
 
 // A sensor is off by up to 0.05 K, and reads in tenths of a degree.
@@ -116,7 +128,7 @@ fn Simulator.cool(edit self) {
 fn Simulator.heat(edit self) -> F64 {
   has_power = @seconds % day < @heats_until
   @is_heating = has_power
-    and @layers[@element_layer + 1] < if @is_heating { 60.0 } else { @turns_on_at }
+    and @layers[@element_layer + 1] < if @is_heating { @setting } else { @turns_on_at }
   @is_upper_heating = has_power
     and @has_upper_element
     and @layers[upper_layer + 1] < if @is_upper_heating { 58.0 } else { 52.0 }

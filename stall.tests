@@ -3,6 +3,7 @@ import ./fixtures {
   at, day, family_heater, feed, feed_told, for_days, hour, reports, start, steady, supplied, told,
   watch, watch_told,
 }
+import ./simulator { Simulator }
 import ./tankwatch { Tank }
 
 // The hours and minutes after `start`.
@@ -140,4 +141,15 @@ test ends_alert {
 test "once an alert has ended, the next stall raises another" {
   next_day = cold_morning()[1..].map(reading => Reading { ..reading, time: reading.time + day })
   expect alerts(cold_morning() + next_day)[2..] == ["31:30 since 31:00, 133 liters", "35:00 ended"]
+}
+
+test "a family's dead element is an alert after the first shower, with enough left for another" {
+  var home = Simulator { seconds_per_reading: each(60, 300, 900) }, tank = Tank.new(family_heater)
+  expect home.run_told(edit tank, 7 * day).all(update => update.alert is none)
+  home.element_watts = 0.0
+  [alert] = home.run_told(edit tank, 4 * day).filter_map(update => update.alert)
+    else panic("there's just one")
+  expect 7 * hour <= alert.since - start - 7 * day < 8 * hour and alert.shower_liters >= 80
+  home.element_watts = 3000.0
+  expect home.run_told(edit tank, 4 * hour).any(update => update.alert_ended)
 }

@@ -4,7 +4,7 @@ import ./fixtures {
 import ./heater { Heater }
 import ./inspection { Fault }
 import ./simulator { Simulator, Tap, family_taps, whole }
-import ./tankwatch { Tank }
+import ./tankwatch { Tank, Update }
 
 // A day is written as S for suspect, n for no sign or ? for unknown. What comes back has R where a
 // warning is raised, and w where it stands.
@@ -102,26 +102,34 @@ data Mishap {
   has_raised_element: Bool,
 }
 
-// The warnings that a healthy home gets, if it has a mishap after some days.
-fn warnings_after(usual: Simulator, days: Int, mishap: Mishap) -> List<Fault> {
+fn live(edit home: Simulator, edit tank: Tank, seconds: Int, is_told: Bool) -> List<Update> {
+  if is_told { home.run_told(edit tank, seconds) } else { feed(edit tank, home.run(seconds)) }
+}
+
+// The warnings that a healthy home gets, if it has a mishap after some days. With `is_told`, its
+// gateway reports the conditions.
+fn warnings_after(
+  usual: Simulator,
+  days: Int,
+  mishap: Mishap,
+  is_told: Bool = false,
+) -> List<Fault> {
   var home = Simulator {
     ..usual,
     seconds_per_reading: 300,
     element_layer: if mishap.has_raised_element { 1 } else { 0 },
   }
 
-  var readings = home.run(days * day + mishap.begins_at_half_hour * 1800)
+  var tank = Tank.new(Heater { ..family_heater, element_watts: whole(usual.element_watts) })
+  var updates = live(edit home, edit tank, days * day + mishap.begins_at_half_hour * 1800, is_told)
   home.element_watts *= F64(mishap.power) / 2.0
   home.watts_per_kelvin += F64(mishap.extra_loss)
   home.leak_liters_per_hour = F64(mishap.leak)
-  readings += home.run(day)
+  updates += live(edit home, edit tank, day, is_told)
   home.element_watts = usual.element_watts
   home.watts_per_kelvin = usual.watts_per_kelvin
   home.leak_liters_per_hour = 0.0
-  readings += home.run(9 * day)
-
-  var tank = Tank.new(Heater { ..family_heater, element_watts: whole(usual.element_watts) })
-  updates = feed(edit tank, readings)
+  updates += live(edit home, edit tank, 9 * day, is_told)
   Fault.all.filter(fault => updates.any(update => update.warns_of(fault)))
 }
 
@@ -296,4 +304,14 @@ test "a night at half power between two skipped nights makes three suspect days"
   }
 
   expect warnings_after(empty_home, 9, weak_night) == [:dead_element]
+  expect warnings_after(empty_home, 9, weak_night, is_told: true) == []
+}
+
+test "one unusual 24 hours brings no warning if the conditions are told" (
+  mishap: Mishap,
+  is_odd_day: Bool,
+) {
+  set_time_limit(120s)
+  home = each(Simulator {}, night_heater, short_timer_heater, empty_home)
+  expect warnings_after(home, if is_odd_day { 9 } else { 8 }, mishap, is_told: true) == []
 }
