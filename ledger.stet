@@ -107,6 +107,9 @@ pub spec fn Ledger.is_at(self, heater: ValidHeater, last: Sample) -> Bool {
 // The metered energy that isn't yet in a closed account.
 pub spec fn Ledger.open_joules(self) -> Int { @carried_joules + @totals.joules }
 
+// The day's observed seconds so far that weren't held off.
+pub spec fn Ledger.free_seconds(self) -> Int { @totals.seconds - @totals.held_off_seconds }
+
 pub fn Ledger.opening_wh(self) -> Int { @opening.floor_div(millijoules_per_wh) }
 
 pub fn Ledger.has_observed_time(self) -> Bool { @totals.seconds > 0 }

@@ -2,13 +2,14 @@
 // Each function plays a gateway that makes the calls and notes down what it sees. Its notes begin
 // again at `reset_clock`, since times from before that can't be compared with those after.
 
-import ./conditions { Conditions, ValidConditions }
+import ./conditions { Conditions, ValidConditions, supply_off }
 import ./cooling { is_median, own_rate, rate_between }
 import ./draws { excess_fall }
-import ./heater { ValidHeater }
+import ./heater { Day, ValidHeater }
 import ./inspection { Fault }
 import ./ledger { Account }
 import ./reading { Reading, Span }
+import ./stall { is_stalled }
 import ./tankwatch { Tank, Update, days_for_warning }
 
 // A restart is a `save`, and then a `restore` of those bytes.
@@ -227,4 +228,107 @@ spec fn metered_joules(readings: [Reading]) -> Int {
   seconds = last.time - readings[readings.size - 2].time
   metered_joules(readings[..readings.size - 1])
     + if seconds <= 16 * 60 { last.watts * seconds } else { 0 }
+}
+
+// Says whether a day that was held off throughout was ever suspect of a fault, or changed its
+// count.
+pub fn judges_held_off_day(heater: ValidHeater, calls: [Call], fault: Fault) -> Bool {
+  claim succeeds and (fault is :failing_insulation or not result)
+
+  // `free_until` is the time of the last reading that wasn't held off.
+  var tank = Tank.new(heater), conditions = heater.usual_conditions(), free_until: Int? = none
+  var count = 0
+  for call in calls {
+    invariant tank.watched_heater() == heater and tank.latest_conditions() == conditions
+    invariant tank.suspect_days(fault) == count
+    invariant if tank.free_seconds() > 0 {
+      tank.day() is some(today) and reaches_into(heater, free_until, today)
+    }
+
+    if call is :reset_clock { (free_until, count) = (none, 0) }
+    conditions = conditions_after(conditions, call)
+    (reading, update) = perform(edit tank, call) else continue
+    if conditions.supply != supply_off and conditions.thermostat >= 40_000 {
+      free_until = reading.time
+    }
+
+    report = update.report else continue
+    health = report.health(fault)
+    is_judged = health.finding is not :unknown or health.suspect_days != count
+    if is_judged and not reaches_into(heater, free_until, report.account.day) { return true }
+    count = health.suspect_days
+  }
+
+  false
+}
+
+fn reaches_into(heater: ValidHeater, until: Int?, day: Day) -> Bool {
+  until is some(time) and time > day * 86_400 - heater.utc_offset_seconds
+}
+
+// A reading that was taken, the conditions that applied to it, and what it did about the alert.
+pub data Taken { reading: Reading, conditions: Conditions, alert_stood: Bool, raised_since: Int? }
+
+// The claims are about the last reading, which covers them all, since the calls can stop anywhere.
+pub fn readings_and_alerts(heater: ValidHeater, calls: [Call]) -> List<Taken> {
+  // An alert takes 30 unbroken minutes of stalled readings, and always comes then, unless one
+  // stands.
+  claim succeeds
+    and if result.last() is some(last) {
+      seconds = stalled_seconds(heater, result)
+      match last.raised_since {
+        none => seconds < 30 * 60 or last.alert_stood
+        some(since) =>
+          seconds >= 30 * 60 and not last.alert_stood and since == last.reading.time - seconds
+      }
+    }
+
+  var tank = Tank.new(heater), conditions = heater.usual_conditions()
+  var taken = List<Taken>(), stands = false
+  for call in calls {
+    invariant tank.watched_heater() == heater and tank.latest_conditions() == conditions
+    invariant tank.last() == taken.last()?.reading and stands == (tank.alert_since() is not none)
+    invariant if tank.last() is some(last) {
+      stalled_seconds(heater, taken) == last.time - (tank.stalled_since() else last.time)
+    }
+
+    if call is :reset_clock { (taken, stands) = ([], false) }
+    conditions = conditions_after(conditions, call)
+    (reading, update) = perform(edit tank, call) else continue
+    taken.push(Taken {
+      reading,
+      conditions,
+      alert_stood: stands,
+      raised_since: update.alert?.since,
+    })
+
+    stands = update.alert is not none or (stands and not update.alert_ended)
+  }
+
+  taken
+}
+
+// How long the last readings have been stalled, with no other reading or gap among them.
+spec fn stalled_seconds(heater: ValidHeater, taken: [Taken]) -> Int {
+  if taken.size < 2 { return 0 }
+  last = taken[taken.size - 1]
+  seconds = last.reading.time - taken[taken.size - 2].reading.time
+  if seconds > 16 * 60 or not is_stalled(heater, last.conditions, last.reading) { return 0 }
+  stalled_seconds(heater, taken[..taken.size - 1]) + seconds
+}
+
+// Says whether a gateway that never tells any conditions gets an alert.
+pub fn alerts_untold(heater: ValidHeater, calls: [Call]) -> Bool {
+  claim succeeds and not result
+
+  var tank = Tank.new(heater)
+  for call in calls {
+    invariant tank.latest_conditions() == heater.usual_conditions() and tank.alert_since() is none
+
+    if call is :set_conditions(_) { continue }
+    (_, update) = perform(edit tank, call) else continue
+    if update.alert is not none or tank.alert_since() is not none { return true }
+  }
+
+  false
 }

@@ -1,6 +1,6 @@
 // The claims would hold of gateways that noted nothing down, so these check that they don't.
 
-import ./fixtures { day, family_heater, first_day }
+import ./fixtures { day, family_heater, first_day, supplied }
 import ./reading { Reading }
 import ./simulator { Simulator }
 
@@ -27,4 +27,12 @@ test "a warning is counted across restarts, and a reset begins the count again" 
   calls = six_days(Simulator { seconds_per_reading: 300, element_watts: 0.0 })
   (has_warned, days) = warning_and_suspect_days(family_heater.validated(), calls, :dead_element)
   expect has_warned and days.map(date => date - first_day) == [0, 1, 2, 3]
+}
+
+test "the conditions outlast restarts and a reset, and the alert is noted down" {
+  dead = Simulator { seconds_per_reading: 300, element_watts: 0.0 }
+  calls = [Call.set_conditions(supplied(true))] + six_days(dead)
+  taken = readings_and_alerts(family_heater.validated(), calls)
+  expect taken.size == 4 * 288 and taken.count(entry => entry.raised_since is not none) == 1
+  expect taken.last()?.alert_stood == true
 }

@@ -8,7 +8,7 @@ import bytes { Bytes }
 import crc
 
 import ./activity { Activity }
-import ./conditions { BadConditions, Conditions, ValidConditions }
+import ./conditions { BadConditions, Conditions, ValidConditions, supply_off }
 import ./cooling { Cooling, is_median, own_rate, rate_between }
 import ./draws { excess_fall }
 import ./heater { BadHeater, Heat, Heater, ValidHeater }
@@ -184,6 +184,21 @@ export fn Tank.push(edit self, reading: Reading) -> Update fails BadReading {
         and (watts + 1) * 100 > @heater.liters * 35)
   }
 
+  // A day says nothing about the element or a trickle unless 30 of its minutes weren't held off.
+  claim if succeeds and result.report is some(report) {
+    report.account.observed_seconds - report.account.held_off_seconds >= 30 * 60
+      or (report.dead_element.finding is :unknown and report.trickle.finding is :unknown)
+  }
+
+  // A reading that's held off adds nothing to those minutes, on either side of a midnight.
+  claim if succeeds and (@conditions.supply == supply_off or @conditions.thermostat < 40_000) {
+    match result.report?.account {
+      none => @free_seconds() == old @free_seconds()
+      some(account) => @free_seconds() == 0
+        and account.observed_seconds - account.held_off_seconds == old @free_seconds()
+    }
+  }
+
   // Draws and quiet hours are reported in order, and never overlap.
   claim @reported_until() >= old @reported_until()
   claim if succeeds and result.draw is some(draw) {
@@ -348,6 +363,8 @@ pub spec fn Tank.last(self) -> Reading? { @run?.last }
 pub spec fn Tank.day(self) -> Int? { @heater.day_of(try @run?.last.time) }
 
 pub spec fn Tank.open_joules(self) -> Int { @run?.ledger.open_joules() else 0 }
+
+pub spec fn Tank.free_seconds(self) -> Int { @run?.ledger.free_seconds() else 0 }
 
 pub spec fn Tank.opening_wh(self) -> Int? { @run?.ledger.opening_wh() }
 
