@@ -2,17 +2,19 @@
 A library for a C gateway that watches electric water heaters. From each tank's power and its top
 and bottom temperatures, it recognizes draws, learns the cooling rate and estimates the heat
 remaining. Each day it reports an energy account, and evidence of a dead element, failing insulation
-or a continuous trickle. It does no input or output, and reads no clock.
+or a continuous trickle. If it's told that a heater has power, it also raises an alert when that
+heater should have been heating for 30 minutes. It does no input or output, and reads no clock.
 
 ## Try it
 ```sh
 stet release tankwatch.stet --lib c -o dist/c
 cc -O2 -iquote dist/c hosts/c/gateway.c dist/c/tankwatch_rt.c dist/c/libtankwatch.a -pthread -o dist/gateway
 cc -O2 hosts/c/demo_fleet.c -o dist/demo_fleet
-dist/demo_fleet | dist/gateway | grep -e '01-05 healthy' -e WARNING
+dist/demo_fleet | dist/gateway | grep -e '01-05 healthy' -e ALERT -e WARNING
 ```
 ```text
 2027-01-05 healthy reheating 7800 Wh = use 6400 + loss 1372 + stored 28 + unexplained 0
+2027-01-11 19:30:00 dead-element ALERT not heating since 2027-01-11 19:00:00, with 0 liters left
 2027-01-13 dead-element WARNING dead element, on 3 days: no heat, with a peak of 0 W
 2027-01-14 dripping WARNING trickle, on 3 days: at least 259 W leaves all day
 2027-01-15 wet-foam WARNING failing insulation, on 5 days: it cools at 2699 mW/K, and the limit is 2098
@@ -54,7 +56,9 @@ The generated tankwatch.h describes every field. Each function's name begins `ta
 | Function | What it does |
 |-|-|
 | `new` | Begins to watch one heater. Make a new one if the heater is replaced. |
-| `push` | Takes a reading. It may return a finished draw, a quiet hour and a finished day's report. |
+| `set_conditions` | Tells it the thermostat's setting, the room's temperature and the supply. |
+| `push` | Takes a reading. It may return a finished draw, a quiet hour, a finished day's report, and an alert or its end. |
+| `alert_since` | When the standing alert's stall began, or none if no alert stands. |
 | `heat_remaining` | The stored watt-hours, and the liters of 40 °C water. |
 | `account_so_far` | The current day's account. |
 | `cooling_rate` | The learned rate, in mW/K. |
@@ -67,9 +71,31 @@ show low power, and more than 16 minutes between two is a gap, whose energy isn'
 bottom sensor belongs at the height of the lowest element. A tank must be used by one thread at a
 time.
 
-Bytes that either earlier release saved can be restored, with their warnings standing. Going back
-isn't supported: the first release can't restore this one's bytes, and the second may misjudge the
-element on the day that they were saved.
+Bytes that any earlier release saved can be restored, with their warnings standing, as a tank that
+was never told any conditions. Going back isn't supported: no earlier release can restore this one's
+bytes.
+
+## Conditions
+```c
+tankwatch_Conditions now = {.thermostat = 60000, .room = 5000, .supply = tankwatch_supply_on};
+tankwatch_NothingOrBadConditions told = tankwatch_Tank_set_conditions(&tank, &now);
+if (told.kind != tankwatch_NothingOrBadConditions_ok) fprintf(stderr, "bad field %d\n", told.failed);
+```
+The setting is from 5 to 95 °C, and the room from −20 to 40 °C. The supply is `supply_on`,
+`supply_off` (by a switch or a timer) or `supply_unknown`. Conditions apply to each later reading,
+and to its whole time since the reading before. A tank begins with its heater's setting and room,
+and an unknown supply.
+
+A heater is *held off* while its supply is off or its setting is under 40 °C. A report gives that
+time in `account.held_off_seconds`. A day needs 30 observed minutes that weren't held off to say
+anything about the element or a trickle.
+
+## The alert
+A reading is *stalled* if the supply is on, the heater is neither held off nor heating, and the
+bottom is below halfway from the inlet to the setting. After 30 unbroken minutes of those, `push`
+returns an `alert`, with the time when the stall began and the shower liters left. It stands until a
+reading is heating with its bottom at or above halfway, and that reading has `alert_ended`. An alert
+isn't a wear warning, and changes no suspect days.
 
 ## Warnings
 | Fault | A day is suspect if | Suspect days for a warning |
@@ -101,21 +127,31 @@ A warning goes by the count of suspect days.
 - A heater that's too small for its household gets a warning and keeps it, as that home needs a
   visit. It's of a trickle if it works all night, or of a dead element if its timer is too short.
 
-The gateway has no way to tell the library about these.
-- **Timers.** A trickle isn't found on a heater that a timer keeps off for hours. A day on which it
-  skips a night, and then sags 10 K or is drawn cold, is suspect of a dead element. So one night at
-  low power, between two such days, brings a warning.
+These remain when the gateway tells the conditions.
+- A trickle still isn't found on a night timer, or any other that keeps the heater off for hours.
+- The inlet is fixed for each heater.
+- The element is judged by the day's lowest setting. So a heater that's turned far down for part of
+  every day may get no dead element warning, though it can get an alert.
+- A heater that's free to heat for under 30 minutes a day gets no alert, and no warning of a dead
+  element or a trickle.
+- An alert waits for a cold bottom. After a large draw the hot water may already be gone, as in the
+  demo. A heater that heats at all in every half hour gets none.
+- Learned rates aren't revised. If the first week's room was far warmer than stated, telling the
+  true one later can look like failing insulation. Make a new tank then.
+
+These apply to what the gateway doesn't report. With an unknown supply, there's no alert.
+- **Timers.** A day on which the heater skips a night, and then sags 10 K or is drawn cold, is
+  suspect of a dead element. So one night at low power, between two such days, brings a warning.
 - **Heaters that are switched off or turned down.** One that's off for days gets a dead element
   warning. So may one that's turned below halfway from the inlet to its stated thermostat.
-- **Rooms and inlets that vary.** Both are fixed for each heater, so a room that's far colder than
-  stated looks like failing insulation.
+- **Rooms that vary.** One that's far colder than stated looks like failing insulation.
 
 A tank that's restored from an old save may report a date again, and after `reset_clock` a warning
-may be raised again.
+or an alert may be raised again.
 
 ## What's proved
-These hold for any heater that `new` accepts, after any sequence of `push`, `reset_clock`, and
-`save` followed by `restore`. The claims are on `Tank.push` and in proved.stet.
+These hold for any heater that `new` accepts, after any sequence of `push`, `set_conditions`,
+`reset_clock`, and `save` followed by `restore`. The claims are in tankwatch.stet and proved.stet.
 - **Accounts.** Every account balances to the watt-hour, and its use is never negative. Together
   they hold all the energy of readings at most 16 minutes apart, to the last whole watt-hour. No
   date has two, and each opens with the stored heat that the last one closed with. The remainder is
@@ -130,7 +166,8 @@ These hold for any heater that `new` accepts, after any sequence of `push`, `res
   are only tested.
 - **The cooling rate** is exactly the median of the last seven days that had their own rate. A day's
   own rate is the mean of its quiet hours, and each of those comes from the two readings that were
-  pushed at its ends. How near that is to the truth, and the limit for insulation, are only tested.
+  pushed at its ends and the rooms that applied to them. How near that is to the truth, and the
+  limit for insulation, are only tested.
 - **Warnings.** One takes reports on three different dates that were suspect of that fault, or five
   for insulation, and comes as soon as the count gets there. Until a dead element's is raised, a day
   that's reported as `working` clears its count. A day is suspect of a trickle just when the rest
@@ -138,10 +175,19 @@ These hold for any heater that `new` accepts, after any sequence of `push`, `res
   the other faults, are only tested. So is that one bad day's aftermath doesn't add to them. So "one
   unusual day never brings a warning" isn't guaranteed, and it can fail on a heater whose usual days
   are suspect, or nearly so.
+- **Held-off days.** A day that's held off throughout is never suspect of a dead element or a
+  trickle, and leaves both counts as they were. The same goes for any day whose report has under 30
+  minutes that weren't held off. That no other time is counted as held off is only tested.
+- **Alerts.** One is raised just when there have been 30 unbroken minutes of stalled readings and
+  none stands. It gives the time when those began, and the liters that `heat_remaining` gives. It
+  ends just when a reading that doesn't follow a gap is heating with its bottom at least halfway, or
+  at `reset_clock`. A tank that's never told any conditions gets none. That an alert changes no
+  suspect days is only tested.
 - **Saving.** `restore` gives back just the tank that was saved. Refusing damaged bytes, and reading
   those of an earlier release, are only tested.
-- **Refusals.** A heater is refused just when it's out of range, and a reading just when it's out of
-  range or out of order. A refused reading changes nothing.
+- **Refusals.** A heater or conditions are refused just when they're out of range, and a reading
+  just when it's out of range or out of order. What's refused changes nothing. Which field a refusal
+  names is only tested.
 - No call overflows or panics. Running out of memory still aborts the process.
 
 The rules that compare times or dates begin afresh at `reset_clock`, which drops the current day's
@@ -150,7 +196,12 @@ from an old save knows nothing of what it reported since, and may report a date 
 
 ## What's only tested
 - Draws and every figure of every account match a plain model exactly, over a year of erratic
-  readings and for heaters of any size (model.tests). The model takes the library's cooling rate.
+  readings, for heaters of any size and under random conditions (model.tests). The model takes the
+  library's cooling rate.
+- A tank that's never told any conditions gives the last release's quiet hours, evidence and
+  warnings, over a year of those readings for each of three heaters.
+- With its conditions told, a simulated healthy heater gets no warning or alert for a holiday of up
+  to two weeks, or in a room from −20 to 40 °C.
 - In an ideal, mixed tank, each day's use and loss are within 3 Wh of the truth for a year.
 - In a simulated tank of 20 layers with noisy, lagging sensors, use is within 1% of the truth over
   ten days, or 7% if cold water can lie below the element, and the rate is within 10%.
