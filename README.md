@@ -79,7 +79,7 @@ bytes.
 ```c
 tankwatch_Conditions now = {.thermostat = 60000, .room = 5000, .supply = tankwatch_supply_on};
 tankwatch_NothingOrBadConditions told = tankwatch_Tank_set_conditions(&tank, &now);
-if (told.kind != tankwatch_NothingOrBadConditions_ok) fprintf(stderr, "bad field %d\n", told.failed);
+if (told.kind != tankwatch_NothingOrBadConditions_ok) printf("bad field %d\n", told.failed);
 ```
 The setting is from 5 to 95 °C, and the room from −20 to 40 °C. The supply is `supply_on`,
 `supply_off` (by a switch or a timer) or `supply_unknown`. Conditions apply to each later reading,
