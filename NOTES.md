@@ -1,5 +1,10 @@
 # Notes
 
+## Open questions
+- Should a new offset that moves the clock back over midnight reopen yesterday's date? By "each
+  later reading belongs to its local date" it would, but that date has had its report, and a second
+  could count one unusual day twice (rule 4). So those readings stay in the day in progress.
+
 ## Rules that must always hold
 1. Each day's energy balances to the watt-hour: reheating = use + loss + change in stored heat +
    the stated unexplained remainder.
@@ -14,6 +19,10 @@
 8. An alert takes 30 unbroken minutes of stalled readings, and always comes then, unless one stands.
 9. A day that's held off throughout is never suspect of a dead element or a trickle, and never
    clears either.
+10. Changing the offset from UTC changes no draw, quiet hour or alert.
+11. Telling a tank the offset that it already has changes no answer.
+12. A tank whose offset never changes gives every answer that it gave before offsets could change,
+    apart from the rule for the lowest setting.
 
 ## Other rules
 - The conditions are a setting from 5 to 95 °C, a room from −20 to 40 °C, and a supply that's on,
@@ -23,8 +32,15 @@
   supply.
 - A heater is held off while its supply is off or its setting is under 40 °C. Its energy, draws and
   quiet hours count as usual, and so does any heating that's seen then.
-- A day ends at local midnight, by a fixed offset from UTC with no daylight saving. The first
-  reading at or after midnight brings its report, and a day with no readings has none.
+- An offset from UTC of more than 14 hours either way is refused, and changes nothing. Any other
+  applies from the time of the last reading. Of several between two readings, only the last counts.
+- A day ends at the local midnight that ends its date, by the latest offset. The first reading at or
+  after that brings its report, and a day with no readings has none.
+- If a new offset puts that midnight at or before the last reading, the day ends at that reading.
+  The next one brings its report, and its whole time and evidence go to its own date.
+- A day that an offset has made shorter or longer is judged like any other. Where a trickle's
+  outflow is taken over the whole day, it goes by that day's real length, gaps included. A tank's
+  first day, and the first after `reset_clock`, count from the midnight before their first reading.
 - More than 16 minutes between readings is a gap. Its power is ignored, and its change in stored
   heat is unexplained on the day when readings resume.
 - Power below 2% of the element's rating isn't heating, but is still in the account.
@@ -47,7 +63,7 @@
   warning.
 - A day that ends over 0.5 K warmer than it began may be recovering from an earlier one. It isn't
   suspect for a cold bottom, nor of a trickle if its heating had run unbroken for over 24 hours.
-- The element is judged by the lowest setting in the day's observed time, held off or not. A day
+- The element is judged by the lowest setting in the day's observed time that wasn't held off. A day
   with no heating is judged by its last reading before midnight that wasn't held off, though its
   closing temperatures are those of the very last.
 - A day that would otherwise say nothing about the element is `no_heat` if its warmest top is below
@@ -73,8 +89,10 @@
   above halfway to that reading's setting. The reading that ends a gap can't end one, as its power
   is ignored. An alert changes no suspect days.
 - `reset_clock` drops the current day, the suspect days, any warnings, the stall and the alert. It
-  keeps the rates and the conditions.
-- A save keeps the conditions, the stall and the alert. One from an earlier release restores as a
-  tank that was never told any conditions.
+  keeps the rates, the conditions and the offset.
+- A save keeps the offset, the conditions, the stall and the alert. One from the first three
+  releases restores as a tank that was never told any conditions.
+- The fourth release saved a day's lowest setting with held-off time included. For the part of a day
+  that it saved, that setting stands, but no lower than 40 °C, and not if it was all held off.
 - A restored tank carries on from when it was saved. Save after each report, or a restart can bring
   a second report of that date.
