@@ -299,3 +299,34 @@ test answers_checksum {
   2, 40_000, -20_000 => 3_856_807_344
   3, 94_999, 39_999  => 564_121_736
 }
+
+// A checksum of all of a year's answers from a tank that's told its conditions. They're only held
+// off at the highest setting, so it doesn't matter whether that time counts for a day's lowest.
+fn told_answers_checksum(seed: Int, utc_offset_seconds: Int) -> u32 {
+  var tank = Tank.new(Heater { ..family_heater, utc_offset_seconds }), answers = ""
+  readings = erratic_readings(seed, 365)
+  changes = erratic_changes(seed, readings)
+  for reading in readings {
+    if changes.get(reading.time) is some(change) {
+      is_held_off = change.supply == supply_off or change.thermostat < 40_000
+      tank.set_conditions(
+        if is_held_off {
+          Conditions { ..change, thermostat: 95_000, supply: supply_off }
+        } else {
+          change
+        }
+      )
+    }
+
+    answers.add("{tank.push(reading)}")
+  }
+
+  crc.crc32(0, answers)
+}
+
+// These came from the fourth release, which was the last with a fixed offset.
+test told_answers_checksum {
+  4, 0       => 2_195_298_188
+  5, 50_400  => 1_691_817_528
+  6, -17_777 => 1_680_919_650
+}

@@ -1,5 +1,6 @@
 import codec
 
+import ./conditions { supply_on }
 import ./element { Symptom }
 import ./fixtures {
   at, day, family_heater, feed, feed_told, first_day, hour, reports, start, steady, told,
@@ -187,4 +188,48 @@ fn symptom_when_turned_up(saved: [Text], saved_at: Int) -> Symptom {
 test "the heater's own setting counts for just the time that an old save had observed" {
   expect symptom_when_turned_up(third_release_evening, 21 * hour + 1800) == :unclear
   expect symptom_when_turned_up(third_release_midnight, day) == :no_heat
+}
+
+// A cold tank five hours behind UTC, at noon on its third day. It has two suspect days and an
+// alert, and was turned down to 10 degrees for the first seconds of this day.
+fn turned_down_tank(seconds: Int) -> Tank {
+  var tank = Tank.new(Heater { ..family_heater, utc_offset_seconds: -5 * hour })
+  _ = feed_told(edit tank, steady(at(5 * hour, 20_000, 20_000), 2 * day + 12 * hour), time => {
+    is_low = 0 < time - 5 * hour - 2 * day <= seconds
+    told(if is_low { 10_000 } else { 60_000 }, supply: supply_on)
+  })
+
+  tank
+}
+
+// The fourth release saved these from that tank, turned down for 0 and 12 hours.
+const fourth_release_free: List<Text> = [
+  "850000cb115750e85e076402878705c056f35dae785ec7a4dd8ae219204e1844394f461960ea19102718c819b80b",
+  "838705ae78baef19204e1960ea01860b04cb05e432ba7507a691df400019e705e00000864a06c570f8bbebe4f0f2",
+  "3df7848d252c7bc385d8c619204e19204e001b907e3a6b857107aa3b326d489a27fd839717845b3affe01b907e3a",
+  "6b00001bd032376b84610ab815f39a0faae0848d252c7bc385d8c619204e19204e001b88773a6b19204e19204ee0",
+  "848d252c7bc385d8c619204e19204e001b907e3a6b85f41dd58760ad2dbde3ca81f423e0872c01d355fe6e81b314",
+  "d2bcd821e0e0000019204e0019204e1960ea81f423e081f423841b24b428953e866d02001953511954518a7d0291",
+  "285a35aa3be43c369ddbc5ffc9accfb4fc1ac04b0319409ce01bd032376b83b815f4345cab848d252c7bc385d8c6",
+  "19204e19204e001bd032376b001ac04b0383b815f4345cab848d252c7bc385d8c619204e19204e001bd032376b00",
+  "1ac04b0300e0001ac04b0384232fb393dc97b99d1c009502f3011c009502f301865e072f28f43465932e9c5cab00",
+  "0000000019c0a80082ab1ce0e01bd032376b1bd032376bc0df7612",
+]
+
+const fourth_release_held_off: List<Text> = [
+  "850000cb115750e85e076402878705c056f35dae785ec7a4dd8ae219204e1844394f461960ea19102718c819b80b",
+  "838705ae78baef19204e19102701860b04cb05e432ba7507a691df400019e705e00000864a06c570f8bbebe4f0f2",
+  "3df7848d252c7bc385d8c619204e19204e001bd0d5396b857107aa3b326d489a27fd839717845b3affe01b907e3a",
+  "6b00001bd032376b84610ab815f39a0faae0848d252c7bc385d8c619204e19204e001b88773a6b19204e19204ee0",
+  "848d252c7bc385d8c619204e19204e001b907e3a6b85f41dd58760ad2dbde3ca81f423e0872c01d355fe6e81b314",
+  "d2bcd821e0e0000019204e0019204e19102781f423e081f423841b24b428953e866d02001953511954518a7d0291",
+  "285a35aa3be43c369ddbc5ffc9accfb4fc1a00a30200e01bd032376b83b815f4345cab848d252c7bc385d8c61920",
+  "4e19204e001bd032376b001ac04b0383b815f4345cab848d252c7bc385d8c619204e19204e001bd032376b001ac0",
+  "4b0300e019c0a81ac04b0384232fb393dc97b99d1c009502f3011c009502f301865e072f28f43465932e9c5cab00",
+  "19c0a800000019c0a80082ab1ce0e0e01bd032376b1217a06a",
+]
+
+test "the fourth release's saves restore as just the tank that their readings make" {
+  (saved, seconds) = each((fourth_release_free, 0), (fourth_release_held_off, 12 * hour))
+  expect restored(saved) == turned_down_tank(seconds)
 }
