@@ -20,6 +20,9 @@ pub type BadConditions = thermostat | room | supply
 
 pub const max_setting = 95_000
 
+// A lower setting than this holds the heater off.
+pub const min_free_setting = 40_000
+
 pub type Setting = Int where 5000 <= it <= max_setting
 pub type Room = Int where -20_000 <= it <= 40_000
 pub type ValidConditions = Conditions where it.problem() is none
@@ -37,4 +40,6 @@ pub fn Conditions.validated(self) -> ValidConditions fails BadConditions {
 }
 
 // A heater that's switched off or turned down isn't expected to keep its water hot.
-pub fn Conditions.is_held_off(self) -> Bool { @supply == supply_off or @thermostat < 40_000 }
+pub fn Conditions.is_held_off(self) -> Bool {
+  @supply == supply_off or @thermostat < min_free_setting
+}

@@ -2,7 +2,7 @@
 
 import bytes { Bytes }
 
-import ./conditions { Setting, ValidConditions, max_setting }
+import ./conditions { Setting, ValidConditions, max_setting, min_free_setting }
 import ./heater { ValidHeater }
 import ./ledger { Account }
 import ./reading { Sample, Step, Time, min_temperature }
@@ -51,6 +51,7 @@ pub type ElementDay {
   peak_watts: Int = 0,
   warmest_top: Int = min_temperature,
   warmest_bottom: Int = min_temperature,
+  // Of the observed time that wasn't held off.
   lowest_setting: Setting = max_setting,
 }
 
@@ -86,7 +87,14 @@ pub fn ElementDay.follow(edit self, heater: ValidHeater, step: Step) {
 }
 
 pub fn ElementDay.observe(edit self, conditions: ValidConditions) {
-  @lowest_setting = min(@lowest_setting, conditions.thermostat)
+  if not conditions.is_held_off() {
+    @lowest_setting = min(@lowest_setting, conditions.thermostat)
+  }
+}
+
+// The fourth release counted held-off settings too. This undoes that, as far as it can be known.
+pub fn ElementDay.forget_held_off(edit self, has_free_time: Bool) {
+  @lowest_setting = if has_free_time { max(@lowest_setting, min_free_setting) } else { max_setting }
 }
 
 // `last_free` is the last reading that wasn't held off, and `would_warn` says that a suspect day

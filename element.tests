@@ -1,3 +1,4 @@
+import ./conditions { supply_off, supply_on }
 import ./fixtures {
   at, day, family_heater, feed, first_warning, for_days, hour, jittery, report_of, reports, start,
   steady, supplied, told, watch, watch_told,
@@ -6,7 +7,7 @@ import ./heater { Heater }
 import ./inspection { Report }
 import ./reading { Reading }
 import ./simulator { Simulator }
-import ./tankwatch { Tank }
+import ./tankwatch { Tank, Update }
 
 // The reports of the five days after a healthy home has had a fault.
 fn days_after(fault: fn(edit Simulator)) -> List<Report> {
@@ -384,7 +385,7 @@ test symptom_with_noon {
   55_000, 0, 45_000, 45_000    => :unclear
   55_001, 0, 45_000, 45_000    => :no_heat
   95_000, 0, 50_000, 50_000    => :unclear
-  30_000, 0, 20_000, 20_000    => :unclear  // It counts though it's held off.
+  30_000, 0, 20_000, 20_000    => :no_heat  // It doesn't count, as it's held off.
   50_000, 3000, 40_000, 30_000 => :working
   50_000, 3000, 40_000, 29_999 => :cold_bottom
   50_000, 3000, 30_000, 20_000 => :unclear
@@ -404,4 +405,58 @@ test symptoms_with_low_setting_for {
   300 => [:unclear, :no_heat]
   301 => [:unclear, :unclear]
   961 => [:no_heat, :no_heat]  // A gap isn't observed.
+}
+
+test "a dead element gets its warning in a home that's turned down each evening" {
+  days = reports(watch_told(for_days(3, time => at(time, 20_000, 20_000)), time => {
+    told(if 17 * hour < time % day <= 20 * hour { 10_000 } else { 60_000 }, supply: supply_on)
+  }))
+
+  expect days.map(report => report.account.held_off_seconds) == [10_800, 10_800, 10_800]
+  expect symptoms(days) == [:no_heat, :no_heat, :no_heat]
+  expect days.map(report => report.dead_element.warning) == [:no_warning, :no_warning, :raised]
+}
+
+// A day at 45 degrees, whose noon reading alone has this setting and supply.
+fn symptom_with_noon_supply(setting: Int, supply: Int) -> Symptom {
+  updates = watch_told(for_days(1, time => at(time, 45_000, 45_000)), time => {
+    if time == 12 * hour { told(setting, supply: supply) } else { supplied(true) }
+  })
+
+  reports(updates)[0].element_evidence.symptom
+}
+
+test symptom_with_noon_supply {
+  39_999, supply_on  => :no_heat
+  40_000, supply_on  => :unclear
+  55_000, supply_off => :no_heat
+}
+
+data Setback { from_hour: Int where 0 <= it < 24, hours: Int where 1 <= it <= 16 }
+
+// Some days of a home that's turned down to 10 degrees for the same hours of each.
+fn days_set_back(
+  edit home: Simulator,
+  edit tank: Tank,
+  setback: Setback,
+  days: Int,
+) -> List<Report> {
+  var updates = List<Update>()
+  for i in 0..days * 24 {
+    is_low = (i - setback.from_hour).floor_mod(24) < setback.hours
+    (home.setting, home.turns_on_at) = if is_low { (10.0, 5.0) } else { (60.0, 55.0) }
+    updates += home.run_told(edit tank, hour)
+  }
+
+  reports(updates)
+}
+
+test "a home that's turned down each day gets a warning only once it dies" (setback: Setback) {
+  set_time_limit(120s)
+  var home = Simulator { seconds_per_reading: 300 }, tank = Tank.new(family_heater)
+  healthy = days_set_back(edit home, edit tank, setback, 7)
+  expect first_warning(healthy, report => report.dead_element) is none
+  home.element_watts = 0.0
+  dead = days_set_back(edit home, edit tank, setback, 4)
+  expect first_warning(dead, report => report.dead_element) is some(2 | 3)
 }

@@ -80,6 +80,10 @@ pub fn Inspection.observe(edit self, conditions: ValidConditions) {
   @trickle_day.observe(conditions)
 }
 
+pub fn Inspection.forget_held_off(edit self, has_free_time: Bool) {
+  @element_day.forget_held_off(has_free_time)
+}
+
 pub fn Inspection.close_day(
   edit self,
   heater: ValidHeater,

@@ -108,7 +108,7 @@ pub spec fn Ledger.is_at(self, heater: ValidHeater, last: Sample) -> Bool {
 pub spec fn Ledger.open_joules(self) -> Int { @carried_joules + @totals.joules }
 
 // The day's observed seconds so far that weren't held off.
-pub spec fn Ledger.free_seconds(self) -> Int { @totals.seconds - @totals.held_off_seconds }
+pub fn Ledger.free_seconds(self) -> Int { @totals.seconds - @totals.held_off_seconds }
 
 pub fn Ledger.opening_wh(self) -> Int { @opening.floor_div(millijoules_per_wh) }
 

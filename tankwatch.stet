@@ -29,13 +29,33 @@ pub type Tank {
 
 Tank is Bytes {
   is_saved = true
+  version = 3
+
+  fn upgrade(take old: TankV2) -> Tank {
+    var run = old.run
+    if edit run is some(saved) {
+      saved.inspection.forget_held_off(saved.ledger.free_seconds() > 0)
+    }
+
+    Tank { heater: old.heater, conditions: old.conditions, cooling: old.cooling, run }
+  }
+}
+
+// A tank as the fourth release saved it.
+type TankV2 { heater: ValidHeater, conditions: ValidConditions, cooling: Cooling, run: Run? = none }
+  claim if @run is some(run) { run.is_valid(@heater) }
+  claim @cooling.trained_until <= @reported_until()
+
+spec fn TankV2.reported_until(self) -> Int { @run?.activity.reported_until() else 0 }
+
+TankV2 is Bytes {
   version = 2
 
-  fn upgrade(take old: TankV1) -> Tank {
+  fn upgrade(take old: TankV1) -> TankV2 {
     conditions = old.heater.usual_conditions()
     var run = old.run
     if edit run is some(saved) { saved.assume_conditions(conditions) }
-    Tank { heater: old.heater, conditions, cooling: old.cooling, run }
+    TankV2 { heater: old.heater, conditions, cooling: old.cooling, run }
   }
 }
 

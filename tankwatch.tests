@@ -233,3 +233,23 @@ test "the fourth release's saves restore as just the tank that their readings ma
   (saved, seconds) = each((fourth_release_free, 0), (fourth_release_held_off, 12 * hour))
   expect restored(saved) == turned_down_tank(seconds)
 }
+
+// It saved this one after three hours at 10 degrees, and nine at 60.
+const fourth_release_turned_up: List<Text> = [
+  "850000cb115750e85e076402878705c056f35dae785ec7a4dd8ae219204e1844394f461960ea19102718c819b80b",
+  "838705ae78baef19204e1960ea01860b04cb05e432ba7507a691df400019e705e00000864a06c570f8bbebe4f0f2",
+  "3df7848d252c7bc385d8c619204e19204e001b907e3a6b857107aa3b326d489a27fd839717845b3affe01b907e3a",
+  "6b00001bd032376b84610ab815f39a0faae0848d252c7bc385d8c619204e19204e001b88773a6b19204e19204ee0",
+  "848d252c7bc385d8c619204e19204e001b907e3a6b85f41dd58760ad2dbde3ca81f423e0872c01d355fe6e81b314",
+  "d2bcd821e0e0000019204e0019204e19102781f423e081f423841b24b428953e866d02001953511954518a7d0291",
+  "285a35aa3be43c369ddbc5ffc9accfb4fc1a90210319409ce01bd032376b83b815f4345cab848d252c7bc385d8c6",
+  "19204e19204e001bd032376b001ac04b0383b815f4345cab848d252c7bc385d8c619204e19204e001bd032376b00",
+  "1ac04b0300e019302a1ac04b0384232fb393dc97b99d1c009502f3011c009502f301865e072f28f43465932e9c5c",
+  "ab0019302a00000019c0a80082ab1ce0e01b00003a6b1bd032376b9e3c60a8",
+]
+
+test "a held-off setting that the fourth release saved doesn't excuse the day" {
+  var tank = restored(fourth_release_turned_up)
+  afternoon = steady(at(2 * day + 17 * hour + 300, 20_000, 20_000), 12 * hour - 300)
+  expect reports(feed(edit tank, afternoon)).map(report => report.dead_element.warning) == [:raised]
+}
