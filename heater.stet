@@ -7,6 +7,7 @@ import ./reading { Sample, Step, Time }
 pub const water_capacity = 4186
 pub const millijoules_per_wh = 3_600_000
 pub const day_seconds = 86_400
+pub const max_offset_seconds = 50_400
 const shower_temperature = 40_000
 
 // A cooling rate: the milliwatts that are lost for each kelvin that the water is above the room.
@@ -51,7 +52,10 @@ fn Heater.problem(self) -> BadHeater? {
   if not 40_000 <= @thermostat <= 95_000 { return :thermostat }
   if not -20_000 <= @room <= 40_000 { return :room }
   if not 0 <= @inlet <= 35_000 { return :inlet }
-  if not -50_400 <= @utc_offset_seconds <= 50_400 { return :utc_offset_seconds }
+  if not -max_offset_seconds <= @utc_offset_seconds <= max_offset_seconds {
+    return :utc_offset_seconds
+  }
+
   none
 }
 
@@ -74,9 +78,8 @@ pub fn ValidHeater.day_of(self, time: Time) -> Day {
   (time + @utc_offset_seconds).floor_div(day_seconds)
 }
 
-// The seconds since local midnight.
-pub fn ValidHeater.time_of_day(self, time: Time) -> Int {
-  (time + @utc_offset_seconds).floor_mod(day_seconds)
+pub fn ValidHeater.midnight_before(self, day: Day) -> Int {
+  day * day_seconds - @utc_offset_seconds
 }
 
 pub fn ValidHeater.label_rate(self) -> Rate { @label_loss_watts * 1000 / 45 }

@@ -2,8 +2,9 @@
 
 import bytes { Bytes }
 
-import ./heater { Day, Rate, Stored, ValidHeater, day_seconds, millijoules_per_wh, water_capacity }
+import ./heater { Day, Rate, Stored, ValidHeater, millijoules_per_wh, water_capacity }
 import ./reading { Sample, Step, max_watts }
+import ./today { Today, max_day_seconds }
 
 const joules_per_wh = 3600
 
@@ -63,7 +64,7 @@ const max_missing_per_second = 6_000_000_000_000
 
 // The flows of a day so far. Those of heat are in millijoules.
 data Totals {
-  seconds: Int where 0 <= it <= day_seconds = 0,
+  seconds: Int where 0 <= it <= max_day_seconds = 0,
   held_off_seconds: Int = 0,
   joules: Int = 0,
   loss: Int = 0,
@@ -100,8 +101,8 @@ pub fn Ledger.new(heater: ValidHeater, first: Sample) -> Ledger {
   Ledger { opening: stored, stored }
 }
 
-pub spec fn Ledger.is_at(self, heater: ValidHeater, last: Sample) -> Bool {
-  @totals.seconds <= heater.time_of_day(last.time)
+pub spec fn Ledger.is_at(self, today: Today, now: Int) -> Bool {
+  today.is_at(now) and @totals.seconds <= now - today.began_at
 }
 
 // The metered energy that isn't yet in a closed account.
@@ -114,30 +115,31 @@ pub fn Ledger.opening_wh(self) -> Int { @opening.floor_div(millijoules_per_wh) }
 
 pub fn Ledger.has_observed_time(self) -> Bool { @totals.seconds > 0 }
 
-// Books one step, and returns the account of the day that it began in, if that day has ended.
+// Books one step, and returns the account of `today`, if that has ended.
 pub fn Ledger.follow(
   edit self,
   heater: ValidHeater,
+  today: Today,
   step: Step,
   rate: Rate,
   cause: Cause,
 ) -> Account? {
-  proved require @is_at(heater, step.from)
-  claim @is_at(heater, step.to)
-  claim (result is not none) == (heater.day_of(step.to.time) > heater.day_of(step.from.time))
+  proved require @is_at(today, step.from.time)
+  claim @is_at(if result is none { today } else { today.next(heater, step) }, step.to.time)
+  claim (result is not none) == (heater.day_of(step.to.time) > today.day)
   claim @open_joules() + joules_per_wh * (result?.reheating_wh else 0)
     == old @open_joules() + step.metered_joules()
   claim @opening_wh() == (result?.closing_wh else old @opening_wh())
   claim if result is some(account) {
     account.balances()
       and account.is_in_range()
-      and account.day == heater.day_of(step.from.time)
+      and account.day == today.day
       and account.opening_wh == old @opening_wh()
   }
 
-  day = heater.day_of(step.from.time)
+  day = today.day
   seconds = step.seconds()
-  until_midnight = day_seconds - heater.time_of_day(step.from.time)
+  until_midnight = today.ends_at(heater, step.from.time) - step.from.time
   stored = heater.stored_millijoules(step.to)
 
   // What changed during a gap is unexplained, and belongs to the day when the readings resume.
@@ -173,13 +175,13 @@ fn loss_milliwatts(step: Step, rate: Rate) -> Int {
 }
 
 fn part_way(from: Stored, to: Stored, part: Int, whole: Int) -> Stored {
-  proved require 0 < part <= whole <= day_seconds
+  proved require 0 < part <= whole <= max_day_seconds
 
   from + (to - from) * part / whole
 }
 
 fn Ledger.book(edit self, flow: Flow, seconds: Int, stored: Stored) {
-  proved require 0 < seconds <= day_seconds - @totals.seconds
+  proved require 0 < seconds <= max_day_seconds - @totals.seconds
 
   joules = flow.watts * seconds
   loss = flow.loss_milliwatts * seconds
@@ -229,7 +231,7 @@ pub fn Ledger.account(self, day: Day) -> Account {
 }
 
 fn nearest_wh(millijoules: Int) -> Int {
-  proved require millijoules <= max_missing_per_second * day_seconds
+  proved require millijoules <= max_missing_per_second * max_day_seconds
 
   (millijoules + millijoules_per_wh / 2).floor_div(millijoules_per_wh)
 }

@@ -16,6 +16,7 @@ import ./inspection { Fault, Inspection, Report }
 import ./ledger { Account, Ledger }
 import ./reading { BadReading, Reading, Sample, Span, Step, Time }
 import ./stall { Alert, Stall, is_stalled }
+import ./today { Today }
 
 // All that's known about one heater.
 pub type Tank {
@@ -24,7 +25,7 @@ pub type Tank {
   cooling: Cooling,
   run: Run? = none,
 }
-  claim if @run is some(run) { run.is_valid(@heater) }
+  claim if @run is some(run) { run.is_valid(run.today) }
   claim @cooling.trained_until <= @reported_until()
 
 Tank is Bytes {
@@ -34,6 +35,7 @@ Tank is Bytes {
   fn upgrade(take old: TankV2) -> Tank {
     var run = old.run
     if edit run is some(saved) {
+      saved.today = Today.new(old.heater, saved.last.time)
       saved.inspection.forget_held_off(saved.ledger.free_seconds() > 0)
     }
 
@@ -43,7 +45,7 @@ Tank is Bytes {
 
 // A tank as the fourth release saved it.
 type TankV2 { heater: ValidHeater, conditions: ValidConditions, cooling: Cooling, run: Run? = none }
-  claim if @run is some(run) { run.is_valid(@heater) }
+  claim if @run is some(run) { run.is_valid(Today.new(@heater, run.last.time)) }
   claim @cooling.trained_until <= @reported_until()
 
 spec fn TankV2.reported_until(self) -> Int { @run?.activity.reported_until() else 0 }
@@ -61,7 +63,7 @@ TankV2 is Bytes {
 
 // A tank as the releases before conditions saved it.
 type TankV1 is Bytes { heater: ValidHeater, cooling: Cooling, run: Run? = none }
-  claim if @run is some(run) { run.is_valid(@heater) }
+  claim if @run is some(run) { run.is_valid(Today.new(@heater, run.last.time)) }
   claim @cooling.trained_until <= @reported_until()
 
 spec fn TankV1.reported_until(self) -> Int { @run?.activity.reported_until() else 0 }
@@ -71,6 +73,8 @@ type Run is Bytes {
   last: Sample,
   // The last reading that wasn't held off.
   last_free: Sample? = none,
+  // The releases with a fixed offset didn't save this, and `upgrade` fills it in.
+  today: Today = Today { day: 0, began_at: 0 },
   activity: Activity,
   ledger: Ledger,
   inspection: Inspection,
@@ -84,11 +88,11 @@ fn Run.assume_conditions(edit self, usual: ValidConditions) {
   if @ledger.has_observed_time() { @inspection.observe(usual) }
 }
 
-spec fn Run.is_valid(self, heater: ValidHeater) -> Bool {
+spec fn Run.is_valid(self, today: Today) -> Bool {
   @activity.is_at(@last.time)
-    and @ledger.is_at(heater, @last)
+    and @ledger.is_at(today, @last.time)
     and @inspection.is_at(@last.time)
-    and @inspection.is_before(heater.day_of(@last.time))
+    and @inspection.is_before(today.day)
 }
 
 // What a reading has brought to light. Most bring nothing.
@@ -349,6 +353,7 @@ export fn Tank.push(edit self, reading: Reading) -> Update fails BadReading {
     @run = Run {
       last: sample,
       last_free: if @conditions.is_held_off() { none } else { sample },
+      today: Today.new(@heater, sample.time),
       activity: Activity.new(sample.time),
       ledger: Ledger.new(@heater, sample),
       inspection: Inspection.new(sample.time),
@@ -361,7 +366,7 @@ export fn Tank.push(edit self, reading: Reading) -> Update fails BadReading {
   step = Step { from: run.last, to: sample, conditions: @conditions }
   run.last = sample
   seen = run.activity.follow(@heater, step)
-  closed = run.ledger.follow(@heater, step, @cooling.rate, seen.cause)
+  closed = run.ledger.follow(@heater, run.today, step, @cooling.rate, seen.cause)
   run.inspection.follow(@heater, step)
   if seen.quiet is some(hour) { @cooling.train(@heater, hour) }
   (alert, alert_ended) = run.stall.follow(@heater, step)
@@ -369,6 +374,7 @@ export fn Tank.push(edit self, reading: Reading) -> Update fails BadReading {
   var update = Update { draw: seen.draw, quiet: seen.quiet?.span(), alert, alert_ended }
   if closed is some(account) {
     update.report = run.inspection.close_day(@heater, account, edit @cooling, step, run.last_free)
+    run.today = run.today.next(@heater, step)
 
     // A step that runs past midnight belongs to the new day too.
     if run.ledger.has_observed_time() { run.inspection.observe(@conditions) }
@@ -380,7 +386,7 @@ export fn Tank.push(edit self, reading: Reading) -> Update fails BadReading {
 
 pub spec fn Tank.last(self) -> Reading? { @run?.last }
 
-pub spec fn Tank.day(self) -> Int? { @heater.day_of(try @run?.last.time) }
+pub spec fn Tank.day(self) -> Int? { @run?.today.day }
 
 pub spec fn Tank.open_joules(self) -> Int { @run?.ledger.open_joules() else 0 }
 
@@ -461,7 +467,7 @@ export fn Tank.account_so_far(self) -> Account? {
   claim if result is some(account) { account.balances() }
 
   run = try @run
-  run.ledger.account(@heater.day_of(run.last.time))
+  run.ledger.account(run.today.day)
 }
 
 // The learned cooling rate, in milliwatts for each kelvin above the room. Until there is one,
