@@ -105,3 +105,16 @@ pub fn report_of(readings: [Reading]) -> Report {
   [report] = reports(watch(readings + [at(2 * day)])).first_items(1) else panic("no day ended")
   report
 }
+
+// Like `feed`, but each offset is told just after the reading at its seconds after `start`.
+pub fn feed_shifted(edit tank: Tank, readings: [Reading], offsets: [(Int, Int)]) -> List<Update> {
+  var updates = List<Update>()
+  for reading in readings {
+    updates += feed(edit tank, [reading])
+    for (time, offset) in offsets {
+      if start + time == reading.time { tank.set_utc_offset(offset) }
+    }
+  }
+
+  updates
+}

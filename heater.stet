@@ -1,4 +1,4 @@
-// A heater's fixed facts, and how much heat its two temperatures stand for.
+// A heater's facts, and how much heat its two temperatures stand for.
 
 import ./conditions { Conditions, ValidConditions, supply_unknown }
 import ./reading { Sample, Step, Time }
@@ -29,7 +29,8 @@ pub data Heater {
   room: Int,
   // The usual temperature of the cold water, from 0 to 35,000.
   inlet: Int,
-  // Local time minus UTC, within 14 hours either way. Days begin at local midnight.
+  // Local time minus UTC, within 14 hours either way, until the tank is told another offset. Days
+  // begin at local midnight.
   utc_offset_seconds: Int,
 }
 

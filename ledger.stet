@@ -12,7 +12,8 @@ const joules_per_wh = 3600
 pub data Account {
   // The local date, as days since 1970.
   day: Day,
-  // How much of the day the readings cover, out of 86,400.
+  // How many of the day's seconds the readings cover. A day has 86,400, unless the offset changed
+  // in it.
   observed_seconds: Int,
   // How many of those had the supply off, or a setting under 40 degrees.
   held_off_seconds: Int,
@@ -163,7 +164,10 @@ pub fn Ledger.follow(
     return none
   }
 
-  @book(flow, until_midnight, part_way(@stored, stored, until_midnight, seconds))
+  if until_midnight > 0 {
+    @book(flow, until_midnight, part_way(@stored, stored, until_midnight, seconds))
+  }
+
   closed = @close(day)
   if seconds > until_midnight { @book(flow, seconds - until_midnight, stored) }
   closed

@@ -149,6 +149,18 @@ export fn Tank.set_conditions(edit self, conditions: Conditions) fails BadCondit
   @conditions = conditions.validated()
 }
 
+// Tells a tank a new offset from UTC, which applies from the time of the last reading. The day in
+// progress keeps its date, and ends when that date does by the new offset, or at the last reading
+// if it already has. An offset that's refused, as `utc_offset_seconds`, changes nothing.
+export fn Tank.set_utc_offset(edit self, seconds: Int) fails BadHeater {
+  claim succeeds == (-14 * 3600 <= seconds <= 14 * 3600)
+  claim @heater
+    == if succeeds { Heater { ..old @heater, utc_offset_seconds: seconds } } else { old @heater }
+  claim identical(self, Tank { ..old self, heater: @heater })
+
+  @heater = Heater { ..@heater, utc_offset_seconds: seconds }.validated()
+}
+
 // Takes the next reading. One that's refused changes nothing.
 export fn Tank.push(edit self, reading: Reading) -> Update fails BadReading {
   claim succeeds == (reading.is_plausible() and old @is_next(reading.time))
@@ -157,7 +169,8 @@ export fn Tank.push(edit self, reading: Reading) -> Update fails BadReading {
 
   // A day is reported by the first reading after it, and its account balances.
   claim if succeeds {
-    @day() == @heater.day_of(reading.time) and @heater == old @heater
+    date = @heater.day_of(reading.time)
+    @day() == max(date, old @day() else date) and @heater == old @heater
   }
 
   claim if succeeds and old @day() is some(day) {
@@ -367,7 +380,10 @@ export fn Tank.push(edit self, reading: Reading) -> Update fails BadReading {
   run.last = sample
   seen = run.activity.follow(@heater, step)
   closed = run.ledger.follow(@heater, run.today, step, @cooling.rate, seen.cause)
-  run.inspection.follow(@heater, step)
+
+  // A new offset may have ended the day at the last reading. Then the step is all the next day's.
+  has_ended = run.today.ends_at(@heater, step.from.time) == step.from.time
+  if not has_ended { run.inspection.follow(@heater, step) }
   if seen.quiet is some(hour) { @cooling.train(@heater, hour) }
   (alert, alert_ended) = run.stall.follow(@heater, step)
 
@@ -375,6 +391,7 @@ export fn Tank.push(edit self, reading: Reading) -> Update fails BadReading {
   if closed is some(account) {
     update.report = run.inspection.close_day(@heater, account, edit @cooling, step, run.last_free)
     run.today = run.today.next(@heater, step)
+    if has_ended { run.inspection.follow(@heater, step) }
 
     // A step that runs past midnight belongs to the new day too.
     if run.ledger.has_observed_time() { run.inspection.observe(@conditions) }
@@ -442,16 +459,16 @@ spec fn Tank.is_next(self, time: Int) -> Bool {
 }
 
 // Lets the next reading have any time. Call this when the gateway's clock has been set back, since
-// one reading from the future would otherwise shut out all the rest. The learned rates and the
-// conditions are kept. The current day is dropped, and so are the suspect days, or a date could
-// count twice. So are any stall and alert.
+// one reading from the future would otherwise shut out all the rest. The learned rates, the
+// conditions and the offset are kept. The current day is dropped, and so are the suspect days, or a
+// date could count twice. So are any stall and alert.
 export fn Tank.reset_clock(edit self) {
   claim every time: Int { @is_next(time) }
   claim every fault: Fault { @suspect_days(fault) == 0 }
   claim @cooling.rate == old @cooling.rate and @recent_rates() == old @recent_rates()
   claim @cooling.hours == 0
   claim @stalled_since() is none and @alert_since() is none
-  claim @conditions == old @conditions
+  claim @conditions == old @conditions and @heater == old @heater
 
   self = Tank { heater: @heater, conditions: @conditions, cooling: @cooling.without_today() }
 }

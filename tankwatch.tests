@@ -253,3 +253,11 @@ test "a held-off setting that the fourth release saved doesn't excuse the day" {
   afternoon = steady(at(2 * day + 17 * hour + 300, 20_000, 20_000), 12 * hour - 300)
   expect reports(feed(edit tank, afternoon)).map(report => report.dead_element.warning) == [:raised]
 }
+
+test "a tank from an earlier release takes an offset on the day that it was saved" {
+  var tank = restored(third_release_evening)
+  tank.set_utc_offset(-3600)
+  evening = steady(at(21 * hour + 2100, 55_000, 55_000), 4 * hour)
+  expect reports(feed(edit tank, evening)).map(report => report.account.observed_seconds)
+    == [90_000]
+}

@@ -1,0 +1,136 @@
+import ./element { Symptom }
+import ./fixtures {
+  at, day, family_heater, feed, feed_shifted, first_day, for_days, hour, reports, start, steady,
+  supplied, told,
+}
+import ./heater { Heater }
+import ./inspection { Report }
+import ./reading { Reading }
+import ./stall { Alert }
+import ./tankwatch { Tank }
+
+test "an offset of over 14 hours is refused, and changes nothing" {
+  var tank = Tank.new(family_heater)
+  _ = feed(edit tank, steady(at(0), hour).first_items(each(0, 13)))
+  before = tank.save()
+  offset = each(50_401, -50_401, Int.max_value(), Int.min_value())
+  expect tank.set_utc_offset(offset) fails :utc_offset_seconds
+  expect tank.save() == before
+}
+
+test "an offset that's told before the first reading is as good as the heater's own" {
+  offset = each(50_400, -50_400)
+  var tank = Tank.new(family_heater)
+  var made = Tank.new(Heater { ..family_heater, utc_offset_seconds: offset })
+  tank.set_utc_offset(offset)
+  readings = steady(at(0, watts: 600), 3 * day)
+  expect feed(edit tank, readings) == feed(edit made, readings)
+}
+
+// Each report's date, counted from 1, the seconds after `start` at which it came, its observed
+// seconds and its reheating.
+fn days_reported(
+  edit tank: Tank,
+  readings: [Reading],
+  offsets: [(Int, Int)],
+) -> List<(Int, Int, Int, Int)> {
+  var days = List<(Int, Int, Int, Int)>()
+  for reading in readings {
+    for Report { account, .. } in reports(feed_shifted(edit tank, [reading], offsets)) {
+      date = account.day - first_day + 1
+      days.push((date, reading.time - start, account.observed_seconds, account.reheating_wh))
+    }
+  }
+
+  days
+}
+
+fn days_at_48_watts(seconds: Int, offsets: [(Int, Int)]) -> List<(Int, Int, Int, Int)> {
+  var tank = Tank.new(family_heater)
+  days_reported(edit tank, steady(at(0, watts: 48), seconds), offsets)
+}
+
+test "spring has a day of 23 hours" {
+  expect days_at_48_watts(3 * day, [(26 * hour, 3600)])
+    == [(1, day, 86_400, 1152), (2, 47 * hour, 82_800, 1104), (3, 71 * hour, 86_400, 1152)]
+}
+
+test "autumn has a day of 25 hours, which can all be held off" {
+  var tank = Tank.new(family_heater)
+  tank.set_conditions(supplied(false))
+  days = reports(feed_shifted(edit tank, steady(at(0), 49 * hour), [(26 * hour, -3600)]))
+  expect days.map(report => report.account.held_off_seconds) == [86_400, 90_000]
+}
+
+test "a reset of the clock keeps the offset" {
+  var tank = Tank.new(family_heater)
+  readings = steady(at(0, watts: 48), 25 * hour)
+  expect days_reported(edit tank, readings[..145], [(2 * hour, -3600)]) == []
+  tank.reset_clock()
+  expect days_reported(edit tank, readings[145..], []) == [(1, 25 * hour, 46_500, 620)]
+}
+
+test "an offset can be told in a gap" {
+  var tank = Tank.new(family_heater)
+  readings = steady(at(0, watts: 48), 25 * hour) + steady(at(28 * hour, watts: 48), 20 * hour)
+  expect days_reported(edit tank, readings, [(25 * hour, 1800)])[1..]
+    == [(2, 47 * hour + 1800, 73_800, 984)]
+}
+
+test "a stall carries on through a change of offset, and its times stay in UTC" {
+  var tank = Tank.new(family_heater)
+  tank.set_conditions(supplied(true))
+  readings = steady(at(0), 6300) + steady(at(6600, bottom: 20_000), 1200)
+  expect feed_shifted(edit tank, readings, [(2 * hour, 3600)]).all(update => update.alert is none)
+  expect tank.push(at(8100, bottom: 20_000)).alert
+    == Alert { since: start + 6300, shower_liters: 133 }
+}
+
+test "a clock that goes back over midnight doesn't report a date again" {
+  expect days_at_48_watts(3 * day, [(day + each(0, 1800), -3600)])
+    == [(1, day, 86_400, 1152), (2, 49 * hour, 90_000, 1200)]
+}
+
+test "a clock that goes forward to midnight or over it ends the day at the last reading" {
+  expect days_at_48_watts(2 * day, [(23 * hour, 3600)])
+    == [(1, 23 * hour + 300, 82_800, 1104), (2, 47 * hour, 86_400, 1152)]
+  expect days_at_48_watts(2 * day, [(23 * hour + 1800, 3600)])
+    == [(1, 23 * hour + 2100, 84_600, 1128), (2, 47 * hour, 84_600, 1128)]
+}
+
+test "of several offsets between two readings, only the last counts" {
+  time = each(23 * hour + 1800, day + 1800)
+  expect days_at_48_watts(3 * day, [(time, 50_400), (time, -50_400), (time, 0)])
+    == days_at_48_watts(3 * day, [])
+}
+
+test "a day can have 52 hours" {
+  expect days_at_48_watts(3 * day, [(0, 50_400), (12 * hour, -50_400)])
+    == [(1, 10 * hour, 36_000, 480), (2, 62 * hour, 187_200, 2496)]
+}
+
+// By the second offset it's two minutes to midnight on the next date, which gets no reading.
+test "a date that's skipped has no report, and no energy is lost" {
+  expect days_at_48_watts(3 * day, [(0, -50_400), (36 * hour, 43_080)])
+    == [(1, 36 * hour + 300, 129_600, 1728), (3, 60 * hour + 300, 86_520, 1153)]
+}
+
+// The symptoms of two days at 45 degrees, the first of which a new offset ends at 23:30. Only the
+// next reading has this setting and power.
+fn symptoms_after_jump(setting: Int, watts: Int) -> List<Symptom> {
+  var tank = Tank.new(family_heater)
+  _ = feed(edit tank, steady(at(0, 45_000, 45_000), day - 1800))
+  tank.set_utc_offset(3600)
+  tank.set_conditions(told(setting))
+  var updates = feed(edit tank, [at(day - 1500, 45_000, 45_000, watts)])
+  tank.set_conditions(told())
+  updates += feed(edit tank, steady(at(day - 1200, 45_000, 45_000), day))
+  reports(updates).map(report => report.element_evidence.symptom)
+}
+
+// A reading is no evidence about a day that had ended before its time began.
+test symptoms_after_jump {
+  60_000, 0    => [:no_heat, :no_heat]
+  50_000, 0    => [:no_heat, :unclear]
+  60_000, 3000 => [:no_heat, :working]
+}
