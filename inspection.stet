@@ -84,22 +84,25 @@ pub fn Inspection.forget_held_off(edit self, has_free_time: Bool) {
   @element_day.forget_held_off(has_free_time)
 }
 
+// Ends a day that lasted `seconds`.
 pub fn Inspection.close_day(
   edit self,
   heater: ValidHeater,
   account: Account,
+  seconds: Int,
   edit cooling: Cooling,
   step: Step,
   last_free: Sample?,
 ) -> Report {
   proved require @is_before(account.day) and account.is_in_range()
+  proved require account.observed_seconds <= seconds
   claim @is_before(account.day + 1)
 
   day = account.day
   would_warn = @element_watch.suspect_days() == element_days - 1
   element = @element_day.evidence(heater, account, step.from, last_free, would_warn)
   @element_day = ElementDay.after(step)
-  trickle = @trickle_day.close(heater, account, cooling.excused_rate(heater))
+  trickle = @trickle_day.close(heater, account, seconds, cooling.excused_rate(heater))
   insulation = cooling.close_day(heater, had_trickle: trickle.finding(heater) is :suspect)
   Report {
     account,

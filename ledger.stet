@@ -135,6 +135,7 @@ pub fn Ledger.follow(
     account.balances()
       and account.is_in_range()
       and account.day == today.day
+      and account.observed_seconds <= today.ends_at(heater, step.from.time) - today.began_at
       and account.opening_wh == old @opening_wh()
   }
 

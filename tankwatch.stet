@@ -382,14 +382,17 @@ export fn Tank.push(edit self, reading: Reading) -> Update fails BadReading {
   closed = run.ledger.follow(@heater, run.today, step, @cooling.rate, seen.cause)
 
   // A new offset may have ended the day at the last reading. Then the step is all the next day's.
-  has_ended = run.today.ends_at(@heater, step.from.time) == step.from.time
+  day_end = run.today.ends_at(@heater, step.from.time)
+  has_ended = day_end == step.from.time
   if not has_ended { run.inspection.follow(@heater, step) }
   if seen.quiet is some(hour) { @cooling.train(@heater, hour) }
   (alert, alert_ended) = run.stall.follow(@heater, step)
 
   var update = Update { draw: seen.draw, quiet: seen.quiet?.span(), alert, alert_ended }
   if closed is some(account) {
-    update.report = run.inspection.close_day(@heater, account, edit @cooling, step, run.last_free)
+    seconds = day_end - run.today.began_at
+    update.report =
+      run.inspection.close_day(@heater, account, seconds, edit @cooling, step, run.last_free)
     run.today = run.today.next(@heater, step)
     if has_ended { run.inspection.follow(@heater, step) }
 

@@ -130,17 +130,39 @@ fn TrickleDay.measure(edit self, heater: ValidHeater, ended: Cycle?, now: Sample
   @least_outflow = min(outflow, @least_outflow else outflow)
 }
 
-// Ends a day, on which the tank cooled at `rate`.
+// Ends a day that lasted `seconds`, on which the tank cooled at `rate`.
 pub fn TrickleDay.close(
   edit self,
   heater: ValidHeater,
   account: Account,
+  seconds: Int,
   rate: Rate,
 ) -> TrickleEvidence {
-  proved require account.is_in_range()
+  proved require account.is_in_range() and account.observed_seconds <= seconds
+
+  evidence = TrickleEvidence {
+    longest_rest_seconds: @longest_rest,
+    outflow_watts: @outflow_watts(heater, account, seconds, rate),
+  }
+
+  (@longest_rest, @longest_seen_rest, @longest_run, @least_outflow) = (0, 0, 0, none)
+  @most_above_room = 0
+  evidence
+}
+
+fn TrickleDay.outflow_watts(
+  self,
+  heater: ValidHeater,
+  account: Account,
+  seconds: Int,
+  rate: Rate,
+) -> Int? {
+  proved require account.is_in_range() and account.observed_seconds <= seconds
+
+  if not account.can_be_judged() { return none }
 
   // A leak that the element can't keep up with leaves no cycles, so the whole day stands for one.
-  whole_day = (account.reheating_wh - account.stored_change_wh) / 24
+  whole_day = (account.reheating_wh - account.stored_change_wh) * hour_seconds / seconds
   outflow = min(whole_day, @least_outflow else whole_day)
   standing = rate * @most_above_room / 1_000_000
 
@@ -149,13 +171,5 @@ pub fn TrickleDay.close(
   may_have_rested = @longest_rest >= night_seconds
   looks_suspect = outflow - standing >= suspect_watts(heater) and @longest_seen_rest < night_seconds
   is_in_doubt = looks_suspect and (is_catching_up or may_have_rested)
-  can_tell = account.can_be_judged() and not is_in_doubt
-  evidence = TrickleEvidence {
-    longest_rest_seconds: @longest_rest,
-    outflow_watts: if can_tell { outflow - standing } else { none },
-  }
-
-  (@longest_rest, @longest_seen_rest, @longest_run, @least_outflow) = (0, 0, 0, none)
-  @most_above_room = 0
-  evidence
+  if is_in_doubt { none } else { outflow - standing }
 }
