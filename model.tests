@@ -11,7 +11,7 @@ import ./inspection { Fault }
 import ./ledger { Account }
 import ./reading { Reading, Span }
 import ./simulator { Simulator }
-import ./tankwatch { Tank }
+import ./tankwatch { Tank, Update }
 
 const millijoules_per_wh = 3_600_000
 
@@ -59,16 +59,18 @@ fn stored(heater: Heater, reading: Reading) -> Int {
   heater.liters * 4186 * (reading.top + reading.bottom - 2 * heater.inlet) / 2
 }
 
-fn date_of(heater: Heater, time: Int) -> Int { (time + heater.utc_offset_seconds) / day }
+fn date_of(time: Int, offset: Int) -> Int { (time + offset) / day }
 
 fn plain_pieces(
   heater: Heater,
   readings: [Reading],
   conditions: [Conditions],
+  offsets: [Int],
   rates: [Int],
 ) -> List<Piece> {
   (_, signs) = plain_draws(readings)
   var pieces = List<Piece>(), settles_at = 0, drawn_at: Int? = none
+  var date = date_of(readings[0].time, offsets[0])
   for i in 1..readings.size {
     (from, to) = (readings[i - 1], readings[i])
     seconds = to.time - from.time
@@ -81,7 +83,10 @@ fn plain_pieces(
     is_drawn = drawn_at is not none
     ends_cycle = not is_drawn and from.time <= settles_at < to.time
     (first, last) = (stored(heater, from), stored(heater, to))
-    date = date_of(heater, to.time)
+
+    // A reading is on its local date, unless that's one that has already ended.
+    last_date = date
+    date = max(date_of(to.time, offsets[i]), last_date)
     if seconds > 960 {
       pieces.push(Piece { date, closing: last, is_drawn: false, ends_cycle })
       continue
@@ -89,9 +94,14 @@ fn plain_pieces(
 
     above_room = (from.top + from.bottom + to.top + to.bottom) / 4 - conditions[i].room
     loss_milliwatts = rates[i] * above_room / 1000
-    before = max(date * day - heater.utc_offset_seconds - from.time, 0)
+    before = if date == last_date {
+      0
+    } else {
+      max((last_date + 1) * day - offsets[i] - from.time, 0)
+    }
+
     midnight = first + (last - first) * before / seconds
-    parts = [(date - 1, before, first, midnight), (date, seconds - before, midnight, last)]
+    parts = [(last_date, before, first, midnight), (date, seconds - before, midnight, last)]
     for (part_date, part, opening, closing) in parts[if before > 0 { 0 } else { 1 }..] {
       (joules, loss) = (to.watts * part, loss_milliwatts * part)
       missing = joules * 1000 - loss - (closing - opening)
@@ -132,16 +142,17 @@ fn plain_accounts(
   heater: Heater,
   readings: [Reading],
   conditions: [Conditions],
+  offsets: [Int],
   rates: [Int],
 ) -> List<Account> {
   first = Piece {
-    date: date_of(heater, readings[0].time),
+    date: date_of(readings[0].time, offsets[0]),
     closing: stored(heater, readings[0]),
     is_drawn: false,
     ends_cycle: false,
   }
 
-  all_pieces = [first] + plain_pieces(heater, readings, conditions, rates)
+  all_pieces = [first] + plain_pieces(heater, readings, conditions, offsets, rates)
   var accounts = List<Account>(), joules = 0
   for pieces in all_pieces.chunks_by(piece => piece.date) {
     joules += pieces.sum(piece => piece.joules)
@@ -168,19 +179,22 @@ fn plain_accounts(
 }
 
 // Expects the library to agree with the model, and returns their accounts. `changes` has the
-// conditions that are told, by the time of the reading that follows.
+// conditions that are told and `shifts` the offsets, by the time of the reading that follows.
 fn compare(
   heater: Heater,
   readings: [Reading],
   changes: Map<Int, Conditions> = Map(),
+  shifts: Map<Int, Int> = Map(),
 ) -> List<Account> {
   var tank = Tank.new(heater), rates = List<Int>()
   var draws = List<Span>(), accounts = List<Account>()
-  var conditions = List<Conditions>()
+  var conditions = List<Conditions>(), offsets = List<Int>()
   first = Conditions { thermostat: heater.thermostat, room: heater.room, supply: supply_unknown }
   for reading in readings {
     if changes.get(reading.time) is some(change) { tank.set_conditions(change) }
     conditions.push(changes.get(reading.time) else conditions.last() else first)
+    if shifts.get(reading.time) is some(offset) { tank.set_utc_offset(offset) }
+    offsets.push(shifts.get(reading.time) else offsets.last() else heater.utc_offset_seconds)
     rates.push(tank.cooling_rate() else heater.label_loss_watts * 1000 / 45)
     update = tank.push(reading)
     if update.draw is some(draw) { draws.push(draw) }
@@ -189,7 +203,7 @@ fn compare(
 
   accounts.push(tank.account_so_far() else panic("it has had readings"))
   expect draws == plain_draws(readings).0
-  expected = plain_accounts(heater, readings, conditions, rates)
+  expected = plain_accounts(heater, readings, conditions, offsets, rates)
   expect accounts.size == expected.size
   for i, account in accounts { expect account == expected[i] }
   accounts
@@ -276,6 +290,62 @@ fn erratic_changes(seed: Int, readings: [Reading]) -> Map<Int, Conditions> {
 test "accounts are exact, whatever conditions are told" (seed: u32) {
   readings = erratic_readings(seed, 14)
   _ = compare(family_heater, readings, erratic_changes(seed, readings))
+}
+
+// Offsets before about one reading in fifty. Some put the last reading at midnight, or just by it.
+fn erratic_shifts(seed: Int, readings: [Reading]) -> Map<Int, Int> {
+  var rng = random.new(seed), shifts = Map<Int, Int>()
+  for i, reading in readings {
+    if rng.below(50) > 0 { continue }
+    to_midnight = day / 2 - (readings[max(i - 1, 0)].time + day / 2) % day
+    shifts[reading.time] = match rng.below(3) {
+      0 => [-50_400, -3600, 0, 3600, 50_400][rng.below(5)]
+      1 => to_midnight + rng.below(3) - 1
+      else => rng.below(100_801) - 50_400
+    }
+  }
+
+  shifts
+}
+
+test "accounts are exact, whatever offsets are told" (seed: u32) {
+  readings = erratic_readings(seed, 14)
+  shifts = erratic_shifts(Int(seed) + 1, readings)
+  _ = compare(family_heater, readings, erratic_changes(seed, readings), shifts)
+}
+
+test "no offset changes a draw, a quiet hour or an alert" (seed: u32) {
+  readings = erratic_readings(seed, 14)
+  changes = erratic_changes(seed, readings)
+  shifts = erratic_shifts(Int(seed) + 1, readings)
+  var fixed = Tank.new(family_heater), shifted = Tank.new(family_heater)
+  for reading in readings {
+    if changes.get(reading.time) is some(change) {
+      fixed.set_conditions(change)
+      shifted.set_conditions(change)
+    }
+
+    if shifts.get(reading.time) is some(offset) { shifted.set_utc_offset(offset) }
+    expect Update { ..shifted.push(reading), report: none }
+      == Update { ..fixed.push(reading), report: none }
+  }
+}
+
+test "telling a tank its offset again, or restoring it, changes no answer" (seed: u32) {
+  readings = erratic_readings(seed, 4)
+  shifts = erratic_shifts(Int(seed) + 1, readings)
+  var once = Tank.new(family_heater), again = Tank.new(family_heater), offset = 0
+  for reading in readings {
+    again.set_utc_offset(offset)
+    if shifts.get(reading.time) is some(shift) {
+      offset = shift
+      once.set_utc_offset(offset)
+      again.set_utc_offset(offset)
+      again = Tank.restore(again.save()) else panic("it was saved intact")
+    }
+
+    expect again.push(reading) == once.push(reading)
+  }
 }
 
 // A checksum of a year's answers from a tank that's never told any conditions. It leaves out draws
