@@ -92,3 +92,33 @@ line 13: conditions take 2 numbers and a supply
 1970-01-01 02:00:00 attic ALERT not heating since 1970-01-01 01:30:00, with 133 liters left
 1970-01-01 02:15:00 attic ALERT ended
 END
+
+# Times are printed by the latest offset that was taken, even one from before it was told.
+status=0
+$out/gateway > $out/shifted.txt 2>&1 <<END || status=$?
+heater attic 200 3000 68 60000 20000 10000 0
+conditions attic 60000 20000 on
+reading attic 6300 0 60000 60000
+reading attic 6600 0 60000 20000
+reading attic 6900 0 60000 20000
+reading attic 7200 0 60000 20000
+offset attic 3600
+offset cellar 0
+offset attic 50401
+offset attic
+offset attic 0 0
+reading attic 7500 0 60000 20000
+reading attic 7800 0 60000 20000
+reading attic 8100 0 60000 20000
+offset attic -50400
+reading attic 8400 3000 60000 35000
+END
+test $status -eq 1
+diff - $out/shifted.txt <<END
+line 8: no heater has that name
+line 9: the offset from UTC is out of range
+line 10: an offset takes 1 number
+line 11: an offset takes 1 number
+1970-01-01 03:15:00 attic ALERT not heating since 1970-01-01 02:45:00, with 133 liters left
+1969-12-31 12:20:00 attic ALERT ended
+END

@@ -22,6 +22,10 @@ static bool tell(tankwatch_Tank *tank, tankwatch_Conditions conditions) {
   return tankwatch_Tank_set_conditions(tank, &conditions).kind == tankwatch_NothingOrBadConditions_ok;
 }
 
+static bool shift(tankwatch_Tank *tank, int64_t offset) {
+  return tankwatch_Tank_set_utc_offset(tank, offset).kind == tankwatch_NothingOrBadHeater_ok;
+}
+
 static const tankwatch_Heater family_heater = {
   .liters = 200, .element_watts = 3000, .label_loss_watts = 68, .thermostat = 60000,
   .room = 20000, .inlet = 10000, .utc_offset_seconds = 0,
@@ -127,6 +131,30 @@ static void test_the_worst_readings_balance(void) {
   tankwatch_drop_Tank(&tank);
 }
 
+// The same readings, in a day that begins 14 hours ahead of UTC and ends 14 hours behind it.
+static void test_the_longest_day_balances(void) {
+  tankwatch_Heater heater = family_heater;
+  heater.liters = 5000;
+  heater.label_loss_watts = 2000;
+  heater.utc_offset_seconds = 14 * HOUR;
+  tankwatch_Tank tank = new_tank(heater);
+  const int64_t start = 253402300800 - 2 * DAY - 14 * HOUR, end = start + 52 * HOUR;
+  for (int64_t time = start; time <= end; time++) {
+    int64_t temperature = time % 2 ? -20000 : 110000;
+    tankwatch_Update update = push(&tank, (tankwatch_Reading){
+      .time = time, .watts = 100000, .top = temperature, .bottom = temperature,
+    });
+    assert(shift(&tank, 14 * HOUR) && shift(&tank, -14 * HOUR));
+    assert(!shift(&tank, INT64_MIN) && !shift(&tank, INT64_MAX));
+    assert(update.report.is_some == (time == end));
+    if (!update.report.is_some) continue;
+    tankwatch_Account a = update.report.value.account;
+    assert(a.observed_seconds == 52 * HOUR && a.reheating_wh == 5200000);
+    assert(a.reheating_wh == a.use_wh + a.loss_wh + a.stored_change_wh + a.unexplained_wh);
+  }
+  tankwatch_drop_Tank(&tank);
+}
+
 // An idle tank cools by 0.25 K an hour, and is reheated in the last half hour of each day.
 static void test_a_year_of_readings_a_second_apart(void) {
   tankwatch_Tank tank = new_tank(family_heater);
@@ -163,5 +191,6 @@ int main(void) {
   test_wild_conditions_are_refused();
   test_a_year_of_conditions_a_second_apart();
   test_the_worst_readings_balance();
+  test_the_longest_day_balances();
   test_a_year_of_readings_a_second_apart();
 }

@@ -1,9 +1,10 @@
-// A small stand-in for the gateway daemon. It takes heaters, conditions and readings from standard
-// input, one on each line. It prints each day's account, each new warning, and each alert and its
-// end, with the heater's local dates and times.
+// A small stand-in for the gateway daemon. It takes heaters, conditions, offsets and readings from
+// standard input, one on each line. It prints each day's account, each new warning, and each alert
+// and its end, with the heater's local dates, and times by the latest offset that was taken.
 //
 //   heater NAME LITERS ELEMENT_WATTS LABEL_LOSS_WATTS THERMOSTAT ROOM INLET UTC_OFFSET_SECONDS
 //   conditions NAME THERMOSTAT ROOM on|off|unknown
+//   offset NAME SECONDS
 //   reading NAME TIME WATTS TOP BOTTOM
 //
 // A bad line is reported and skipped, and makes the exit status 1.
@@ -138,7 +139,7 @@ static int64_t supply_named(const char *word) {
   return strcmp(word, "unknown") == 0 ? tankwatch_supply_unknown : -1;
 }
 
-// These four return what's wrong with the line, or NULL.
+// These five return what's wrong with the line, or NULL.
 static const char *add_heater(Site **sites, const char *name) {
   int64_t n[7];
   if (!read_numbers(n, 7) || !is_line_finished()) return "a heater takes 7 numbers";
@@ -171,6 +172,15 @@ static const char *set_conditions(Site *site) {
   return NULL;
 }
 
+static const char *set_offset(Site *site) {
+  int64_t seconds;
+  if (!read_numbers(&seconds, 1) || !is_line_finished()) return "an offset takes 1 number";
+  tankwatch_NothingOrBadHeater told = tankwatch_Tank_set_utc_offset(&site->tank, seconds);
+  if (told.kind == tankwatch_NothingOrBadHeater_failed) return heater_problems[told.failed];
+  site->utc_offset_seconds = seconds;
+  return NULL;
+}
+
 static const char *push_reading(Site *site) {
   int64_t n[4];
   if (!read_numbers(n, 4) || !is_line_finished()) return "a reading takes 4 numbers";
@@ -192,8 +202,9 @@ static const char *handle_line(Site **sites, char *line) {
   if (strcmp(kind, "heater") == 0) return site ? "that name is taken" : add_heater(sites, name);
   const char *const missing = "no heater has that name";
   if (strcmp(kind, "conditions") == 0) return site ? set_conditions(site) : missing;
+  if (strcmp(kind, "offset") == 0) return site ? set_offset(site) : missing;
   if (strcmp(kind, "reading") == 0) return site ? push_reading(site) : missing;
-  return "it isn't a heater, conditions or a reading";
+  return "it isn't a heater, conditions, an offset or a reading";
 }
 
 int main(void) {
