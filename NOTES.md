@@ -4,6 +4,8 @@
 - Should a new offset that moves the clock back over midnight reopen yesterday's date? By "each
   later reading belongs to its local date" it would, but that date has had its report, and a second
   could count one unusual day twice (rule 4). So those readings stay in the day in progress.
+- Is "one unusual day" any 24 hours, even in spring? Those can touch three dates when the second is
+  short. It's taken to be, so in that one case rule 4 holds a dead element's warning back, as below.
 
 ## Rules that must always hold
 1. Each day's energy balances to the watt-hour: reheating = use + loss + change in stored heat +
@@ -72,6 +74,9 @@
   that an earlier release saved after any heating.
 - Such a day stays unclear if it would raise the warning and ends over 0.5 K warmer than it began.
   On a timer of under an hour, one unusual day would otherwise bring a warning as the tank refills.
+- A day is unclear if it would raise a dead element's warning, and all three days' signs lie within
+  24 hours, which takes a short day. The sign of low power is a day's heating, and that of a day
+  with no heating is the reading that it's judged by. An earlier release's save has no such times.
 - A trickle's standing loss uses the most that the setting was above the room in the day's observed
   time, or zero if it never was.
 - A day says nothing about a trickle if only a rest that includes a gap or held-off time would clear

@@ -5,7 +5,7 @@ import bytes { Bytes }
 import ./conditions { Setting, ValidConditions, max_setting, min_free_setting }
 import ./heater { ValidHeater }
 import ./ledger { Account }
-import ./reading { Sample, Step, Time, min_temperature }
+import ./reading { Sample, Span, Step, Time, min_temperature }
 import ./wear { Finding }
 
 // A working thermostat doesn't let the top get this far below its setting.
@@ -48,6 +48,8 @@ pub type ElementDay {
   has_heated_in_gap: Bool = false,
   has_heated_steadily: Bool = false,
   steady_since: Time? = none,
+  // From the first heating that was seen to the last.
+  heated: Span? = none,
   peak_watts: Int = 0,
   warmest_top: Int = min_temperature,
   warmest_bottom: Int = min_temperature,
@@ -79,6 +81,10 @@ pub fn ElementDay.follow(edit self, heater: ValidHeater, step: Step) {
 
   if @steady_since is some(since) and step.to.time - since >= steady_run_seconds {
     @has_heated_steadily = true
+  }
+
+  if heater.is_heating(step) {
+    @heated = Span { start: @heated?.start else step.from.time, end: step.to.time }
   }
 
   @peak_watts = max(@peak_watts, step.to.watts)
@@ -114,6 +120,15 @@ pub fn ElementDay.evidence(
     warmest_bottom: @warmest_bottom,
     closing_top: last.top,
     closing_bottom: last.bottom,
+  }
+}
+
+// The part of the day that showed a symptom. It's none for one that takes the whole day to show.
+pub fn ElementDay.sign_of(self, symptom: Symptom, last_free: Sample?) -> Span? {
+  match symptom {
+    :low_power => @heated
+    :no_heat if @heated is none => last_free.map(last => Span { start: last.time, end: last.time })
+    else => none
   }
 }
 

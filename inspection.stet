@@ -5,7 +5,7 @@ import bytes { Bytes }
 import ./conditions { ValidConditions }
 import ./cooling { Cooling, InsulationEvidence }
 import ./element { ElementDay, ElementEvidence }
-import ./heater { ValidHeater }
+import ./heater { ValidHeater, day_seconds }
 import ./ledger { Account }
 import ./reading { Sample, Step, Time }
 import ./trickle { TrickleDay, TrickleEvidence }
@@ -42,6 +42,8 @@ pub type Inspection {
   element_day: ElementDay = ElementDay.new(),
   trickle_day: TrickleDay,
   element_watch: Watch = Watch.new(),
+  // When the element's first suspect day began to show it, until a day ends over 24 hours later.
+  first_sign: Time? = none,
   insulation_watch: Watch = Watch.new(),
   trickle_watch: Watch = Watch.new(),
 }
@@ -99,9 +101,7 @@ pub fn Inspection.close_day(
   claim @is_before(account.day + 1)
 
   day = account.day
-  would_warn = @element_watch.suspect_days() == element_days - 1
-  element = @element_day.evidence(heater, account, step.from, last_free, would_warn)
-  @element_day = ElementDay.after(step)
+  element = @close_element_day(heater, account, step, last_free)
   trickle = @trickle_day.close(heater, account, seconds, cooling.excused_rate(heater))
   insulation = cooling.close_day(heater, had_trickle: trickle.finding(heater) is :suspect)
   Report {
@@ -114,4 +114,30 @@ pub fn Inspection.close_day(
     insulation_evidence: insulation,
     trickle_evidence: trickle,
   }
+}
+
+fn Inspection.close_element_day(
+  edit self,
+  heater: ValidHeater,
+  account: Account,
+  step: Step,
+  last_free: Sample?,
+) -> ElementEvidence {
+  would_warn = @element_watch.suspect_days() == element_days - 1
+  var evidence = @element_day.evidence(heater, account, step.from, last_free, would_warn)
+  sign = @element_day.sign_of(evidence.symptom, last_free)
+  @element_day = ElementDay.after(step)
+
+  // One unusual 24 hours can touch three dates, if a new offset has shortened the second.
+  if would_warn and sign is some(last) and @is_within_a_day(last.end) {
+    evidence.symptom = :unclear
+  }
+
+  if @element_watch.suspect_days() == 0 { @first_sign = sign?.start }
+  if not @is_within_a_day(step.to.time) { @first_sign = none }
+  evidence
+}
+
+fn Inspection.is_within_a_day(self, time: Time) -> Bool {
+  @first_sign is some(first) and time - first <= day_seconds
 }

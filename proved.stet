@@ -163,7 +163,8 @@ pub fn warning_and_suspect_days(
   calls: [Call],
   fault: Fault,
 ) -> (Bool, List<Int>) {
-  // A warning takes at least three different dates, which is more than any 24 hours can touch.
+  // A warning takes at least three different dates, which is more than any 24 hours can touch,
+  // unless a new offset shortens the second.
   claim succeeds and is_rising(result.1)
   claim if succeeds and result.0 { result.1.size >= days_for_warning(fault) >= 3 }
 

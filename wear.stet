@@ -4,7 +4,8 @@ import bytes { Bytes }
 
 import ./heater { Day }
 
-// One unusual 24 hours can touch two dates, so no warning takes fewer than three.
+// One unusual 24 hours can touch two dates of the usual length, so no warning takes fewer than
+// three.
 pub type DaysNeeded = Int where 3 <= it <= 30
 
 // What one day says about one fault. It's unknown if the day gave too little to go on.

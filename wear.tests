@@ -1,5 +1,6 @@
 import ./fixtures {
-  at, day, family_heater, feed, first_day, first_warning, for_days, hour, reports, watch,
+  at, day, family_heater, feed, feed_shifted, first_day, first_warning, for_days, hour, reports,
+  supplied, watch,
 }
 import ./heater { Heater }
 import ./inspection { Fault }
@@ -107,12 +108,13 @@ fn live(edit home: Simulator, edit tank: Tank, seconds: Int, is_told: Bool) -> L
 }
 
 // The warnings that a healthy home gets, if it has a mishap after some days. With `is_told`, its
-// gateway reports the conditions.
+// gateway reports the conditions. It tells `offset` three hours into the mishap.
 fn warnings_after(
   usual: Simulator,
   days: Int,
   mishap: Mishap,
   is_told: Bool = false,
+  offset: Int = 0,
 ) -> List<Fault> {
   var home = Simulator {
     ..usual,
@@ -125,7 +127,9 @@ fn warnings_after(
   home.element_watts *= F64(mishap.power) / 2.0
   home.watts_per_kelvin += F64(mishap.extra_loss)
   home.leak_liters_per_hour = F64(mishap.leak)
-  updates += live(edit home, edit tank, day, is_told)
+  updates += live(edit home, edit tank, 3 * hour, is_told)
+  tank.set_utc_offset(offset)
+  updates += live(edit home, edit tank, 21 * hour, is_told)
   home.element_watts = usual.element_watts
   home.watts_per_kelvin = usual.watts_per_kelvin
   home.leak_liters_per_hour = 0.0
@@ -314,4 +318,53 @@ test "one unusual 24 hours brings no warning if the conditions are told" (
   set_time_limit(120s)
   home = each(Simulator {}, night_heater, short_timer_heater, empty_home)
   expect warnings_after(home, if is_odd_day { 9 } else { 8 }, mishap, is_told: true) == []
+}
+
+test "one unusual 24 hours brings no warning if the clocks change in it" (mishap: Mishap) {
+  set_time_limit(120s)
+  home = each(Simulator {}, short_timer_heater, empty_home)
+  late = Mishap { ..mishap, begins_at_half_hour: 42 + mishap.begins_at_half_hour % 6 }
+  expect warnings_after(home, 8, late, is_told: true, offset: each(3600, -3600)) == []
+}
+
+// The element's suspect days, if the second day has 23 hours. An idle heater draws half its power
+// from some seconds before that day until some seconds after it.
+fn suspect_days_around_spring(before: Int, after: Int) -> List<Int> {
+  var tank = Tank.new(family_heater)
+  readings = for_days(4, time => {
+    at(time, watts: if day - before < time <= 47 * hour + after { 1500 } else { 0 })
+  })
+
+  days = reports(feed_shifted(edit tank, readings, [(26 * hour, 3600)]))
+  days.map(report => report.dead_element.suspect_days)
+}
+
+// Just 24 hours can touch all three dates, and then the third says nothing.
+test suspect_days_around_spring {
+  1800, 1800    => [1, 2, 2, 2]
+  2100, 1800    => [1, 2, 3, 3]
+  1800, 2100    => [1, 2, 3, 3]
+  1800, 2 * day => [1, 2, 3, 4]
+}
+
+// The same for a cold tank that never heats. Its supply is off for the first day's last seconds,
+// and again from some seconds after the short day.
+fn cold_days_around_spring(before: Int, after: Int) -> List<Int> {
+  var tank = Tank.new(family_heater)
+  var updates = List<Update>()
+  for i, reading in for_days(3, time => at(time, 20_000, 20_000)) {
+    time = i * 300
+    tank.set_conditions(supplied(not (day - before < time <= day or time > 47 * hour + after)))
+    updates += feed_shifted(edit tank, [reading], [(26 * hour, 3600)])
+  }
+
+  reports(updates).map(report => report.dead_element.suspect_days)
+}
+
+// Each of those days goes by one reading. A dead element's warning isn't delayed, even on a timer.
+test cold_days_around_spring {
+  300, 3300        => [1, 2, 2]
+  300, 3600        => [1, 2, 3]
+  0, day           => [1, 2, 3]
+  day - 2700, 2700 => [1, 2, 3]
 }
