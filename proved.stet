@@ -5,7 +5,7 @@
 import ./conditions { Conditions, ValidConditions, supply_off }
 import ./cooling { is_median, own_rate, rate_between }
 import ./draws { excess_fall }
-import ./heater { Day, ValidHeater }
+import ./heater { ValidHeater }
 import ./inspection { Fault }
 import ./ledger { Account }
 import ./reading { Reading, Span }
@@ -13,7 +13,12 @@ import ./stall { is_stalled }
 import ./tankwatch { Tank, Update, days_for_warning }
 
 // A restart is a `save`, and then a `restore` of those bytes.
-pub type Call = push(Reading) | set_conditions(Conditions) | restart | reset_clock
+pub type Call =
+  | push(Reading)
+  | set_conditions(Conditions)
+  | set_utc_offset(Int)
+  | restart
+  | reset_clock
 
 // These are proved never to happen.
 type RestoreFailed {}
@@ -24,6 +29,7 @@ fn perform(edit tank: Tank, call: Call) -> (Reading, Update)? {
   match call {
     :push(reading) => return (reading, tank.push(reading) catch _ { return none })
     :set_conditions(conditions) => tank.set_conditions(conditions) catch _ { return none }
+    :set_utc_offset(seconds) => tank.set_utc_offset(seconds) catch _ { return none }
     :restart => tank = Tank.restore(tank.save()) else fail RestoreFailed {}
     :reset_clock => tank.reset_clock()
   }
@@ -69,7 +75,7 @@ pub fn readings_and_quiet_hours(heater: ValidHeater, calls: [Call]) -> (List<Rea
 
   var tank = Tank.new(heater), taken = List<Reading>(), hours = List<Span>()
   for call in calls {
-    invariant tank.watched_heater() == heater and tank.last() == taken.last()
+    invariant tank.watches(heater) and tank.last() == taken.last()
     invariant every reading in taken { tank.last() is some(last) and reading.time <= last.time }
     invariant every hour in hours { tank.last() is some(last) and hour.end <= last.time }
     invariant every hour in hours { only_stood(heater, taken, hour.start, hour.end) }
@@ -111,7 +117,7 @@ pub fn rate_is_from_quiet_hours(heater: ValidHeater, calls: [Call]) -> ProofOnly
   spec var hour_rates: [Int] = []
   spec var day_rates: [Int] = []
   for call in calls {
-    invariant tank.watched_heater() == heater and tank.latest_conditions() == conditions
+    invariant tank.watches(heater) and tank.latest_conditions() == conditions
     invariant if tank.quiet_from() is some(from) {
       pushed.get(from.time) == (from, tank.quiet_from_room())
     }
@@ -236,36 +242,38 @@ spec fn metered_joules(readings: [Reading]) -> Int {
 pub fn judges_held_off_day(heater: ValidHeater, calls: [Call], fault: Fault) -> Bool {
   claim succeeds and (fault is :failing_insulation or not result)
 
-  // `free_until` is the time of the last reading that wasn't held off.
-  var tank = Tank.new(heater), conditions = heater.usual_conditions(), free_until: Int? = none
-  var count = 0
+  // `was_free` says that some of the day's observed time wasn't held off.
+  var tank = Tank.new(heater), conditions = heater.usual_conditions(), count = 0
+  var offset: Offset = heater.utc_offset_seconds, last: Reading? = none, was_free = false
   for call in calls {
-    invariant tank.watched_heater() == heater and tank.latest_conditions() == conditions
-    invariant tank.suspect_days(fault) == count
-    invariant if tank.free_seconds() > 0 {
-      tank.day() is some(today) and reaches_into(heater, free_until, today)
-    }
+    invariant tank.watches(heater) and tank.latest_conditions() == conditions
+    invariant tank.watched_heater().utc_offset_seconds == offset and tank.last() == last
+    invariant tank.suspect_days(fault) == count and (was_free or tank.free_seconds() == 0)
 
-    if call is :reset_clock { (free_until, count) = (none, 0) }
+    if call is :reset_clock { (last, was_free, count) = (none, false, 0) }
+    if call is :set_utc_offset(seconds) { offset = Offset.of(seconds) else offset }
     conditions = conditions_after(conditions, call)
     (reading, update) = perform(edit tank, call) else continue
-    if conditions.supply != supply_off and conditions.thermostat >= 40_000 {
-      free_until = reading.time
+    from = replace(edit last, reading) else continue
+    is_observed = reading.time - from.time <= 16 * 60
+    is_free = is_observed and conditions.supply != supply_off and conditions.thermostat >= 40_000
+    report = update.report else {
+      was_free = was_free or is_free
+      continue
     }
 
-    report = update.report else continue
+    // The reading that brings a report may have time on either side of the day's end.
+    midnight = (report.account.day + 1) * 86_400 - offset
     health = report.health(fault)
     is_judged = health.finding is not :unknown or health.suspect_days != count
-    if is_judged and not reaches_into(heater, free_until, report.account.day) { return true }
-    count = health.suspect_days
+    if is_judged and not (was_free or (is_free and from.time < midnight)) { return true }
+    (was_free, count) = (is_free and reading.time > midnight, health.suspect_days)
   }
 
   false
 }
 
-fn reaches_into(heater: ValidHeater, until: Int?, day: Day) -> Bool {
-  until is some(time) and time > day * 86_400 - heater.utc_offset_seconds
-}
+type Offset = Int where -14 * 3600 <= it <= 14 * 3600
 
 // A reading that was taken, the conditions that applied to it, and what it did about the alert.
 pub data Taken { reading: Reading, conditions: Conditions, alert_stood: Bool, raised_since: Int? }
@@ -287,7 +295,7 @@ pub fn readings_and_alerts(heater: ValidHeater, calls: [Call]) -> List<Taken> {
   var tank = Tank.new(heater), conditions = heater.usual_conditions()
   var taken = List<Taken>(), stands = false
   for call in calls {
-    invariant tank.watched_heater() == heater and tank.latest_conditions() == conditions
+    invariant tank.watches(heater) and tank.latest_conditions() == conditions
     invariant tank.last() == taken.last()?.reading and stands == (tank.alert_since() is not none)
     invariant if tank.last() is some(last) {
       stalled_seconds(heater, taken) == last.time - (tank.stalled_since() else last.time)
@@ -332,4 +340,27 @@ pub fn alerts_untold(heater: ValidHeater, calls: [Call]) -> Bool {
   }
 
   false
+}
+
+// Says whether a tank that's told offsets ever differs from one that isn't, other than in its days.
+pub fn offsets_change_events(heater: ValidHeater, calls: [Call]) -> Bool {
+  // No offset changes which readings are taken, or any draw, quiet hour or alert.
+  claim succeeds and not result
+
+  var shifted = Tank.new(heater), fixed = Tank.new(heater)
+  for call in calls {
+    invariant shifted.watches(heater) and fixed.watches(heater) and shifted.follows_like(fixed)
+
+    answer = perform(edit shifted, call)
+    if call is :set_utc_offset(_) { continue }
+    if without_report(answer) != without_report(perform(edit fixed, call)) { return true }
+    if shifted.alert_since() != fixed.alert_since() { return true }
+  }
+
+  false
+}
+
+fn without_report(answer: (Reading, Update)?) -> Update? {
+  (_, update) = try answer
+  Update { ..update, report: none }
 }

@@ -36,3 +36,12 @@ test "the conditions outlast restarts and a reset, and the alert is noted down" 
   expect taken.size == 4 * 288 and taken.count(entry => entry.raised_since is not none) == 1
   expect taken.last()?.alert_stood == true
 }
+
+test "the gateways pass offsets on" {
+  var home = Simulator { seconds_per_reading: 300 }
+  before = with_restarts(home.run(26 * 3600))
+  calls = before + [:set_utc_offset(3600)] + with_restarts(home.run(day))
+  (_, accounts) = readings_and_accounts(family_heater.validated(), calls)
+  expect accounts[1].observed_seconds == 23 * 3600
+  expect not offsets_change_events(family_heater.validated(), calls)
+}

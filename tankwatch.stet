@@ -158,6 +158,9 @@ export fn Tank.set_utc_offset(edit self, seconds: Int) fails BadHeater {
     == if succeeds { Heater { ..old @heater, utc_offset_seconds: seconds } } else { old @heater }
   claim identical(self, Tank { ..old self, heater: @heater })
 
+  // Telling a tank the offset that it has changes nothing.
+  claim if seconds == old @heater.utc_offset_seconds { identical(self, old self) }
+
   @heater = Heater { ..@heater, utc_offset_seconds: seconds }.validated()
 }
 
@@ -234,6 +237,17 @@ export fn Tank.push(edit self, reading: Reading) -> Update fails BadReading {
       some(account) => @free_seconds() == 0
         and account.observed_seconds - account.held_off_seconds == old @free_seconds()
     }
+  }
+
+  // Any other adds its time before midnight to the day that ends, and the rest to the next. That's
+  // midnight by the latest offset, but no earlier than the last reading.
+  claim if succeeds and result.report?.account is some(account) and old @last() is some(last) {
+    end = max((account.day + 1) * 86_400 - @heater.utc_offset_seconds, last.time)
+    is_free = @conditions.supply != supply_off and @conditions.thermostat >= 40_000
+    counts = is_free and reading.time - last.time <= 960
+    account.observed_seconds - account.held_off_seconds
+        == old @free_seconds() + (if counts { end - last.time } else { 0 })
+      and @free_seconds() == if counts { reading.time - end } else { 0 }
   }
 
   // Draws and quiet hours are reported in order, and never overlap.
@@ -452,6 +466,19 @@ pub spec fn Tank.recent_rates(self) -> [Int] { @cooling.recent_rates() }
 pub spec fn Tank.learned(self) -> Cooling { @cooling }
 
 pub spec fn Tank.watched_heater(self) -> Heater { @heater }
+
+// Says that it has this heater, but perhaps another offset.
+pub spec fn Tank.watches(self, heater: Heater) -> Bool {
+  @heater == Heater { ..heater, utc_offset_seconds: @heater.utc_offset_seconds }
+}
+
+// Says that two tanks are alike in all that draws, quiet hours and alerts come from.
+pub spec fn Tank.follows_like(self, other: Tank) -> Bool {
+  @conditions == other.conditions
+    and @last() == other.last()
+    and @run?.activity == other.run?.activity
+    and @run?.stall == other.run?.stall
+}
 
 pub spec fn Tank.latest_conditions(self) -> Conditions { @conditions }
 
