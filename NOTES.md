@@ -16,8 +16,8 @@
 4. One unusual day alone never produces a wear warning.
 5. Bad readings and bad conditions are refused and change nothing, and none crashes the gateway.
 6. An element that stops altogether gets its warning on its third suspect day.
-7. A tank that's never told any conditions gives every answer that it gave before there were
-   conditions, and no alert.
+7. A tank that's never told any conditions gets no alert. While its offset stays the same, it gives
+   every answer that it gave before there were conditions.
 8. An alert takes 30 unbroken minutes of stalled readings, and always comes then, unless one stands.
 9. A day that's held off throughout is never suspect of a dead element or a trickle, and never
    clears either.

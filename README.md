@@ -57,6 +57,7 @@ The generated tankwatch.h describes every field. Each function's name begins `ta
 |-|-|
 | `new` | Begins to watch one heater. Make a new one if the heater is replaced. |
 | `set_conditions` | Tells it the thermostat's setting, the room's temperature and the supply. |
+| `set_utc_offset` | Tells it a new offset from UTC, as when the clocks change. |
 | `push` | Takes a reading. It may return a finished draw, a quiet hour, a finished day's report, and an alert or its end. |
 | `alert_since` | When the standing alert's stall began, or none if no alert stands. |
 | `heat_remaining` | The stored watt-hours, and the liters of 40 °C water. |
@@ -71,9 +72,24 @@ show low power, and more than 16 minutes between two is a gap, whose energy isn'
 bottom sensor belongs at the height of the lowest element. A tank must be used by one thread at a
 time.
 
-Bytes that any earlier release saved can be restored, with their warnings standing, as a tank that
-was never told any conditions. Going back isn't supported: no earlier release can restore this one's
-bytes.
+Bytes that any earlier release saved can be restored, with their warnings standing. Those from
+before there were conditions give a tank that was never told any. Going back isn't supported: no
+earlier release can restore this one's bytes.
+
+## Daylight saving
+```c
+tankwatch_NothingOrBadHeater told = tankwatch_Tank_set_utc_offset(&tank, 3600);
+if (told.kind != tankwatch_NothingOrBadHeater_ok) puts("that's over 14 hours from UTC");
+```
+The offset is local time minus UTC, in seconds, and applies from the time of the last reading. It's
+harmless to tell the same one again. Times in readings and answers stay in UTC. The small caller
+takes `offset NAME SECONDS`, and prints every time by the latest offset that was taken.
+
+The day in progress keeps its date, and carries on until that date ends by the new offset. So spring
+has a day of 23 hours and autumn one of 25, each with one report, and judged like any other. A clock
+that goes back over midnight only makes the day longer. One that goes forward over midnight ends the
+day at the last reading, and the next reading brings its report. The tank keeps all that it knows,
+and both `save` and `reset_clock` keep the offset.
 
 ## Conditions
 ```c
@@ -122,6 +138,8 @@ A warning goes by the count of suspect days.
 - A dead element is a wear warning, so it waits for three days, though its evidence is in the first
   day's report. For a cold tank that heats briefly, it also waits while the tank gains over 0.5 K a
   day, since it may be refilling after one unusual day.
+- It waits for another day if the three days' signs all lie within 24 hours, as they can around
+  spring's short day.
 - Suspect days don't expire. Days that are months apart add up, if those between said nothing.
 - A heater that works only every second day gets no warning.
 - A heater that's too small for its household gets a warning and keeps it, as that home needs a
@@ -130,8 +148,8 @@ A warning goes by the count of suspect days.
 These remain when the gateway tells the conditions.
 - A trickle still isn't found on a night timer, or any other that keeps the heater off for hours.
 - The inlet is fixed for each heater.
-- The element is judged by the day's lowest setting. So a heater that's turned far down for part of
-  every day may get no dead element warning, though it can get an alert.
+- The element is judged by the day's lowest setting that wasn't held off. So a heater that's turned
+  down to 40 °C for part of every day has to get colder before it's suspect.
 - A heater that's free to heat for under 30 minutes a day gets no alert, and no warning of a dead
   element or a trickle.
 - An alert waits for a cold bottom. After a large draw the hot water may already be gone, as in the
@@ -151,11 +169,16 @@ or an alert may be raised again.
 
 ## What's proved
 These hold for any heater that `new` accepts, after any sequence of `push`, `set_conditions`,
-`reset_clock`, and `save` followed by `restore`. The claims are in tankwatch.stet and proved.stet.
+`set_utc_offset`, `reset_clock`, and `save` followed by `restore`. The claims are in tankwatch.stet
+and proved.stet.
 - **Accounts.** Every account balances to the watt-hour, and its use is never negative. Together
   they hold all the energy of readings at most 16 minutes apart, to the last whole watt-hour. No
   date has two, and each opens with the stored heat that the last one closed with. The remainder is
   worked out as the difference, so its size, and the figures for use, loss and stored heat, are only
+  tested.
+- **Offsets.** A day is reported by the first reading that's on a later date by the latest offset.
+  No offset changes a draw, a quiet hour or an alert, and telling a tank the one that it has changes
+  nothing. `reset_clock` keeps it. A day's real length, as a trickle's outflow uses it, is only
   tested.
 - **Draws.** A fall that adds up to a draw, as NOTES.md defines one, always opens one, unless it's
   across a gap. It's reported at a gap, or once the fall has stopped and its last sign is five
@@ -172,9 +195,9 @@ These hold for any heater that `new` accepts, after any sequence of `push`, `set
   for insulation, and comes as soon as the count gets there. Until a dead element's is raised, a day
   that's reported as `working` clears its count. A day is suspect of a trickle just when the rest
   and outflow in its report meet the limits above. Those two figures, and which days are suspect of
-  the other faults, are only tested. So is that one bad day's aftermath doesn't add to them. So "one
-  unusual day never brings a warning" isn't guaranteed, and it can fail on a heater whose usual days
-  are suspect, or nearly so.
+  the other faults, are only tested. So is that neither one bad day's aftermath nor a short day adds
+  to them. So "one unusual day never brings a warning" isn't guaranteed, and it can fail on a heater
+  whose usual days are suspect, or nearly so.
 - **Held-off days.** A day that's held off throughout is never suspect of a dead element or a
   trickle, and leaves both counts as they were. The same goes for any day whose report has under 30
   minutes that weren't held off. That no other time is counted as held off is only tested.
@@ -185,9 +208,9 @@ These hold for any heater that `new` accepts, after any sequence of `push`, `set
   suspect days is only tested.
 - **Saving.** `restore` gives back just the tank that was saved. Refusing damaged bytes, and reading
   those of an earlier release, are only tested.
-- **Refusals.** A heater or conditions are refused just when they're out of range, and a reading
-  just when it's out of range or out of order. What's refused changes nothing. Which field a refusal
-  names is only tested.
+- **Refusals.** A heater, conditions or an offset are refused just when they're out of range, and a
+  reading just when it's out of range or out of order. What's refused changes nothing. Which field a
+  refusal names is only tested.
 - No call overflows or panics. Running out of memory still aborts the process.
 
 The rules that compare times or dates begin afresh at `reset_clock`, which drops the current day's
@@ -196,10 +219,13 @@ from an old save knows nothing of what it reported since, and may report a date 
 
 ## What's only tested
 - Draws and every figure of every account match a plain model exactly, over a year of erratic
-  readings, for heaters of any size and under random conditions (model.tests). The model takes the
-  library's cooling rate.
-- A tank that's never told any conditions gives the last release's quiet hours, evidence and
-  warnings, over a year of those readings for each of three heaters.
+  readings, for heaters of any size and under random conditions and offsets (model.tests). The model
+  takes the library's cooling rate.
+- A tank that's never told any conditions gives the third release's quiet hours, evidence and
+  warnings, over a year of those readings for each of three heaters. One that's told conditions, but
+  never a new offset or a low setting that's held off, gives all the fourth release's answers.
+- A simulated home that's turned down to 10 °C for up to 16 hours a day gets a dead element warning
+  within four days of its element dying, and none before.
 - With its conditions told, a simulated healthy heater gets no warning or alert for a holiday of up
   to two weeks, or in a room from −20 to 40 °C.
 - In an ideal, mixed tank, each day's use and loss are within 3 Wh of the truth for a year.
