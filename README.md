@@ -173,16 +173,17 @@ These hold for any heater that `new` accepts, after any sequence of `push`, `set
 and proved.stet.
 - **Accounts.** Every account balances to the watt-hour, and its use is never negative. Together
   they hold all the energy of readings at most 16 minutes apart, to the last whole watt-hour. No
-  date has two, and each opens with the stored heat that the last one closed with. The remainder is
-  worked out as the difference, so its size, and the figures for use, loss and stored heat, are only
-  tested.
+  date has two, and each opens with the stored heat that the last one closed with. Which day gets
+  the energy is only tested. So are the figures for use, loss and stored heat, and the size of the
+  remainder, which is worked out as the difference.
 - **Offsets.** A day is reported by the first reading that's on a later date by the latest offset.
   No offset changes a draw, a quiet hour or an alert, and telling a tank the one that it has changes
   nothing. `reset_clock` keeps it. A day's real length, as a trickle's outflow uses it, is only
   tested.
 - **Draws.** A fall that adds up to a draw, as NOTES.md defines one, always opens one, unless it's
   across a gap. It's reported at a gap, or once the fall has stopped and its last sign is five
-  minutes old. That nothing else opens one, and that taps make such falls, are only tested.
+  minutes old. That nothing else opens or prolongs one, and that taps make such falls, are only
+  tested.
 - **Quiet hours.** None overlaps a reported draw, earlier or later. Nor does one hold a gap,
   power of 2% of the element's rating or more, or any two readings whose fall makes a draw. That
   quiet hours are found at all, the waits before and after them, and that a layered tank has none,
@@ -195,9 +196,11 @@ and proved.stet.
   for insulation, and comes as soon as the count gets there. Until a dead element's is raised, a day
   that's reported as `working` clears its count. A day is suspect of a trickle just when the rest
   and outflow in its report meet the limits above. Those two figures, and which days are suspect of
-  the other faults, are only tested. So is that neither one bad day's aftermath nor a short day adds
-  to them. So "one unusual day never brings a warning" isn't guaranteed, and it can fail on a heater
-  whose usual days are suspect, or nearly so.
+  the other faults, are only tested, so a healthy heater can still get a warning (see REVIEWS.md).
+- **One unusual day** must never bring a warning, but only the count of dates above is proved. That
+  its aftermath adds no suspect days is only tested. The rule can fail on a heater whose usual days
+  are suspect, or nearly so, and when the unusual 24 hours touch three dates as the clocks go
+  forward.
 - **Held-off days.** A day that's held off throughout is never suspect of a dead element or a
   trickle, and leaves both counts as they were. The same goes for any day whose report has under 30
   minutes that weren't held off. That no other time is counted as held off is only tested.
@@ -214,8 +217,8 @@ and proved.stet.
 - No call overflows or panics. Running out of memory still aborts the process.
 
 The rules that compare times or dates begin afresh at `reset_clock`, which drops the current day's
-energy and any open draw. They also cover only the calls that a tank remembers. One that's restored
-from an old save knows nothing of what it reported since, and may report a date again.
+energy and any open draw. They also assume that nothing was pushed between a `save` and its
+`restore`. Otherwise the tank forgets those readings, and may report a date again.
 
 ## What's only tested
 - Draws and every figure of every account match a plain model exactly, over a year of erratic
