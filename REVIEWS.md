@@ -77,3 +77,89 @@ I saw each of these. They follow the rules as written, but could hurt a user.
   and is turned down to 40 °C for an hour a day. False warnings come from an untold holiday, an
   untold cold room, and a room that's put right after the first week. Three suspect days that are
   two months apart add up to a warning.
+
+## 2027-01-09, a second review, of commit b8f98c7
+I looked where the review above didn't: two elements, timers at any hour, homes that don't draw
+every day, what follows a repair, small tanks' insulation, stuck sensors, coarse meters, and
+readings from a second to 15 minutes apart. That took some 5,000 simulated homes, through the C
+library, most of them under several mishaps. I then saw each bug again with this project's
+`Simulator`, with `seconds_per_reading: 300`, run by `run_told`. The heater is the one in README.md
+unless stated.
+
+I found nothing wrong with the C interface. Over 400 days, 2,000 tanks were saved and restored daily
+and passed among eight threads, after a fork. They all ended with the same bytes as a lone tank, and
+memory stayed level. README.md's demo prints what it shows, and its first example also runs as C++.
+
+### Bugs, worst first
+**1. One unusual day gives a heater with two elements on a timer a dead element warning.**
+- Input: `Simulator { has_upper_element: true, heats_until: hour, turns_on_at: 58.0 }`, whose only
+  tap is at noon, for 8 minutes at 6 liters a minute. For day 9 alone, `element_watts` is 0. Or keep
+  the power, and on day 9 alone add a bath at 18:00, of 20 minutes at 7 liters a minute.
+- Right answer: no warning, by SPEC.md and rule 4 of NOTES.md. This heater keeps up with its home.
+  Without the unusual day, days 2 to 60 are all `working`, and none is suspect.
+- What it did: after the power cut, days 11 to 14 are `cold_bottom`, and day 12 raises the warning.
+  After the bath, days 17 to 19 are, and day 19 raises it. Of 1,277 homes on timers whose usual days
+  were all `working`, one unusual day could do this to 19. All had two elements, and one to three
+  hours of supply.
+
+**2. Use is doubled in a home on a night timer that doesn't draw every day.**
+- Input: `Simulator { heats_until: 6 * hour }`, for 56 days. On odd days its only tap is at 19:00,
+  for 4 minutes at 7 liters a minute. On even days it has none.
+- Right answer: about 41,500 Wh of use in all, which is `drawn_joules`. README.md says that some use
+  moves from one day to the next, and that would keep the total.
+- What it did: the accounts have 85,721 Wh. Day 29 has 3065 Wh for a true 1480, and day 30 has none,
+  with −1214 unexplained. With that tap every day, the home draws twice as much, and is given less:
+  79,237 Wh.
+
+**3. A repaired heater can keep its dead element warning for good, and then the next isn't raised.**
+- Input: `Simulator { liters: 15.0, element_watts: 2000.0, watts_per_kelvin: 0.25 }`, fed to a heater
+  of 15 liters and 2000 W with a label of 11 W. Its taps are at 08:00, 10:00, 13:00 and 16:00, each
+  for a minute at a liter a minute. `element_watts` is 0 on days 9 to 14, and again from day 75. Or
+  the same days, with README.md's heater and `Simulator { turns_on_at: 59.5, taps: [] }`.
+- Right answer: the warning ends soon after day 15, since the element keeps the tank hot at its full
+  rating for 60 days. README.md says that two days with no sign of a fault end it, and five-minute
+  readings are what it asks for. The second failure should then raise a new one.
+- What it did: day 15 is `working`, and days 16 to 74 are all `unclear`, with the warning `standing`.
+  It's never `raised` again, and that's all that the small caller and README.md's example look for.
+
+**4. A small tank's badly failed insulation gets no warning, and is booked as hot water use.**
+- Input: `Simulator { liters: 15.0, element_watts: 2000.0, watts_per_kelvin: 30.0 / 45.0, taps: [] }`,
+  fed to a heater of 15 liters and 2000 W with a label of 30 W. After day 10, triple
+  `watts_per_kelvin`, and run it for 30 more days.
+- Right answer: a failing insulation warning, as there is on day 15 for 1.5 or 2 times the loss, and
+  no use, since no tap runs. The thermostat has 5 K, so README.md's limit doesn't cover it. The fall
+  does meet NOTES.md's rule for a draw.
+- What it did: there's no warning of any kind. Day 40 has 1134 Wh of use and 609 of loss, out of 1800.
+  At four times the loss it has 1784 Wh of use. Tanks of 5 to 30 liters missed the warning too, at
+  two to four times the loss.
+
+**5. A healthy heater with two elements on a timer gets a failing insulation warning.**
+- Input: `Simulator { has_upper_element: true, heats_until: 2 * hour, conduction: 0.01, taps: [] }`.
+  From day 9 it has one tap, at 19:00, for 17 minutes at 7 liters a minute.
+- Right answer: no warning, as the walls lose 1500 mW/K throughout. It resembles the first bug of the
+  review above, but here the setting never changes.
+- What it did: day 14 raises the warning, with a rate of 2955 and a limit of 2108. Day 30's loss is
+  1652 Wh, for a true 794. Taps of 15 and 19 minutes warn too, as does one of 16 with a conduction
+  of 0.005.
+
+### For the owner to decide
+I saw each of these. They follow the rules as written, but could hurt a user.
+- **A meter that counts whole watt-hours can silence the alert.** With readings a minute apart and
+  3 W of standby, every twentieth reading has 60 W, which is heating. The tank had no quiet hours,
+  and its dead element got no alert, and a warning two days late.
+- **A stuck sensor isn't noticed.** With the bottom stuck at 60 °C, a family's use was 0 for a true
+  7298 Wh a day, and a dead element got its warning but no alert. With the top stuck there, the
+  learned rate and the daily loss both became 0.
+- **A thermostat above the element hides a trickle.** README.md says that one shows from about
+  2 liters an hour. With the thermostat a fifth of the tank above the element, 4 liters an hour got
+  no warning in 30 days, and at a third, nor did 8. Nor did 3 with a setting of 45 °C and an inlet
+  of 15 °C.
+- **Half power goes unseen if reheats are short,** as NOTES.md implies. A tank of 120 liters and
+  4500 W, with two taps of 12 liters a day, got no warning in 20 days at 2250 W.
+- **A short outage in a reheat overstates use.** With no readings for 20 minutes after the morning
+  shower, the day had 8647 Wh for a true 7294. Without the outage it had 6845.
+- **A large leak blames the lower of two elements,** even with readings a minute apart. At 60 liters
+  an hour, a dead element warning came the day after the trickle's.
+- **An alert's liters can be far out.** One gave 100 for a true 212, and another 52 for a true 38.
+- **The small caller** skips a line that begins with a zero byte, as a log can after a crash. It says
+  nothing and exits with 0, though that reading's energy is lost.
