@@ -460,3 +460,25 @@ test "a home that's turned down each day gets a warning only once it dies" (setb
   dead = days_set_back(edit home, edit tank, setback, 4)
   expect first_warning(dead, report => report.dead_element) is some(2 | 3)
 }
+
+// A tank with a cold bottom, which heats for each day's first hour. Its supply is on until
+// `off_at`.
+fn days_with_supply_until(off_at: Int, days: Int) -> List<Report> {
+  readings = for_days(days, time => {
+    at(time, bottom: 20_000, watts: if 0 < time % day <= hour { 3000 } else { 0 })
+  })
+
+  reports(watch_told(readings, time => supplied(0 < time % day <= off_at)))
+}
+
+test "a cold bottom isn't suspect if the heater used all the time that its timer gave it" {
+  days = days_with_supply_until(hour, 10)
+  expect symptoms(days) == List.filled(10, Symptom.unclear)
+  expect first_warning(days, report => report.dead_element) is none
+}
+
+test "a cold bottom is suspect if the heater had time to spare" {
+  days = days_with_supply_until(each(hour + 300, 6 * hour), 10)
+  expect symptoms(days) == List.filled(10, Symptom.cold_bottom)
+  expect first_warning(days, report => report.dead_element) == 2
+}

@@ -368,3 +368,23 @@ test cold_days_around_spring {
   0, day           => [1, 2, 3]
   day - 2700, 2700 => [1, 2, 3]
 }
+
+// Its timer gives it an hour a night, which is enough for its one tap.
+const two_element_heater = Simulator {
+  taps: [Tap { from: 12 * hour, minutes: 8, liters_per_minute: 6.0 }],
+  has_upper_element: true,
+  heats_until: hour,
+  turns_on_at: 58.0,
+  seconds_per_reading: 300,
+}
+
+test "one power cut or one bath brings no warning with two elements on a short timer" {
+  bath = Tap { from: 18 * hour, minutes: 20, liters_per_minute: 7.0 }
+  var home = copy two_element_heater, tank = Tank.new(family_heater)
+  var updates = home.run_told(edit tank, 8 * day)
+  if each(true, false) { home.element_watts = 0.0 } else { home.taps.push(bath) }
+  updates += home.run_told(edit tank, day)
+  (home.element_watts, home.taps) = (3000.0, two_element_heater.taps)
+  updates += home.run_told(edit tank, 51 * day)
+  expect Fault.all.filter(fault => updates.any(update => update.warns_of(fault))) == []
+}
