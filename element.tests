@@ -482,3 +482,34 @@ test "a cold bottom is suspect if the heater had time to spare" {
   expect symptoms(days) == List.filled(10, Symptom.cold_bottom)
   expect first_warning(days, report => report.dead_element) == 2
 }
+
+// A timer that may run over midnight, and a meter whose readings may straddle it.
+data Timer {
+  seconds_per_reading: Int where 60 <= it <= 960,
+  on_at: Int where 0 <= it < 86_400,
+  seconds: Int where 2760 <= it <= 80_000,
+  holds_off_by_setting: Bool,
+}
+
+type Pause = Int where 0 <= it < 3 * 86_400
+
+// The heater runs whenever it may, except perhaps in the one reading that covers `pause`.
+test "a cold bottom is suspect just on the days when the heater paused while it was free" (
+  timer: Timer,
+  pause: Pause,
+) {
+  step = timer.seconds_per_reading
+  var tank = Tank.new(family_heater), updates = List<Update>(), paused_on = List<Int>()
+  for time in 0..3 * day + step by step {
+    is_free = (time - timer.on_at).floor_mod(day) < timer.seconds
+    is_pause = is_free and time - step <= pause < time
+    if is_pause { paused_on = [(time - step) / day, (time - 1) / day] }
+    held_off = if timer.holds_off_by_setting { told(39_999) } else { supplied(false) }
+    tank.set_conditions(if is_free { told() } else { held_off })
+    watts = if is_free and not is_pause { 3000 } else { 59 }
+    updates += feed(edit tank, [at(time, bottom: 20_000, watts: watts)])
+  }
+
+  expect symptoms(reports(updates))
+    == List.filled_by(3, i => if paused_on.has(i) { Symptom.cold_bottom } else { :unclear })
+}

@@ -388,3 +388,37 @@ test "one power cut or one bath brings no warning with two elements on a short t
   updates += home.run_told(edit tank, 51 * day)
   expect Fault.all.filter(fault => updates.any(update => update.warns_of(fault))) == []
 }
+
+data TimedHome {
+  timer_quarter_hours: Int where 4 <= it <= 12,
+  thermostat_band: Int where 1 <= it <= 5,
+  tap_hour: Int where 4 <= it < 24,
+}
+
+fn TimedHome.with_tap(self, minutes: Int) -> Simulator {
+  Simulator {
+    ..two_element_heater,
+    taps: [Tap { from: @tap_hour * hour, minutes, liters_per_minute: 6.0 }],
+    heats_until: @timer_quarter_hours * 900,
+    turns_on_at: F64(60 - @thermostat_band),
+  }
+}
+
+// Its first day is left out, since it begins full and skips that night.
+fn keeps_up(take home: Simulator) -> Bool {
+  var tank = Tank.new(family_heater)
+  reports(home.run_told(edit tank, 18 * day))[1..]
+    .all(report => report.element_evidence.symptom == :working)
+}
+
+// The busier the home, the longer it takes to recover. So this one draws all that its heater can
+// keep up with, to the minute, or for half an hour.
+test "one unusual 24 hours doesn't blame two elements, on any timer that's told" (
+  timed: TimedHome,
+  mishap: Mishap,
+) {
+  set_time_limit(120s)
+  minutes = List.filled_by(30, i => i + 1).partition_point(n => keeps_up(timed.with_tap(n)))
+  raised = Mishap { ..mishap, has_raised_element: true }
+  expect not warnings_after(timed.with_tap(minutes), 8, raised, is_told: true).has(:dead_element)
+}
