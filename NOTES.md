@@ -65,6 +65,9 @@
   warning.
 - A day that ends over 0.5 K warmer than it began may be recovering from an earlier one. It isn't
   suspect for a cold bottom, nor of a trickle if its heating had run unbroken for over 24 hours.
+- A day that has held-off time, and on which the heater heated in all its other observed time, is
+  unclear instead of suspect for a cold bottom. For the part of a day that the fourth or fifth
+  release saved, that goes by its rests, which may have begun earlier. An older one's part was idle.
 - The element is judged by the lowest setting in the day's observed time that wasn't held off. A day
   with no heating is judged by its last reading before midnight that wasn't held off, though its
   closing temperatures are those of the very last.

@@ -55,6 +55,8 @@ pub type ElementDay {
   warmest_bottom: Int = min_temperature,
   // Of the observed time that wasn't held off.
   lowest_setting: Setting = max_setting,
+  // The heater wasn't heating for some of that time.
+  has_idled: Bool = false,
 }
 
 // Earlier releases set this for any heating. So a day that one of them saved after it had heated
@@ -92,11 +94,13 @@ pub fn ElementDay.follow(edit self, heater: ValidHeater, step: Step) {
   @warmest_bottom = max(@warmest_bottom, step.to.bottom)
 }
 
-pub fn ElementDay.observe(edit self, conditions: ValidConditions) {
-  if not conditions.is_held_off() {
-    @lowest_setting = min(@lowest_setting, conditions.thermostat)
-  }
+pub fn ElementDay.observe(edit self, conditions: ValidConditions, is_heating: Bool) {
+  if conditions.is_held_off() { return }
+  @lowest_setting = min(@lowest_setting, conditions.thermostat)
+  if not is_heating { @has_idled = true }
 }
+
+pub fn ElementDay.assume_idled(edit self) { @has_idled = true }
 
 // The fourth release counted held-off settings too. This undoes that, as far as it can be known.
 pub fn ElementDay.forget_held_off(edit self, has_free_time: Bool) {
@@ -141,6 +145,9 @@ fn ElementDay.symptom(
 ) -> Symptom {
   if not account.can_be_judged() { return :unclear }
   seen = @seen_in_readings(heater, account, last_free)
+
+  // The upper of two elements goes first, so a timer can run out before the lower has had a turn.
+  if seen is :cold_bottom and account.held_off_seconds > 0 and not @has_idled { return :unclear }
   if seen is not :unclear or not @has_heated_too_little(heater, account) { return seen }
 
   // On a short timer, a tank that one unusual day has drained stays cold for days as it refills.

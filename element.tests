@@ -1,7 +1,7 @@
 import ./conditions { supply_off, supply_on }
 import ./fixtures {
-  at, day, family_heater, feed, first_warning, for_days, hour, jittery, report_of, reports, start,
-  steady, supplied, told, watch, watch_told,
+  at, day, family_heater, feed, feed_told, first_warning, for_days, hour, jittery, report_of,
+  reports, start, steady, supplied, told, watch, watch_told,
 }
 import ./heater { Heater }
 import ./inspection { Report }
@@ -512,4 +512,21 @@ test "a cold bottom is suspect just on the days when the heater paused while it 
 
   expect symptoms(reports(updates))
     == List.filled_by(3, i => if paused_on.has(i) { Symptom.cold_bottom } else { :unclear })
+}
+
+// With so warm an inlet, a top can be within 10 K of the setting, and yet not halfway to it.
+fn symptom_with_warm_inlet(top: Int, bottom: Int) -> Symptom {
+  var tank = Tank.new(Heater { ..family_heater, thermostat: 40_000, inlet: 35_000 })
+  readings = for_days(1, time => at(time, top, bottom, if time <= 1800 { 3000 } else { 0 }))
+  updates = feed_told(edit tank, readings, time => {
+    told(40_000, supply: if time <= 1800 { supply_on } else { supply_off })
+  })
+
+  reports(updates)[0].element_evidence.symptom
+}
+
+// A day that its timer excuses isn't then blamed for heating too little.
+test symptom_with_warm_inlet {
+  37_000, 29_999 => :unclear
+  29_999, 29_999 => :no_heat
 }

@@ -73,17 +73,22 @@ pub fn Inspection.follow(edit self, heater: ValidHeater, step: Step) {
 
   @element_day.follow(heater, step)
   @trickle_day.follow(heater, step)
-  if not step.is_gap() { @observe(step.conditions) }
+  if not step.is_gap() { @observe(step.conditions, heater.is_heating(step)) }
 }
 
-// Notes the conditions of some of the day's observed time.
-pub fn Inspection.observe(edit self, conditions: ValidConditions) {
-  @element_day.observe(conditions)
+// Notes the conditions of some of the day's observed time, and whether the heater heated in it.
+pub fn Inspection.observe(edit self, conditions: ValidConditions, is_heating: Bool) {
+  @element_day.observe(conditions, is_heating)
   @trickle_day.observe(conditions)
 }
 
 pub fn Inspection.forget_held_off(edit self, has_free_time: Bool) {
   @element_day.forget_held_off(has_free_time)
+}
+
+// The first five releases didn't save whether the heater had idled, but its rests show that.
+pub fn Inspection.recall_idling(edit self) {
+  if @trickle_day.has_rested() { @element_day.assume_idled() }
 }
 
 // Ends a day that lasted `seconds`.

@@ -30,16 +30,36 @@ pub type Tank {
 
 Tank is Bytes {
   is_saved = true
+  version = 4
+
+  fn upgrade(take old: TankV3) -> Tank {
+    var run = old.run
+    if edit run is some(saved) and saved.ledger.free_seconds() > 0 {
+      saved.inspection.recall_idling()
+    }
+
+    Tank { heater: old.heater, conditions: old.conditions, cooling: old.cooling, run }
+  }
+}
+
+// A tank as the fifth release saved it.
+type TankV3 { heater: ValidHeater, conditions: ValidConditions, cooling: Cooling, run: Run? = none }
+  claim if @run is some(run) { run.is_valid(run.today) }
+  claim @cooling.trained_until <= @reported_until()
+
+spec fn TankV3.reported_until(self) -> Int { @run?.activity.reported_until() else 0 }
+
+TankV3 is Bytes {
   version = 3
 
-  fn upgrade(take old: TankV2) -> Tank {
+  fn upgrade(take old: TankV2) -> TankV3 {
     var run = old.run
     if edit run is some(saved) {
       saved.today = Today.new(old.heater, saved.last.time)
       saved.inspection.forget_held_off(saved.ledger.free_seconds() > 0)
     }
 
-    Tank { heater: old.heater, conditions: old.conditions, cooling: old.cooling, run }
+    TankV3 { heater: old.heater, conditions: old.conditions, cooling: old.cooling, run }
   }
 }
 
@@ -85,7 +105,7 @@ type Run is Bytes {
 fn Run.assume_conditions(edit self, usual: ValidConditions) {
   @last_free = @last
   @activity.assume_room(usual.room)
-  if @ledger.has_observed_time() { @inspection.observe(usual) }
+  if @ledger.has_observed_time() { @inspection.observe(usual, is_heating: false) }
 }
 
 spec fn Run.is_valid(self, today: Today) -> Bool {
@@ -411,7 +431,9 @@ export fn Tank.push(edit self, reading: Reading) -> Update fails BadReading {
     if has_ended { run.inspection.follow(@heater, step) }
 
     // A step that runs past midnight belongs to the new day too.
-    if run.ledger.has_observed_time() { run.inspection.observe(@conditions) }
+    if run.ledger.has_observed_time() {
+      run.inspection.observe(@conditions, @heater.is_heating(step))
+    }
   }
 
   if not @conditions.is_held_off() { run.last_free = sample }

@@ -3,9 +3,10 @@ import codec
 import ./conditions { supply_on }
 import ./element { Symptom }
 import ./fixtures {
-  at, day, family_heater, feed, feed_told, first_day, hour, reports, start, steady, told,
+  at, day, family_heater, feed, feed_told, first_day, hour, reports, start, steady, supplied, told,
 }
 import ./simulator { Simulator }
+import ./wear { Warning }
 
 fn heat_at(top: Int, bottom: Int) -> Heat? {
   var tank = Tank.new(family_heater)
@@ -260,4 +261,44 @@ test "a tank from an earlier release takes an offset on the day that it was save
   evening = steady(at(21 * hour + 2100, 55_000, 55_000), 4 * hour)
   expect reports(feed(edit tank, evening)).map(report => report.account.observed_seconds)
     == [90_000]
+}
+
+// The fifth release saved these at noon on the third day of a tank with a cold bottom, and two
+// suspect days. It heated for each day's first hour, and had supply for one hour or for six.
+const fifth_release_short_timer: List<Text> = [
+  "850000cb115750e85e076403878705c056f35dae785ec7a4dd8ae219204e1844001960ea19102718c819b80b8387",
+  "05ae78baef19204e1960ea02860b04cb05e432ba7507a691df400019e705e00000874a06bd30c570f8bbebe4f0f2",
+  "3df7848d252c7bc385d8c619204e1960ea19b80b1b909d396b826e29b2c51b808f396b195551857107aa3b326d48",
+  "9a27fd839717845b3affe01b40383a6b001b909d396b1b40383a6be0e0848d252c7bc385d8c619204e1960ea001b",
+  "40383a6b86f41dd58760ad2dbde3ca23e081f423e0882c01d355fe6e81b314d2bcd821e088fbe019b80b0019204e",
+  "011960ea1960ea82241ff4611b909d396b1b808f396b81f423e081f423841b24b428953e866d0200195351195451",
+  "8a7d0291285a35aa3be43c369ddbc5ffc9accfb4fc0019409ce01b909d396b83b815f4345cab848d252c7bc385d8",
+  "c619204e1960ea19b80b1b909d396b0019b09a83b815f4345cab848d252c7bc385d8c619204e1960ea19b80b1b90",
+  "9d396b0019b09a19100e187d19b09a19b09ae084232fb393dc97b99d1c00bf07d9051c00bf07d905865e072f28f4",
+  "3465932e9c5cab3bcf058c4319b09a1a80cba4001b0069d04d19c0a80082ab1ce0e0e0e0c666ccd2",
+]
+
+const fifth_release_long_timer: List<Text> = [
+  "850000cb115750e85e076403878705c056f35dae785ec7a4dd8ae219204e1844001960ea19102718c819b80b8387",
+  "05ae78baef19204e1960ea02860b04cb05e432ba7507a691df400019e705e00000874a06bd30c570f8bbebe4f0f2",
+  "3df7848d252c7bc385d8c619204e1960ea001be0e3396b826e29b2c51b808f396b195551857107aa3b326d489a27",
+  "fd839717845b3affe01b40383a6b001b909d396b1b40383a6be0e0848d252c7bc385d8c619204e1960ea001b4038",
+  "3a6b86f41dd58760ad2dbde3ca23e081f423e0882c01d355fe6e81b314d2bcd821e088fbe019b80b0019204e0119",
+  "60ea1960ea82241ff4611b909d396b1b808f396b81f423e081f423841b24b428953e866d02001953511954518a7d",
+  "0291285a35aa3be43c369ddbc5ffc9accfb4fc19504619409ce01b909d396b83b815f4345cab848d252c7bc385d8",
+  "c619204e1960ea19b80b1b909d396b0019b09a83b815f4345cab848d252c7bc385d8c619204e1960ea19b80b1b90",
+  "9d396b0019b09a19100e187d19605419b09ae084232fb393dc97b99d1c00bf07d9051c00bf07d905865e072f28f4",
+  "3465932e9c5cab3bcf058c431960541a80cba4001b0069d04d19c0a80082ab1ce0e0e01b90fa366bb60b9b55",
+]
+
+test "the day of an earlier release's save goes by whether its heater had idled" {
+  (saved, warning) = each(
+    (fifth_release_short_timer, Warning.no_warning),
+    (fifth_release_long_timer, Warning.raised),
+  )
+
+  var tank = restored(saved)
+  afternoon = steady(at(2 * day + 12 * hour + 300, bottom: 20_000), 12 * hour - 300)
+  days = reports(feed_told(edit tank, afternoon, _ => supplied(false)))
+  expect days.map(report => report.dead_element.warning) == [warning]
 }

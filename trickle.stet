@@ -104,6 +104,9 @@ pub fn TrickleDay.observe(edit self, conditions: ValidConditions) {
   @most_above_room = max(@most_above_room, conditions.thermostat - conditions.room)
 }
 
+// Says whether one of the day's rests has time that was observed and wasn't held off.
+pub fn TrickleDay.has_rested(self) -> Bool { @longest_seen_rest > 0 }
+
 fn extended(cycle: Cycle?, step: Step) -> Cycle? {
   proved require (cycle?.seconds else 0) <= step.from.time
 
