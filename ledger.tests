@@ -1,7 +1,9 @@
-import ./fixtures { at, day, family_heater, feed, first_day, hour, jittery, steady, watch }
+import ./fixtures {
+  at, day, family_heater, feed, first_day, for_days, hour, jittery, reports, steady, watch,
+}
 import ./heater { Heater }
 import ./reading { Reading }
-import ./simulator { Simulator, whole }
+import ./simulator { Simulator, Tap, whole }
 import ./tankwatch { Tank }
 
 fn accounts_of(readings: [Reading]) -> List<Account> {
@@ -191,4 +193,75 @@ test "each day's use and loss are true to 3 Wh for a year, in an ideal tank" {
     expect (account.loss_wh - whole(lost[date])).abs() <= 3
     expect account.unexplained_wh.abs() <= 3
   }
+}
+
+// The accounts' use and the true use, in a home whose tap only runs on one day in `every_days`.
+fn use_and_truth(take home: Simulator, tap: Tap, every_days: Int, days: Int) -> (Int, Int) {
+  var tank = Tank.new(family_heater), use = 0
+  for i in 0..days {
+    home.taps = if i % every_days == 0 { [tap] } else { [] }
+    use += reports(home.run_told(edit tank, day)).sum(report => report.account.use_wh)
+  }
+
+  (use, whole(home.drawn_joules / 3600.0))
+}
+
+test "use isn't doubled in a home on a night timer that draws every second day" {
+  home = Simulator { heats_until: 6 * hour, seconds_per_reading: 300 }
+  tap = Tap { from: 19 * hour, minutes: 4, liters_per_minute: 7.0 }
+  (use, truth) = use_and_truth(home, tap, 2, 56)
+  expect truth == 41_474 and (use - truth).abs() <= truth / 5
+}
+
+// Like `accounts_of`, but it may save and restore the tank after every reading.
+fn accounts_with_restarts(edit tank: Tank, readings: [Reading], restarts: Bool) -> List<Account> {
+  var accounts = List<Account>()
+  for reading in readings {
+    if tank.push(reading).report is some(report) { accounts.push(report.account) }
+    if restarts {
+      tank = Tank.restore(tank.save()) else panic("it was saved intact")
+    }
+  }
+
+  accounts
+}
+
+test "a day's shortfall comes off the next use" {
+  readings = for_days(40, time => {
+    second = time % (2 * day)
+    bottom = if 19 * hour <= second <= 25 * hour + 1500 { 30_000 } else { 60_000 }
+    at(time, bottom: bottom, watts: if 0 < second - 25 * hour <= 1800 { 3000 } else { 0 })
+  })
+
+  var tank = Tank.new(family_heater)
+  accounts = accounts_with_restarts(edit tank, readings, each(false, true))
+  expect accounts[..4].map(account => account.use_wh) == [2152, 0, 1500, 0]
+  expect accounts[1..4].map(account => account.unexplained_wh) == [-1988, 1988, -1988]
+  expect accounts.sum(account => account.use_wh) == 30_652
+  expect accounts.sum(account => account.reheating_wh) == 30_000
+}
+
+// A tank that's drawn from on day 1, leaps to 95 degrees on day 2, and falls back at 19:00 on a
+// later day.
+fn overheated_until(last_day: Int) -> List<Reading> {
+  for_days(last_day, time => {
+    if 25 * hour <= time < last_day * day - 5 * hour { return at(time, 95_000, 95_000) }
+    at(time, bottom: if 19 * hour <= time < 25 * hour { 30_000 } else { 60_000 })
+  })
+}
+
+test "no more than half a tank's heat is owed" {
+  var tank = Tank.new(family_heater)
+  accounts = accounts_with_restarts(edit tank, overheated_until(3), each(false, true))
+  expect (accounts[1].use_wh, accounts[1].unexplained_wh) == (0, -11_628)
+  expect accounts[2].use_wh == 2326
+}
+
+test "a reset of the clock drops what's owed" {
+  var tank = Tank.new(family_heater)
+  readings = overheated_until(3)
+  _ = feed(edit tank, readings[..49 * 12])
+  tank.reset_clock()
+  accounts = accounts_with_restarts(edit tank, readings[49 * 12..], each(false, true))
+  expect accounts.map(account => account.use_wh) == [8139]
 }
