@@ -213,6 +213,25 @@ test "use isn't doubled in a home on a night timer that draws every second day" 
   expect truth == 41_474 and (use - truth).abs() <= truth / 5
 }
 
+data Habit {
+  timer_hours: Int where 3 <= it <= 24,
+  every_days: Int where 1 <= it <= 7,
+  tap_hour: Int where 0 <= it < 24,
+  tap_minutes: Int where 1 <= it <= 16,
+}
+
+// The last draw may still be overstated when the run ends, by up to half a tank's heat.
+test "use never adds up to much more than was drawn, on any timer or days" (habit: Habit) {
+  set_time_limit(120s)
+  home = Simulator { heats_until: habit.timer_hours * hour, seconds_per_reading: 300 }
+  tap = Tap { from: habit.tap_hour * hour, minutes: habit.tap_minutes, liters_per_minute: 7.0 }
+  (use, truth) = use_and_truth(home, tap, habit.every_days, 56)
+  expect use <= truth + truth / 5 + 5814
+
+  // Smaller draws may never reach a sensor.
+  if habit.tap_minutes >= 4 { expect use >= truth / 2 }
+}
+
 // Like `accounts_of`, but it may save and restore the tank after every reading.
 fn accounts_with_restarts(edit tank: Tank, readings: [Reading], restarts: Bool) -> List<Account> {
   var accounts = List<Account>()
