@@ -9,7 +9,7 @@
 
 ## Rules that must always hold
 1. Each day's energy balances to the watt-hour: reheating = use + loss + change in stored heat +
-   the stated unexplained remainder.
+   the stated unexplained remainder. Its use is never negative.
 2. While readings come at most 16 minutes apart, no metered energy is lost or counted twice. Each
    account opens with the stored heat that the one before closed with.
 3. A period with a detected draw never trains the cooling rate.
@@ -51,6 +51,10 @@
 - Missing heat is use if there was a draw between one reheat and the next, and otherwise
   unexplained. A fast leak looks like draws, and so counts as use. A draw that isn't reheated stops
   counting after 24 hours, and a draw never takes heat that went missing on an earlier date.
+- When a day's use comes out below zero, it's reported as zero and the shortfall is owed. That comes
+  off the next use, however many days later, and also in `account_so_far`. No reported day is revised.
+- What's owed at a day's end is at most half the heat of a full tank, from the inlet to the setting
+  that the tank was made with, rounded down to a watt-hour. An earlier release's save owes nothing.
 - Standing loss uses each reading's room, and a quiet hour's rate the mean of the rooms at its ends.
 - A quiet hour begins at least 30 minutes after any draw, heating or gap. It needs a warm bottom,
   and five more calm minutes after it. At each end the top is 15 K above that end's room and at
@@ -96,10 +100,10 @@
 - An alert stands, through gaps and any conditions, until a reading is heating with its bottom at or
   above halfway to that reading's setting. The reading that ends a gap can't end one, as its power
   is ignored. An alert changes no suspect days.
-- `reset_clock` drops the current day, the suspect days, any warnings, the stall and the alert. It
-  keeps the rates, the conditions and the offset.
-- A save keeps the offset, the conditions, the stall and the alert. One from the first three
-  releases restores as a tank that was never told any conditions.
+- `reset_clock` drops the current day, what's owed, the suspect days, any warnings, the stall and
+  the alert. It keeps the rates, the conditions and the offset.
+- A save keeps the offset, the conditions, what's owed, the stall and the alert. One from the first
+  three releases restores as a tank that was never told any conditions.
 - The fourth release saved a day's lowest setting with held-off time included. For the part of a day
   that it saved, that setting stands, but no lower than 40 °C, and not if it was all held off.
 - A restored tank carries on from when it was saved. Save after each report, or a restart can bring

@@ -116,6 +116,11 @@ pub fn ValidHeater.stored_millijoules(self, sample: Sample) -> Stored {
   @liters * (water_capacity / 2) * (sample.top + sample.bottom - 2 * @inlet)
 }
 
+// Half the heat of a full tank, from the inlet to the setting that the heater was made with.
+pub fn ValidHeater.half_tank_wh(self) -> Int {
+  @liters * (water_capacity / 2) * (@thermostat - @inlet) / millijoules_per_wh
+}
+
 fn ValidHeater.shower_liters(self, sample: Sample) -> Int {
   claim result >= 0
   claim if sample.top < shower_temperature { result == 0 }

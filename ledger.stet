@@ -19,12 +19,13 @@ pub data Account {
   held_off_seconds: Int,
   // The electricity that went in.
   reheating_wh: Int,
-  // The heat that left in draws. It's never negative.
+  // The heat that left in draws, less any that earlier days overstated. It's never negative.
   use_wh: Int,
   // The heat that left through the walls. It's negative if the room has warmed the tank.
   loss_wh: Int,
   stored_change_wh: Int,
-  // Heat that left in some other way, or if it's negative, heat that came from nowhere.
+  // Heat that left in some other way, or if it's negative, heat that came from nowhere. It also
+  // has any correction that use was too small to take, and the opposite when later use takes it.
   unexplained_wh: Int,
   // The stored heat at the start and the end of the account.
   opening_wh: Int,
@@ -87,11 +88,16 @@ type Flow {
   is_held_off: Bool,
 }
 
+// The limit is half the heat of the largest tank, at the highest setting.
+type Owed = Int where 0 <= it <= 276_159
+
 pub type Ledger {
   opening: Stored,
   stored: Stored,
   // What earlier accounts left over, since they have only whole watt-hours.
   carried_joules: Int where 0 <= it < joules_per_wh = 0,
+  // What earlier days' use fell short of zero by. It comes off the next use.
+  pub readonly owed_wh: Owed = 0,
   totals: Totals = Totals {},
 }
 
@@ -148,7 +154,7 @@ pub fn Ledger.follow(
   // A cycle can still end in one, and then a later draw mustn't take what that cycle was missing.
   if step.is_gap() {
     if cause is :unknown { @totals.possible_use = @totals.use }
-    closed: Account? = if seconds >= until_midnight { @close(day) } else { none }
+    closed: Account? = if seconds >= until_midnight { @close(heater, day) } else { none }
     @stored = stored
     return closed
   }
@@ -169,7 +175,7 @@ pub fn Ledger.follow(
     @book(flow, until_midnight, part_way(@stored, stored, until_midnight, seconds))
   }
 
-  closed = @close(day)
+  closed = @close(heater, day)
   if seconds > until_midnight { @book(flow, seconds - until_midnight, stored) }
   closed
 }
@@ -203,21 +209,22 @@ fn Ledger.book(edit self, flow: Flow, seconds: Int, stored: Stored) {
   }
 }
 
-fn Ledger.close(edit self, day: Day) -> Account {
+fn Ledger.close(edit self, heater: ValidHeater, day: Day) -> Account {
   account = @account(day)
   carried_joules = (@carried_joules + @totals.joules) % joules_per_wh
-  self = Ledger { opening: @stored, stored: @stored, carried_joules }
+  owed_wh = min(account.use_wh - @net_use_wh(), heater.half_tank_wh())
+  self = Ledger { opening: @stored, stored: @stored, carried_joules, owed_wh }
   account
 }
+
+// The sensors overstate a draw until it's been reheated. If that's after midnight, the correction
+// can exceed the new day's use, and then this is negative.
+fn Ledger.net_use_wh(self) -> Int { nearest_wh(@totals.use) - @owed_wh }
 
 pub fn Ledger.account(self, day: Day) -> Account {
   reheating_wh = (@carried_joules + @totals.joules) / joules_per_wh
   loss_wh = nearest_wh(@totals.loss)
-
-  // The sensors overstate a draw until it's been reheated. If that's after midnight, the correction
-  // can exceed the new day's use, and what's left of it is unexplained.
-  use_wh = max(nearest_wh(@totals.use), 0)
-
+  use_wh = max(@net_use_wh(), 0)
   opening_wh = @opening_wh()
   closing_wh = @stored.floor_div(millijoules_per_wh)
   stored_change_wh = closing_wh - opening_wh

@@ -1,5 +1,5 @@
 import ./fixtures {
-  at, day, family_heater, feed, first_day, for_days, hour, jittery, reports, steady, watch,
+  at, day, family_heater, feed, first_day, for_days, hour, jittery, reports, steady, told, watch,
 }
 import ./heater { Heater }
 import ./reading { Reading }
@@ -274,6 +274,14 @@ test "no more than half a tank's heat is owed" {
   accounts = accounts_with_restarts(edit tank, overheated_until(3), each(false, true))
   expect (accounts[1].use_wh, accounts[1].unexplained_wh) == (0, -11_628)
   expect accounts[2].use_wh == 2326
+}
+
+test "what's owed outlasts idle days, and goes by the setting that the tank was made with" {
+  var tank = Tank.new(family_heater)
+  tank.set_conditions(told(each(40_000, 95_000)))
+  readings = overheated_until(9)
+  expect accounts_with_restarts(edit tank, readings, false)[1..].map(account => account.use_wh)
+    == [0, 0, 0, 0, 0, 0, 0, 2326]
 }
 
 test "a reset of the clock drops what's owed" {

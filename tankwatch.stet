@@ -214,6 +214,17 @@ export fn Tank.push(edit self, reading: Reading) -> Update fails BadReading {
       and @opening_wh() == (result.report?.account.closing_wh else opening)
   }
 
+  // What's owed only changes at a day's end. Then it's at most half the heat of a full tank, and
+  // nothing if that day had any use.
+  claim if succeeds {
+    match result.report {
+      none => @owed_wh() == old @owed_wh()
+      some(report) => (report.account.use_wh == 0 or @owed_wh() == 0)
+        and 2 * 3_600_000 * @owed_wh()
+          <= @heater.liters * 4186 * (@heater.thermostat - @heater.inlet)
+    }
+  }
+
   // A suspect report adds one day, and only a report with no sign of the fault can take any away.
   claim every fault: Fault {
     if succeeds {
@@ -448,6 +459,8 @@ pub spec fn Tank.open_joules(self) -> Int { @run?.ledger.open_joules() else 0 }
 
 pub spec fn Tank.free_seconds(self) -> Int { @run?.ledger.free_seconds() else 0 }
 
+spec fn Tank.owed_wh(self) -> Int { @run?.ledger.owed_wh else 0 }
+
 pub spec fn Tank.opening_wh(self) -> Int? { @run?.ledger.opening_wh() }
 
 // The energy that a reading would bring. After a gap, nobody knows.
@@ -513,12 +526,12 @@ spec fn Tank.is_next(self, time: Int) -> Bool {
 // Lets the next reading have any time. Call this when the gateway's clock has been set back, since
 // one reading from the future would otherwise shut out all the rest. The learned rates, the
 // conditions and the offset are kept. The current day is dropped, and so are the suspect days, or a
-// date could count twice. So are any stall and alert.
+// date could count twice. So are any stall and alert, and any use that's owed.
 export fn Tank.reset_clock(edit self) {
   claim every time: Int { @is_next(time) }
   claim every fault: Fault { @suspect_days(fault) == 0 }
   claim @cooling.rate == old @cooling.rate and @recent_rates() == old @recent_rates()
-  claim @cooling.hours == 0
+  claim @cooling.hours == 0 and @owed_wh() == 0
   claim @stalled_since() is none and @alert_since() is none
   claim @conditions == old @conditions and @heater == old @heater
 
