@@ -530,3 +530,26 @@ test symptom_with_warm_inlet {
   37_000, 29_999 => :unclear
   29_999, 29_999 => :no_heat
 }
+
+// Three days of a hot tank, which draws these watts from 6:00 to 10:00. The seconds between its
+// readings go round the list.
+fn days_read_every(steps: [Int], watts: Int) -> List<Report> {
+  var readings = List<Reading>(), time = 0
+  while time < 3 * day + 960 {
+    readings.push(at(time, watts: if 6 * hour < time % day <= 10 * hour { watts } else { 0 }))
+    time += steps[(readings.size - 1) % steps.size]
+  }
+
+  reports(watch(readings))
+}
+
+test "a second's jitter doesn't hide low power, and nor do readings six minutes apart" {
+  steps: List<Int> = each([301, 299], [360])
+  days = days_read_every(steps, 1500)
+  expect symptoms(days) == [:low_power, :low_power, :low_power]
+  expect days.map(report => report.dead_element.warning) == [:no_warning, :no_warning, :raised]
+}
+
+test "slower readings than that don't show low power" {
+  expect days_read_every([361], 1500).all(report => report.dead_element.finding != :suspect)
+}
