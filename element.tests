@@ -553,3 +553,15 @@ test "a second's jitter doesn't hide low power, and nor do readings six minutes 
 test "slower readings than that don't show low power" {
   expect days_read_every([361], 1500).all(report => report.dead_element.finding != :suspect)
 }
+
+// How long after the last one a reading comes, from a meter that's meant to take five minutes.
+type Interval = Int where 240 <= it <= 360
+
+test "a meter that's up to a minute out tells low power from full" (
+  first: Interval,
+  others: [Interval],
+) {
+  steps = ([first] + others).map(seconds => Int(seconds))
+  expect symptoms(days_read_every(steps, 1999)) == [:low_power, :low_power, :low_power]
+  expect symptoms(days_read_every(steps, 2000)) == [:working, :working, :working]
+}

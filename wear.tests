@@ -195,7 +195,7 @@ test "a healthy heater isn't suspect" {
     taps: each(family_taps, []),
     element_layer: each(0, 1),
     heats_until: each(day, 6 * 3600),
-    seconds_per_reading: each(60, 300, 900),
+    seconds_per_reading: each(60, 300, 360, 900),
   }
 
   // A heater on a timer begins full, skips its first night and is then drawn cold. That day is just
