@@ -93,7 +93,7 @@
 - A day says nothing about the element or a trickle unless it has 20 hours of readings, of which at
   least 30 minutes weren't held off. A day that says nothing about a fault neither adds to its
   suspect days nor clears them.
-- Low power only shows in half an hour's unbroken heating, with readings at most five minutes apart.
+- Low power only shows in half an hour's unbroken heating, with readings at most six minutes apart.
 - A reading is stalled if the supply is on, the heater is neither held off nor heating, and the
   bottom is below halfway from the inlet to the setting. It stands for its time since the reading
   before. Any other reading, or a gap, ends the stall.

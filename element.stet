@@ -15,9 +15,9 @@ const max_sag = 10_000
 const unseen_heating_rise = 2000
 
 // A reading's power is a mean, so it's only sure to be the element's own in a long run of short
-// steps.
+// steps. Their limit lets a five-minute meter be late.
 const steady_run_seconds = 1800
-const steady_step_seconds = 300
+const steady_step_seconds = 360
 
 // `no_heat`: it drew no power all day, though the top has cooled or the bottom has gone cold. Or it
 // drew less than an hour's worth, though the top was cold all day.
