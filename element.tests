@@ -6,7 +6,7 @@ import ./fixtures {
 import ./heater { Heater }
 import ./inspection { Report }
 import ./reading { Reading }
-import ./simulator { Simulator }
+import ./simulator { Simulator, Tap, whole }
 import ./tankwatch { Tank, Update }
 
 // The reports of the five days after a healthy home has had a fault.
@@ -566,4 +566,88 @@ test "a meter that's up to a minute out tells low power from full" (
   steps = ([first] + others).map(seconds => Int(seconds))
   expect symptoms(days_read_every(steps, 1999)) == [:low_power, :low_power, :low_power]
   expect symptoms(days_read_every(steps, 2000)) == [:working, :working, :working]
+}
+
+// Each letter is a day. On a cold one (C) both sensors are at 20 degrees. A weak one (W) has four
+// hours at half power, and a topped-up one (T) has that at half past each hour.
+fn days_of(letters: Str) -> List<Report> {
+  reports(watch(for_days(letters.size, time => {
+    match letters[(time - 1) / day] {
+      'C' => at(time, 20_000, 20_000)
+      'W' => at(time, watts: if 6 * hour < time % day <= 10 * hour { 1500 } else { 0 })
+      else => at(time, watts: if time % hour == 1800 { 1500 } else { 0 })
+    }
+  })))
+}
+
+// What comes back has R where the warning is raised, and w where it stands.
+fn warnings_of(letters: Str) -> Text {
+  days_of(letters)
+    .map(report => match report.dead_element.warning {
+      :no_warning => "."
+      :raised => "R"
+      :standing => "w"
+    })
+    .join("")
+}
+
+// Topping a hot tank up clears the suspect days, unless one that's still counted showed low power.
+test warnings_of {
+  "CCCTTTTTTTCCC"            => "..Rw........R"
+  "CTTTTTTTCTTTTTTTCTTTTTTT" => "........................"
+  "WWWTTTTTTT"               => "..Rwwwwwww"
+  "CWCCTTT"                  => "..Rwwww"
+  "CCCTWTTT"                 => "..Rwwwww"
+  "WTTCTTC"                  => "......R"
+}
+
+test "a topped-up day is working after cold days, and unclear after weak ones" {
+  expect symptoms(days_of("CCCTTTTTTT"))[3..] == List.filled(7, Symptom.working)
+  expect symptoms(days_of("WWWTTTTTTT"))[3..] == List.filled(7, Symptom.unclear)
+}
+
+fn symptom_when_topped_up(top: Int, bottom: Int, watts: Int, hours: Int) -> Symptom {
+  readings = for_days(1, time => at(time, top, bottom, if time % hour == 1800 { watts } else { 0 }))
+  report_of(readings[..=hours * 12]).element_evidence.symptom
+}
+
+test symptom_when_topped_up {
+  60_000, 50_000, 1500, 24 => :working
+  60_000, 49_900, 1500, 24 => :unclear
+  50_000, 50_000, 60, 20   => :working
+  49_999, 50_000, 60, 20   => :unclear
+  50_000, 49_999, 60, 20   => :unclear
+  50_000, 50_000, 59, 20   => :unclear
+  50_000, 50_000, 60, 19   => :unclear
+}
+
+// The reports of a home whose element is dead on days 9 to 14, and for six more after it has been
+// repaired for some days.
+fn days_around_repair(take home: Simulator, repaired_days: Int) -> List<Report> {
+  watts = home.element_watts
+  var tank = Tank.new(Heater {
+    ..family_heater,
+    liters: whole(home.liters),
+    element_watts: whole(watts),
+    label_loss_watts: whole(home.watts_per_kelvin * 45.0),
+  })
+
+  home.seconds_per_reading = 300
+  [(watts, 8), (0.0, 6), (watts, repaired_days), (0.0, 6)].flat_map(((power, days)) => {
+    home.element_watts = power
+    reports(home.run_told(edit tank, days * day))
+  })
+}
+
+test "a repaired small tank, or one with a precise thermostat, has its next failure raised" {
+  taps = [8, 10, 13, 16].map(h => Tap { from: h * hour, minutes: 1, liters_per_minute: 1.0 })
+  home = each(
+    Simulator { liters: 15.0, element_watts: 2000.0, watts_per_kelvin: 0.25, taps },
+    Simulator { turns_on_at: 59.5, taps: [] },
+  )
+
+  days = days_around_repair(home, 60)
+  expect days[13].dead_element.warning == :standing
+  expect days[15..74].all(report => report.dead_element.warning == :no_warning)
+  expect days[74..].any(report => report.dead_element.warning == :raised)
 }
