@@ -569,13 +569,15 @@ test "a meter that's up to a minute out tells low power from full" (
 }
 
 // Each letter is a day. On a cold one (C) both sensors are at 20 degrees. A weak one (W) has four
-// hours at half power, and a topped-up one (T) has that at half past each hour.
+// hours at half power, and a topped-up one (T) has that at half past each hour. Any other has full
+// power then.
 fn days_of(letters: Str) -> List<Report> {
   reports(watch(for_days(letters.size, time => {
     match letters[(time - 1) / day] {
       'C' => at(time, 20_000, 20_000)
       'W' => at(time, watts: if 6 * hour < time % day <= 10 * hour { 1500 } else { 0 })
-      else => at(time, watts: if time % hour == 1800 { 1500 } else { 0 })
+      'T' => at(time, watts: if time % hour == 1800 { 1500 } else { 0 })
+      else => at(time, watts: if time % hour == 1800 { 3000 } else { 0 })
     }
   })))
 }
@@ -599,6 +601,15 @@ test warnings_of {
   "CWCCTTT"                  => "..Rwwww"
   "CCCTWTTT"                 => "..Rwwwww"
   "WTTCTTC"                  => "......R"
+}
+
+type Letter = Int where 0 <= it < 4
+
+// After low power, it takes full power to show the repair.
+test "a repaired element's next failures are raised, whatever came before" (before: [Letter]) {
+  history = before.first_items(12).map(i => "CWTF"[i..=i]).join("")
+  repair = if history.contains("W") { "FF" } else { "TT" }
+  expect warnings_of("{history}{repair}CCCTTCCC").ends_with("...Rw...R")
 }
 
 test "a topped-up day is working after cold days, and unclear after weak ones" {
@@ -650,4 +661,35 @@ test "a repaired small tank, or one with a precise thermostat, has its next fail
   expect days[13].dead_element.warning == :standing
   expect days[15..74].all(report => report.dead_element.warning == :no_warning)
   expect days[74..].any(report => report.dead_element.warning == :raised)
+}
+
+data RepairedHome {
+  liters: Int where 10 <= it <= 300,
+  kilowatts: Int where 2 <= it <= 6,
+  thermostat_half_kelvins: Int where 1 <= it <= 10,
+  // The share of the tank that's drawn at each of four times a day.
+  percent_drawn: Int where 0 <= it <= 10,
+}
+
+test "any tank's warning ends with a repair, and comes again on the third suspect day" (
+  repaired: RepairedHome,
+) {
+  set_time_limit(120s)
+  liters = F64(repaired.liters)
+  liters_per_minute = liters * F64(repaired.percent_drawn) / 200.0
+  home = Simulator {
+    liters,
+    element_watts: F64(repaired.kilowatts * 1000),
+    watts_per_kelvin: 0.2 + liters / 150.0,
+    turns_on_at: 60.0 - F64(repaired.thermostat_half_kelvins) / 2.0,
+    taps: [8, 10, 13, 16].map(h => Tap { from: h * hour, minutes: 2, liters_per_minute }),
+  }
+
+  days = days_around_repair(home, 5)
+  expect days[18].dead_element.warning == :no_warning
+  for dead in [days[8..14], days[19..]] {
+    suspect = dead.filter(report => report.dead_element.finding == :suspect)
+    expect suspect.first_items(4).map(report => report.dead_element.warning)
+      == [:no_warning, :no_warning, :raised, :standing]
+  }
 }
