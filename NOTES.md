@@ -15,7 +15,8 @@
 3. A period with a detected draw never trains the cooling rate.
 4. One unusual day alone never produces a wear warning.
 5. Bad readings and bad conditions are refused and change nothing, and none crashes the gateway.
-6. An element that stops altogether gets its warning on its third suspect day.
+6. An element that stops altogether gets its warning on its third suspect day, also after an earlier
+   repair.
 7. A tank that's never told any conditions gets no alert. While its offset stays the same, it gives
    every answer that it gave before there were conditions.
 8. An alert takes 30 unbroken minutes of stalled readings, and always comes then, unless one stands.
@@ -25,6 +26,9 @@
 11. Telling a tank the offset that it already has changes no answer.
 12. A tank whose offset never changes gives every answer that it gave before offsets could change,
     apart from the rule for the lowest setting.
+
+Rules 7 and 12 give way to the rules below for what's owed, for a cold bottom on a timer, for
+readings up to six minutes apart, and for a hot tank that's `working`.
 
 ## Other rules
 - The conditions are a setting from 5 to 95 °C, a room from −20 to 40 °C, and a supply that's on,
@@ -84,6 +88,10 @@
 - A day is unclear if it would raise a dead element's warning, and all three days' signs lie within
   24 hours, which takes a short day. The sign of low power is a day's heating, and that of a day
   with no heating is the reading that it's judged by. An earlier release's save has no such times.
+- A day that can be judged, and that all other rules leave unclear, is `working` if the heater was
+  seen heating, and each sensor was at some time no more than 10 K below the day's lowest setting.
+  It stays unclear if any of the suspect days then counted showed low power. A count from an earlier
+  release's save is taken to have none of those.
 - A trickle's standing loss uses the most that the setting was above the room in the day's observed
   time, or zero if it never was.
 - A day says nothing about a trickle if only a rest that includes a gap or held-off time would clear

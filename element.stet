@@ -19,6 +19,8 @@ const unseen_heating_rise = 2000
 const steady_run_seconds = 1800
 const steady_step_seconds = 360
 
+// `working`: it heated the bottom at full power, or it heated and both sensors got near the
+// setting. That doesn't rule out low power, if reheats are short or readings slow.
 // `no_heat`: it drew no power all day, though the top has cooled or the bottom has gone cold. Or it
 // drew less than an hour's worth, though the top was cold all day.
 // `low_power`: it heated at less than two thirds of its rating, as when one of a pair has died.
@@ -125,6 +127,13 @@ pub fn ElementDay.evidence(
     closing_top: last.top,
     closing_bottom: last.bottom,
   }
+}
+
+// Says that the element hasn't stopped, even if no reheat was long enough to show its power.
+pub fn ElementDay.has_heated_tank(self, heater: ValidHeater, account: Account) -> Bool {
+  account.can_be_judged()
+    and heater.is_heating_power(@peak_watts)
+    and min(@warmest_top, @warmest_bottom) >= @lowest_setting - max_sag
 }
 
 // The part of the day that showed a symptom. It's none for one that takes the whole day to show.

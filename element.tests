@@ -152,14 +152,15 @@ fn symptom_after_run(watts: Int, step_seconds: Int, seconds: Int) -> Symptom {
   report_of(run + steady(at(seconds + 300), 23 * hour)).element_evidence.symptom
 }
 
-// Low power takes half an hour's heating, with readings at most six minutes apart.
+// Low power takes half an hour's heating, with readings at most six minutes apart. Otherwise this
+// tank is working, since it's hot.
 test symptom_after_run {
   2000, 300, 1800 => :working
   1999, 300, 1800 => :low_power
-  1999, 300, 1799 => :unclear
+  1999, 300, 1799 => :working
   1999, 301, 1806 => :low_power
   1999, 360, 1800 => :low_power
-  1999, 361, 1805 => :unclear
+  1999, 361, 1805 => :working
 }
 
 fn symptom_with_power(top: Int, bottom: Int) -> Symptom {

@@ -44,6 +44,8 @@ pub type Inspection {
   element_watch: Watch = Watch.new(),
   // When the element's first suspect day began to show it, until a day ends over 24 hours later.
   first_sign: Time? = none,
+  // One of the element's suspect days showed low power. It means nothing while there are none.
+  has_had_low_power: Bool = false,
   insulation_watch: Watch = Watch.new(),
   trickle_watch: Watch = Watch.new(),
 }
@@ -131,15 +133,24 @@ fn Inspection.close_element_day(
   would_warn = @element_watch.suspect_days() == element_days - 1
   var evidence = @element_day.evidence(heater, account, step.from, last_free, would_warn)
   sign = @element_day.sign_of(evidence.symptom, last_free)
-  @element_day = ElementDay.after(step)
 
   // One unusual 24 hours can touch three dates, if a new offset has shortened the second.
   if would_warn and sign is some(last) and @is_within_a_day(last.end) {
     evidence.symptom = :unclear
   }
 
-  if @element_watch.suspect_days() == 0 { @first_sign = sign?.start }
+  if @element_watch.suspect_days() == 0 { (@first_sign, @has_had_low_power) = (sign?.start, false) }
   if not @is_within_a_day(step.to.time) { @first_sign = none }
+
+  // A weak element keeps a tank hot too, so that can't show its repair.
+  if evidence.symptom is :low_power { @has_had_low_power = true }
+  if evidence.symptom is :unclear
+      and not @has_had_low_power
+      and @element_day.has_heated_tank(heater, account) {
+    evidence.symptom = :working
+  }
+
+  @element_day = ElementDay.after(step)
   evidence
 }
 

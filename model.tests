@@ -377,10 +377,11 @@ fn answers_checksum(seed: Int, thermostat: Int, room: Int) -> u32 {
   crc.crc32(0, answers)
 }
 
-// These came from the third release, which was the last without conditions.
+// These are the answers of the third release, which was the last without conditions, except where a
+// day that kept its tank hot is now `working`.
 test answers_checksum {
-  1, 60_000, 20_000  => 2_259_991_199
-  2, 40_000, -20_000 => 3_856_807_344
+  1, 60_000, 20_000  => 85_667_329
+  2, 40_000, -20_000 => 3_627_314_657
   3, 94_999, 39_999  => 564_121_736
 }
 
@@ -415,9 +416,9 @@ fn told_answers_checksum(seed: Int, utc_offset_seconds: Int) -> u32 {
   crc.crc32(0, answers)
 }
 
-// These came from the fourth release, which was the last with a fixed offset.
+// These are those of the fourth release, the last with a fixed offset, with the same exception.
 test told_answers_checksum {
-  4, 0       => 386_185_267
-  5, 50_400  => 23_766_398
-  6, -17_777 => 4_168_346_067
+  4, 0       => 726_517_387
+  5, 50_400  => 2_576_810_059
+  6, -17_777 => 181_974_752
 }

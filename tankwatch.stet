@@ -238,6 +238,19 @@ export fn Tank.push(edit self, reading: Reading) -> Update fails BadReading {
     if result.report?.element_evidence.symptom == :working { @suspect_days(:dead_element) == 0 }
   }
 
+  // An element that has stopped never loses a suspect day, since that takes some heating.
+  claim if succeeds and result.report is some(report) and result.clears(:dead_element) {
+    report.element_evidence.peak_watts * 100 >= @heater.element_watts * 2
+  }
+
+  // A warning is raised each time that its count gets there, however many have come and gone.
+  claim every fault: Fault {
+    if succeeds and result.report is some(report) {
+      (report.health(fault).warning is :raised)
+        == (old @suspect_days(fault) < days_for_warning(fault) <= @suspect_days(fault))
+    }
+  }
+
   // A report has a warning just when there have been enough suspect days.
   claim every fault: Fault {
     if succeeds and result.report is not none {

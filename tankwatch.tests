@@ -3,7 +3,8 @@ import codec
 import ./conditions { supply_on }
 import ./element { Symptom }
 import ./fixtures {
-  at, day, family_heater, feed, feed_told, first_day, hour, reports, start, steady, supplied, told,
+  at, day, family_heater, feed, feed_told, first_day, for_days, hour, reports, start, steady,
+  supplied, told,
 }
 import ./simulator { Simulator }
 import ./wear { Warning }
@@ -301,4 +302,25 @@ test "the day of an earlier release's save goes by whether its heater had idled"
   afternoon = steady(at(2 * day + 12 * hour + 300, bottom: 20_000), 12 * hour - 300)
   days = reports(feed_told(edit tank, afternoon, _ => supplied(false)))
   expect days.map(report => report.dead_element.warning) == [warning]
+}
+
+// The fifth release saved this after three days of low power, with the warning just raised.
+const fifth_release_low_power: List<Text> = [
+  "850000cb115750e85e076403878705c056f35dae785ec7a4dd8ae219204e1844001960ea19102718c819b80b8387",
+  "05ae78baef19204e1960ea00860b04cb05e432ba7507a691df430000000000e0001bf8d93a6b874a06bd30c570f8",
+  "bbebe4f0f23df7848d252c7bc385d8c61960ea1960ea001b00e13a6b826e29b2c51b00e13a6b195651857107aa3b",
+  "326d489a27fd839717845b3affe01b00e13a6b001b201c3a6b1b201c3a6b84610ab815f39a0faae0848d252c7bc3",
+  "85d8c61960ea1960ea001bf8d93a6b19204e19204ee0848d252c7bc385d8c61960ea1960ea001b00e13a6b86f41d",
+  "d58760ad2dbde3ca23e081f423e0882c01d355fe6e81b314d2bcd821e088fbe00000391f4e00391f4e1a187301e0",
+  "81f423e081f423841b24b428953e866d03001953511955518a7d0291285a35aa3be43c369ddbc5ffc9accfb4fc00",
+  "00e01b201c3a6b83b815f4345cab848d252c7bc385d8c61960ea1960ea19dc051b201c3a6b0019e0c483b815f434",
+  "5cab848d252c7bc385d8c61960ea1960ea19dc051b201c3a6b0019e0c400e00000e084232fb393dc97b99d1c00e9",
+  "0cbf091c00e90cbf09865e072f28f43465932e9c5cab0000000000000082ab1ce0e0e0e01e43e844",
+]
+
+test "a count from an earlier release is taken to have no day of low power" {
+  var tank = restored(fifth_release_low_power)
+  readings = for_days(5, time => at(time, watts: if time % hour == 1800 { 1500 } else { 0 }))
+  days = reports(feed(edit tank, readings[3 * 288 + 1..]))
+  expect days.map(report => report.dead_element.warning) == [:standing, :no_warning]
 }
