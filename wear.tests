@@ -347,6 +347,23 @@ test suspect_days_around_spring {
   1800, 2 * day => [1, 2, 3, 4]
 }
 
+// Six days of a hot tank, whose clocks go forward just after 2:00 on the second. It draws half its
+// power in the readings that `is_heating` picks, by their seconds after `start`.
+fn first_warning_around_spring(offset: Int, is_heating: fn(Int) -> Bool) -> Int? {
+  var tank = Tank.new(family_heater)
+  readings = for_days(6, time => at(time, watts: if is_heating(time) { 1500 } else { 0 }))
+  days = reports(feed_shifted(edit tank, readings, [(26 * hour, offset)]))
+  first_warning(days, report => report.dead_element)
+}
+
+test "a top-up each noon doesn't make 24 hours around spring into a warning, though 48 are one" {
+  (days, raised) = each((1, none), (2, some(2)))
+  from = day - 1800
+  expect first_warning_around_spring(3600, time => {
+    time % day == 12 * hour or from < time <= from + days * day
+  }) == raised
+}
+
 // The same for a cold tank that never heats. Its supply is off for the first day's last seconds,
 // and again from some seconds after the short day.
 fn cold_days_around_spring(before: Int, after: Int) -> List<Int> {
