@@ -364,8 +364,36 @@ test "a top-up each noon doesn't make 24 hours around spring into a warning, tho
   }) == raised
 }
 
-// The same for a cold tank that never heats. Its supply is off for the first day's last seconds,
-// and again from some seconds after the short day.
+// A heater's usual top-ups, none of which is long enough to show low power.
+data TopUps {
+  hours_apart: Int where 1 <= it <= 24,
+  first_reading: Int where 0 <= it < 288,
+  readings: Int where 0 <= it <= 5,
+}
+
+fn TopUps.is_on(self, time: Int) -> Bool {
+  (time / 300 - @first_reading).floor_mod(@hours_apart * 12) < @readings
+}
+
+// When the unusual hours begin, before the first day's end. It needn't be at a reading.
+type Lead = Int where 0 <= it <= 3600
+
+test "no 24 hours around a short day are a warning, whatever the top-ups, though 48 can be" (
+  usual: TopUps,
+  lead: Lead,
+) {
+  offset = each(1800, 3600, 7200)
+  from = day - lead * offset / 3600
+  raised = [1, 2].map(days => first_warning_around_spring(offset, time => {
+    usual.is_on(time) or from < time < from + days * day + 300
+  }))
+
+  expect raised[0] is none
+  if day - from >= 1800 { expect raised[1] == 2 }
+}
+
+// A cold tank that never heats, if the second day has 23 hours. Its supply is off for the first
+// day's last seconds, and again from some seconds after the short day.
 fn cold_days_around_spring(before: Int, after: Int) -> List<Int> {
   var tank = Tank.new(family_heater)
   var updates = List<Update>()
