@@ -85,9 +85,11 @@ readings up to six minutes apart, and for a hot tank that's `working`.
   that an earlier release saved after any heating.
 - Such a day stays unclear if it would raise the warning and ends over 0.5 K warmer than it began.
   On a timer of under an hour, one unusual day would otherwise bring a warning as the tank refills.
-- A day is unclear if it would raise a dead element's warning, and all three days' signs lie within
-  24 hours, which takes a short day. The sign of low power is a day's heating, and that of a day
-  with no heating is the reading that it's judged by. An earlier release's save has no such times.
+- A day is unclear if it would raise a dead element's warning, and one 24 hours could account for
+  all three days, which takes a short day. For a day with no heating, they have to hold the reading
+  that it's judged by. For low power, they only have to reach each half hour of unbroken heating, as
+  a usual top-up may make up the rest. A save from before the fifth release has no such times, and
+  one from the fifth counts top-ups in those that it had already found.
 - A day that can be judged, and that all other rules leave unclear, is `working` if the heater was
   seen heating, and each sensor was at some time no more than 10 K below the day's lowest setting.
   It stays unclear if any of the suspect days then counted showed low power. A count from an earlier

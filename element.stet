@@ -50,8 +50,8 @@ pub type ElementDay {
   has_heated_in_gap: Bool = false,
   has_heated_steadily: Bool = false,
   steady_since: Time? = none,
-  // From the first heating that was seen to the last.
-  heated: Span? = none,
+  // From the first step that ended half an hour of steady heating to the last.
+  steady: Span? = none,
   peak_watts: Int = 0,
   warmest_top: Int = min_temperature,
   warmest_bottom: Int = min_temperature,
@@ -61,9 +61,12 @@ pub type ElementDay {
   has_idled: Bool = false,
 }
 
-// Earlier releases set this for any heating. So a day that one of them saved after it had heated
-// isn't suspect for heating too little.
-pub ElementDay is Bytes { has_heated_in_gap as "has_heated" }
+pub ElementDay is Bytes {
+  // Earlier releases set this for any heating. So a day that one of them saved after it had heated
+  // isn't suspect for heating too little.
+  has_heated_in_gap as "has_heated"
+  steady as "heated"
+}
 
 pub fn ElementDay.new() -> ElementDay { ElementDay {} }
 
@@ -85,10 +88,7 @@ pub fn ElementDay.follow(edit self, heater: ValidHeater, step: Step) {
 
   if @steady_since is some(since) and step.to.time - since >= steady_run_seconds {
     @has_heated_steadily = true
-  }
-
-  if heater.is_heating(step) {
-    @heated = Span { start: @heated?.start else step.from.time, end: step.to.time }
+    @steady = Span { start: @steady?.start else step.from.time, end: step.to.time }
   }
 
   @peak_watts = max(@peak_watts, step.to.watts)
@@ -102,11 +102,15 @@ pub fn ElementDay.observe(edit self, conditions: ValidConditions, is_heating: Bo
   if not is_heating { @has_idled = true }
 }
 
-pub fn ElementDay.assume_idled(edit self) { @has_idled = true }
-
 // The fourth release counted held-off settings too. This undoes that, as far as it can be known.
 pub fn ElementDay.forget_held_off(edit self, has_free_time: Bool) {
   @lowest_setting = if has_free_time { max(@lowest_setting, min_free_setting) } else { max_setting }
+}
+
+// The fifth release didn't save whether the heater had idled, and its `steady` held all heating.
+pub fn ElementDay.upgrade_fifth(edit self, has_idled: Bool) {
+  if has_idled { @has_idled = true }
+  if not @has_heated_steadily { @steady = none }
 }
 
 // `last_free` is the last reading that wasn't held off, and `would_warn` says that a suspect day
@@ -136,11 +140,24 @@ pub fn ElementDay.has_heated_tank(self, heater: ValidHeater, account: Account) -
     and min(@warmest_top, @warmest_bottom) >= @lowest_setting - max_sag
 }
 
-// The part of the day that showed a symptom. It's none for one that takes the whole day to show.
-pub fn ElementDay.sign_of(self, symptom: Symptom, last_free: Sample?) -> Span? {
+// An unusual spell that began by the first time, and lasted until the second, could alone have
+// caused a day's symptom.
+pub data Sign { begun_by: Time, lasting_until: Int }
+
+// It's none for a symptom that takes the whole day to show.
+pub fn ElementDay.sign_of(
+  self,
+  heater: ValidHeater,
+  symptom: Symptom,
+  last_free: Sample?,
+) -> Sign? {
   match symptom {
-    :low_power => @heated
-    :no_heat if @heated is none => last_free.map(last => Span { start: last.time, end: last.time })
+    // A spell only has to reach each steady half hour, as a usual top-up may make up the rest.
+    :low_power => @steady.map(steps => {
+      Sign { begun_by: steps.start, lasting_until: steps.end - steady_run_seconds }
+    })
+    :no_heat if not heater.is_heating_power(@peak_watts) =>
+      last_free.map(last => Sign { begun_by: last.time, lasting_until: last.time })
     else => none
   }
 }

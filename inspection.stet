@@ -88,9 +88,8 @@ pub fn Inspection.forget_held_off(edit self, has_free_time: Bool) {
   @element_day.forget_held_off(has_free_time)
 }
 
-// The first five releases didn't save whether the heater had idled, but its rests show that.
-pub fn Inspection.recall_idling(edit self) {
-  if @trickle_day.has_rested() { @element_day.assume_idled() }
+pub fn Inspection.upgrade_fifth(edit self, has_free_time: Bool) {
+  @element_day.upgrade_fifth(has_idled: has_free_time and @trickle_day.has_rested())
 }
 
 // Ends a day that lasted `seconds`.
@@ -132,14 +131,17 @@ fn Inspection.close_element_day(
 ) -> ElementEvidence {
   would_warn = @element_watch.suspect_days() == element_days - 1
   var evidence = @element_day.evidence(heater, account, step.from, last_free, would_warn)
-  sign = @element_day.sign_of(evidence.symptom, last_free)
+  sign = @element_day.sign_of(heater, evidence.symptom, last_free)
 
   // One unusual 24 hours can touch three dates, if a new offset has shortened the second.
-  if would_warn and sign is some(last) and @is_within_a_day(last.end) {
+  if would_warn and sign is some(last) and @is_within_a_day(last.lasting_until) {
     evidence.symptom = :unclear
   }
 
-  if @element_watch.suspect_days() == 0 { (@first_sign, @has_had_low_power) = (sign?.start, false) }
+  if @element_watch.suspect_days() == 0 {
+    (@first_sign, @has_had_low_power) = (sign?.begun_by, false)
+  }
+
   if not @is_within_a_day(step.to.time) { @first_sign = none }
 
   // A weak element keeps a tank hot too, so that can't show its repair.
@@ -154,6 +156,6 @@ fn Inspection.close_element_day(
   evidence
 }
 
-fn Inspection.is_within_a_day(self, time: Time) -> Bool {
-  @first_sign is some(first) and time - first <= day_seconds
+fn Inspection.is_within_a_day(self, time: Int) -> Bool {
+  @first_sign is some(first) and time <= first + day_seconds
 }

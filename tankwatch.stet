@@ -34,8 +34,8 @@ Tank is Bytes {
 
   fn upgrade(take old: TankV3) -> Tank {
     var run = old.run
-    if edit run is some(saved) and saved.ledger.free_seconds() > 0 {
-      saved.inspection.recall_idling()
+    if edit run is some(saved) {
+      saved.inspection.upgrade_fifth(saved.ledger.free_seconds() > 0)
     }
 
     Tank { heater: old.heater, conditions: old.conditions, cooling: old.cooling, run }

@@ -3,8 +3,8 @@ import codec
 import ./conditions { supply_on }
 import ./element { Symptom }
 import ./fixtures {
-  at, day, family_heater, feed, feed_told, first_day, for_days, hour, reports, start, steady,
-  supplied, told,
+  at, day, family_heater, feed, feed_shifted, feed_told, first_day, for_days, hour, reports, start,
+  steady, supplied, told,
 }
 import ./simulator { Simulator }
 import ./wear { Warning }
@@ -323,4 +323,47 @@ test "a count from an earlier release is taken to have no day of low power" {
   readings = for_days(5, time => at(time, watts: if time % hour == 1800 { 1500 } else { 0 }))
   days = reports(feed(edit tank, readings[3 * 288 + 1..]))
   expect days.map(report => report.dead_element.warning) == [:standing, :no_warning]
+}
+
+// The fifth release saved these from a hot tank that draws half its power for 24 hours from 23:30
+// on its first day. One is from 18:00 that day, after a top-up at noon. The other had no top-ups,
+// and is from 12:00 in UTC on the third, after the clocks had gone forward.
+const fifth_release_topped_up: List<Text> = [
+  "850000cb115750e85e076403878705c056f35dae785ec7a4dd8ae219204e1844001960ea19102718c819b80b8387",
+  "05ae78baef19204e1960ea00860b04cb05e432ba7507a691df401019e705e0001b98e2376b874a06bd30c570f8bb",
+  "ebe4f0f23df7848d252c7bc385d8c61960ea1960ea001ba0e9376b826e29b2c51b80ec366b195351857107aa3b32",
+  "6d489a27fd839717845b3affe01ba0e9376b001b4095376b1b4095376b84610ab815f39a0faae0848d252c7bc385",
+  "d8c61960ea1960ea001b98e2376b19204e19204ee0848d252c7bc385d8c61960ea1960ea001ba0e9376b86f41dd5",
+  "8760ad2dbde3ca23e081f423e0882c01d355fe6e81b314d2bcd821e088fbe019dc05001960ea001960ea1960ea82",
+  "241ff4611b4095376b1b1494376b81f423e081f423e08a7d0291285a35aa3be43c369ddbc5ffc9accfb4fc1994a7",
+  "19409ce01b4095376b83b815f4345cab848d252c7bc385d8c61960ea1960ea19dc051b4095376b0019605483b815",
+  "f4345cab848d252c7bc385d8c61960ea1960ea19dc051b4095376b00196054192c010a001994a7e084232fb393dc",
+  "97b99d1c00e90cbf091c00e90cbf09865e072f28f43465932e9c5cab3b1fb43f46001ad0dd06001b003b71e91920",
+  "fd0082ab1ce0e0e0e055d2f816",
+]
+
+const fifth_release_after_spring: List<Text> = [
+  "850000cb115750e85e076403878705c056f35dae785ec7a4dd8ae219204e184419100e1960ea19102718c819b80b",
+  "838705ae78baef19204e1960ea00860b04cb05e432ba7507a691df41000b00e0001b302a3a6b874a06bd30c570f8",
+  "bbebe4f0f23df7848d252c7bc385d8c61960ea1960ea001b40383a6b826e29b2c51b7081396b195551857107aa3b",
+  "326d489a27fd839717845b3affe01b40383a6b001b7888396b1b7888396b84610ab815f39a0faa848d252c7bc385",
+  "d8c61960ea1960ea001b40383a6b848d252c7bc385d8c61960ea1960ea001b302a3a6b19204e19204ee0848d252c",
+  "7bc385d8c61960ea1960ea001b40383a6b86f41dd58760ad2dbde3ca23e081f423e0882c01d355fe6e81b314d2bc",
+  "d821e088fbe019dc05001960ea011960ea1960ea82241ff4611b7888396b1b7081396b81f423841b24b428953e86",
+  "6d010019545119545181f423841b24b428953e866d02001953511954518a7d0291285a35aa3be43c369ddbc5ffc9",
+  "accfb4fc19c8af19409ce01b7888396b83b815f4345cab848d252c7bc385d8c61960ea1960ea19dc051b7888396b",
+  "0019c8af83b815f4345cab848d252c7bc385d8c61960ea1960ea19dc051b7888396b0019c8af1a80510119f50200",
+  "19c8af1bf836386b84232fb393dc97b99d1c00e90cbf091c00e90cbf09865e072f28f43465932e9c5cab00001ae0",
+  "3229000019d0b60082ab1ce0e0e0e071cd0f25",
+]
+
+test "24 hours around spring bring no warning, if the fifth release saved before or after them" {
+  // The second's saved count is taken to have no low power, so its third day clears it.
+  (saved, hours, count) =
+    each((fifth_release_topped_up, 18, 2), (fifth_release_after_spring, 60, 0))
+  var tank = restored(saved)
+  readings = for_days(3, time => at(time, watts: if 0 < time - 84_600 <= day { 1500 } else { 0 }))
+  days = reports(feed_shifted(edit tank, readings[hours * 12 + 1..], [(26 * hour, 3600)]))
+  expect days.last()?.account.day == first_day + 2
+    and days.last()?.dead_element.suspect_days == count
 }

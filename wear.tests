@@ -339,11 +339,16 @@ fn suspect_days_around_spring(before: Int, after: Int) -> List<Int> {
   days.map(report => report.dead_element.suspect_days)
 }
 
-// Just 24 hours can touch all three dates, and then the third says nothing.
+// Just 24 hours can touch all three dates, and then the third says nothing. Usual top-ups, and the
+// readings that those hours begin and end in, can make them look up to 55 minutes longer.
 test suspect_days_around_spring {
   1800, 1800    => [1, 2, 2, 2]
-  2100, 1800    => [1, 2, 3, 3]
-  1800, 2100    => [1, 2, 3, 3]
+  2100, 1800    => [1, 2, 2, 2]
+  1800, 2100    => [1, 2, 2, 2]
+  5100, 1800    => [1, 2, 2, 2]
+  5400, 1800    => [1, 2, 3, 3]
+  1800, 5100    => [1, 2, 2, 2]
+  1800, 5400    => [1, 2, 3, 3]
   1800, 2 * day => [1, 2, 3, 4]
 }
 
