@@ -193,6 +193,15 @@ test "a dead lower element is a warning within five days, on a timer or not" {
   expect first_warning(days, report => report.dead_element) is some(2..=4)
 }
 
+test "a timer that's told doesn't excuse a dead lower element, if it leaves time to spare" {
+  var home = Simulator { has_upper_element: true, heats_until: each(4, 6, 23) * hour }
+  var tank = Tank.new(family_heater)
+  _ = home.run_told(edit tank, 4 * day)
+  home.turns_on_at = 0.0
+  days = reports(home.run_told(edit tank, 5 * day))
+  expect first_warning(days, report => report.dead_element) is some(2..=4)
+}
+
 test "the evidence has the day's own peaks, and nothing from a gap" {
   readings = [
     at(0, 70_000, 69_000, 9000),
