@@ -1,11 +1,11 @@
 # Notes
 
 ## Open questions
-- Should a new offset that moves the clock back over midnight reopen yesterday's date? By "each
-  later reading belongs to its local date" it would, but that date has had its report, and a second
-  could count one unusual day twice (rule 4). So those readings stay in the day in progress.
-- Is "one unusual day" any 24 hours, even in spring? Those can touch three dates when the second is
-  short. It's taken to be, so in that one case rule 4 holds a dead element's warning back, as below.
+- Should a warning be raised again if the element stops while one for low power still stands? If no
+  reheat after that repair shows full power, its days stay unclear, as the owner asked. So the next
+  failure finds the warning `standing` on its third suspect day, and that's taken to meet rule 6.
+- Around a short day, is it right that up to 55 minutes more than 24 hours of low power bring no
+  warning? The same readings come from one unusual day beside usual top-ups, so rule 4 comes first.
 
 ## Rules that must always hold
 1. Each day's energy balances to the watt-hour: reheating = use + loss + change in stored heat +
@@ -13,7 +13,7 @@
 2. While readings come at most 16 minutes apart, no metered energy is lost or counted twice. Each
    account opens with the stored heat that the one before closed with.
 3. A period with a detected draw never trains the cooling rate.
-4. One unusual day alone never produces a wear warning.
+4. One unusual day alone never produces a wear warning. That's any 24 hours, even over three dates.
 5. Bad readings and bad conditions are refused and change nothing, and none crashes the gateway.
 6. An element that stops altogether gets its warning on its third suspect day, also after an earlier
    repair.
@@ -41,7 +41,8 @@ readings up to six minutes apart, and for a hot tank that's `working`.
 - An offset from UTC of more than 14 hours either way is refused, and changes nothing. Any other
   applies from the time of the last reading. Of several between two readings, only the last counts.
 - A day ends at the local midnight that ends its date, by the latest offset. The first reading at or
-  after that brings its report, and a day with no readings has none.
+  after that brings its report, and a day with no readings has none. A clock that goes back never
+  reopens a date, so those readings stay in the day in progress.
 - If a new offset puts that midnight at or before the last reading, the day ends at that reading.
   The next one brings its report, and its whole time and evidence go to its own date.
 - A day that an offset has made shorter or longer is judged like any other. Where a trickle's
@@ -56,7 +57,8 @@ readings up to six minutes apart, and for a hot tank that's `working`.
   unexplained. A fast leak looks like draws, and so counts as use. A draw that isn't reheated stops
   counting after 24 hours, and a draw never takes heat that went missing on an earlier date.
 - When a day's use comes out below zero, it's reported as zero and the shortfall is owed. That comes
-  off the next use, however many days later, and also in `account_so_far`. No reported day is revised.
+  off the next use, however many days later, and also in `account_so_far`. No reported day is
+  revised.
 - What's owed at a day's end is at most half the heat of a full tank, from the inlet to the setting
   that the tank was made with, rounded down to a watt-hour. An earlier release's save owes nothing.
 - Standing loss uses each reading's room, and a quiet hour's rate the mean of the rooms at its ends.
@@ -76,6 +78,7 @@ readings up to six minutes apart, and for a hot tank that's `working`.
 - A day that has held-off time, and on which the heater heated in all its other observed time, is
   unclear instead of suspect for a cold bottom. For the part of a day that the fourth or fifth
   release saved, that goes by its rests, which may have begun earlier. An older one's part was idle.
+  Such a day isn't then `no_heat` for heating too little.
 - The element is judged by the lowest setting in the day's observed time that wasn't held off. A day
   with no heating is judged by its last reading before midnight that wasn't held off, though its
   closing temperatures are those of the very last.
