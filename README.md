@@ -67,14 +67,21 @@ The generated tankwatch.h describes every field. Each function's name begins `ta
 | `reset_clock` | Call it when the gateway's clock has been set back, or readings stay `out_of_order`. |
 
 Push a reading every five minutes or more often. Its power and temperatures have to arrive together,
-with the mean power since the reading before, and temperatures good to 0.1 K. Slower readings can't
-show low power, and more than 16 minutes between two is a gap, whose energy isn't counted. The
-bottom sensor belongs at the height of the lowest element. A tank must be used by one thread at a
-time.
+with the mean power since the reading before, and temperatures good to 0.1 K. Readings over six
+minutes apart can't show low power, and more than 16 minutes between two is a gap, whose energy
+isn't counted. The bottom sensor belongs at the height of the lowest element. A tank must be used by
+one thread at a time.
 
 Bytes that any earlier release saved can be restored, with their warnings standing. Those from
 before there were conditions give a tank that was never told any. Going back isn't supported: no
 earlier release can restore this one's bytes.
+
+## Use that's owed
+The sensors overstate a draw until it's been reheated, and if that's after midnight, the new day's
+use can come out below zero. It's reported as zero, and the shortfall is owed. That comes off the
+next use, however many days later, and `unexplained_wh` keeps both accounts in balance. At most half
+the heat of a full tank is owed, by the setting that the tank was made with. No reported day is
+revised. `save` keeps what's owed, and `reset_clock` drops it.
 
 ## Daylight saving
 ```c
@@ -120,30 +127,58 @@ isn't a wear warning, and changes no suspect days.
 | Failing insulation | it cooled over 40% faster than in its first week | 5 |
 | Trickle | the heater never rested for four hours, and beyond its standing loss always lost at least 70 W, and at least 0.35 W a liter, rounded down | 3 |
 
-Two days with no sign of a fault end its warning, and start the count again. Until a dead element's
-warning has been raised, one day that shows a working element is enough to start its count again.
+Heating only the top isn't suspect on a day that has held-off time, if the heater heated in all its
+other observed time. Such a day is `unclear`.
+
+Two days with no sign of a fault end its warning, and start the count again. Days that say nothing,
+such as `unclear` ones, don't. Until a dead element's warning has been raised, one `working` day is
+enough to start its count again.
+
+A day is `working` if the heater drew its full power and its bottom got warm. So is one that would
+be `unclear`, if it can be judged, the heater was seen heating, and each sensor was at some time no
+more than 10 K below the day's lowest setting. That doesn't apply while a day of low power is
+counted. **`working` doesn't rule out low power when reheats are short or readings slow,** since
+that only shows in half an hour's unbroken heating.
 
 ## Limits
 Two sensors can't see everything.
-- Draws of a few liters may never reach a sensor, and their heat can end up unexplained.
-- The heat remaining is rough between a draw and its reheat. If midnight falls there, some use moves
-  from one day to the next.
-- A trickle shows from about 2 liters an hour in a tank of up to 200 liters. The limit grows with a
-  larger tank, so its smallest trickles go unseen. In a tank that mixes thoroughly, a trickle of up
-  to 4 liters an hour, or more in a large tank, can pass for failing insulation.
-- With a thermostat of about 1 K or less, failing insulation may go unseen, or pass for a trickle.
-  Nor is it seen in a tank whose top always stands over 10 K above its bottom.
+- Draws of a few liters may never reach a sensor, and their heat can end up unexplained. So can all
+  the use of a tank of 10 to 50 liters whose taps run slowly.
+- The heat remaining is rough between a draw and its reheat, and an alert's liters can be out by a
+  factor of two. If midnight falls there, that day's use can be doubled, and later use corrects it.
+- Some use is overstated for good: by half in a home that draws little and is turned down each
+  night, and by a fifth on a day with a short outage in a reheat.
+- A trickle shows from about 2 liters an hour in a tank of up to 200 liters at 60 °C. The limit
+  grows with a larger tank or cooler water, and a thermostat well above the element can hide 8
+  liters an hour. In a tank that mixes thoroughly, a trickle of up to 4 liters an hour, or more in a
+  large tank, can pass for failing insulation.
+- With a thermostat of about 2 K or less, failing insulation may go unseen, or pass for a trickle.
+  Nor is it seen in a tank whose top always stands over 10 K above its bottom. In one of up to 30
+  liters, twice the loss or more can pass for hot water use, with no warning.
+- A stuck sensor isn't noticed. A stuck bottom hides use and the alert, and a stuck top hides loss.
+
+A healthy part can get a warning.
+- **Insulation** can be blamed in a tank of 1,000 liters or more on a night timer. So it can where
+  heat spreads quickly down a tank that's turned down at night, or has two elements and a timer. The
+  standing loss is then overstated too.
+- **An element** can be blamed for a leak, beside the trickle's warning. Short reheats in every
+  reading look like low power, unless readings are about a minute apart. With two elements, a large
+  leak looks like a dead lower one.
 
 A warning goes by the count of suspect days.
 - A dead element is a wear warning, so it waits for three days, though its evidence is in the first
   day's report. For a cold tank that heats briefly, it also waits while the tank gains over 0.5 K a
   day, since it may be refilling after one unusual day.
-- It waits for another day if the three days' signs all lie within 24 hours, as they can around
-  spring's short day.
+- It waits for another day if one 24 hours could account for all three, as it can around spring's
+  short day. There, just under 25 hours of low power can pass for that.
+- Only full power ends a warning once a day of low power is counted. If reheats are too short to
+  show that, it stands after a repair, and the next failure isn't `raised`.
+- A day needs 20 hours of readings, so outages of over four hours a day hide a dead element.
 - Suspect days don't expire. Days that are months apart add up, if those between said nothing.
 - A heater that works only every second day gets no warning.
 - A heater that's too small for its household gets a warning and keeps it, as that home needs a
   visit. It's of a trickle if it works all night, or of a dead element if its timer is too short.
+  But there's none if it keeps its top hot, and uses all the time of a timer that's told.
 
 These remain when the gateway tells the conditions.
 - A trickle still isn't found on a night timer, or any other that keeps the heater off for hours.
@@ -154,18 +189,26 @@ These remain when the gateway tells the conditions.
   element or a trickle.
 - An alert waits for a cold bottom. After a large draw the hot water may already be gone, as in the
   demo. A heater that heats at all in every half hour gets none.
+- A meter that counts whole watt-hours can make standby power look like heating, in readings a
+  minute apart. Then there's no alert and no quiet hour, and a dead element's warning comes days
+  late.
+- A wrong offset that ends a day can't be taken back, so that day stays short and the next is long.
 - Learned rates aren't revised. If the first week's room was far warmer than stated, telling the
   true one later can look like failing insulation. Make a new tank then.
 
 These apply to what the gateway doesn't report. With an unknown supply, there's no alert.
 - **Timers.** A day on which the heater skips a night, and then sags 10 K or is drawn cold, is
   suspect of a dead element. So one night at low power, between two such days, brings a warning.
+  With two elements and a short timer, so can one power cut or one bath.
 - **Heaters that are switched off or turned down.** One that's off for days gets a dead element
   warning. So may one that's turned below halfway from the inlet to its stated thermostat.
 - **Rooms that vary.** One that's far colder than stated looks like failing insulation.
 
 A tank that's restored from an old save may report a date again, and after `reset_clock` a warning
 or an alert may be raised again.
+
+The small caller is only an example. It takes a last line that's cut short as it stands, silently
+skips a line that begins with a zero byte, and takes half a minute over a day of 10,000 heaters.
 
 ## What's proved
 These hold for any heater that `new` accepts, after any sequence of `push`, `set_conditions`,
@@ -176,6 +219,9 @@ and proved.stet.
   date has two, and each opens with the stored heat that the last one closed with. Which day gets
   the energy is only tested. So are the figures for use, loss and stored heat, and the size of the
   remainder, which is worked out as the difference.
+- **What's owed** only changes at a day's end, and is then at most half the heat of a full tank.
+  Nothing is owed after a day that had use, or after `reset_clock`. That a shortfall is owed, and
+  how much comes off later use, are only tested.
 - **Offsets.** A day is reported by the first reading that's on a later date by the latest offset.
   No offset changes a draw, a quiet hour or an alert, and telling a tank the one that it has changes
   nothing. `reset_clock` keeps it. A day's real length, as a trickle's outflow uses it, is only
@@ -193,14 +239,15 @@ and proved.stet.
   pushed at its ends and the rooms that applied to them. How near that is to the truth, and the
   limit for insulation, are only tested.
 - **Warnings.** One takes reports on three different dates that were suspect of that fault, or five
-  for insulation, and comes as soon as the count gets there. Until a dead element's is raised, a day
-  that's reported as `working` clears its count. A day is suspect of a trickle just when the rest
-  and outflow in its report meet the limits above. Those two figures, and which days are suspect of
-  the other faults, are only tested, so a healthy heater can still get a warning (see REVIEWS.md).
+  for insulation, and is `raised` each time that the count gets there. Until a dead element's is
+  raised, a day that's reported as `working` clears its count. Only a day whose reported peak is at
+  least 2% of the element's rating can clear it. A day is suspect of a trickle just when the rest
+  and outflow in its report meet the limits above. Those figures, and which days are `working` or
+  suspect of the other faults, are only tested, so a healthy heater can still get a warning.
 - **One unusual day** must never bring a warning, but only the count of dates above is proved. That
-  its aftermath adds no suspect days is only tested. The rule can fail on a heater whose usual days
-  are suspect, or nearly so, and when the unusual 24 hours touch three dates as the clocks go
-  forward.
+  its aftermath adds no suspect days is only tested, and so are 24 hours that touch three dates as
+  the clocks go forward. The rule can fail on a heater whose usual days are suspect, or nearly so,
+  and on a timer that isn't told.
 - **Held-off days.** A day that's held off throughout is never suspect of a dead element or a
   trickle, and leaves both counts as they were. The same goes for any day whose report has under 30
   minutes that weren't held off. That no other time is counted as held off is only tested.
@@ -226,7 +273,14 @@ energy and any open draw. They also assume that nothing was pushed between a `sa
   takes the library's cooling rate.
 - A tank that's never told any conditions gives the third release's quiet hours, evidence and
   warnings, over a year of those readings for each of three heaters. One that's told conditions, but
-  never a new offset or a low setting that's held off, gives all the fourth release's answers.
+  never a new offset or a low setting that's held off, gives all the fourth release's answers. The
+  exceptions are use that's owed, and hot days that are now `working`, with the counts they clear.
+- A simulated home that draws on one day in up to seven, on a timer of three hours or more, is given
+  at most 20% and half a tank more use than it drew in eight weeks.
+- A simulated tank of 10 to 300 liters loses its warning within five days of a repair, and has each
+  failure raised on its third suspect day.
+- Low power shows with readings from four to six minutes apart, in any pattern. No 24 hours of it
+  around a short day bring a warning, with top-ups of up to 25 minutes at any time.
 - A simulated home that's turned down to 10 °C for up to 16 hours a day gets a dead element warning
   within four days of its element dying, and none before.
 - With its conditions told, a simulated healthy heater gets no warning or alert for a holiday of up
@@ -239,7 +293,8 @@ energy and any open draw. They also assume that nothing was pushed between a `sa
   that stops gets it on its third suspect day. An empty home on a timer gets none, and a tank of up
   to 1,000 liters with a precise thermostat gets no trickle warning unless it leaks.
 - Random 24-hour mishaps bring no warning on that tank, with a slow element, two elements, a long or
-  short timer, or heat that spreads quickly. An outage doesn't end a trickle's warning, or keep a
+  short timer, or heat that spreads quickly. Nor do they blame two elements that only just keep up,
+  on a timer of one to three hours that's told. An outage doesn't end a trickle's warning, or keep a
   later rest from counting, and a daily one doesn't make a healthy element suspect.
 - The heat remaining, the end of a warning and the C callers have example tests. test/hosts.sh runs
   the C tests, which include a year of readings a second apart.
