@@ -142,8 +142,9 @@ that only shows in half an hour's unbroken heating.
 
 ## Limits
 Two sensors can't see everything.
-- Draws of a few liters may never reach a sensor, and their heat can end up unexplained. So can all
-  the use of a tank of 10 to 50 liters whose taps run slowly.
+- Draws of a few liters may never reach a sensor, and their heat can end up unexplained. So can over
+  half of a 30-liter draw, if its cold water lies below the element, and all the use of a tank of 10
+  to 50 liters whose taps run slowly.
 - The heat remaining is rough between a draw and its reheat, and an alert's liters can be out by a
   factor of two. If midnight falls there, that day's use can be doubled, and later use corrects it.
 - Some use is overstated for good: by half in a home that draws little and is turned down each

@@ -195,21 +195,27 @@ test "each day's use and loss are true to 3 Wh for a year, in an ideal tank" {
   }
 }
 
-// The accounts' use and the true use, in a home whose tap only runs on one day in `every_days`.
-fn use_and_truth(take home: Simulator, tap: Tap, every_days: Int, days: Int) -> (Int, Int) {
-  var tank = Tank.new(family_heater), use = 0
+// What the accounts add up to, and the true use.
+data Tally { use: Int = 0, unexplained: Int = 0, truth: Int = 0 }
+
+// The home's tap only runs on one day in `every_days`.
+fn tally_of(take home: Simulator, tap: Tap, every_days: Int, days: Int) -> Tally {
+  var tank = Tank.new(family_heater), tally = Tally {}
   for i in 0..days {
     home.taps = if i % every_days == 0 { [tap] } else { [] }
-    use += reports(home.run_told(edit tank, day)).sum(report => report.account.use_wh)
+    for report in reports(home.run_told(edit tank, day)) {
+      tally.use += report.account.use_wh
+      tally.unexplained += report.account.unexplained_wh
+    }
   }
 
-  (use, whole(home.drawn_joules / 3600.0))
+  Tally { ..tally, truth: whole(home.drawn_joules / 3600.0) }
 }
 
 test "use isn't doubled in a home on a night timer that draws every second day" {
   home = Simulator { heats_until: 6 * hour, seconds_per_reading: 300 }
   tap = Tap { from: 19 * hour, minutes: 4, liters_per_minute: 7.0 }
-  (use, truth) = use_and_truth(home, tap, 2, 56)
+  Tally { use, truth, .. } = tally_of(home, tap, 2, 56)
   expect truth == 41_474 and (use - truth).abs() <= truth / 5
 }
 
@@ -225,11 +231,18 @@ test "use never adds up to much more than was drawn, on any timer or days" (habi
   set_time_limit(120s)
   home = Simulator { heats_until: habit.timer_hours * hour, seconds_per_reading: 300 }
   tap = Tap { from: habit.tap_hour * hour, minutes: habit.tap_minutes, liters_per_minute: 7.0 }
-  (use, truth) = use_and_truth(home, tap, habit.every_days, 56)
+  Tally { use, unexplained, truth } = tally_of(home, tap, habit.every_days, 56)
   expect use <= truth + truth / 5 + 5814
 
-  // Smaller draws may never reach a sensor.
-  if habit.tap_minutes >= 4 { expect use >= truth / 2 }
+  // Smaller draws may never reach a sensor, and nor may part of a larger one.
+  if habit.tap_minutes >= 4 { expect use > 0 and use + unexplained >= truth * 4 / 5 }
+}
+
+// Most of its cold water lies below the element, and later reheats warm that with no draw to blame.
+test "what the sensors miss of a draw as the timer comes on is stated as unexplained" {
+  home = Simulator { heats_until: 3 * hour, seconds_per_reading: 300 }
+  expect tally_of(home, Tap { from: 0, minutes: 4, liters_per_minute: 7.0 }, 1, 56)
+    == Tally { use: 31_818, unexplained: 49_105, truth: 81_322 }
 }
 
 // Like `accounts_of`, but it may save and restore the tank after every reading.
