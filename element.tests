@@ -163,6 +163,19 @@ test symptom_after_run {
   1999, 361, 1805 => :working
 }
 
+fn symptom_of_2000_watt_element(watts: Int) -> Symptom {
+  var tank = Tank.new(Heater { ..family_heater, element_watts: 2000 })
+  readings =
+    for_days(1, time => at(time, watts: if 6 * hour < time <= 10 * hour { watts } else { 0 }))
+  reports(feed(edit tank, readings))[0].element_evidence.symptom
+}
+
+// Two thirds of the rating is rounded down.
+test symptom_of_2000_watt_element {
+  1333 => :working
+  1332 => :low_power
+}
+
 fn symptom_with_power(top: Int, bottom: Int) -> Symptom {
   report_of(steady(at(0, top, bottom, 3000), day)).element_evidence.symptom
 }
@@ -444,6 +457,24 @@ test symptom_with_noon_supply {
   55_000, supply_off => :no_heat
 }
 
+// A day at a setting of 60.001 degrees, which puts halfway between two thousandths. Only its noon
+// reading has any power.
+fn updates_at_odd_setting(watts: Int, top: Int, bottom: Int) -> List<Update> {
+  readings = for_days(1, time => at(time, top, bottom, if time == 12 * hour { watts } else { 0 }))
+  watch_told(readings, _ => told(60_001, supply: supply_on))
+}
+
+test "halfway is rounded down for the element's bottom, and not for the alert" {
+  updates = updates_at_odd_setting(0, 60_000, 35_000)
+  expect updates.filter_map(update => update.alert?.since) == [start]
+  expect symptoms(reports(updates)) == [:unclear]
+}
+
+test "halfway isn't rounded down for the top" {
+  expect symptoms(reports(updates_at_odd_setting(3000, 35_000, 15_000))) == [:no_heat]
+  expect symptoms(reports(updates_at_odd_setting(3000, 35_001, 15_000))) == [:unclear]
+}
+
 data Setback { from_hour: Int where 0 <= it < 24, hours: Int where 1 <= it <= 16 }
 
 // Some days of a home that's turned down to 10 degrees for the same hours of each.
@@ -493,6 +524,16 @@ test "a cold bottom is suspect if the heater had time to spare" {
   days = days_with_supply_until(each(hour + 300, 6 * hour), 10)
   expect symptoms(days) == List.filled(10, Symptom.cold_bottom)
   expect first_warning(days, report => report.dead_element) == 2
+}
+
+test "a timer that excuses a cold bottom doesn't excuse low power" {
+  readings = for_days(3, time => {
+    at(time, bottom: 20_000, watts: if 0 < time % day <= hour { 1500 } else { 0 })
+  })
+
+  days = reports(watch_told(readings, time => supplied(0 < time % day <= hour)))
+  expect symptoms(days) == [:low_power, :low_power, :low_power]
+  expect days.map(report => report.dead_element.warning) == [:no_warning, :no_warning, :raised]
 }
 
 // A timer that may run over midnight, and a meter whose readings may straddle it.
@@ -625,6 +666,18 @@ test "a repaired element's next failures are raised, whatever came before" (befo
 test "a topped-up day is working after cold days, and unclear after weak ones" {
   expect symptoms(days_of("CCCTTTTTTT"))[3..] == List.filled(7, Symptom.working)
   expect symptoms(days_of("WWWTTTTTTT"))[3..] == List.filled(7, Symptom.unclear)
+}
+
+test "after low power, only days at full power end the warning" {
+  expect symptoms(days_of("WWWFTTFT"))[3..] == [:working, :unclear, :unclear, :working, :working]
+  expect warnings_of("WWWFTTFT") == "..Rwww.."
+}
+
+test "a warning that still stands isn't raised again when the element stops" {
+  days = days_of("WWWTTTCCC")[6..]
+  expect symptoms(days) == [:no_heat, :no_heat, :no_heat]
+  expect days.map(report => report.dead_element.suspect_days) == [4, 5, 6]
+  expect warnings_of("WWWTTTCCC") == "..Rwwwwww"
 }
 
 fn symptom_when_topped_up(top: Int, bottom: Int, watts: Int, hours: Int) -> Symptom {

@@ -76,6 +76,11 @@ test stalls_at {
   40_000, 25_000 => false
 }
 
+test "a bottom that's half a thousandth short of halfway is an alert after 30 minutes" {
+  expect alerts_told(steady(at(0, bottom: 35_000), day), _ => told(60_001, supply: supply_on))
+    == ["0:30 since 0:00, 212 liters"]
+}
+
 // The bottom is cold from 7:05 and halfway from 10:00. The heater runs at 9:00 and at 11:00.
 fn cold_morning(watts_at_7_20: Int = 0) -> List<Reading> {
   for_days(1, time => {

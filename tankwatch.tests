@@ -367,3 +367,57 @@ test "24 hours around spring bring no warning, if the fifth release saved before
   expect days.last()?.account.day == first_day + 2
     and days.last()?.dead_element.suspect_days == count
 }
+
+// The sixth release saved this at noon on a tank's fifth day. It had three days of low power, one
+// at full power, and since then has been topped up at half power.
+const sixth_release_low_power: List<Text> = [
+  "850000cb115750e85e076404878705c056f35dae785ec7a4dd8ae219204e1844001960ea19102718c819b80b8387",
+  "05ae78baef19204e1960ea00860b04cb05e432ba7507a691df430000000000e0001bf8d93a6b874a06bd30c570f8",
+  "bbebe4f0f23df7848d252c7bc385d8c61960ea1960ea001b40db3c6b826e29b2c51b80323c6b195751857107aa3b",
+  "326d489a27fd839717845b3affe01b40db3c6b001b38d43c6b1b38d43c6b84610ab815f39a0faae0848d252c7bc3",
+  "85d8c61960ea1960ea001b40db3c6b19204e19204ee0848d252c7bc385d8c61960ea1960ea001b40db3c6b87f41d",
+  "d58760ad2cb12dbde3ca23e081f423e0892c01ff1ad355fe6e81b314d2bcd821e088fbe00119dc05001960ea0019",
+  "60ea1960eae081f423e00181f423841b24b428953e866d03011953511955518a7d0291285a35aa3be43c369ddbc5",
+  "ffc9accfb4fc19e40c19409ce01b38d43c6b83b815f4345cab848d252c7bc385d8c61960ea1960ea19dc051b38d4",
+  "3c6b0019080783b815f4345cab848d252c7bc385d8c61960ea1960ea19dc051b28c63c6b1ad0dd06191815192c01",
+  "187d0019e40ce085232fb393dc97b99d1dcd1c00e90cbf091c00e90cbf09865e072f28f43465932e9c5cab1b8074",
+  "d21a001ac06552000019c0a8000082ab1ce0e0e0e03671a826",
+]
+
+test "a count that the sixth release saved keeps its low power, and its one good day" {
+  var tank = restored(sixth_release_low_power)
+  readings = for_days(8, time => {
+    watts = if time / day == 6 { 3000 } else { 1500 }
+    at(time, watts: if time % hour == 1800 { watts } else { 0 })
+  })
+
+  days = reports(feed(edit tank, readings[4 * 288 + 145..]))
+  expect days.map(report => report.element_evidence.symptom)
+    == [:unclear, :unclear, :working, :working]
+  expect days.map(report => report.dead_element.warning)
+    == [:standing, :standing, :no_warning, :no_warning]
+}
+
+// It saved this one at noon on the third day, from a tank whose first evening's draw was only
+// reheated after midnight.
+const sixth_release_owing: List<Text> = [
+  "850000cb115750e85e076404878705c056f35dae785ec7a4dd8ae219204e1844001960ea19102718c819b80b8387",
+  "05ae78baef19204e1960ea00860b04cb05e432ba7507a691df4200000c00e0001b302a3a6b874a06bd30c570f8bb",
+  "ebe4f0f23df7848d252c7bc385d8c61960ea1960ea001b40383a6b826e29b2c51b808f396b195551857107aa3b32",
+  "6d489a27fd839717845b3affe01b40383a6b001b1853386b1b1853386b84610ab815f39a0faa848d252c7bc385d8",
+  "c61960ea1960ea001b40383a6b848d252c7bc385d8c61960ea1960ea001b302a3a6b19204e19204ee0848d252c7b",
+  "c385d8c61960ea1960ea001b40383a6b87f41dd58760ad2cb12dbde3ca23e081f423e0892c01ff1ad355fe6e81b3",
+  "14d2bcd821e088fbe00100001960ea001960ea1960eae081f423e00081f423e08a7d0291285a35aa3be43c369ddb",
+  "c5ffc9accfb4fc1a28e50119409ce01b1853386b83b815f4345cab848d252c7bc385d8c61960ea1960ea19b80b1b",
+  "1853386b001a28e50183b815f4345cab848d252c7bc385d8c61960ea1960ea19b80b1b1853386b001a28e50100e0",
+  "001a28e501e085232fb393dc97b99d1dcd1c00e90cbf091c00e90cbf09865e072f28f43465932e9c5cab00000000",
+  "0019c0a80019c40782ab1ce0e0e0e0b601db54",
+]
+
+test "what the sixth release saved as owed comes off the next use" {
+  var tank = restored(sixth_release_owing)
+  afternoon = steady(at(60 * hour + 300), 7 * hour - 600)
+  evening = steady(at(67 * hour, bottom: 30_000), 5 * hour)
+  [report] = reports(feed(edit tank, afternoon + evening)) else panic("one day has ended")
+  expect (report.account.use_wh, report.account.unexplained_wh) == (1500, 1988)
+}

@@ -1,7 +1,7 @@
 import ./conditions { Conditions, supply_off }
 import ./fixtures {
-  at, day, family_heater, feed, feed_shifted, first_warning, for_days, hour, report_of, reports,
-  steady, supplied, told, watch, watch_told,
+  at, day, family_heater, feed, feed_shifted, first_day, first_warning, for_days, hour, report_of,
+  reports, steady, supplied, told, watch, watch_told,
 }
 import ./heater { Heater }
 import ./inspection { Report }
@@ -386,6 +386,15 @@ test "the whole day's outflow goes by its real length" {
   )
 
   expect outflows_shifted([(told_at, offset)], 0, 300) == [540, 540, 540]
+}
+
+test "the days on either side of a date that's skipped have their true outflows" {
+  var tank = Tank.new(family_heater)
+  offsets = [(0, -50_400), (36 * hour, 43_080)]
+  days = reports(feed_shifted(edit tank, steady(at(0, watts: 3000), 3 * day), offsets))
+  expect days.map(report => (report.account.day - first_day + 1, report.account.observed_seconds))
+    == [(1, 129_600), (3, 86_520)]
+  expect days.map(report => report.trickle_evidence.outflow_watts) == [2940, 2940]
 }
 
 test "a short day still needs 20 hours of readings, and its gaps are part of its length" {

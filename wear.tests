@@ -1,9 +1,10 @@
+import ./element { Symptom }
 import ./fixtures {
   at, day, family_heater, feed, feed_shifted, first_day, first_warning, for_days, hour, reports,
   supplied, watch,
 }
 import ./heater { Heater }
-import ./inspection { Fault }
+import ./inspection { Fault, Report }
 import ./simulator { Simulator, Tap, family_taps, whole }
 import ./tankwatch { Tank, Update }
 
@@ -397,18 +398,22 @@ test "no 24 hours around a short day are a warning, whatever the top-ups, though
   if day - from >= 1800 { expect raised[1] == 2 }
 }
 
-// A cold tank that never heats, if the second day has 23 hours. Its supply is off for the first
-// day's last seconds, and again from some seconds after the short day.
-fn cold_days_around_spring(before: Int, after: Int) -> List<Int> {
+// A cold tank, if the second day has 23 hours. Its supply is off for the first day's last seconds,
+// and again from some seconds after the short day. It only draws `watts` half an hour after that.
+fn cold_reports_around_spring(before: Int, after: Int, watts: Int = 0) -> List<Report> {
   var tank = Tank.new(family_heater)
   var updates = List<Update>()
-  for i, reading in for_days(3, time => at(time, 20_000, 20_000)) {
-    time = i * 300
+  for time in 0..=3 * day by 300 {
+    reading = at(time, 20_000, 20_000, if time == 47 * hour + 1800 { watts } else { 0 })
     tank.set_conditions(supplied(not (day - before < time <= day or time > 47 * hour + after)))
     updates += feed_shifted(edit tank, [reading], [(26 * hour, 3600)])
   }
 
-  reports(updates).map(report => report.dead_element.suspect_days)
+  reports(updates)
+}
+
+fn cold_days_around_spring(before: Int, after: Int) -> List<Int> {
+  cold_reports_around_spring(before, after).map(report => report.dead_element.suspect_days)
 }
 
 // Each of those days goes by one reading. A dead element's warning isn't delayed, even on a timer.
@@ -417,6 +422,14 @@ test cold_days_around_spring {
   300, 3600        => [1, 2, 3]
   0, day           => [1, 2, 3]
   day - 2700, 2700 => [1, 2, 3]
+}
+
+test "24 hours can account for a third day with no heating, but not for one with too little" {
+  (watts, third, warning) =
+    each((0, Symptom.unclear, Warning.no_warning), (3000, Symptom.no_heat, Warning.raised))
+  days = cold_reports_around_spring(300, 3300, watts)
+  expect days.map(report => report.element_evidence.symptom) == [:no_heat, :no_heat, third]
+  expect days.map(report => report.dead_element.warning) == [:no_warning, :no_warning, warning]
 }
 
 // Its timer gives it an hour a night, which is enough for its one tap.
