@@ -1,5 +1,5 @@
 import ./fixtures {
-  at, day, family_heater, feed, for_days, hour, reports, steady, supplied, told, watch, watch_told,
+  at, day, family_heater, feed, for_days, hour, reports, restart, steady, supplied, told, watch,
 }
 import ./inspection { Fault }
 import ./simulator { Simulator, family_taps }
@@ -38,8 +38,7 @@ test "conditions at the ends of their ranges are taken" {
 
 test "standing loss uses each reading's room" {
   readings = for_days(1, time => at(time))
-  days =
-    reports(watch_told(readings, time => told(room: if time > 12 * hour { 0 } else { 20_000 })))
+  days = reports(watch(readings, time => told(room: if time > 12 * hour { 0 } else { 20_000 })))
   expect days[0].account.loss_wh == 1813
   expect reports(watch(readings))[0].account.loss_wh == 1451
 }
@@ -49,13 +48,13 @@ test "a save and a reset of the clock both keep the conditions" {
   tank.set_conditions(told(room: 0))
   _ = tank.push(at(0))
   tank.reset_clock()
-  tank = Tank.restore(tank.save()) else panic("it was saved intact")
+  restart(edit tank)
   expect reports(feed(edit tank, steady(at(0), day)))[0].account.loss_wh == 2176
 }
 
 test "a cold tank that's switched off or turned down says nothing, and gets no warning" {
   conditions = each(told(supply: supply_off), told(39_999, supply: supply_on))
-  days = reports(watch_told(for_days(3, time => at(time, 20_000, 20_000)), _ => conditions))
+  days = reports(watch(for_days(3, time => at(time, 20_000, 20_000)), _ => conditions))
   expect days.map(report => report.account.held_off_seconds) == [day, day, day]
   for report in days {
     expect report.element_evidence.symptom == :unclear
@@ -66,7 +65,7 @@ test "a cold tank that's switched off or turned down says nothing, and gets no w
 
 test "a setting of 40 degrees isn't held off" {
   readings = for_days(3, time => at(time, 20_000, 20_000))
-  days = reports(watch_told(readings, _ => told(40_000, supply: supply_on)))
+  days = reports(watch(readings, _ => told(40_000, supply: supply_on)))
   expect days.map(report => report.account.held_off_seconds) == [0, 0, 0]
   expect days.map(report => report.dead_element.warning) == [:no_warning, :no_warning, :raised]
 }
@@ -75,7 +74,7 @@ test "a setting of 40 degrees isn't held off" {
 fn findings_with_supply_for(seconds: Int) -> (Finding, Finding) {
   off_at = 3 * hour + seconds
   readings = steady(at(0, 20_000, 20_000), off_at - 1) + steady(at(off_at, 20_000, 20_000), day)
-  updates = watch_told(readings, time => supplied(3 * hour < time <= off_at))
+  updates = watch(readings, time => supplied(3 * hour < time <= off_at))
   report = reports(updates)[0]
   (report.dead_element.finding, report.trickle.finding)
 }

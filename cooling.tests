@@ -1,9 +1,6 @@
 import ./fixtures {
   at, day, family_heater, feed, for_days, hour, report_of, reports, start, steady, told, watch,
-  watch_told,
 }
-import ./heater { Heater }
-import ./reading { Reading }
 import ./simulator { Simulator, Tap, family_taps, whole }
 import ./tankwatch { Tank }
 
@@ -219,7 +216,7 @@ test excused_after {
 
 test "the rate goes by the room that the tank is told" {
   readings = for_days(1, time => at(time, 60_000 - time / 15, 60_000 - time / 15))
-  evidence = reports(watch_told(readings, _ => told(room: 5000)))[0].insulation_evidence
+  evidence = reports(watch(readings, _ => told(room: 5000)))[0].insulation_evidence
   expect evidence.quiet_hours == 23 and evidence.rate == 1071
   expect report_of(readings).insulation_evidence.rate == 1505
 }
@@ -227,7 +224,7 @@ test "the rate goes by the room that the tank is told" {
 // The rate of the three hours in `own_rate`, if the room is at 0 degrees for just one reading.
 fn rate_with_cold_room_at(minute: Int) -> Int? {
   readings = quiet_date(0, 3, 20) + [at(day)]
-  updates = watch_told(readings, time => told(room: if time == minute * 60 { 0 } else { 20_000 }))
+  updates = watch(readings, time => told(room: if time == minute * 60 { 0 } else { 20_000 }))
   reports(updates)[0].insulation_evidence.rate
 }
 
@@ -242,7 +239,7 @@ test rate_with_cold_room_at {
 
 // Says whether a tank at 45 degrees has a quiet hour, with these rooms at its ends and 40 between.
 fn is_quiet_in_rooms(first: Int, last: Int) -> Bool {
-  updates = watch_told(steady(at(0, 45_000, 45_000), 95 * 60), time => {
+  updates = watch(steady(at(0, 45_000, 45_000), 95 * 60), time => {
     told(room: if time == 30 * 60 { first } else if time == 90 * 60 { last } else { 40_000 })
   })
 

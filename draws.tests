@@ -1,5 +1,4 @@
 import ./fixtures { at, day, start, watch }
-import ./reading { Reading }
 import ./simulator { Simulator, family_taps }
 
 fn draws_in(readings: [Reading]) -> List<Span> { watch(readings).filter_map(update => update.draw) }

@@ -1,7 +1,7 @@
 import ./conditions { supply_off, supply_on }
 import ./fixtures {
-  at, day, family_heater, feed, feed_told, first_warning, for_days, hour, jittery, report_of,
-  reports, start, steady, supplied, told, watch, watch_told,
+  at, day, family_heater, feed, first_warning, for_days, hour, jittery, report_of, reports, start,
+  steady, supplied, told, watch,
 }
 import ./heater { Heater }
 import ./inspection { Report }
@@ -384,7 +384,7 @@ test "an element that stops is a warning on its third suspect day" (stops_at: Ha
 
 test "a day with no heating is judged by its last reading that wasn't held off" {
   readings = for_days(4, time => at(time, 55_000, if time < 12 * hour { 55_000 } else { 20_000 }))
-  days = reports(watch_told(readings, time => supplied(0 < time % day <= 6 * hour)))
+  days = reports(watch(readings, time => supplied(0 < time % day <= 6 * hour)))
   expect days.all(report => report.account.held_off_seconds == 64_800)
   expect symptoms(days) == [:unclear, :no_heat, :no_heat, :no_heat]
   expect first_warning(days, report => report.dead_element) == 3
@@ -394,14 +394,14 @@ test "a day with no heating is judged by its last reading that wasn't held off" 
 
 test "the reading at midnight doesn't judge the day that it ends" {
   readings = for_days(1, time => at(time, 55_000, if time < 12 * hour { 55_000 } else { 20_000 }))
-  days = reports(watch_told(readings, time => supplied(time % day <= 6 * hour)))
+  days = reports(watch(readings, time => supplied(time % day <= 6 * hour)))
   expect symptoms(days) == [:unclear]
 }
 
 // A day whose noon reading alone has this setting and power.
 fn symptom_with_noon(setting: Int, watts: Int, top: Int, bottom: Int) -> Symptom {
   readings = for_days(1, time => at(time, top, bottom, if time == 12 * hour { watts } else { 0 }))
-  updates = watch_told(readings, time => told(if time == 12 * hour { setting } else { 60_000 }))
+  updates = watch(readings, time => told(if time == 12 * hour { setting } else { 60_000 }))
   reports(updates)[0].element_evidence.symptom
 }
 
@@ -421,9 +421,7 @@ test symptom_with_noon {
 fn symptoms_with_low_setting_for(seconds: Int) -> List<Symptom> {
   low_at = day - 300 + seconds
   readings = steady(at(0, 45_000, 45_000), day - 300) + steady(at(low_at, 45_000, 45_000), day)
-  symptoms(
-    reports(watch_told(readings, time => told(if time == low_at { 50_000 } else { 60_000 })))
-  )
+  symptoms(reports(watch(readings, time => told(if time == low_at { 50_000 } else { 60_000 }))))
 }
 
 test symptoms_with_low_setting_for {
@@ -433,7 +431,7 @@ test symptoms_with_low_setting_for {
 }
 
 test "a dead element gets its warning in a home that's turned down each evening" {
-  days = reports(watch_told(for_days(3, time => at(time, 20_000, 20_000)), time => {
+  days = reports(watch(for_days(3, time => at(time, 20_000, 20_000)), time => {
     told(if 17 * hour < time % day <= 20 * hour { 10_000 } else { 60_000 }, supply: supply_on)
   }))
 
@@ -444,7 +442,7 @@ test "a dead element gets its warning in a home that's turned down each evening"
 
 // A day at 45 degrees, whose noon reading alone has this setting and supply.
 fn symptom_with_noon_supply(setting: Int, supply: Int) -> Symptom {
-  updates = watch_told(for_days(1, time => at(time, 45_000, 45_000)), time => {
+  updates = watch(for_days(1, time => at(time, 45_000, 45_000)), time => {
     if time == 12 * hour { told(setting, supply: supply) } else { supplied(true) }
   })
 
@@ -461,7 +459,7 @@ test symptom_with_noon_supply {
 // reading has any power.
 fn updates_at_odd_setting(watts: Int, top: Int, bottom: Int) -> List<Update> {
   readings = for_days(1, time => at(time, top, bottom, if time == 12 * hour { watts } else { 0 }))
-  watch_told(readings, _ => told(60_001, supply: supply_on))
+  watch(readings, _ => told(60_001, supply: supply_on))
 }
 
 test "halfway is rounded down for the element's bottom, and not for the alert" {
@@ -511,7 +509,7 @@ fn days_with_supply_until(off_at: Int, days: Int) -> List<Report> {
     at(time, bottom: 20_000, watts: if 0 < time % day <= hour { 3000 } else { 0 })
   })
 
-  reports(watch_told(readings, time => supplied(0 < time % day <= off_at)))
+  reports(watch(readings, time => supplied(0 < time % day <= off_at)))
 }
 
 test "a cold bottom isn't suspect if the heater used all the time that its timer gave it" {
@@ -531,7 +529,7 @@ test "a timer that excuses a cold bottom doesn't excuse low power" {
     at(time, bottom: 20_000, watts: if 0 < time % day <= hour { 1500 } else { 0 })
   })
 
-  days = reports(watch_told(readings, time => supplied(0 < time % day <= hour)))
+  days = reports(watch(readings, time => supplied(0 < time % day <= hour)))
   expect symptoms(days) == [:low_power, :low_power, :low_power]
   expect days.map(report => report.dead_element.warning) == [:no_warning, :no_warning, :raised]
 }
@@ -571,7 +569,7 @@ test "a cold bottom is suspect just on the days when the heater paused while it 
 fn symptom_with_warm_inlet(top: Int, bottom: Int) -> Symptom {
   var tank = Tank.new(Heater { ..family_heater, thermostat: 40_000, inlet: 35_000 })
   readings = for_days(1, time => at(time, top, bottom, if time <= 1800 { 3000 } else { 0 }))
-  updates = feed_told(edit tank, readings, time => {
+  updates = feed(edit tank, readings, time => {
     told(40_000, supply: if time <= 1800 { supply_on } else { supply_off })
   })
 

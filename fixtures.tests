@@ -27,21 +27,46 @@ pub fn at(seconds: Int, top: Int = 60_000, bottom: Int = 60_000, watts: Int = 0)
   Reading { time: start + seconds, watts, top, bottom }
 }
 
-// Pushes readings, and returns the updates that aren't empty.
-pub fn feed(edit tank: Tank, readings: [Reading]) -> List<Update> {
+pub fn untold(_seconds: Int) -> Conditions? { none }
+
+// Plays a gateway that pushes readings, and returns the updates that aren't empty. Its times are
+// seconds after `start`. It tells the `conditions` for each reading just before it, and each of the
+// `offsets` just after the reading at its time. With `restarts`, it restarts after every reading.
+pub fn feed(
+  edit tank: Tank,
+  readings: [Reading],
+  conditions: fn(Int) -> Conditions? = untold,
+  offsets: [(Int, Int)] = [],
+  restarts: Bool = false,
+) -> List<Update> {
   var updates = List<Update>()
   for reading in readings {
+    if conditions(reading.time - start) is some(now) { tank.set_conditions(now) }
     update = tank.push(reading)
     if update != Update {} { updates.push(update) }
+    for (time, offset) in offsets {
+      if start + time == reading.time { tank.set_utc_offset(offset) }
+    }
+
+    if restarts { restart(edit tank) }
   }
 
   updates
 }
 
 // The same, for a family's heater that has had no readings yet.
-pub fn watch(readings: [Reading]) -> List<Update> {
+pub fn watch(
+  readings: [Reading],
+  conditions: fn(Int) -> Conditions? = untold,
+  offsets: [(Int, Int)] = [],
+) -> List<Update> {
   var tank = Tank.new(family_heater)
-  feed(edit tank, readings)
+  feed(edit tank, readings, conditions, offsets)
+}
+
+// Saves a tank, and replaces it with what those bytes restore.
+pub fn restart(edit tank: Tank) {
+  tank = Tank.restore(tank.save()) else panic("it was saved intact")
 }
 
 // Conditions that are those of the family's heater, unless stated.
@@ -55,27 +80,6 @@ pub fn told(
 
 pub fn supplied(is_on: Bool) -> Conditions {
   told(supply: if is_on { supply_on } else { supply_off })
-}
-
-// Like `feed`, but before each reading the tank is told the conditions for its seconds after
-// `start`.
-pub fn feed_told(
-  edit tank: Tank,
-  readings: [Reading],
-  conditions: fn(Int) -> Conditions,
-) -> List<Update> {
-  var updates = List<Update>()
-  for reading in readings {
-    tank.set_conditions(conditions(reading.time - start))
-    updates += feed(edit tank, [reading])
-  }
-
-  updates
-}
-
-pub fn watch_told(readings: [Reading], conditions: fn(Int) -> Conditions) -> List<Update> {
-  var tank = Tank.new(family_heater)
-  feed_told(edit tank, readings, conditions)
 }
 
 pub fn reports(updates: [Update]) -> List<Report> { updates.filter_map(update => update.report) }
@@ -104,17 +108,4 @@ pub fn jittery(first: Reading, days: Int) -> List<Reading> {
 pub fn report_of(readings: [Reading]) -> Report {
   [report] = reports(watch(readings + [at(2 * day)])).first_items(1) else panic("no day ended")
   report
-}
-
-// Like `feed`, but each offset is told just after the reading at its seconds after `start`.
-pub fn feed_shifted(edit tank: Tank, readings: [Reading], offsets: [(Int, Int)]) -> List<Update> {
-  var updates = List<Update>()
-  for reading in readings {
-    updates += feed(edit tank, [reading])
-    for (time, offset) in offsets {
-      if start + time == reading.time { tank.set_utc_offset(offset) }
-    }
-  }
-
-  updates
 }

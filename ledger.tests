@@ -4,11 +4,13 @@ import ./fixtures {
 import ./heater { Heater }
 import ./reading { Reading }
 import ./simulator { Simulator, Tap, whole }
-import ./tankwatch { Tank }
+import ./tankwatch { Tank, Update }
 
-fn accounts_of(readings: [Reading]) -> List<Account> {
-  watch(readings).filter_map(update => update.report?.account)
+fn accounts_in(updates: [Update]) -> List<Account> {
+  reports(updates).map(report => report.account)
 }
+
+fn accounts_of(readings: [Reading]) -> List<Account> { accounts_in(watch(readings)) }
 
 test "use is within 1% of the simulator's true figure" {
   var home = Simulator {
@@ -245,19 +247,6 @@ test "what the sensors miss of a draw as the timer comes on is stated as unexpla
     == Tally { use: 31_818, unexplained: 49_105, truth: 81_322 }
 }
 
-// Like `accounts_of`, but it may save and restore the tank after every reading.
-fn accounts_with_restarts(edit tank: Tank, readings: [Reading], restarts: Bool) -> List<Account> {
-  var accounts = List<Account>()
-  for reading in readings {
-    if tank.push(reading).report is some(report) { accounts.push(report.account) }
-    if restarts {
-      tank = Tank.restore(tank.save()) else panic("it was saved intact")
-    }
-  }
-
-  accounts
-}
-
 test "a day's shortfall comes off the next use" {
   readings = for_days(40, time => {
     second = time % (2 * day)
@@ -266,7 +255,7 @@ test "a day's shortfall comes off the next use" {
   })
 
   var tank = Tank.new(family_heater)
-  accounts = accounts_with_restarts(edit tank, readings, each(false, true))
+  accounts = accounts_in(feed(edit tank, readings, restarts: each(false, true)))
   expect accounts[..4].map(account => account.use_wh) == [2152, 0, 1500, 0]
   expect accounts[1..4].map(account => account.unexplained_wh) == [-1988, 1988, -1988]
   expect accounts.sum(account => account.use_wh) == 30_652
@@ -284,7 +273,7 @@ fn overheated_until(last_day: Int) -> List<Reading> {
 
 test "no more than half a tank's heat is owed" {
   var tank = Tank.new(family_heater)
-  accounts = accounts_with_restarts(edit tank, overheated_until(3), each(false, true))
+  accounts = accounts_in(feed(edit tank, overheated_until(3), restarts: each(false, true)))
   expect (accounts[1].use_wh, accounts[1].unexplained_wh) == (0, -11_628)
   expect accounts[2].use_wh == 2326
 }
@@ -293,7 +282,7 @@ test "what's owed outlasts idle days, and goes by the setting that the tank was 
   var tank = Tank.new(family_heater)
   tank.set_conditions(told(each(40_000, 95_000)))
   readings = overheated_until(9)
-  expect accounts_with_restarts(edit tank, readings, false)[1..].map(account => account.use_wh)
+  expect accounts_in(feed(edit tank, readings))[1..].map(account => account.use_wh)
     == [0, 0, 0, 0, 0, 0, 0, 2326]
 }
 
@@ -302,6 +291,6 @@ test "a reset of the clock drops what's owed" {
   readings = overheated_until(3)
   _ = feed(edit tank, readings[..49 * 12])
   tank.reset_clock()
-  accounts = accounts_with_restarts(edit tank, readings[49 * 12..], each(false, true))
+  accounts = accounts_in(feed(edit tank, readings[49 * 12..], restarts: each(false, true)))
   expect accounts.map(account => account.use_wh) == [8139]
 }

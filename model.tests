@@ -5,7 +5,7 @@ import crc
 import random
 
 import ./conditions { Conditions, supply_off, supply_on, supply_unknown }
-import ./fixtures { at, day, family_heater, start }
+import ./fixtures { at, day, family_heater, restart, start }
 import ./heater { Heater }
 import ./inspection { Fault }
 import ./ledger { Account }
@@ -355,7 +355,7 @@ test "telling a tank its offset again, or restoring it, changes no answer" (seed
       offset = shift
       once.set_utc_offset(offset)
       again.set_utc_offset(offset)
-      again = Tank.restore(again.save()) else panic("it was saved intact")
+      restart(edit again)
     }
 
     expect again.push(reading) == once.push(reading)

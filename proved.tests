@@ -1,7 +1,6 @@
 // The claims would hold of gateways that noted nothing down, so these check that they don't.
 
 import ./fixtures { day, family_heater, first_day, supplied }
-import ./reading { Reading }
 import ./simulator { Simulator }
 
 fn with_restarts(readings: [Reading]) -> List<Call> {

@@ -4,7 +4,7 @@
 import random
 
 import ./conditions { supply_off, supply_on }
-import ./fixtures { day, feed_told, hour, start, told }
+import ./fixtures { day, feed, hour, start, told }
 import ./reading { Reading }
 import ./tankwatch { Tank, Update }
 
@@ -70,7 +70,7 @@ pub fn Simulator.run(edit self, seconds: Int) -> List<Reading> {
 // Runs for a while under a gateway that tells a tank the true conditions, and returns the updates.
 pub fn Simulator.run_told(edit self, edit tank: Tank, seconds: Int) -> List<Update> {
   readings = @run(seconds)
-  feed_told(edit tank, readings, time => {
+  feed(edit tank, readings, time => {
     supply = if (time - 1) % day < @heats_until { supply_on } else { supply_off }
     told(whole(@setting * 1000.0), whole(@room * 1000.0), supply)
   })

@@ -1,7 +1,7 @@
 import ./conditions { supply_off }
 import ./fixtures {
-  at, day, family_heater, feed, feed_told, for_days, hour, reports, start, steady, supplied, told,
-  watch, watch_told,
+  at, day, family_heater, feed, for_days, hour, reports, restart, start, steady, supplied, told,
+  watch,
 }
 import ./simulator { Simulator }
 import ./tankwatch { Tank }
@@ -92,15 +92,13 @@ fn cold_morning(watts_at_7_20: Int = 0) -> List<Reading> {
 
 test "an alert stands until the heater runs with a warm bottom, and adds no suspect day" {
   expect alerts(cold_morning()) == ["7:30 since 7:00, 133 liters", "11:00 ended"]
-  report = reports(watch_told(cold_morning(), _ => supplied(true)))[0]
+  report = reports(watch(cold_morning(), _ => supplied(true)))[0]
   expect report.element_evidence.symptom == :working and report.dead_element.suspect_days == 0
 }
 
 test "a save keeps the conditions, the stall and the alert" {
   lines = alerts_with(cold_morning(), (tank, time) => {
-    if time - 300 == 7 * hour + 900 or time - 300 == 8 * hour {
-      tank = Tank.restore(tank.save()) else panic("it was saved intact")
-    }
+    if time - 300 == 7 * hour + 900 or time - 300 == 8 * hour { restart(edit tank) }
   })
 
   expect lines == ["7:30 since 7:00, 133 liters", "11:00 ended"]
@@ -128,7 +126,7 @@ test "resetting the clock drops the stall and the alert" {
 // Says whether a reading that comes some seconds after an alert ends it.
 fn ends_alert(seconds: Int, watts: Int, bottom: Int, conditions: Conditions) -> Bool {
   var tank = Tank.new(family_heater)
-  _ = feed_told(edit tank, steady(at(0, bottom: 20_000), 1800), _ => supplied(true))
+  _ = feed(edit tank, steady(at(0, bottom: 20_000), 1800), _ => supplied(true))
   tank.set_conditions(conditions)
   tank.push(at(1800 + seconds, 60_000, bottom, watts)).alert_ended
 }

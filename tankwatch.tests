@@ -3,8 +3,8 @@ import codec
 import ./conditions { supply_on }
 import ./element { Symptom }
 import ./fixtures {
-  at, day, family_heater, feed, feed_shifted, feed_told, first_day, for_days, hour, reports, start,
-  steady, supplied, told,
+  at, day, family_heater, feed, first_day, for_days, hour, reports, restart, start, steady,
+  supplied, told,
 }
 import ./simulator { Simulator }
 import ./wear { Warning }
@@ -72,7 +72,7 @@ test "a tank that's saved and restored all the time reports just the same" {
 
   var running = Tank.new(family_heater), restarted = Tank.new(family_heater)
   for reading in readings {
-    restarted = Tank.restore(restarted.save()) else panic("it was saved intact")
+    restart(edit restarted)
     expect restarted.push(reading) == running.push(reading)
   }
 }
@@ -184,7 +184,7 @@ test "the third release's saves restore as just the tank that their readings mak
 fn symptom_when_turned_up(saved: [Text], saved_at: Int) -> Symptom {
   var tank = restored(saved)
   readings = steady(at(saved_at + 300, 55_000, 55_000), day)
-  reports(feed_told(edit tank, readings, _ => told(70_000)))[0].element_evidence.symptom
+  reports(feed(edit tank, readings, _ => told(70_000)))[0].element_evidence.symptom
 }
 
 test "the heater's own setting counts for just the time that an old save had observed" {
@@ -196,7 +196,7 @@ test "the heater's own setting counts for just the time that an old save had obs
 // alert, and was turned down to 10 degrees for the first seconds of this day.
 fn turned_down_tank(seconds: Int) -> Tank {
   var tank = Tank.new(Heater { ..family_heater, utc_offset_seconds: -5 * hour })
-  _ = feed_told(edit tank, steady(at(5 * hour, 20_000, 20_000), 2 * day + 12 * hour), time => {
+  _ = feed(edit tank, steady(at(5 * hour, 20_000, 20_000), 2 * day + 12 * hour), time => {
     is_low = 0 < time - 5 * hour - 2 * day <= seconds
     told(if is_low { 10_000 } else { 60_000 }, supply: supply_on)
   })
@@ -300,7 +300,7 @@ test "the day of an earlier release's save goes by whether its heater had idled"
 
   var tank = restored(saved)
   afternoon = steady(at(2 * day + 12 * hour + 300, bottom: 20_000), 12 * hour - 300)
-  days = reports(feed_told(edit tank, afternoon, _ => supplied(false)))
+  days = reports(feed(edit tank, afternoon, _ => supplied(false)))
   expect days.map(report => report.dead_element.warning) == [warning]
 }
 
@@ -363,7 +363,7 @@ test "24 hours around spring bring no warning, if the fifth release saved before
     each((fifth_release_topped_up, 18, 2), (fifth_release_after_spring, 60, 0))
   var tank = restored(saved)
   readings = for_days(3, time => at(time, watts: if 0 < time - 84_600 <= day { 1500 } else { 0 }))
-  days = reports(feed_shifted(edit tank, readings[hours * 12 + 1..], [(26 * hour, 3600)]))
+  days = reports(feed(edit tank, readings[hours * 12 + 1..], offsets: [(26 * hour, 3600)]))
   expect days.last()?.account.day == first_day + 2
     and days.last()?.dead_element.suspect_days == count
 }

@@ -1,7 +1,6 @@
 import ./element { Symptom }
 import ./fixtures {
-  at, day, family_heater, feed, feed_shifted, first_day, for_days, hour, reports, start, steady,
-  supplied, told,
+  at, day, family_heater, feed, first_day, hour, reports, start, steady, supplied, told,
 }
 import ./heater { Heater }
 import ./inspection { Report }
@@ -36,7 +35,7 @@ fn days_reported(
 ) -> List<(Int, Int, Int, Int)> {
   var days = List<(Int, Int, Int, Int)>()
   for reading in readings {
-    for Report { account, .. } in reports(feed_shifted(edit tank, [reading], offsets)) {
+    for Report { account, .. } in reports(feed(edit tank, [reading], offsets: offsets)) {
       date = account.day - first_day + 1
       days.push((date, reading.time - start, account.observed_seconds, account.reheating_wh))
     }
@@ -58,7 +57,7 @@ test "spring has a day of 23 hours" {
 test "autumn has a day of 25 hours, which can all be held off" {
   var tank = Tank.new(family_heater)
   tank.set_conditions(supplied(false))
-  days = reports(feed_shifted(edit tank, steady(at(0), 49 * hour), [(26 * hour, -3600)]))
+  days = reports(feed(edit tank, steady(at(0), 49 * hour), offsets: [(26 * hour, -3600)]))
   expect days.map(report => report.account.held_off_seconds) == [86_400, 90_000]
 }
 
@@ -81,7 +80,7 @@ test "a stall carries on through a change of offset, and its times stay in UTC" 
   var tank = Tank.new(family_heater)
   tank.set_conditions(supplied(true))
   readings = steady(at(0), 6300) + steady(at(6600, bottom: 20_000), 1200)
-  expect feed_shifted(edit tank, readings, [(2 * hour, 3600)]).all(update => update.alert is none)
+  expect feed(edit tank, readings, offsets: [(2 * hour, 3600)]).all(update => update.alert is none)
   expect tank.push(at(8100, bottom: 20_000)).alert
     == Alert { since: start + 6300, shower_liters: 133 }
 }

@@ -1,7 +1,7 @@
 import ./conditions { Conditions, supply_off }
 import ./fixtures {
-  at, day, family_heater, feed, feed_shifted, first_day, first_warning, for_days, hour, report_of,
-  reports, steady, supplied, told, watch, watch_told,
+  at, day, family_heater, feed, first_day, first_warning, for_days, hour, report_of, reports,
+  restart, steady, supplied, told, watch,
 }
 import ./heater { Heater }
 import ./inspection { Report }
@@ -290,7 +290,7 @@ test "a tank of any size gets a trickle warning only if it leaks" (large: LargeT
 // The outflows of three days at 600 W, with other conditions for just one reading.
 fn outflows(usual: Conditions, odd: Conditions, odd_at: Int = 12 * hour) -> List<Int?> {
   readings = steady(at(0, watts: 600), odd_at - 2) + steady(at(odd_at, watts: 600), 3 * day)
-  days = reports(watch_told(readings, time => if time == odd_at { odd } else { usual }))
+  days = reports(watch(readings, time => if time == odd_at { odd } else { usual }))
   days[..3].map(report => report.trickle_evidence.outflow_watts)
 }
 
@@ -309,8 +309,7 @@ test "a reading's room counts for a new day only if it comes after midnight" {
 
 test "switching a leaking heater off doesn't end its warning" {
   readings = for_days(6, time => at(time, watts: if time <= 3 * day { 600 } else { 0 }))
-  days =
-    reports(watch_told(readings, time => if time > 3 * day { supplied(false) } else { told() }))
+  days = reports(watch(readings, time => if time > 3 * day { supplied(false) } else { told() }))
   expect days[3..].all(report => report.trickle.finding == :unknown)
   expect days[2..].map(report => report.trickle.warning)
     == [:raised, :standing, :standing, :standing]
@@ -323,8 +322,7 @@ test "switching a leaking heater off doesn't end its warning" {
 fn evidence_after_rest(conditions: Conditions, seconds: Int) -> (Finding, Int?) {
   readings =
     for_days(4, time => at(time, watts: if 0 < time - 3 * day <= 6 * hour { 0 } else { 600 }))
-  updates =
-    watch_told(readings, time => if 0 < time - 3 * day <= seconds { conditions } else { told() })
+  updates = watch(readings, time => if 0 < time - 3 * day <= seconds { conditions } else { told() })
   report = reports(updates)[3]
   expect report.trickle_evidence.longest_rest_seconds == 21_600
   (report.trickle.finding, report.trickle_evidence.outflow_watts)
@@ -344,19 +342,17 @@ test "held-off time doesn't break a cycle, or hide the end of a reheat" {
     at(time, watts: if time == 300 or time == 7500 or time > 7800 { 3000 } else { 0 })
   })
 
-  days = reports(watch_told(readings, time => supplied(not (300 < time < 7500 or time == 7800))))
+  days = reports(watch(readings, time => supplied(not (300 < time < 7500 or time == 7800))))
   expect days[0].trickle_evidence.outflow_watts == 125 - 60
 }
 
 test "a day of 25 hours has the same outflow, and counts toward a warning" {
   var tank = Tank.new(family_heater)
   readings = steady(at(0, watts: 600), 73 * hour - 300)
-  var days = reports(feed_shifted(edit tank, readings[..583], [(26 * hour, -3600)]))
+  var days = reports(feed(edit tank, readings[..583], offsets: [(26 * hour, -3600)]))
 
   // It's now 0:30 on the third day, and the second has half an hour to go.
-  if each(false, true) {
-    tank = Tank.restore(tank.save()) else panic("it was saved intact")
-  }
+  if each(false, true) { restart(edit tank) }
 
   expect reports(feed(edit tank, readings[583..588])) == []
   days += reports(feed(edit tank, [readings[588]]))
@@ -372,7 +368,7 @@ test "a day of 25 hours has the same outflow, and counts toward a warning" {
 fn outflows_shifted(offsets: [(Int, Int)], gap_from: Int, gap_to: Int) -> List<Int?> {
   var tank = Tank.new(family_heater)
   readings = steady(at(0, watts: 600), gap_from) + steady(at(gap_to, watts: 600), 4 * day)
-  days = reports(feed_shifted(edit tank, readings, offsets))
+  days = reports(feed(edit tank, readings, offsets: offsets))
   days[..3].map(report => report.trickle_evidence.outflow_watts)
 }
 
@@ -391,7 +387,7 @@ test "the whole day's outflow goes by its real length" {
 test "the days on either side of a date that's skipped have their true outflows" {
   var tank = Tank.new(family_heater)
   offsets = [(0, -50_400), (36 * hour, 43_080)]
-  days = reports(feed_shifted(edit tank, steady(at(0, watts: 3000), 3 * day), offsets))
+  days = reports(feed(edit tank, steady(at(0, watts: 3000), 3 * day), offsets: offsets))
   expect days.map(report => (report.account.day - first_day + 1, report.account.observed_seconds))
     == [(1, 129_600), (3, 86_520)]
   expect days.map(report => report.trickle_evidence.outflow_watts) == [2940, 2940]
@@ -416,7 +412,7 @@ test "a day that a new offset ends as it begins says nothing" {
   var tank = Tank.new(family_heater)
   readings = steady(at(14 * hour, watts: 600), 300)
   tank.set_utc_offset(-14 * hour)
-  days = reports(feed_shifted(edit tank, readings, [(14 * hour, 14 * hour)]))
+  days = reports(feed(edit tank, readings, offsets: [(14 * hour, 14 * hour)]))
   expect days.map(report => (report.account.observed_seconds, report.trickle.finding))
     == [(0, :unknown)]
 }

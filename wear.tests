@@ -1,7 +1,6 @@
 import ./element { Symptom }
 import ./fixtures {
-  at, day, family_heater, feed, feed_shifted, first_day, first_warning, for_days, hour, reports,
-  supplied, watch,
+  at, day, family_heater, feed, first_day, first_warning, for_days, hour, reports, supplied, watch,
 }
 import ./heater { Heater }
 import ./inspection { Fault, Report }
@@ -336,7 +335,7 @@ fn suspect_days_around_spring(before: Int, after: Int) -> List<Int> {
     at(time, watts: if day - before < time <= 47 * hour + after { 1500 } else { 0 })
   })
 
-  days = reports(feed_shifted(edit tank, readings, [(26 * hour, 3600)]))
+  days = reports(feed(edit tank, readings, offsets: [(26 * hour, 3600)]))
   days.map(report => report.dead_element.suspect_days)
 }
 
@@ -358,7 +357,7 @@ test suspect_days_around_spring {
 fn first_warning_around_spring(offset: Int, is_heating: fn(Int) -> Bool) -> Int? {
   var tank = Tank.new(family_heater)
   readings = for_days(6, time => at(time, watts: if is_heating(time) { 1500 } else { 0 }))
-  days = reports(feed_shifted(edit tank, readings, [(26 * hour, offset)]))
+  days = reports(feed(edit tank, readings, offsets: [(26 * hour, offset)]))
   first_warning(days, report => report.dead_element)
 }
 
@@ -401,15 +400,15 @@ test "no 24 hours around a short day are a warning, whatever the top-ups, though
 // A cold tank, if the second day has 23 hours. Its supply is off for the first day's last seconds,
 // and again from some seconds after the short day. It only draws `watts` half an hour after that.
 fn cold_reports_around_spring(before: Int, after: Int, watts: Int = 0) -> List<Report> {
-  var tank = Tank.new(family_heater)
-  var updates = List<Update>()
-  for time in 0..=3 * day by 300 {
-    reading = at(time, 20_000, 20_000, if time == 47 * hour + 1800 { watts } else { 0 })
-    tank.set_conditions(supplied(not (day - before < time <= day or time > 47 * hour + after)))
-    updates += feed_shifted(edit tank, [reading], [(26 * hour, 3600)])
-  }
-
-  reports(updates)
+  readings =
+    for_days(3, time => at(time, 20_000, 20_000, if time == 47 * hour + 1800 { watts } else { 0 }))
+  reports(
+    watch(
+      readings,
+      time => supplied(not (day - before < time <= day or time > 47 * hour + after)),
+      [(26 * hour, 3600)],
+    )
+  )
 }
 
 fn cold_days_around_spring(before: Int, after: Int) -> List<Int> {
