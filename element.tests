@@ -1,39 +1,29 @@
 import ./conditions { supply_off, supply_on }
 import ./fixtures {
-  at, day, family_heater, feed, first_warning, for_days, hour, jittery, report_of, reports, start,
-  steady, supplied, told, watch,
+  at, day, family_heater, feed, first_warning, for_days, hour, jittery, marks, report_of, reports,
+  start, steady, supplied, symptoms, told, watch,
 }
 import ./heater { Heater }
 import ./inspection { Report }
 import ./reading { Reading }
-import ./simulator { Simulator, Tap, whole }
+import ./simulator { Simulator, Tap, days_after, whole }
 import ./tankwatch { Tank, Update }
 
-// The reports of the five days after a healthy home has had a fault.
-fn days_after(fault: fn(edit Simulator)) -> List<Report> {
-  var home = Simulator {}, tank = Tank.new(family_heater)
-  _ = feed(edit tank, home.run(2 * day))
-  fault(edit home)
-  reports(feed(edit tank, home.run(5 * day)))
-}
-
-fn symptoms(days: [Report]) -> List<Symptom> { days.map(report => report.element_evidence.symptom) }
-
 test "an element that draws no power shows at once, and is a warning on the third day" {
-  days = days_after(home => home.element_watts = 0.0)
+  days = days_after(Simulator {}, 2, 5, home => home.element_watts = 0.0)
   expect symptoms(days).all(symptom => symptom == :no_heat)
   expect first_warning(days, report => report.dead_element) == 2
 }
 
 test "half the rated power is a dead element, and a low mains voltage isn't" {
-  expect symptoms(days_after(home => home.element_watts = 1500.0))
+  expect symptoms(days_after(Simulator {}, 2, 5, home => home.element_watts = 1500.0))
     .all(symptom => symptom == :low_power)
-  expect symptoms(days_after(home => home.element_watts = 2250.0))
+  expect symptoms(days_after(Simulator {}, 2, 5, home => home.element_watts = 2250.0))
     .all(symptom => symptom == :working)
 }
 
 test "a tank that only its upper element heats has a dead one" {
-  days = days_after(home => home.element_layer = 13)
+  days = days_after(Simulator {}, 2, 5, home => home.element_layer = 13)
   expect symptoms(days[1..]).all(symptom => symptom == :cold_bottom)
   expect first_warning(days, report => report.dead_element) == 3
 }
@@ -198,11 +188,8 @@ test symptom_after_warming {
 }
 
 test "a dead lower element is a warning within five days, on a timer or not" {
-  var home = Simulator { has_upper_element: true, heats_until: each(day, 6 * hour) }
-  var tank = Tank.new(family_heater)
-  _ = feed(edit tank, home.run(4 * day))
-  home.turns_on_at = 0.0
-  days = reports(feed(edit tank, home.run(5 * day)))
+  healthy = Simulator { has_upper_element: true, heats_until: each(day, 6 * hour) }
+  days = days_after(healthy, 4, 5, home => home.turns_on_at = 0.0)
   expect first_warning(days, report => report.dead_element) is some(2..=4)
 }
 
@@ -631,15 +618,8 @@ fn days_of(letters: Str) -> List<Report> {
   })))
 }
 
-// What comes back has R where the warning is raised, and w where it stands.
 fn warnings_of(letters: Str) -> Text {
-  days_of(letters)
-    .map(report => match report.dead_element.warning {
-      :no_warning => "."
-      :raised => "R"
-      :standing => "w"
-    })
-    .join("")
+  marks(days_of(letters).map(report => report.dead_element.warning))
 }
 
 // Topping a hot tank up clears the suspect days, unless one that's still counted showed low power.

@@ -1,9 +1,10 @@
 import ./conditions { Conditions, supply_off, supply_on, supply_unknown }
+import ./element { Symptom }
 import ./heater { Heater }
 import ./inspection { Report }
 import ./reading { Reading }
 import ./tankwatch { Tank, Update }
-import ./wear { Health }
+import ./wear { Health, Warning }
 
 pub const hour = 3600
 pub const day = 86_400
@@ -83,6 +84,21 @@ pub fn supplied(is_on: Bool) -> Conditions {
 }
 
 pub fn reports(updates: [Update]) -> List<Report> { updates.filter_map(update => update.report) }
+
+pub fn symptoms(days: [Report]) -> List<Symptom> {
+  days.map(report => report.element_evidence.symptom)
+}
+
+// One mark for each day, which is R where a warning is raised, and w where it stands.
+pub fn marks(warnings: [Warning]) -> Text {
+  warnings
+    .map(warning => match warning {
+      :no_warning => "."
+      :raised => "R"
+      :standing => "w"
+    })
+    .join("")
+}
 
 // The position of the first report that has a warning of some fault.
 pub fn first_warning(days: [Report], fault: fn(Report) -> Health) -> Int? {

@@ -4,7 +4,8 @@
 import random
 
 import ./conditions { supply_off, supply_on }
-import ./fixtures { day, feed, hour, start, told }
+import ./fixtures { day, family_heater, feed, hour, reports, start, told }
+import ./inspection { Report }
 import ./reading { Reading }
 import ./tankwatch { Tank, Update }
 
@@ -74,6 +75,20 @@ pub fn Simulator.run_told(edit self, edit tank: Tank, seconds: Int) -> List<Upda
     supply = if (time - 1) % day < @heats_until { supply_on } else { supply_off }
     told(whole(@setting * 1000.0), whole(@room * 1000.0), supply)
   })
+}
+
+// Runs a family's heater for some healthy days, and then makes a change to its home. Returns the
+// reports of the days after that.
+pub fn days_after(
+  take home: Simulator,
+  healthy_days: Int,
+  later_days: Int,
+  change: fn(edit Simulator),
+) -> List<Report> {
+  var tank = Tank.new(family_heater)
+  _ = feed(edit tank, home.run(healthy_days * day))
+  change(edit home)
+  reports(feed(edit tank, home.run(later_days * day)))
 }
 
 // A sensor is off by up to 0.05 K, and reads in tenths of a degree.

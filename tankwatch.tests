@@ -4,7 +4,7 @@ import ./conditions { supply_on }
 import ./element { Symptom }
 import ./fixtures {
   at, day, family_heater, feed, first_day, for_days, hour, reports, restart, start, steady,
-  supplied, told,
+  supplied, symptoms, told,
 }
 import ./simulator { Simulator }
 import ./wear { Warning }
@@ -392,8 +392,7 @@ test "a count that the sixth release saved keeps its low power, and its one good
   })
 
   days = reports(feed(edit tank, readings[4 * 288 + 145..]))
-  expect days.map(report => report.element_evidence.symptom)
-    == [:unclear, :unclear, :working, :working]
+  expect symptoms(days) == [:unclear, :unclear, :working, :working]
   expect days.map(report => report.dead_element.warning)
     == [:standing, :standing, :no_warning, :no_warning]
 }

@@ -1,6 +1,6 @@
 import ./element { Symptom }
 import ./fixtures {
-  at, day, family_heater, feed, first_day, hour, reports, start, steady, supplied, told,
+  at, day, family_heater, feed, first_day, hour, reports, start, steady, supplied, symptoms, told,
 }
 import ./heater { Heater }
 import ./inspection { Report }
@@ -124,7 +124,7 @@ fn symptoms_after_jump(setting: Int, watts: Int) -> List<Symptom> {
   var updates = feed(edit tank, [at(day - 1500, 45_000, 45_000, watts)])
   tank.set_conditions(told())
   updates += feed(edit tank, steady(at(day - 1200, 45_000, 45_000), day))
-  reports(updates).map(report => report.element_evidence.symptom)
+  symptoms(reports(updates))
 }
 
 // A reading is no evidence about a day that had ended before its time began.

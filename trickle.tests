@@ -5,22 +5,14 @@ import ./fixtures {
 }
 import ./heater { Heater }
 import ./inspection { Report }
-import ./simulator { Simulator, Tap, family_taps, whole }
+import ./simulator { Simulator, Tap, days_after, family_taps, whole }
 import ./tankwatch { Tank }
 import ./wear { Warning }
-
-// The reports of the week after a healthy home has changed.
-fn week_after(take home: Simulator, change: fn(edit Simulator)) -> List<Report> {
-  var tank = Tank.new(family_heater)
-  _ = feed(edit tank, home.run(7 * day))
-  change(edit home)
-  reports(feed(edit tank, home.run(7 * day)))
-}
 
 test "a trickle is a warning within four days, and isn't taken for another fault" {
   liters = each(2.0, 4.0, 10.0, 30.0, 80.0)
   healthy = Simulator { element_layer: each(0, 1), seconds_per_reading: each(60, 300) }
-  days = week_after(healthy, home => home.leak_liters_per_hour = liters)
+  days = days_after(healthy, 7, 7, home => home.leak_liters_per_hour = liters)
   expect first_warning(days, report => report.trickle) is some(2 | 3)
   expect days[6].trickle.warning == :standing
   expect first_warning(days, report => report.dead_element) is none
@@ -29,7 +21,7 @@ test "a trickle is a warning within four days, and isn't taken for another fault
 
 test "the evidence gives the size of the trickle" {
   liters = each(4.0, 10.0, 30.0)
-  days = week_after(Simulator {}, home => home.leak_liters_per_hour = liters)
+  days = days_after(Simulator {}, 7, 7, home => home.leak_liters_per_hour = liters)
 
   // The water leaves about 50 K warmer than it came.
   truth = whole(liters * 4186.0 * 50.0 / 3600.0)
@@ -40,14 +32,20 @@ test "the evidence gives the size of the trickle" {
 test "a busy household isn't a trickle" {
   hourly =
     List.filled_by(18, i => Tap { from: (6 + i) * hour + 1800, minutes: 3, liters_per_minute: 5.0 })
-  days =
-    week_after(Simulator { element_layer: each(0, 1) }, home => home.taps = family_taps + hourly)
+  days = days_after(
+    Simulator { element_layer: each(0, 1) },
+    7,
+    7,
+    home => home.taps = family_taps + hourly,
+  )
   expect days.all(report => report.trickle.finding == :no_sign)
 }
 
 test "insulation that fails overnight isn't a trickle" {
-  days = week_after(
+  days = days_after(
     Simulator { element_layer: each(0, 1) },
+    7,
+    7,
     home => home.watts_per_kelvin = each(3.0, 4.5),
   )
   expect first_warning(days, report => report.failing_insulation) == 4
@@ -56,7 +54,7 @@ test "insulation that fails overnight isn't a trickle" {
 
 // Here the trickle cools the top too, and is slow enough to leave quiet hours.
 test "a trickle in a tank that mixes doesn't pass for failing insulation, or train the rate" {
-  days = week_after(Simulator { conduction: 0.2 }, home => home.leak_liters_per_hour = 4.0)
+  days = days_after(Simulator { conduction: 0.2 }, 7, 7, home => home.leak_liters_per_hour = 4.0)
   expect first_warning(days, report => report.trickle) is some(2 | 3)
   expect first_warning(days, report => report.failing_insulation) is none
   expect days[6].insulation_evidence.quiet_hours >= 3

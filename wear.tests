@@ -1,16 +1,16 @@
 import ./element { Symptom }
 import ./fixtures {
-  at, day, family_heater, feed, first_day, first_warning, for_days, hour, reports, supplied, watch,
+  at, day, family_heater, feed, first_day, first_warning, for_days, hour, marks, reports, supplied,
+  symptoms, watch,
 }
 import ./heater { Heater }
 import ./inspection { Fault, Report }
-import ./simulator { Simulator, Tap, family_taps, whole }
+import ./simulator { Simulator, Tap, days_after, family_taps, whole }
 import ./tankwatch { Tank, Update }
 
-// A day is written as S for suspect, n for no sign or ? for unknown. What comes back has R where a
-// warning is raised, and w where it stands.
+// A day is written as S for suspect, n for no sign or ? for unknown.
 fn warnings(days: Str, one_day_clears: Bool) -> Text {
-  var fault = Watch {}, marks = ""
+  var fault = Watch {}, recorded = List<Warning>()
   for i, letter in days.bytes {
     finding: Finding = match letter {
       'S' => :suspect
@@ -18,14 +18,10 @@ fn warnings(days: Str, one_day_clears: Bool) -> Text {
       else => :unknown
     }
 
-    marks.add(match fault.record(i, finding, 3, one_day_clears).warning {
-      :no_warning => "."
-      :raised => "R"
-      :standing => "w"
-    })
+    recorded.push(fault.record(i, finding, 3, one_day_clears).warning)
   }
 
-  marks
+  marks(recorded)
 }
 
 test warnings {
@@ -76,13 +72,8 @@ test "one good day doesn't clear the suspect days of insulation or a trickle" {
 }
 
 test "a room that's 10 K colder than stated isn't failing insulation" {
-  var home = Simulator {}, tank = Tank.new(family_heater)
-  _ = feed(edit tank, home.run(8 * day))
-  home.room = 10.0
-  expect first_warning(
-    reports(feed(edit tank, home.run(14 * day))),
-    report => report.failing_insulation,
-  ) is none
+  days = days_after(Simulator {}, 8, 14, home => home.room = 10.0)
+  expect first_warning(days, report => report.failing_insulation) is none
 }
 
 test "one unusually good day in the first week doesn't make the others look bad" {
@@ -327,21 +318,22 @@ test "one unusual 24 hours brings no warning if the clocks change in it" (mishap
   expect warnings_after(home, 8, late, is_told: true, offset: each(3600, -3600)) == []
 }
 
-// The element's suspect days, if the second day has 23 hours. An idle heater draws half its power
-// from some seconds before that day until some seconds after it.
-fn suspect_days_around_spring(before: Int, after: Int) -> List<Int> {
-  var tank = Tank.new(family_heater)
-  readings = for_days(4, time => {
-    at(time, watts: if day - before < time <= 47 * hour + after { 1500 } else { 0 })
-  })
+// Some days of a hot tank, whose clocks go forward just after 2:00 on the second. It draws half its
+// power in the readings that `is_heating` picks, by their seconds after `start`.
+fn weak_days_around_spring(days: Int, offset: Int, is_heating: fn(Int) -> Bool) -> List<Report> {
+  readings = for_days(days, time => at(time, watts: if is_heating(time) { 1500 } else { 0 }))
+  reports(watch(readings, offsets: [(26 * hour, offset)]))
+}
 
-  days = reports(feed(edit tank, readings, offsets: [(26 * hour, 3600)]))
-  days.map(report => report.dead_element.suspect_days)
+// The second day has 23 hours, and low power lasts from some seconds before it until some after it.
+fn weak_suspect_days_around_spring(before: Int, after: Int) -> List<Int> {
+  weak_days_around_spring(4, 3600, time => day - before < time <= 47 * hour + after)
+    .map(report => report.dead_element.suspect_days)
 }
 
 // Just 24 hours can touch all three dates, and then the third says nothing. Usual top-ups, and the
 // readings that those hours begin and end in, can make them look up to 55 minutes longer.
-test suspect_days_around_spring {
+test weak_suspect_days_around_spring {
   1800, 1800    => [1, 2, 2, 2]
   2100, 1800    => [1, 2, 2, 2]
   1800, 2100    => [1, 2, 2, 2]
@@ -352,21 +344,14 @@ test suspect_days_around_spring {
   1800, 2 * day => [1, 2, 3, 4]
 }
 
-// Six days of a hot tank, whose clocks go forward just after 2:00 on the second. It draws half its
-// power in the readings that `is_heating` picks, by their seconds after `start`.
-fn first_warning_around_spring(offset: Int, is_heating: fn(Int) -> Bool) -> Int? {
-  var tank = Tank.new(family_heater)
-  readings = for_days(6, time => at(time, watts: if is_heating(time) { 1500 } else { 0 }))
-  days = reports(feed(edit tank, readings, offsets: [(26 * hour, offset)]))
-  first_warning(days, report => report.dead_element)
-}
-
 test "a top-up each noon doesn't make 24 hours around spring into a warning, though 48 are one" {
   (days, raised) = each((1, none), (2, some(2)))
   from = day - 1800
-  expect first_warning_around_spring(3600, time => {
+  weak = weak_days_around_spring(6, 3600, time => {
     time % day == 12 * hour or from < time <= from + days * day
-  }) == raised
+  })
+
+  expect first_warning(weak, report => report.dead_element) == raised
 }
 
 // A heater's usual top-ups, none of which is long enough to show low power.
@@ -389,9 +374,13 @@ test "no 24 hours around a short day are a warning, whatever the top-ups, though
 ) {
   offset = each(1800, 3600, 7200)
   from = day - lead * offset / 3600
-  raised = [1, 2].map(days => first_warning_around_spring(offset, time => {
-    usual.is_on(time) or from < time < from + days * day + 300
-  }))
+  raised = [1, 2].map(days => {
+    weak = weak_days_around_spring(6, offset, time => {
+      usual.is_on(time) or from < time < from + days * day + 300
+    })
+
+    first_warning(weak, report => report.dead_element)
+  })
 
   expect raised[0] is none
   if day - from >= 1800 { expect raised[1] == 2 }
@@ -399,7 +388,7 @@ test "no 24 hours around a short day are a warning, whatever the top-ups, though
 
 // A cold tank, if the second day has 23 hours. Its supply is off for the first day's last seconds,
 // and again from some seconds after the short day. It only draws `watts` half an hour after that.
-fn cold_reports_around_spring(before: Int, after: Int, watts: Int = 0) -> List<Report> {
+fn cold_days_around_spring(before: Int, after: Int, watts: Int = 0) -> List<Report> {
   readings =
     for_days(3, time => at(time, 20_000, 20_000, if time == 47 * hour + 1800 { watts } else { 0 }))
   reports(
@@ -411,12 +400,12 @@ fn cold_reports_around_spring(before: Int, after: Int, watts: Int = 0) -> List<R
   )
 }
 
-fn cold_days_around_spring(before: Int, after: Int) -> List<Int> {
-  cold_reports_around_spring(before, after).map(report => report.dead_element.suspect_days)
+fn cold_suspect_days_around_spring(before: Int, after: Int) -> List<Int> {
+  cold_days_around_spring(before, after).map(report => report.dead_element.suspect_days)
 }
 
 // Each of those days goes by one reading. A dead element's warning isn't delayed, even on a timer.
-test cold_days_around_spring {
+test cold_suspect_days_around_spring {
   300, 3300        => [1, 2, 2]
   300, 3600        => [1, 2, 3]
   0, day           => [1, 2, 3]
@@ -426,8 +415,8 @@ test cold_days_around_spring {
 test "24 hours can account for a third day with no heating, but not for one with too little" {
   (watts, third, warning) =
     each((0, Symptom.unclear, Warning.no_warning), (3000, Symptom.no_heat, Warning.raised))
-  days = cold_reports_around_spring(300, 3300, watts)
-  expect days.map(report => report.element_evidence.symptom) == [:no_heat, :no_heat, third]
+  days = cold_days_around_spring(300, 3300, watts)
+  expect symptoms(days) == [:no_heat, :no_heat, third]
   expect days.map(report => report.dead_element.warning) == [:no_warning, :no_warning, warning]
 }
 
