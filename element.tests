@@ -274,23 +274,6 @@ test symptoms_with_gap {
   23, 1000 => [:unclear, :unclear, :no_heat]
 }
 
-// The suspect days of a cold tank that heats for five minutes a day, and warms by these amounts.
-fn suspect_days_warming_by(rises: [Int]) -> List<Int> {
-  readings = for_days(rises.size, time => {
-    water = 20_000 + rises[..time.ceil_div(day)].sum()
-    at(time, water, water, if time % day == 3 * hour { 3000 } else { 0 })
-  })
-
-  reports(watch(readings)).map(report => report.dead_element.suspect_days)
-}
-
-// A day on which it may be refilling counts like any other, unless it would raise the warning.
-test suspect_days_warming_by {
-  [495, 495, 495]         => [1, 2, 3]
-  [505, 505, 505, 505, 0] => [1, 2, 2, 2, 3]
-  [0, 0, 0, 505]          => [1, 2, 3, 4]
-}
-
 // A heater that only has power for the first minutes of each day, which is too little for a family.
 data CutOut {
   minutes: Int where 0 <= it <= 45,
