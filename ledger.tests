@@ -1,7 +1,6 @@
 import ./fixtures {
   at, day, family_heater, feed, first_day, for_days, hour, jittery, reports, steady, told, watch,
 }
-import ./heater { Heater }
 import ./reading { Reading }
 import ./simulator { Simulator, Tap, whole }
 import ./tankwatch { Tank, Update }
@@ -69,12 +68,6 @@ test "the slow start of a draw counts as use" {
 
   // A fall of 2 K in half the tank is 232.6 Wh, of which 1.6 were standing loss.
   expect tank.account_so_far()?.use_wh == 231
-}
-
-test "days end at local midnight" {
-  var tank = Tank.new(Heater { ..family_heater, utc_offset_seconds: -5 * hour })
-  expect feed(edit tank, [at(-60), at(0), at(5 * hour - 1)]).is_empty()
-  expect tank.push(at(5 * hour)).report?.account.day == first_day - 1
 }
 
 test "parts of a watt-hour are carried to the next day" {

@@ -1,17 +1,14 @@
-// Works out draws and accounts the slow way, from NOTES.md, and expects just the same of the
-// library. It shares no code with the library. It's told the cooling rate that was in force.
+// Works out draws and accounts the slow way, from README.md and NOTES.md, and expects just the same
+// of the library. It shares no code with the library. It's told the cooling rate that was in force.
 
-import crc
-import random
-
-import ./conditions { Conditions, supply_off, supply_on, supply_unknown }
-import ./fixtures { at, day, family_heater, restart, start }
+import ./conditions { Conditions, supply_off, supply_unknown }
+import ./erratic { erratic_changes, erratic_readings, erratic_shifts }
+import ./fixtures { day, family_heater }
 import ./heater { Heater }
-import ./inspection { Fault }
 import ./ledger { Account }
 import ./reading { Reading, Span }
 import ./simulator { Simulator }
-import ./tankwatch { Tank, Update }
+import ./tankwatch { Tank }
 
 const millijoules_per_wh = 3_600_000
 
@@ -219,44 +216,6 @@ test "three months of a household's accounts are exact" {
   expect accounts.size == 91 and accounts[..90].all(account => account.use_wh > 2000)
 }
 
-// Spells of standing, heating, draws, slower falls and silence, in any order. Their lengths and
-// slopes are often right on a rule's limit.
-fn erratic_readings(seed: Int, days: Int) -> List<Reading> {
-  var rng = random.new(seed), now = at(rng.below(day)), readings: List<Reading> = [now]
-  while now.time < start + days * day {
-    seconds = [1, 7, 60, 60, 299, 300, 300, 600, 900, 901, 960, 1 + rng.below(960)][rng.below(12)]
-
-    // The watts, the change at the top and the bottom in an hour, and the most readings.
-    (watts, top, bottom, count) = match rng.below(10) {
-      0..=2 => ([0, 59][rng.below(2)], -rng.below(400), -rng.below(400), 120)
-      3..=5 => ([60, 3000][rng.below(2)], 60_000 - now.top, 60_000 - now.bottom, 12)
-      6 => (rng.below(2) * 3000, -rng.below(9000), -rng.below(200_000), 4)
-      7 => (0, 0, -[7200, 10_800, 19_200][rng.below(3)], 12)
-      else => (3000, 0, -rng.below(2000), 0)
-    }
-
-    if count == 0 {
-      silence = [961, 1800, 961 + rng.below([3600, 3600, 2 * day][rng.below(3)])][rng.below(3)]
-      now = Reading { ..now, time: now.time + silence, watts, bottom: max(now.bottom + bottom, 0) }
-      readings.push(now)
-      continue
-    }
-
-    for _ in 0..=rng.below(count) {
-      now = Reading {
-        time: now.time + seconds,
-        watts,
-        top: (now.top + top * seconds / 3600).clamp(0, 99_000),
-        bottom: (now.bottom + bottom * seconds / 3600).clamp(0, 99_000),
-      }
-
-      readings.push(now)
-    }
-  }
-
-  readings
-}
-
 test "a year of erratic readings has exact accounts" {
   accounts = compare(family_heater, erratic_readings(each(1..4), 365))
   expect accounts.count(account => account.use_wh > 0) > 100
@@ -286,139 +245,13 @@ test "any heater's accounts are exact" (site: Site, seed: u32) {
   _ = compare(heater, erratic_readings(seed, 14))
 }
 
-// Any conditions at all, before about one reading in twenty.
-fn erratic_changes(seed: Int, readings: [Reading]) -> Map<Int, Conditions> {
-  var rng = random.new(seed), changes = Map<Int, Conditions>()
-  for reading in readings {
-    if rng.below(20) > 0 { continue }
-    changes[reading.time] = Conditions {
-      thermostat: [39_999, 40_000, 95_000, 5000 + rng.below(90_001)][rng.below(4)],
-      room: rng.below(60_001) - 20_000,
-      supply: [supply_on, supply_on, supply_off, supply_unknown][rng.below(4)],
-    }
-  }
-
-  changes
-}
-
 test "accounts are exact, whatever conditions are told" (seed: u32) {
   readings = erratic_readings(seed, 14)
   _ = compare(family_heater, readings, erratic_changes(seed, readings))
-}
-
-// Offsets before about one reading in fifty. Some put the last reading at midnight, or just by it.
-fn erratic_shifts(seed: Int, readings: [Reading]) -> Map<Int, Int> {
-  var rng = random.new(seed), shifts = Map<Int, Int>()
-  for i, reading in readings {
-    if rng.below(50) > 0 { continue }
-    to_midnight = day / 2 - (readings[max(i - 1, 0)].time + day / 2) % day
-    shifts[reading.time] = match rng.below(3) {
-      0 => [-50_400, -3600, 0, 3600, 50_400][rng.below(5)]
-      1 => to_midnight + rng.below(3) - 1
-      else => rng.below(100_801) - 50_400
-    }
-  }
-
-  shifts
 }
 
 test "accounts are exact, whatever offsets are told" (seed: u32) {
   readings = erratic_readings(seed, 14)
   shifts = erratic_shifts(Int(seed) + 1, readings)
   _ = compare(family_heater, readings, erratic_changes(seed, readings), shifts)
-}
-
-test "no offset changes a draw, a quiet hour or an alert" (seed: u32) {
-  readings = erratic_readings(seed, 14)
-  changes = erratic_changes(seed, readings)
-  shifts = erratic_shifts(Int(seed) + 1, readings)
-  var fixed = Tank.new(family_heater), shifted = Tank.new(family_heater)
-  for reading in readings {
-    if changes.get(reading.time) is some(change) {
-      fixed.set_conditions(change)
-      shifted.set_conditions(change)
-    }
-
-    if shifts.get(reading.time) is some(offset) { shifted.set_utc_offset(offset) }
-    expect Update { ..shifted.push(reading), report: none }
-      == Update { ..fixed.push(reading), report: none }
-  }
-}
-
-test "telling a tank its offset again, or restoring it, changes no answer" (seed: u32) {
-  readings = erratic_readings(seed, 4)
-  shifts = erratic_shifts(Int(seed) + 1, readings)
-  var once = Tank.new(family_heater), again = Tank.new(family_heater), offset = 0
-  for reading in readings {
-    again.set_utc_offset(offset)
-    if shifts.get(reading.time) is some(shift) {
-      offset = shift
-      once.set_utc_offset(offset)
-      again.set_utc_offset(offset)
-      restart(edit again)
-    }
-
-    expect again.push(reading) == once.push(reading)
-  }
-}
-
-// A checksum of a year's answers from a tank that's never told any conditions. It leaves out draws
-// and accounts, which the model covers.
-fn answers_checksum(seed: Int, thermostat: Int, room: Int) -> u32 {
-  var tank = Tank.new(Heater { ..family_heater, thermostat, room }), answers = ""
-  for reading in erratic_readings(seed, 365) {
-    update = tank.push(reading)
-    if update.quiet is some(quiet) { answers.add("{quiet}") }
-    report = update.report else continue
-    answers.add("{report.element_evidence} {report.insulation_evidence} {report.trickle_evidence}")
-    for fault in Fault.all { answers.add("{report.health(fault)}") }
-  }
-
-  crc.crc32(0, answers)
-}
-
-// These are the answers of the third release, which was the last without conditions, except where a
-// day that kept its tank hot is now `working`.
-test answers_checksum {
-  1, 60_000, 20_000  => 85_667_329
-  2, 40_000, -20_000 => 3_627_314_657
-  3, 94_999, 39_999  => 564_121_736
-}
-
-// A checksum of all of a year's answers from a tank that's told its conditions. They're only held
-// off at the highest setting, so it doesn't matter whether that time counts for a day's lowest.
-fn told_answers_checksum(seed: Int, utc_offset_seconds: Int) -> u32 {
-  var tank = Tank.new(Heater { ..family_heater, utc_offset_seconds }), answers = ""
-  readings = erratic_readings(seed, 365)
-  changes = erratic_changes(seed, readings)
-  for reading in readings {
-    if changes.get(reading.time) is some(change) {
-      is_held_off = change.supply == supply_off or change.thermostat < 40_000
-      tank.set_conditions(
-        if is_held_off {
-          Conditions { ..change, thermostat: 95_000, supply: supply_off }
-        } else {
-          change
-        }
-      )
-    }
-
-    var update = tank.push(reading)
-
-    // What's owed has since moved heat between these two figures, and the model covers that.
-    if edit update.report is some(report) {
-      report.account.unexplained_wh += replace(edit report.account.use_wh, 0)
-    }
-
-    answers.add("{update}")
-  }
-
-  crc.crc32(0, answers)
-}
-
-// These are those of the fourth release, the last with a fixed offset, with the same exception.
-test told_answers_checksum {
-  4, 0       => 726_517_387
-  5, 50_400  => 2_576_810_059
-  6, -17_777 => 181_974_752
 }

@@ -1,7 +1,7 @@
 import ./conditions { Conditions, supply_off }
 import ./fixtures {
-  at, day, family_heater, feed, first_day, first_warning, for_days, hour, report_of, reports,
-  restart, steady, supplied, told, watch,
+  at, day, family_heater, feed, first_warning, for_days, hour, report_of, reports, steady, supplied,
+  told, watch,
 }
 import ./heater { Heater }
 import ./inspection { Report }
@@ -342,75 +342,4 @@ test "held-off time doesn't break a cycle, or hide the end of a reheat" {
 
   days = reports(watch(readings, time => supplied(not (300 < time < 7500 or time == 7800))))
   expect days[0].trickle_evidence.outflow_watts == 125 - 60
-}
-
-test "a day of 25 hours has the same outflow, and counts toward a warning" {
-  var tank = Tank.new(family_heater)
-  readings = steady(at(0, watts: 600), 73 * hour - 300)
-  var days = reports(feed(edit tank, readings[..583], offsets: [(26 * hour, -3600)]))
-
-  // It's now 0:30 on the third day, and the second has half an hour to go.
-  if each(false, true) { restart(edit tank) }
-
-  expect reports(feed(edit tank, readings[583..588])) == []
-  days += reports(feed(edit tank, [readings[588]]))
-  account = days[1].account
-  expect (account.observed_seconds, account.reheating_wh, account.loss_wh) == (90_000, 15_000, 1511)
-  expect reports(feed(edit tank, readings[589..])) == []
-  days += reports(feed(edit tank, [at(73 * hour, watts: 600)]))
-  expect days.map(report => report.trickle_evidence.outflow_watts) == [540, 540, 540]
-  expect days.map(report => report.trickle.warning) == [:no_warning, :no_warning, :raised]
-}
-
-// The outflows of a heater that draws 600 W, and has no readings between two times.
-fn outflows_shifted(offsets: [(Int, Int)], gap_from: Int, gap_to: Int) -> List<Int?> {
-  var tank = Tank.new(family_heater)
-  readings = steady(at(0, watts: 600), gap_from) + steady(at(gap_to, watts: 600), 4 * day)
-  days = reports(feed(edit tank, readings, offsets: offsets))
-  days[..3].map(report => report.trickle_evidence.outflow_watts)
-}
-
-test "the whole day's outflow goes by its real length" {
-  (told_at, offset) = each(
-    (26 * hour, 3600),
-    (26 * hour, 4 * hour),
-    (26 * hour, -14 * hour),
-    (day - 1800, 3600),
-    (day + 1800, -3600),
-  )
-
-  expect outflows_shifted([(told_at, offset)], 0, 300) == [540, 540, 540]
-}
-
-test "the days on either side of a date that's skipped have their true outflows" {
-  var tank = Tank.new(family_heater)
-  offsets = [(0, -50_400), (36 * hour, 43_080)]
-  days = reports(feed(edit tank, steady(at(0, watts: 3000), 3 * day), offsets: offsets))
-  expect days.map(report => (report.account.day - first_day + 1, report.account.observed_seconds))
-    == [(1, 129_600), (3, 86_520)]
-  expect days.map(report => report.trickle_evidence.outflow_watts) == [2940, 2940]
-}
-
-test "a short day still needs 20 hours of readings, and its gaps are part of its length" {
-  // That's 600 W for 20 hours of 23.
-  expect outflows_shifted([(26 * hour, 3600)], 26 * hour, 29 * hour) == [540, 521 - 60, 540]
-  expect outflows_shifted([(26 * hour, 3600)], 26 * hour, 29 * hour + 1) == [540, none, 540]
-  expect outflows_shifted([(26 * hour, 4 * hour + 1)], 0, 300) == [540, none, 540]
-}
-
-test "a day that begins in a gap begins at midnight, but not before its offset applied" {
-  // The first day has 22 hours of 23, and the second 23 of 24.
-  expect outflows_shifted([(22 * hour, 3600)], 22 * hour, day) == [573 - 60, 575 - 60, 540]
-
-  // The first day ends at 23:30, and the second has 23 hours of 23 and a half.
-  expect outflows_shifted([(day - 1800, 3600)], day - 1800, day) == [540, 587 - 60, 540]
-}
-
-test "a day that a new offset ends as it begins says nothing" {
-  var tank = Tank.new(family_heater)
-  readings = steady(at(14 * hour, watts: 600), 300)
-  tank.set_utc_offset(-14 * hour)
-  days = reports(feed(edit tank, readings, offsets: [(14 * hour, 14 * hour)]))
-  expect days.map(report => (report.account.observed_seconds, report.trickle.finding))
-    == [(0, :unknown)]
 }
