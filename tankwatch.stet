@@ -4,6 +4,8 @@
 // A panic would abort the gateway, along with every other tank that it watches.
 must not panic
 
+part old_saves/releases
+
 import bytes { Bytes }
 import crc
 
@@ -28,66 +30,6 @@ pub type Tank {
   claim if @run is some(run) { run.is_valid(run.today) }
   claim @cooling.trained_until <= @reported_until()
 
-Tank is Bytes {
-  is_saved = true
-  version = 4
-
-  fn upgrade(take old: TankV3) -> Tank {
-    var run = old.run
-    if edit run is some(saved) {
-      saved.inspection.upgrade_fifth(saved.ledger.free_seconds() > 0)
-    }
-
-    Tank { heater: old.heater, conditions: old.conditions, cooling: old.cooling, run }
-  }
-}
-
-// A tank as the fifth release saved it.
-type TankV3 { heater: ValidHeater, conditions: ValidConditions, cooling: Cooling, run: Run? = none }
-  claim if @run is some(run) { run.is_valid(run.today) }
-  claim @cooling.trained_until <= @reported_until()
-
-spec fn TankV3.reported_until(self) -> Int { @run?.activity.reported_until() else 0 }
-
-TankV3 is Bytes {
-  version = 3
-
-  fn upgrade(take old: TankV2) -> TankV3 {
-    var run = old.run
-    if edit run is some(saved) {
-      saved.today = Today.new(old.heater, saved.last.time)
-      saved.inspection.forget_held_off(saved.ledger.free_seconds() > 0)
-    }
-
-    TankV3 { heater: old.heater, conditions: old.conditions, cooling: old.cooling, run }
-  }
-}
-
-// A tank as the fourth release saved it.
-type TankV2 { heater: ValidHeater, conditions: ValidConditions, cooling: Cooling, run: Run? = none }
-  claim if @run is some(run) { run.is_valid(Today.new(@heater, run.last.time)) }
-  claim @cooling.trained_until <= @reported_until()
-
-spec fn TankV2.reported_until(self) -> Int { @run?.activity.reported_until() else 0 }
-
-TankV2 is Bytes {
-  version = 2
-
-  fn upgrade(take old: TankV1) -> TankV2 {
-    conditions = old.heater.usual_conditions()
-    var run = old.run
-    if edit run is some(saved) { saved.assume_conditions(conditions) }
-    TankV2 { heater: old.heater, conditions, cooling: old.cooling, run }
-  }
-}
-
-// A tank as the releases before conditions saved it.
-type TankV1 is Bytes { heater: ValidHeater, cooling: Cooling, run: Run? = none }
-  claim if @run is some(run) { run.is_valid(Today.new(@heater, run.last.time)) }
-  claim @cooling.trained_until <= @reported_until()
-
-spec fn TankV1.reported_until(self) -> Int { @run?.activity.reported_until() else 0 }
-
 // What's being followed from one reading to the next. It begins with the first reading.
 type Run is Bytes {
   last: Sample,
@@ -99,13 +41,6 @@ type Run is Bytes {
   ledger: Ledger,
   inspection: Inspection,
   stall: Stall = Stall.new(),
-}
-
-// Fills in what the releases before conditions didn't save, as if these had always applied.
-fn Run.assume_conditions(edit self, usual: ValidConditions) {
-  @last_free = @last
-  @activity.assume_room(usual.room)
-  if @ledger.has_observed_time() { @inspection.observe(usual, is_heating: false) }
 }
 
 spec fn Run.is_valid(self, today: Today) -> Bool {
