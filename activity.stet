@@ -1,5 +1,7 @@
 // Decides what a tank is doing at each step.
 
+part old_saves/activity
+
 import bytes { Bytes }
 
 import ./conditions { Room }
@@ -45,13 +47,6 @@ pub Activity is Bytes
 pub data Seen { draw: Span?, quiet: QuietHour?, cause: Cause }
 
 pub fn Activity.new(now: Time) -> Activity { Activity { draws: Draws.new(now), disturbed_at: now } }
-
-// Fills in the rooms, which the releases before conditions didn't save.
-pub fn Activity.assume_room(edit self, room: Room) {
-  if @candidate is some(saved) {
-    @candidate = Candidate { ..saved, from_room: room, to_room: room }
-  }
-}
 
 pub spec fn Activity.is_at(self, now: Int) -> Bool { @draws.is_at(now) }
 

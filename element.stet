@@ -1,8 +1,6 @@
 // Gathers one day's evidence of a dead element.
 
-import bytes { Bytes }
-
-import ./conditions { Setting, ValidConditions, max_setting, min_free_setting }
+import ./conditions { Setting, ValidConditions, max_setting }
 import ./heater { ValidHeater }
 import ./ledger { Account }
 import ./reading { Sample, Span, Step, Time, min_temperature }
@@ -46,7 +44,7 @@ pub fn ElementEvidence.finding(self) -> Finding {
   }
 }
 
-pub type ElementDay {
+pub data ElementDay {
   has_heated_in_gap: Bool = false,
   has_heated_steadily: Bool = false,
   steady_since: Time? = none,
@@ -59,13 +57,6 @@ pub type ElementDay {
   lowest_setting: Setting = max_setting,
   // The heater wasn't heating for some of that time.
   has_idled: Bool = false,
-}
-
-pub ElementDay is Bytes {
-  // Earlier releases set this for any heating. So a day that one of them saved after it had heated
-  // isn't suspect for heating too little.
-  has_heated_in_gap as "has_heated"
-  steady as "heated"
 }
 
 pub fn ElementDay.new() -> ElementDay { ElementDay {} }
@@ -100,17 +91,6 @@ pub fn ElementDay.observe(edit self, conditions: ValidConditions, is_heating: Bo
   if conditions.is_held_off() { return }
   @lowest_setting = min(@lowest_setting, conditions.thermostat)
   if not is_heating { @has_idled = true }
-}
-
-// The fourth release counted held-off settings too. This undoes that, as far as it can be known.
-pub fn ElementDay.forget_held_off(edit self, has_free_time: Bool) {
-  @lowest_setting = if has_free_time { max(@lowest_setting, min_free_setting) } else { max_setting }
-}
-
-// The fifth release didn't save whether the heater had idled, and its `steady` held all heating.
-pub fn ElementDay.upgrade_fifth(edit self, has_idled: Bool) {
-  if has_idled { @has_idled = true }
-  if not @has_heated_steadily { @steady = none }
 }
 
 // `last_free` is the last reading that wasn't held off, and `would_warn` says that a suspect day

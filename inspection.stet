@@ -1,7 +1,5 @@
 // Puts each day's report together, from its account and its evidence of each fault.
 
-import bytes { Bytes }
-
 import ./conditions { ValidConditions }
 import ./cooling { Cooling, InsulationEvidence }
 import ./element { ElementDay, ElementEvidence }
@@ -38,7 +36,7 @@ const element_days = 3
 const insulation_days = 5
 const trickle_days = 3
 
-pub type Inspection {
+pub data Inspection {
   element_day: ElementDay = ElementDay.new(),
   trickle_day: TrickleDay,
   element_watch: Watch = Watch.new(),
@@ -49,8 +47,6 @@ pub type Inspection {
   insulation_watch: Watch = Watch.new(),
   trickle_watch: Watch = Watch.new(),
 }
-
-pub Inspection is Bytes
 
 pub fn Inspection.new(now: Time) -> Inspection { Inspection { trickle_day: TrickleDay.new(now) } }
 
@@ -82,14 +78,6 @@ pub fn Inspection.follow(edit self, heater: ValidHeater, step: Step) {
 pub fn Inspection.observe(edit self, conditions: ValidConditions, is_heating: Bool) {
   @element_day.observe(conditions, is_heating)
   @trickle_day.observe(conditions)
-}
-
-pub fn Inspection.forget_held_off(edit self, has_free_time: Bool) {
-  @element_day.forget_held_off(has_free_time)
-}
-
-pub fn Inspection.upgrade_fifth(edit self, has_free_time: Bool) {
-  @element_day.upgrade_fifth(has_idled: has_free_time and @trickle_day.has_rested())
 }
 
 // Ends a day that lasted `seconds`.

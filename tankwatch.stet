@@ -31,12 +31,11 @@ pub type Tank {
   claim @cooling.trained_until <= @reported_until()
 
 // What's being followed from one reading to the next. It begins with the first reading.
-type Run is Bytes {
+data Run {
   last: Sample,
   // The last reading that wasn't held off.
   last_free: Sample? = none,
-  // The releases with a fixed offset didn't save this, and `upgrade` fills it in.
-  today: Today = Today { day: 0, began_at: 0 },
+  today: Today,
   activity: Activity,
   ledger: Ledger,
   inspection: Inspection,

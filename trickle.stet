@@ -5,8 +5,6 @@
 // has left it. A trickle shows as a tank that never rests for long, and that loses more than its
 // standing loss even in its thriftiest cycle.
 
-import bytes { Bytes }
-
 import ./conditions { ValidConditions }
 import ./cooling { hour_seconds }
 import ./heater { Rate, ValidHeater, day_seconds }
@@ -45,12 +43,12 @@ pub fn TrickleEvidence.finding(self, heater: ValidHeater) -> Finding {
 }
 
 // The time since the end of a reheat.
-data Cycle { from: Sample, seconds: Time = 0, joules: Int = 0 }
+pub data Cycle { from: Sample, seconds: Time = 0, joules: Int = 0 }
   where 0 <= joules <= max_watts * seconds
 
-type Outflow = Int where -1_000_000 <= it <= 1_000_000
+pub type Outflow = Int where -1_000_000 <= it <= 1_000_000
 
-pub type TrickleDay {
+pub data TrickleDay {
   heated_at: Time,
   // The first has any short cycles joined to it, and the second has none.
   cycle: Cycle? = none,
@@ -68,8 +66,6 @@ pub type TrickleDay {
   // The most that the setting has been above the room.
   most_above_room: Int where 0 <= it <= 115_000 = 0,
 }
-
-pub TrickleDay is Bytes
 
 pub fn TrickleDay.new(now: Time) -> TrickleDay { TrickleDay { heated_at: now } }
 
@@ -103,9 +99,6 @@ pub fn TrickleDay.follow(edit self, heater: ValidHeater, step: Step) {
 pub fn TrickleDay.observe(edit self, conditions: ValidConditions) {
   @most_above_room = max(@most_above_room, conditions.thermostat - conditions.room)
 }
-
-// Says whether one of the day's rests has time that was observed and wasn't held off.
-pub fn TrickleDay.has_rested(self) -> Bool { @longest_seen_rest > 0 }
 
 fn extended(cycle: Cycle?, step: Step) -> Cycle? {
   proved require (cycle?.seconds else 0) <= step.from.time

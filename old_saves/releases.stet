@@ -7,24 +7,55 @@
 // | Third   | 1       | ThirdReleaseTank  | `has_heated` was only set by a gap, and not any heating. |
 // | Fourth  | 2       | FourthReleaseTank | Conditions, held-off time, rooms, settings, the stall.   |
 // | Fifth   | 3       | FifthReleaseTank  | `today`, `heated` and `first_sign`.                      |
-// | Sixth   | 4       | Tank              | `owed_wh`, `has_idled` and `has_had_low_power`.          |
+// | Sixth   | 4       | SixthReleaseTank  | `owed_wh`, `has_idled` and `has_had_low_power`.          |
+// | Current | 5       | Tank              | The same facts, with the inspection's regrouped.         |
 //
 // A field that a release didn't save is read as its default. Each `upgrade` then mends what that
 // leaves wrong, and hands the tank on to the next version.
 
 part of tankwatch
 
-Tank is Bytes {
-  is_saved = true
-  version = 4
+import ../conditions { Setting, max_setting, min_free_setting }
+import ../element { ElementDay }
+import ../reading { min_temperature }
+import ../trickle { Cycle, Outflow, TrickleDay }
+import ../wear { Watch }
 
-  fn upgrade(take old: FifthReleaseTank) -> Tank {
+// ---- The versions, oldest first ----
+
+type ThirdReleaseTank is Bytes { heater: ValidHeater, cooling: Cooling, run: OldRun? = none }
+  claim if @run is some(run) { run.is_valid(Today.new(@heater, run.last.time)) }
+  claim @cooling.trained_until <= reported_until(@run)
+
+type FourthReleaseTank {
+  heater: ValidHeater,
+  conditions: ValidConditions,
+  cooling: Cooling,
+  run: OldRun? = none,
+}
+  claim if @run is some(run) { run.is_valid(Today.new(@heater, run.last.time)) }
+  claim @cooling.trained_until <= reported_until(@run)
+
+FourthReleaseTank is Bytes {
+  version = 2
+
+  // There were no conditions, so the heater's own had always applied, and nothing was held off.
+  fn upgrade(take old: ThirdReleaseTank) -> FourthReleaseTank {
+    usual = old.heater.usual_conditions()
     var run = old.run
     if edit run is some(saved) {
-      saved.inspection.upgrade_fifth(saved.ledger.free_seconds() > 0)
+      saved.last_free = saved.last
+      saved.activity.assume_room(usual.room)
+      if saved.ledger.has_observed_time() {
+        edit element = saved.inspection.element_day
+        element.lowest_setting = min(element.lowest_setting, usual.thermostat)
+        element.has_idled = true
+        edit trickle = saved.inspection.trickle_day
+        trickle.most_above_room = max(trickle.most_above_room, usual.thermostat - usual.room)
+      }
     }
 
-    Tank { heater: old.heater, conditions: old.conditions, cooling: old.cooling, run }
+    FourthReleaseTank { heater: old.heater, conditions: usual, cooling: old.cooling, run }
   }
 }
 
@@ -32,58 +63,173 @@ type FifthReleaseTank {
   heater: ValidHeater,
   conditions: ValidConditions,
   cooling: Cooling,
-  run: Run? = none,
+  run: OldRun? = none,
 }
   claim if @run is some(run) { run.is_valid(run.today) }
-  claim @cooling.trained_until <= @reported_until()
-
-spec fn FifthReleaseTank.reported_until(self) -> Int { @run?.activity.reported_until() else 0 }
+  claim @cooling.trained_until <= reported_until(@run)
 
 FifthReleaseTank is Bytes {
   version = 3
 
+  // The offset was fixed, so the last reading gives the day. The lowest setting included held-off
+  // time, and that's undone as far as it can be known.
   fn upgrade(take old: FourthReleaseTank) -> FifthReleaseTank {
     var run = old.run
     if edit run is some(saved) {
       saved.today = Today.new(old.heater, saved.last.time)
-      saved.inspection.forget_held_off(saved.ledger.free_seconds() > 0)
+      was_free = saved.ledger.free_seconds() > 0
+      edit day = saved.inspection.element_day
+      day.lowest_setting = if was_free {
+        max(day.lowest_setting, min_free_setting)
+      } else {
+        max_setting
+      }
     }
 
     FifthReleaseTank { heater: old.heater, conditions: old.conditions, cooling: old.cooling, run }
   }
 }
 
-type FourthReleaseTank {
+type SixthReleaseTank {
   heater: ValidHeater,
   conditions: ValidConditions,
   cooling: Cooling,
-  run: Run? = none,
+  run: OldRun? = none,
 }
-  claim if @run is some(run) { run.is_valid(Today.new(@heater, run.last.time)) }
-  claim @cooling.trained_until <= @reported_until()
+  claim if @run is some(run) { run.is_valid(run.today) }
+  claim @cooling.trained_until <= reported_until(@run)
 
-spec fn FourthReleaseTank.reported_until(self) -> Int { @run?.activity.reported_until() else 0 }
+SixthReleaseTank is Bytes {
+  version = 4
 
-FourthReleaseTank is Bytes {
-  version = 2
-
-  fn upgrade(take old: ThirdReleaseTank) -> FourthReleaseTank {
-    conditions = old.heater.usual_conditions()
+  // Whether the heater had idled wasn't saved, so a rest that was seen stands for that. `heated`
+  // spanned all of the day's heating, and from here on it only spans steady heating.
+  fn upgrade(take old: FifthReleaseTank) -> SixthReleaseTank {
     var run = old.run
-    if edit run is some(saved) { saved.assume_conditions(conditions) }
-    FourthReleaseTank { heater: old.heater, conditions, cooling: old.cooling, run }
+    if edit run is some(saved) {
+      was_free = saved.ledger.free_seconds() > 0
+      has_rested = saved.inspection.trickle_day.longest_seen_rest > 0
+      edit day = saved.inspection.element_day
+      if was_free and has_rested { day.has_idled = true }
+      if not day.has_heated_steadily { day.heated = none }
+    }
+
+    SixthReleaseTank { heater: old.heater, conditions: old.conditions, cooling: old.cooling, run }
   }
 }
 
-type ThirdReleaseTank is Bytes { heater: ValidHeater, cooling: Cooling, run: Run? = none }
-  claim if @run is some(run) { run.is_valid(Today.new(@heater, run.last.time)) }
-  claim @cooling.trained_until <= @reported_until()
+Tank is Bytes {
+  is_saved = true
+  version = 5
 
-spec fn ThirdReleaseTank.reported_until(self) -> Int { @run?.activity.reported_until() else 0 }
+  fn upgrade(take old: SixthReleaseTank) -> Tank {
+    run = old.run?.current()
+    Tank { heater: old.heater, conditions: old.conditions, cooling: old.cooling, run }
+  }
+}
 
-// Fills in what the releases before conditions didn't save, as if these had always applied.
-fn Run.assume_conditions(edit self, usual: ValidConditions) {
-  @last_free = @last
-  @activity.assume_room(usual.room)
-  if @ledger.has_observed_time() { @inspection.observe(usual, is_heating: false) }
+// ---- The records inside versions 1 to 4, and what they become ----
+
+data OldRun is Bytes {
+  last: Sample,
+  last_free: Sample? = none,
+  today: Today = Today { day: 0, began_at: 0 },
+  activity: Activity,
+  ledger: Ledger,
+  inspection: OldInspection,
+  stall: Stall = Stall.new(),
+}
+
+spec fn OldRun.is_valid(self, today: Today) -> Bool { @current().is_valid(today) }
+
+spec fn reported_until(run: OldRun?) -> Int { run?.activity.reported_until() else 0 }
+
+fn OldRun.current(self) -> Run {
+  Run {
+    last: @last,
+    last_free: @last_free,
+    today: @today,
+    activity: @activity,
+    ledger: @ledger,
+    inspection: @inspection.current(),
+    stall: @stall,
+  }
+}
+
+data OldInspection is Bytes {
+  element_day: OldElementDay = OldElementDay {},
+  trickle_day: OldTrickleDay,
+  element_watch: Watch = Watch.new(),
+  // These two meant nothing while the element had no suspect days, and may be left over.
+  first_sign: Time? = none,
+  has_had_low_power: Bool = false,
+  insulation_watch: Watch = Watch.new(),
+  trickle_watch: Watch = Watch.new(),
+}
+
+fn OldInspection.current(self) -> Inspection {
+  Inspection {
+    element_day: @element_day.current(),
+    trickle_day: @trickle_day.current(),
+    element_watch: @element_watch,
+    first_sign: @first_sign,
+    has_had_low_power: @has_had_low_power,
+    insulation_watch: @insulation_watch,
+    trickle_watch: @trickle_watch,
+  }
+}
+
+data OldElementDay is Bytes {
+  has_heated: Bool = false,
+  has_heated_steadily: Bool = false,
+  steady_since: Time? = none,
+  heated: Span? = none,
+  peak_watts: Int = 0,
+  warmest_top: Int = min_temperature,
+  warmest_bottom: Int = min_temperature,
+  lowest_setting: Setting = max_setting,
+  has_idled: Bool = false,
+}
+
+fn OldElementDay.current(self) -> ElementDay {
+  ElementDay {
+    // So a day that the first or second release saved after any heating can't have had too little.
+    has_heated_in_gap: @has_heated,
+    has_heated_steadily: @has_heated_steadily,
+    steady_since: @steady_since,
+    steady: @heated,
+    peak_watts: @peak_watts,
+    warmest_top: @warmest_top,
+    warmest_bottom: @warmest_bottom,
+    lowest_setting: @lowest_setting,
+    has_idled: @has_idled,
+  }
+}
+
+data OldTrickleDay is Bytes {
+  heated_at: Time,
+  cycle: Cycle? = none,
+  latest_cycle: Cycle? = none,
+  longest_rest: Int = 0,
+  unseen: Time = 0,
+  longest_seen_rest: Int = 0,
+  least_outflow: Outflow? = none,
+  run_since: Time? = none,
+  longest_run: Int = 0,
+  most_above_room: Int where 0 <= it <= 115_000 = 0,
+}
+
+fn OldTrickleDay.current(self) -> TrickleDay {
+  TrickleDay {
+    heated_at: @heated_at,
+    cycle: @cycle,
+    latest_cycle: @latest_cycle,
+    longest_rest: @longest_rest,
+    unseen: @unseen,
+    longest_seen_rest: @longest_seen_rest,
+    least_outflow: @least_outflow,
+    run_since: @run_since,
+    longest_run: @longest_run,
+    most_above_room: @most_above_room,
+  }
 }
