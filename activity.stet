@@ -5,11 +5,12 @@ part old_saves/activity
 import bytes { Bytes }
 
 import ./conditions { Room }
-import ./cooling { QuietHour, hour_seconds, is_measurable }
+import ./cooling { QuietHour, is_measurable }
 import ./draws { Draws }
-import ./heater { ValidHeater, day_seconds }
+import ./heater { ValidHeater }
 import ./ledger { Cause }
 import ./reading { Sample, Span, Step, Time }
+import ./units { day_seconds, hour_seconds }
 
 // The water and the sensors take this long to settle after a draw or a reheat.
 const settle_seconds = 1800

@@ -4,11 +4,10 @@
 import bytes { Bytes }
 
 import ./conditions { Room }
-import ./heater { Heater, Rate, ValidHeater, max_rate, water_capacity }
-import ./reading { Reading, Sample, Span, Time }
+import ./heater { Heater, Rate, ValidHeater, max_rate }
+import ./reading { Reading, Sample, Span, Time, max_time }
+import ./units { hour_seconds, water_capacity }
 import ./wear { Finding }
-
-pub const hour_seconds = 3600
 
 // Closer to the room than this, a tank cools too slowly to measure.
 const min_above_room = 15_000
@@ -37,7 +36,7 @@ pub type Cooling {
   // The median of the first seven.
   baseline: Rate? = none,
   // The day's quiet hours so far, and the sum of their rates.
-  pub readonly hours: Time = 0,
+  pub readonly hours: Int where 0 <= it <= max_time / hour_seconds = 0,
   pub readonly rate_sum: Int = 0,
   pub readonly trained_until: Time = 0,
 } where hours * hour_seconds <= trained_until and -max_rate * hours <= rate_sum <= max_rate * hours

@@ -2,11 +2,8 @@
 
 import ./conditions { Conditions, ValidConditions, supply_unknown }
 import ./reading { Sample, Step, Time }
+import ./units { day_seconds, millijoules_per_wh, water_capacity }
 
-// Water's heat capacity, in joules for each liter and kelvin.
-pub const water_capacity = 4186
-pub const millijoules_per_wh = 3_600_000
-pub const day_seconds = 86_400
 pub const max_offset_seconds = 50_400
 const shower_temperature = 40_000
 

@@ -3,10 +3,11 @@
 import ./conditions { ValidConditions }
 import ./cooling { Cooling, InsulationEvidence }
 import ./element { ElementDay, ElementEvidence }
-import ./heater { ValidHeater, day_seconds }
+import ./heater { ValidHeater }
 import ./ledger { Account }
 import ./reading { Sample, Step, Time }
 import ./trickle { TrickleDay, TrickleEvidence }
+import ./units { day_seconds }
 import ./wear { Health, Watch }
 
 // What's known about one local day.

@@ -2,11 +2,10 @@
 
 import bytes { Bytes }
 
-import ./heater { Day, Rate, Stored, ValidHeater, millijoules_per_wh, water_capacity }
+import ./heater { Day, Rate, Stored, ValidHeater }
 import ./reading { Sample, Step, max_watts }
 import ./today { Today, max_day_seconds }
-
-const joules_per_wh = 3600
+import ./units { hour_seconds, joules_per_wh, millijoules_per_wh, water_capacity }
 
 // One day's energy. reheating = use + loss + stored_change + unexplained, exactly.
 pub data Account {
@@ -47,7 +46,7 @@ pub spec fn Account.is_in_range(self) -> Bool {
 // Says whether the readings cover enough of the day to say what didn't happen in it, and the heater
 // was free to work for half an hour of that.
 pub fn Account.can_be_judged(self) -> Bool {
-  @observed_seconds >= 20 * 3600 and @held_off_seconds <= @observed_seconds - 30 * 60
+  @observed_seconds >= 20 * hour_seconds and @held_off_seconds <= @observed_seconds - 30 * 60
 }
 
 // Says whether the tank ended the day over half a kelvin warmer, as one does while it recovers from

@@ -8,7 +8,11 @@ pub const max_watts = 100_000
 pub const min_temperature = -20_000
 pub const max_temperature = 110_000
 
+// A moment, in seconds since 1970.
 pub type Time = Int where 0 <= it <= max_time
+
+// A length of time. Nothing lasts longer than the clock has run, so sums of these can't overflow.
+pub type Seconds = Int where 0 <= it <= max_time
 
 // One reading of a tank. The fields have no ranges, because a C call that breaks a range aborts.
 pub data Reading {

@@ -17,6 +17,9 @@ pub data Alert {
   shower_liters: Int,
 }
 
+// What one step has done to the alert.
+pub data AlertChange { raised: Alert? = none, has_ended: Bool = false }
+
 pub type Stall {
   // When the current stall began.
   pub readonly since: Time? = none,
@@ -28,7 +31,7 @@ pub Stall is Bytes
 
 pub fn Stall.new() -> Stall { Stall {} }
 
-// This is from NOTES.md, and shares nothing with the code below.
+// This is from README.md, and shares nothing with the code below.
 pub spec fn is_stalled(heater: Heater, conditions: Conditions, reading: Reading) -> Bool {
   conditions.supply == supply_on
     and conditions.thermostat >= 40_000
@@ -36,22 +39,21 @@ pub spec fn is_stalled(heater: Heater, conditions: Conditions, reading: Reading)
     and reading.bottom - heater.inlet < conditions.thermostat - reading.bottom
 }
 
-// Follows one step. Returns the alert that it raises, and whether it ends the one that stood.
-pub fn Stall.follow(edit self, heater: ValidHeater, step: Step) -> (Alert?, Bool) {
+pub fn Stall.follow(edit self, heater: ValidHeater, step: Step) -> AlertChange {
   conditions = step.conditions
   is_heating = heater.is_heating(step)
   is_bottom_cold = 2 * step.to.bottom < heater.inlet + conditions.thermostat
   should_heat = conditions.supply == supply_on and not conditions.is_held_off() and is_bottom_cold
   if is_heating or not should_heat or step.is_gap() {
     @since = none
-    ends_alert = @alert_since is not none and is_heating and not is_bottom_cold
-    if ends_alert { @alert_since = none }
-    return (none, ends_alert)
+    has_ended = @alert_since is not none and is_heating and not is_bottom_cold
+    if has_ended { @alert_since = none }
+    return AlertChange { has_ended }
   }
 
   since = @since else step.from.time
   @since = since
-  if @alert_since is not none or step.to.time - since < alert_seconds { return (none, false) }
+  if @alert_since is not none or step.to.time - since < alert_seconds { return AlertChange {} }
   @alert_since = since
-  (Alert { since, shower_liters: heater.heat(step.to).shower_liters }, false)
+  AlertChange { raised: Alert { since, shower_liters: heater.heat(step.to).shower_liters } }
 }

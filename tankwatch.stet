@@ -17,7 +17,7 @@ import ./heater { BadHeater, Heat, Heater, ValidHeater }
 import ./inspection { Fault, Inspection, Report }
 import ./ledger { Account, Ledger }
 import ./reading { BadReading, Reading, Sample, Span, Step, Time }
-import ./stall { Alert, Stall, is_stalled }
+import ./stall { Alert, AlertChange, Stall, is_stalled }
 import ./today { Today }
 
 // All that's known about one heater.
@@ -378,7 +378,7 @@ export fn Tank.push(edit self, reading: Reading) -> Update fails BadReading {
   has_ended = day_end == step.from.time
   if not has_ended { run.inspection.follow(@heater, step) }
   if seen.quiet is some(hour) { @cooling.train(@heater, hour) }
-  (alert, alert_ended) = run.stall.follow(@heater, step)
+  AlertChange { raised: alert, has_ended: alert_ended } = run.stall.follow(@heater, step)
 
   var update = Update { draw: seen.draw, quiet: seen.quiet?.span(), alert, alert_ended }
   if closed is some(account) {

@@ -1,8 +1,9 @@
 // Says which local day a tank is in, and when that begins and ends. The time alone can't tell,
 // since the offset from UTC may have changed during the day.
 
-import ./heater { Day, ValidHeater, day_seconds, max_offset_seconds }
+import ./heater { Day, ValidHeater, max_offset_seconds }
 import ./reading { Step, Time, max_step_seconds }
+import ./units { day_seconds }
 
 // A day can begin by the highest offset and end by the lowest. It may also have most of a step from
 // a date that was skipped.

@@ -6,10 +6,10 @@
 // standing loss even in its thriftiest cycle.
 
 import ./conditions { ValidConditions }
-import ./cooling { hour_seconds }
-import ./heater { Rate, ValidHeater, day_seconds }
+import ./heater { Rate, ValidHeater }
 import ./ledger { Account }
-import ./reading { Sample, Step, Time, max_watts }
+import ./reading { Sample, Seconds, Step, Time, max_watts }
+import ./units { day_seconds, hour_seconds, joules_per_wh }
 import ./wear { Finding }
 
 // 70 W is a little over a liter of hot water an hour. The least of several noisy cycles reads low,
@@ -43,7 +43,7 @@ pub fn TrickleEvidence.finding(self, heater: ValidHeater) -> Finding {
 }
 
 // The time since the end of a reheat.
-pub data Cycle { from: Sample, seconds: Time = 0, joules: Int = 0 }
+pub data Cycle { from: Sample, seconds: Seconds = 0, joules: Int = 0 }
   where 0 <= joules <= max_watts * seconds
 
 pub type Outflow = Int where -1_000_000 <= it <= 1_000_000
@@ -56,7 +56,7 @@ pub data TrickleDay {
   longest_rest: Int = 0,
   // The seconds since `heated_at` that were in gaps or held off, when a call for heat wouldn't have
   // been seen, and the day's longest rest if those are left out.
-  unseen: Time = 0,
+  unseen: Seconds = 0,
   longest_seen_rest: Int = 0,
   // Of the day's cycles, and with their standing loss.
   least_outflow: Outflow? = none,
@@ -158,7 +158,7 @@ fn TrickleDay.outflow_watts(
   if not account.can_be_judged() { return none }
 
   // A leak that the element can't keep up with leaves no cycles, so the whole day stands for one.
-  whole_day = (account.reheating_wh - account.stored_change_wh) * hour_seconds / seconds
+  whole_day = (account.reheating_wh - account.stored_change_wh) * joules_per_wh / seconds
   outflow = min(whole_day, @least_outflow else whole_day)
   standing = rate * @most_above_room / 1_000_000
 

@@ -17,7 +17,7 @@ part of tankwatch
 
 import ../conditions { Setting, max_setting, min_free_setting }
 import ../element { ElementDay }
-import ../reading { min_temperature }
+import ../reading { Seconds, min_temperature }
 import ../trickle { Cycle, Outflow, TrickleDay }
 import ../wear { Watch }
 
@@ -211,7 +211,7 @@ data OldTrickleDay is Bytes {
   cycle: Cycle? = none,
   latest_cycle: Cycle? = none,
   longest_rest: Int = 0,
-  unseen: Time = 0,
+  unseen: Seconds = 0,
   longest_seen_rest: Int = 0,
   least_outflow: Outflow? = none,
   run_since: Time? = none,
