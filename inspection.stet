@@ -6,7 +6,7 @@ import ./element { ElementDay, ElementEvidence }
 import ./heater { ValidHeater }
 import ./ledger { Account }
 import ./reading { Sample, Step, Time }
-import ./trickle { TrickleDay, TrickleEvidence }
+import ./trickle { Rhythm, TrickleDay, TrickleEvidence }
 import ./units { day_seconds }
 import ./wear { Health, Watch }
 
@@ -39,7 +39,8 @@ const trickle_days = 3
 
 pub data Inspection {
   element_day: ElementDay = ElementDay.new(),
-  trickle_day: TrickleDay,
+  trickle_day: TrickleDay = TrickleDay {},
+  rhythm: Rhythm,
   element_watch: Watch = Watch.new(),
   // When the element's first suspect day began to show it, until a day ends over 24 hours later.
   first_sign: Time? = none,
@@ -49,9 +50,9 @@ pub data Inspection {
   trickle_watch: Watch = Watch.new(),
 }
 
-pub fn Inspection.new(now: Time) -> Inspection { Inspection { trickle_day: TrickleDay.new(now) } }
+pub fn Inspection.new(now: Time) -> Inspection { Inspection { rhythm: Rhythm { heated_at: now } } }
 
-pub spec fn Inspection.is_at(self, now: Int) -> Bool { @trickle_day.is_at(now) }
+pub spec fn Inspection.is_at(self, now: Int) -> Bool { @rhythm.is_at(now) }
 
 pub spec fn Inspection.is_before(self, day: Int) -> Bool {
   @element_watch.is_before(day)
@@ -71,7 +72,7 @@ pub fn Inspection.follow(edit self, heater: ValidHeater, step: Step) {
   proved require @is_at(step.from.time)
 
   @element_day.follow(heater, step)
-  @trickle_day.follow(heater, step)
+  @rhythm.follow(heater, step, edit @trickle_day)
   if not step.is_gap() { @observe(step.conditions, heater.is_heating(step)) }
 }
 
@@ -97,7 +98,8 @@ pub fn Inspection.close_day(
 
   day = account.day
   element = @close_element_day(heater, account, step, last_free)
-  trickle = @trickle_day.close(heater, account, seconds, cooling.excused_rate(heater))
+  trickle = @trickle_day.evidence(heater, account, seconds, cooling.excused_rate(heater))
+  @trickle_day = TrickleDay {}
   insulation = cooling.close_day(heater, had_trickle: trickle.finding(heater) is :suspect)
   Report {
     account,

@@ -18,7 +18,7 @@ part of tankwatch
 import ../conditions { Setting, max_setting, min_free_setting }
 import ../element { ElementDay }
 import ../reading { Seconds, min_temperature }
-import ../trickle { Cycle, Outflow, TrickleDay }
+import ../trickle { Cycle, Outflow, Rhythm, TrickleDay }
 import ../wear { Watch }
 
 // ---- The versions, oldest first ----
@@ -170,7 +170,8 @@ data OldInspection is Bytes {
 fn OldInspection.current(self) -> Inspection {
   Inspection {
     element_day: @element_day.current(),
-    trickle_day: @trickle_day.current(),
+    trickle_day: @trickle_day.figures(),
+    rhythm: @trickle_day.rhythm(),
     element_watch: @element_watch,
     first_sign: @first_sign,
     has_had_low_power: @has_had_low_power,
@@ -219,17 +220,20 @@ data OldTrickleDay is Bytes {
   most_above_room: Int where 0 <= it <= 115_000 = 0,
 }
 
-fn OldTrickleDay.current(self) -> TrickleDay {
-  TrickleDay {
-    heated_at: @heated_at,
-    cycle: @cycle,
-    latest_cycle: @latest_cycle,
-    longest_rest: @longest_rest,
-    unseen: @unseen,
-    longest_seen_rest: @longest_seen_rest,
-    least_outflow: @least_outflow,
-    run_since: @run_since,
-    longest_run: @longest_run,
-    most_above_room: @most_above_room,
-  }
+fn OldTrickleDay.figures(self) -> TrickleDay {
+  OldTrickleDay {
+    longest_rest,
+    longest_seen_rest,
+    longest_run,
+    least_outflow,
+    most_above_room,
+    ..,
+  } = self
+
+  TrickleDay { longest_rest, longest_seen_rest, longest_run, least_outflow, most_above_room }
+}
+
+fn OldTrickleDay.rhythm(self) -> Rhythm {
+  OldTrickleDay { heated_at, unseen, run_since, cycle, latest_cycle, .. } = self
+  Rhythm { heated_at, unseen, run_since, cycle, latest_cycle }
 }
