@@ -117,7 +117,7 @@ pub fn ElementDay.evidence(
 pub fn ElementDay.has_heated_tank(self, heater: ValidHeater, account: Account) -> Bool {
   account.can_be_judged()
     and heater.is_heating_power(@peak_watts)
-    and min(@warmest_top, @warmest_bottom) >= @lowest_setting - max_sag
+    and @is_hot(min(@warmest_top, @warmest_bottom))
 }
 
 // An unusual spell that began by the first time, and lasted until the second, could alone have
@@ -162,7 +162,7 @@ fn ElementDay.symptom(
 
 // A household can keep a working heater's tank cold, but then the heater runs for hours.
 fn ElementDay.has_heated_too_little(self, heater: ValidHeater, account: Account) -> Bool {
-  has_stayed_cold = @warmest_top < (heater.inlet + @lowest_setting).ceil_div(2)
+  has_stayed_cold = not heater.is_halfway(@warmest_top, @lowest_setting)
   has_stayed_cold and account.reheating_wh < heater.element_watts and not @has_heated_in_gap
 }
 
@@ -172,21 +172,28 @@ fn ElementDay.seen_in_readings(
   account: Account,
   last_free: Sample?,
 ) -> Symptom {
-  hot = @lowest_setting - max_sag
-  warm = (heater.inlet + @lowest_setting) / 2
   if not @has_heated_in_gap and not heater.is_heating_power(@peak_watts) {
-    wanted_heat = last_free is some(last) and (last.top < hot or last.bottom < warm)
+    wanted_heat =
+      last_free is some(last) and not (@is_hot(last.top) and @is_warm_bottom(heater, last.bottom))
     return if wanted_heat { :no_heat } else { :unclear }
   }
 
   has_full_power = @peak_watts >= heater.element_watts * 2 / 3
   if @has_heated_steadily and not has_full_power { return :low_power }
 
-  is_bottom_heated = @warmest_bottom >= warm
-  if @warmest_top >= hot and not is_bottom_heated {
+  is_bottom_heated = @is_warm_bottom(heater, @warmest_bottom)
+  if @is_hot(@warmest_top) and not is_bottom_heated {
     // A drained tank is refilled from the top, and on a timer that can take days.
     return if account.has_gained_heat(heater) { :unclear } else { :cold_bottom }
   }
 
   if has_full_power and is_bottom_heated { :working } else { :unclear }
+}
+
+fn ElementDay.is_hot(self, temperature: Int) -> Bool { temperature >= @lowest_setting - max_sag }
+
+// This rounds halfway down, and `is_halfway` doesn't. So with an inlet of 10 degrees and a setting
+// of 60.001, a bottom at 35 is warm here, though it's cold enough for an alert.
+fn ElementDay.is_warm_bottom(self, heater: ValidHeater, bottom: Int) -> Bool {
+  bottom >= (heater.inlet + @lowest_setting) / 2
 }

@@ -1,6 +1,6 @@
 // A heater's facts, and how much heat its two temperatures stand for.
 
-import ./conditions { Conditions, ValidConditions, supply_unknown }
+import ./conditions { Conditions, Setting, ValidConditions, supply_unknown }
 import ./reading { Sample, Step, Time }
 import ./units { day_seconds, millijoules_per_wh, water_capacity }
 
@@ -90,6 +90,11 @@ pub fn ValidHeater.is_heating_power(self, watts: Int) -> Bool {
 // The power of a gap isn't known.
 pub fn ValidHeater.is_heating(self, step: Step) -> Bool {
   not step.is_gap() and @is_heating_power(step.to.watts)
+}
+
+// Says whether water has got at least halfway from the inlet to a setting, with no rounding.
+pub fn ValidHeater.is_halfway(self, temperature: Int, setting: Setting) -> Bool {
+  temperature >= (@inlet + setting).ceil_div(2)
 }
 
 // An estimate of the heat in a tank, which takes its temperature to fall evenly from top to bottom.

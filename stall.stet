@@ -42,7 +42,7 @@ pub spec fn is_stalled(heater: Heater, conditions: Conditions, reading: Reading)
 pub fn Stall.follow(edit self, heater: ValidHeater, step: Step) -> AlertChange {
   conditions = step.conditions
   is_heating = heater.is_heating(step)
-  is_bottom_cold = 2 * step.to.bottom < heater.inlet + conditions.thermostat
+  is_bottom_cold = not heater.is_halfway(step.to.bottom, conditions.thermostat)
   should_heat = conditions.supply == supply_on and not conditions.is_held_off() and is_bottom_cold
   if is_heating or not should_heat or step.is_gap() {
     @since = none
