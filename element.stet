@@ -1,21 +1,18 @@
-// Gathers one day's evidence of a dead element.
+// Decides each day's symptom of a dead element, and counts the suspect days. `symptom_of` has all
+// the rules.
 
 import ./conditions { Setting, ValidConditions, max_setting }
 import ./heater { ValidHeater }
 import ./ledger { Account }
 import ./reading { Sample, Span, Step, Time, min_temperature }
-import ./wear { Finding }
+import ./units { day_seconds }
+import ./wear { Finding, Health, Watch }
+
+// The suspect days that a warning takes.
+const element_days = 3
 
 // A working thermostat doesn't let the top get this far below its setting.
 const max_sag = 10_000
-
-// A tank has been heated in a gap if the sum of its two temperatures has risen by this much.
-const unseen_heating_rise = 2000
-
-// A reading's power is a mean, so it's only sure to be the element's own in a long run of short
-// steps. Their limit lets a five-minute meter be late.
-const steady_run_seconds = 1800
-const steady_step_seconds = 360
 
 // `working`: it heated the bottom at full power, or it heated and both sensors got near the
 // setting. That doesn't rule out low power, if reheats are short or readings slow.
@@ -44,12 +41,169 @@ pub fn ElementEvidence.finding(self) -> Finding {
   }
 }
 
+// ---- A day's symptom ----
+
+// All that's known about a day that has ended. `last` is its last reading before midnight, and
+// `last_free` the last of those that wasn't held off.
+pub data EndedDay { facts: ElementDay, account: Account, last: Sample, last_free: Sample? }
+
+// What the readings show, and the symptom that this is unless a later rule changes it.
+table Sighting | symptom: Symptom {
+  nothing      | :unclear
+  no_power     | :no_heat
+  low_power    | :low_power
+  cold_bottom  | :cold_bottom
+  full_power   | :working
+  little_power | :no_heat
+}
+
+// The rules, in the order that they apply. Of 2 to 6, only the first that fits does. `count` has
+// the suspect days before this one.
+fn symptom_of(heater: ValidHeater, ended: EndedDay, count: ElementCount) -> Symptom {
+  EndedDay { facts, account, last_free, .. } = ended
+  was_seen_heating = heater.is_heating_power(facts.peak_watts)
+  has_heated = was_seen_heating or facts.has_heated_in_gap
+  has_full_power = facts.peak_watts >= heater.element_watts * 2 / 3
+  is_refilling = account.has_gained_heat(heater)
+
+  // Every limit goes by the day's lowest setting. A bottom's halfway is rounded down, unlike
+  // `is_halfway`. So at a setting of 60.001, a bottom can be warm here and yet raise an alert.
+  hot = facts.lowest_setting - max_sag
+  warm = (heater.inlet + facts.lowest_setting) / 2
+  wanted_heat = last_free is some(last) and (last.top < hot or last.bottom < warm)
+  has_heated_only_top = has_heated and facts.warmest_top >= hot and facts.warmest_bottom < warm
+  has_stayed_cold = not heater.is_halfway(facts.warmest_top, facts.lowest_setting)
+  has_heated_little = account.reheating_wh < heater.element_watts and not facts.has_heated_in_gap
+
+  // 1. With too few readings, or too little free time, a day can't say what didn't happen in it.
+  if not account.can_be_judged() { return :unclear }
+
+  seen: Sighting = if wanted_heat and not has_heated {
+    // 2. A working heater would have answered a tank that had cooled.
+    :no_power
+  } else if has_heated and facts.has_heated_steadily and not has_full_power {
+    // 3. Only steady heating shows the element's own power.
+    :low_power
+  } else if has_heated_only_top and not is_refilling {
+    // 4. The lower element has died, unless it has had no turn yet. A drained tank is refilled from
+    // the top, which can take days, and a timer can run out while the upper element is still on.
+    if account.held_off_seconds > 0 and not facts.has_idled { :nothing } else { :cold_bottom }
+  } else if has_full_power and facts.warmest_bottom >= warm {
+    // 5. The lowest element has done its job.
+    :full_power
+  } else if has_stayed_cold and has_heated_little {
+    // 6. A household can keep a working heater's tank cold, but then the heater runs for hours.
+    :little_power
+  } else {
+    :nothing
+  }
+
+  // 7. One unusual day must never raise the warning. On a short timer, a tank that it has drained
+  // stays cold for days. And 24 hours can touch three dates, if an offset has shortened the second.
+  is_aftermath = seen is :little_power and is_refilling
+  spell = spell_behind(heater, ended, seen.symptom)
+  is_same_spell = spell is some(latest) and count.is_within_a_day(latest.lasting_until)
+  is_excused = count.would_warn() and (is_aftermath or is_same_spell)
+  if seen is not :nothing and not is_excused { return seen.symptom }
+
+  // 8. An element that has kept its tank hot hasn't stopped, even if no reheat was long enough to
+  // show its power. But a weak one keeps a tank hot too, so this can't show that one's repair.
+  has_kept_hot = was_seen_heating and min(facts.warmest_top, facts.warmest_bottom) >= hot
+  if has_kept_hot and not count.has_had_low_power { :working } else { :unclear }
+}
+
+// An unusual spell that began by the first time, and lasted until the second, could alone have
+// caused a day's symptom.
+data Spell { begun_by: Time, lasting_until: Int }
+
+// It's none for a symptom that takes the whole day to show.
+fn spell_behind(heater: ValidHeater, ended: EndedDay, symptom: Symptom) -> Spell? {
+  match symptom {
+    // A spell only has to reach each steady half hour, as a usual top-up may make up the rest.
+    :low_power => ended.facts.steady.map(steps => {
+      Spell { begun_by: steps.start, lasting_until: steps.end - steady_run_seconds }
+    })
+    :no_heat if not heater.is_heating_power(ended.facts.peak_watts) =>
+      ended.last_free.map(last => Spell { begun_by: last.time, lasting_until: last.time })
+    else => none
+  }
+}
+
+pub fn EndedDay.evidence(self, heater: ValidHeater, count: ElementCount) -> ElementEvidence {
+  ElementEvidence {
+    symptom: symptom_of(heater, self, count),
+    peak_watts: @facts.peak_watts,
+    warmest_top: @facts.warmest_top,
+    warmest_bottom: @facts.warmest_bottom,
+    closing_top: @last.top,
+    closing_bottom: @last.bottom,
+  }
+}
+
+// ---- The count ----
+
+// The element's suspect days, and what rules 7 and 8 need to know about them.
+pub data ElementCount {
+  watch: Watch = Watch.new(),
+  // When the spell behind the first of them had begun, until a day ends over 24 hours later.
+  first_sign: Time? = none,
+  // One of them showed low power.
+  has_had_low_power: Bool = false,
+}
+
+// Says whether one more suspect day would raise the warning.
+fn ElementCount.would_warn(self) -> Bool { @watch.suspect_days() == element_days - 1 }
+
+fn ElementCount.is_within_a_day(self, time: Int) -> Bool {
+  @first_sign is some(first) and time <= first + day_seconds
+}
+
+// Counts a day, whose report has come `now`.
+pub fn ElementCount.record(
+  edit self,
+  heater: ValidHeater,
+  ended: EndedDay,
+  evidence: ElementEvidence,
+  now: Time,
+) -> Health {
+  proved require @watch.is_before(ended.account.day)
+
+  // An idle heater on a timer may only heat every second night, and looks dead in between.
+  day = ended.account.day
+  health = @watch.record(day, evidence.finding(), element_days, one_day_clears: true)
+  first_day = health.since_day else {
+    self = ElementCount {}  // What's known about the suspect days goes with them.
+    return health
+  }
+
+  if first_day == day {
+    @first_sign = spell_behind(heater, ended, evidence.symptom)?.begun_by
+  }
+
+  if not @is_within_a_day(now) { @first_sign = none }
+  if evidence.symptom is :low_power { @has_had_low_power = true }
+  health
+}
+
+// ---- Gathering a day's facts ----
+
+// A tank has been heated in a gap if the sum of its two temperatures has risen by this much.
+const unseen_heating_rise = 2000
+
+// A reading's power is a mean, so it's only sure to be the element's own in a long run of short
+// steps. Their limit lets a five-minute meter be late.
+const steady_run_seconds = 1800
+const steady_step_seconds = 360
+
 pub data ElementDay {
   has_heated_in_gap: Bool = false,
-  has_heated_steadily: Bool = false,
+  // When the current run of short, heating steps began.
   steady_since: Time? = none,
   // From the first step that ended half an hour of steady heating to the last.
   steady: Span? = none,
+  // There was such a step. This can't be told from `steady`, since a tank that's restored from an
+  // old save may know that there was one, but not when.
+  has_heated_steadily: Bool = false,
   peak_watts: Int = 0,
   warmest_top: Int = min_temperature,
   warmest_bottom: Int = min_temperature,
@@ -58,8 +212,6 @@ pub data ElementDay {
   // The heater wasn't heating for some of that time.
   has_idled: Bool = false,
 }
-
-pub fn ElementDay.new() -> ElementDay { ElementDay {} }
 
 // Begins the day that a step ends in. A gap's heating may have come on either side of midnight.
 pub fn ElementDay.after(step: Step) -> ElementDay {
@@ -91,109 +243,4 @@ pub fn ElementDay.observe(edit self, conditions: ValidConditions, is_heating: Bo
   if conditions.is_held_off() { return }
   @lowest_setting = min(@lowest_setting, conditions.thermostat)
   if not is_heating { @has_idled = true }
-}
-
-// `last_free` is the last reading that wasn't held off, and `would_warn` says that a suspect day
-// would raise the warning.
-pub fn ElementDay.evidence(
-  self,
-  heater: ValidHeater,
-  account: Account,
-  last: Sample,
-  last_free: Sample?,
-  would_warn: Bool,
-) -> ElementEvidence {
-  ElementEvidence {
-    symptom: @symptom(heater, account, last_free, would_warn),
-    peak_watts: @peak_watts,
-    warmest_top: @warmest_top,
-    warmest_bottom: @warmest_bottom,
-    closing_top: last.top,
-    closing_bottom: last.bottom,
-  }
-}
-
-// Says that the element hasn't stopped, even if no reheat was long enough to show its power.
-pub fn ElementDay.has_heated_tank(self, heater: ValidHeater, account: Account) -> Bool {
-  account.can_be_judged()
-    and heater.is_heating_power(@peak_watts)
-    and @is_hot(min(@warmest_top, @warmest_bottom))
-}
-
-// An unusual spell that began by the first time, and lasted until the second, could alone have
-// caused a day's symptom.
-pub data Sign { begun_by: Time, lasting_until: Int }
-
-// It's none for a symptom that takes the whole day to show.
-pub fn ElementDay.sign_of(
-  self,
-  heater: ValidHeater,
-  symptom: Symptom,
-  last_free: Sample?,
-) -> Sign? {
-  match symptom {
-    // A spell only has to reach each steady half hour, as a usual top-up may make up the rest.
-    :low_power => @steady.map(steps => {
-      Sign { begun_by: steps.start, lasting_until: steps.end - steady_run_seconds }
-    })
-    :no_heat if not heater.is_heating_power(@peak_watts) =>
-      last_free.map(last => Sign { begun_by: last.time, lasting_until: last.time })
-    else => none
-  }
-}
-
-fn ElementDay.symptom(
-  self,
-  heater: ValidHeater,
-  account: Account,
-  last_free: Sample?,
-  would_warn: Bool,
-) -> Symptom {
-  if not account.can_be_judged() { return :unclear }
-  seen = @seen_in_readings(heater, account, last_free)
-
-  // The upper of two elements goes first, so a timer can run out before the lower has had a turn.
-  if seen is :cold_bottom and account.held_off_seconds > 0 and not @has_idled { return :unclear }
-  if seen is not :unclear or not @has_heated_too_little(heater, account) { return seen }
-
-  // On a short timer, a tank that one unusual day has drained stays cold for days as it refills.
-  if would_warn and account.has_gained_heat(heater) { :unclear } else { :no_heat }
-}
-
-// A household can keep a working heater's tank cold, but then the heater runs for hours.
-fn ElementDay.has_heated_too_little(self, heater: ValidHeater, account: Account) -> Bool {
-  has_stayed_cold = not heater.is_halfway(@warmest_top, @lowest_setting)
-  has_stayed_cold and account.reheating_wh < heater.element_watts and not @has_heated_in_gap
-}
-
-fn ElementDay.seen_in_readings(
-  self,
-  heater: ValidHeater,
-  account: Account,
-  last_free: Sample?,
-) -> Symptom {
-  if not @has_heated_in_gap and not heater.is_heating_power(@peak_watts) {
-    wanted_heat =
-      last_free is some(last) and not (@is_hot(last.top) and @is_warm_bottom(heater, last.bottom))
-    return if wanted_heat { :no_heat } else { :unclear }
-  }
-
-  has_full_power = @peak_watts >= heater.element_watts * 2 / 3
-  if @has_heated_steadily and not has_full_power { return :low_power }
-
-  is_bottom_heated = @is_warm_bottom(heater, @warmest_bottom)
-  if @is_hot(@warmest_top) and not is_bottom_heated {
-    // A drained tank is refilled from the top, and on a timer that can take days.
-    return if account.has_gained_heat(heater) { :unclear } else { :cold_bottom }
-  }
-
-  if has_full_power and is_bottom_heated { :working } else { :unclear }
-}
-
-fn ElementDay.is_hot(self, temperature: Int) -> Bool { temperature >= @lowest_setting - max_sag }
-
-// This rounds halfway down, and `is_halfway` doesn't. So with an inlet of 10 degrees and a setting
-// of 60.001, a bottom at 35 is warm here, though it's cold enough for an alert.
-fn ElementDay.is_warm_bottom(self, heater: ValidHeater, bottom: Int) -> Bool {
-  bottom >= (heater.inlet + @lowest_setting) / 2
 }

@@ -16,7 +16,7 @@
 part of tankwatch
 
 import ../conditions { Setting, max_setting, min_free_setting }
-import ../element { ElementDay }
+import ../element { ElementCount, ElementDay }
 import ../reading { Seconds, min_temperature }
 import ../trickle { Cycle, Outflow, Rhythm, TrickleDay }
 import ../wear { Watch }
@@ -160,7 +160,6 @@ data OldInspection is Bytes {
   element_day: OldElementDay = OldElementDay {},
   trickle_day: OldTrickleDay,
   element_watch: Watch = Watch.new(),
-  // These two meant nothing while the element had no suspect days, and may be left over.
   first_sign: Time? = none,
   has_had_low_power: Bool = false,
   insulation_watch: Watch = Watch.new(),
@@ -172,11 +171,19 @@ fn OldInspection.current(self) -> Inspection {
     element_day: @element_day.current(),
     trickle_day: @trickle_day.figures(),
     rhythm: @trickle_day.rhythm(),
-    element_watch: @element_watch,
-    first_sign: @first_sign,
-    has_had_low_power: @has_had_low_power,
+    element_count: @element_count(),
     insulation_watch: @insulation_watch,
     trickle_watch: @trickle_watch,
+  }
+}
+
+// With no suspect days, the other two fields may have been left over from an earlier count.
+fn OldInspection.element_count(self) -> ElementCount {
+  if @element_watch.suspect_days() == 0 { return ElementCount {} }
+  ElementCount {
+    watch: @element_watch,
+    first_sign: @first_sign,
+    has_had_low_power: @has_had_low_power,
   }
 }
 
