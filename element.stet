@@ -213,21 +213,10 @@ pub data ElementDay {
   has_idled: Bool = false,
 }
 
-// Begins the day that a step ends in. A gap's heating may have come on either side of midnight.
-pub fn ElementDay.after(step: Step) -> ElementDay {
-  ElementDay { has_heated_in_gap: hides_heating(step) }
-}
-
-fn hides_heating(step: Step) -> Bool {
-  rise = step.to.top + step.to.bottom - step.from.top - step.from.bottom
-  step.is_gap() and rise >= unseen_heating_rise
-}
-
 pub fn ElementDay.follow(edit self, heater: ValidHeater, step: Step) {
   is_steady = heater.is_heating(step) and step.seconds() <= steady_step_seconds
   @steady_since = if is_steady { @steady_since else step.from.time } else { none }
-  if hides_heating(step) { @has_heated_in_gap = true }
-  if step.is_gap() { return }
+  if step.is_gap() { return @follow_gap(step) }
 
   if @steady_since is some(since) and step.to.time - since >= steady_run_seconds {
     @has_heated_steadily = true
@@ -237,6 +226,11 @@ pub fn ElementDay.follow(edit self, heater: ValidHeater, step: Step) {
   @peak_watts = max(@peak_watts, step.to.watts)
   @warmest_top = max(@warmest_top, step.to.top)
   @warmest_bottom = max(@warmest_bottom, step.to.bottom)
+}
+
+pub fn ElementDay.follow_gap(edit self, gap: Step) {
+  rise = gap.to.top + gap.to.bottom - gap.from.top - gap.from.bottom
+  if rise >= unseen_heating_rise { @has_heated_in_gap = true }
 }
 
 pub fn ElementDay.observe(edit self, conditions: ValidConditions, is_heating: Bool) {

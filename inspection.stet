@@ -1,6 +1,5 @@
 // Puts each day's report together, from its account and its evidence of each fault.
 
-import ./conditions { ValidConditions }
 import ./cooling { Cooling, InsulationEvidence }
 import ./element { ElementCount, ElementDay, ElementEvidence, EndedDay }
 import ./heater { ValidHeater }
@@ -63,21 +62,32 @@ pub spec fn Inspection.suspect_days(self, fault: Fault) -> Int {
   }
 }
 
+// Adds a step to the day's evidence.
 pub fn Inspection.follow(edit self, heater: ValidHeater, step: Step) {
   proved require @is_at(step.from.time)
 
   @element_day.follow(heater, step)
   @rhythm.follow(heater, step, edit @trickle_day)
-  if not step.is_gap() { @observe(step.conditions, heater.is_heating(step)) }
+  if not step.is_gap() { @observe(heater, step) }
+}
+
+// Tells a new day about the step that the day before ended in. Its conditions apply after midnight
+// too, and a gap's heating may have come on either side.
+pub fn Inspection.carry_over(edit self, heater: ValidHeater, step: Step, midnight: Int) {
+  if step.is_gap() {
+    @element_day.follow_gap(step)
+  } else if step.to.time > midnight {
+    @observe(heater, step)
+  }
 }
 
 // Notes the conditions of some of the day's observed time, and whether the heater heated in it.
-pub fn Inspection.observe(edit self, conditions: ValidConditions, is_heating: Bool) {
-  @element_day.observe(conditions, is_heating)
-  @trickle_day.observe(conditions)
+fn Inspection.observe(edit self, heater: ValidHeater, step: Step) {
+  @element_day.observe(step.conditions, heater.is_heating(step))
+  @trickle_day.observe(step.conditions)
 }
 
-// Ends a day that lasted `seconds`.
+// Ends a day that lasted `seconds`, and begins the next. `step` is the one that brings its report.
 pub fn Inspection.close_day(
   edit self,
   heater: ValidHeater,
@@ -96,7 +106,7 @@ pub fn Inspection.close_day(
   element = ended.evidence(heater, @element_count)
   trickle = @trickle_day.evidence(heater, account, seconds, cooling.excused_rate(heater))
   insulation = cooling.close_day(heater, had_trickle: trickle.finding(heater) is :suspect)
-  (@element_day, @trickle_day) = (ElementDay.after(step), TrickleDay {})
+  (@element_day, @trickle_day) = (ElementDay {}, TrickleDay {})
   Report {
     account,
     dead_element: @element_count.record(heater, ended, element, step.to.time),

@@ -17,7 +17,7 @@ import ./heater { BadHeater, Heat, Heater, ValidHeater }
 import ./inspection { Fault, Inspection, Report }
 import ./ledger { Account, Ledger }
 import ./reading { BadReading, Reading, Sample, Span, Step, Time }
-import ./stall { Alert, AlertChange, Stall, is_stalled }
+import ./stall { Alert, Stall, is_stalled }
 import ./today { Today }
 
 // All that's known about one heater.
@@ -29,25 +29,6 @@ pub type Tank {
 }
   claim if @run is some(run) { run.is_valid(run.today) }
   claim @cooling.trained_until <= @reported_until()
-
-// What's being followed from one reading to the next. It begins with the first reading.
-data Run {
-  last: Sample,
-  // The last reading that wasn't held off.
-  last_free: Sample? = none,
-  today: Today,
-  activity: Activity,
-  ledger: Ledger,
-  inspection: Inspection,
-  stall: Stall = Stall.new(),
-}
-
-spec fn Run.is_valid(self, today: Today) -> Bool {
-  @activity.is_at(@last.time)
-    and @ledger.is_at(today, @last.time)
-    and @inspection.is_at(@last.time)
-    and @inspection.is_before(today.day)
-}
 
 // What a reading has brought to light. Most bring nothing.
 pub data Update {
@@ -355,47 +336,102 @@ export fn Tank.push(edit self, reading: Reading) -> Update fails BadReading {
 
   sample = reading.validated()
   edit run = @run else {
-    @run = Run {
-      last: sample,
-      last_free: if @conditions.is_held_off() { none } else { sample },
-      today: Today.new(@heater, sample.time),
-      activity: Activity.new(sample.time),
-      ledger: Ledger.new(@heater, sample),
-      inspection: Inspection.new(sample.time),
-    }
-
+    @run = Run.new(@heater, @conditions, sample)
     return Update {}
   }
 
   if sample.time <= run.last.time { fail :out_of_order }
-  step = Step { from: run.last, to: sample, conditions: @conditions }
-  run.last = sample
-  seen = run.activity.follow(@heater, step)
-  closed = run.ledger.follow(@heater, run.today, step, @cooling.rate, seen.cause)
+  run.follow(@heater, Step { from: run.last, to: sample, conditions: @conditions }, edit @cooling)
+}
 
-  // A new offset may have ended the day at the last reading. Then the step is all the next day's.
-  day_end = run.today.ends_at(@heater, step.from.time)
-  has_ended = day_end == step.from.time
-  if not has_ended { run.inspection.follow(@heater, step) }
-  if seen.quiet is some(hour) { @cooling.train(@heater, hour) }
-  AlertChange { raised: alert, has_ended: alert_ended } = run.stall.follow(@heater, step)
+// ---- From one reading to the next ----
 
-  var update = Update { draw: seen.draw, quiet: seen.quiet?.span(), alert, alert_ended }
-  if closed is some(account) {
-    seconds = day_end - run.today.began_at
-    update.report =
-      run.inspection.close_day(@heater, account, seconds, edit @cooling, step, run.last_free)
-    run.today = run.today.next(@heater, step)
-    if has_ended { run.inspection.follow(@heater, step) }
+// What's being followed from one reading to the next. It begins with the first reading.
+data Run {
+  last: Sample,
+  // The last reading that wasn't held off.
+  last_free: Sample? = none,
+  today: Today,
+  activity: Activity,
+  ledger: Ledger,
+  inspection: Inspection,
+  stall: Stall = Stall.new(),
+}
 
-    // A step that runs past midnight belongs to the new day too.
-    if run.ledger.has_observed_time() {
-      run.inspection.observe(@conditions, @heater.is_heating(step))
-    }
+spec fn Run.is_valid(self, today: Today) -> Bool {
+  @activity.is_at(@last.time)
+    and @ledger.is_at(today, @last.time)
+    and @inspection.is_at(@last.time)
+    and @inspection.is_before(today.day)
+}
+
+fn Run.new(heater: ValidHeater, conditions: ValidConditions, first: Sample) -> Run {
+  Run {
+    last: first,
+    last_free: if conditions.is_held_off() { none } else { first },
+    today: Today.new(heater, first.time),
+    activity: Activity.new(first.time),
+    ledger: Ledger.new(heater, first),
+    inspection: Inspection.new(first.time),
+  }
+}
+
+// Hands a step to each part of the tank, and returns what they've found.
+fn Run.follow(edit self, heater: ValidHeater, step: Step, edit cooling: Cooling) -> Update {
+  proved require @is_valid(@today) and step.from == @last
+  proved require cooling.trained_until <= @activity.reported_until()
+
+  seen = @activity.follow(heater, step)
+  closed = @ledger.follow(heater, @today, step, cooling.rate, seen.cause)
+  if seen.quiet is some(hour) { cooling.train(heater, hour) }
+  alert = @stall.follow(heater, step)
+
+  var report: Report? = none
+  match closed {
+    none => @inspection.follow(heater, step)
+    some(account) => report = @change_day(heater, step, account, edit cooling)
   }
 
-  if not @conditions.is_held_off() { run.last_free = sample }
-  update
+  @last = step.to
+  if not step.conditions.is_held_off() { @last_free = step.to }
+  Update {
+    draw: seen.draw,
+    quiet: seen.quiet?.span(),
+    report,
+    alert: alert.raised,
+    alert_ended: alert.has_ended,
+  }
+}
+
+// Reports the day that has ended, and gives the step's evidence to the day that the step began in.
+fn Run.change_day(
+  edit self,
+  heater: ValidHeater,
+  step: Step,
+  account: Account,
+  edit cooling: Cooling,
+) -> Report {
+  proved require @inspection.is_at(step.from.time) and @inspection.is_before(account.day)
+  proved require account.is_in_range()
+  proved require account.observed_seconds
+    <= @today.ends_at(heater, step.from.time) - @today.began_at
+
+  ended_at = @today.ends_at(heater, step.from.time)
+  seconds = ended_at - @today.began_at
+  @today = @today.next(heater, step)
+
+  // Usually that's the old day, and the new one only learns what carries over midnight.
+  if step.from.time < ended_at {
+    @inspection.follow(heater, step)
+    report = @inspection.close_day(heater, account, seconds, edit cooling, step, @last_free)
+    @inspection.carry_over(heater, step, ended_at)
+    return report
+  }
+
+  // But a new offset has ended the old day at the last reading, so the step is all the new one's.
+  report = @inspection.close_day(heater, account, seconds, edit cooling, step, @last_free)
+  @inspection.follow(heater, step)
+  report
 }
 
 pub spec fn Tank.last(self) -> Reading? { @run?.last }
