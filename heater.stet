@@ -94,7 +94,7 @@ pub fn ValidHeater.is_heating(self, step: Step) -> Bool {
 
 // Says whether water has got at least halfway from the inlet to a setting, with no rounding.
 pub fn ValidHeater.is_halfway(self, temperature: Int, setting: Setting) -> Bool {
-  temperature >= (@inlet + setting).ceil_div(2)
+  temperature >= (@inlet + setting + 1) / 2
 }
 
 // An estimate of the heat in a tank, which takes its temperature to fall evenly from top to bottom.

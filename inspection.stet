@@ -63,7 +63,7 @@ pub spec fn Inspection.suspect_days(self, fault: Fault) -> Int {
 }
 
 // Adds a step to the day's evidence.
-pub fn Inspection.follow(edit self, heater: ValidHeater, step: Step) {
+pub inline fn Inspection.follow(edit self, heater: ValidHeater, step: Step) {
   proved require @is_at(step.from.time)
 
   @element_day.follow(heater, step)

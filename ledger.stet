@@ -122,7 +122,7 @@ pub fn Ledger.opening_wh(self) -> Int { @opening.floor_div(millijoules_per_wh) }
 pub fn Ledger.has_observed_time(self) -> Bool { @totals.seconds > 0 }
 
 // Books one step, and returns the account of `today`, if that has ended.
-pub fn Ledger.follow(
+pub inline fn Ledger.follow(
   edit self,
   heater: ValidHeater,
   today: Today,

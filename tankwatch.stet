@@ -16,7 +16,7 @@ import ./heater { BadHeater, Heat, Heater, ValidHeater }
 import ./inspection { Fault, Inspection, Report }
 import ./ledger { Account, Ledger }
 import ./reading { BadReading, Reading, Sample, Span, Step, Time }
-import ./stall { Alert, Stall }
+import ./stall { Alert, AlertChange, Stall }
 import ./today { Today }
 
 // All that's known about one heater.
@@ -169,11 +169,16 @@ export fn Tank.cooling_rate(self) -> Int? {
   if @cooling.is_learned() { @cooling.rate } else { none }
 }
 
+// Most saves fit in this many bytes, so their list doesn't have to grow.
+const usual_save_size = 1024
+
 // Returns all that the tank knows, for the gateway to keep across a restart.
 export fn Tank.save(self) -> List<u8> {
   claim Tank.restore(result) == self
 
-  var saved = bytes.encode(self)
+  var saved = List<u8>()
+  saved.reserve(usual_save_size)
+  bytes.encode_to(self, edit saved)
   saved.put_le32(crc.crc32(0, saved))
   saved
 }
@@ -218,31 +223,27 @@ fn Run.new(heater: ValidHeater, conditions: ValidConditions, first: Sample) -> R
   }
 }
 
-// Hands a step to each part of the tank, and returns what they've found.
-fn Run.follow(edit self, heater: ValidHeater, step: Step, edit cooling: Cooling) -> Update {
+// Hands a step to each part of the tank, and returns what they've found. It's inline for speed,
+// and so are the ledger's, the inspection's and the rhythm's `follow`.
+inline fn Run.follow(edit self, heater: ValidHeater, step: Step, edit cooling: Cooling) -> Update {
   proved require @is_valid(@today) and step.from == @last
   proved require cooling.trained_until <= @activity.reported_until()
 
+  @last = step.to
   seen = @activity.follow(heater, step)
   closed = @ledger.follow(heater, @today, step, cooling.rate, seen.cause)
   if seen.quiet is some(hour) { cooling.train(heater, hour) }
-  alert = @stall.follow(heater, step)
+  AlertChange { raised: alert, has_ended: alert_ended } = @stall.follow(heater, step)
 
-  var report: Report? = none
+  var update = Update { draw: seen.draw, quiet: seen.quiet?.span(), alert, alert_ended }
   match closed {
     none => @inspection.follow(heater, step)
-    some(account) => report = @change_day(heater, step, account, edit cooling)
+    some(account) => update.report = @change_day(heater, step, account, edit cooling)
   }
 
-  @last = step.to
+  // This comes last, since the day that has ended goes by its readings before midnight.
   if not step.conditions.is_held_off() { @last_free = step.to }
-  Update {
-    draw: seen.draw,
-    quiet: seen.quiet?.span(),
-    report,
-    alert: alert.raised,
-    alert_ended: alert.has_ended,
-  }
+  update
 }
 
 // Reports the day that has ended, and gives the step's evidence to the day that the step began in.

@@ -134,7 +134,7 @@ pub spec fn Rhythm.is_at(self, now: Int) -> Bool {
 }
 
 // Follows one step, and notes its rests, runs and cycles in the day's figures.
-pub fn Rhythm.follow(edit self, heater: ValidHeater, step: Step, edit day: TrickleDay) {
+pub inline fn Rhythm.follow(edit self, heater: ValidHeater, step: Step, edit day: TrickleDay) {
   proved require @is_at(step.from.time)
   claim @is_at(step.to.time)
 
