@@ -1,9 +1,8 @@
 // Spells out the claims on `Tank.push`, one subject at a time. None of this runs, and its numbers
 // are those of README.md and NOTES.md, not the code's constants.
 //
-// Each subject's first function is about a push that succeeded: it has the tank before, the
-// reading, the update and the tank after. The terms that it uses come next, and proved.stet builds
-// on those too.
+// Each `keeps_` function is about a push that succeeded, and compares the tank before it with the
+// tank after. A subject's own terms come next, and proved.stet builds on those too.
 
 part of tankwatch
 

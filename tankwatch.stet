@@ -4,6 +4,8 @@
 // A panic would abort the gateway, along with every other tank that it watches.
 must not panic
 
+// The first spells out what's proved of `push`. The second has the version of a save, and reads
+// older ones.
 part push_claims, old_saves/releases
 
 import bytes { Bytes }

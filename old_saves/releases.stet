@@ -11,7 +11,8 @@
 // | Current | 5       | Tank              | The same facts, with the inspection's regrouped.         |
 //
 // A field that a release didn't save is read as its default. Each `upgrade` then mends what that
-// leaves wrong, and hands the tank on to the next version.
+// leaves wrong, and hands the tank on to the next version. Before you change a saved type, add some
+// of the current release's bytes to pinned.tests, and see `stet doc HOW.migrate`.
 
 part of tankwatch
 
