@@ -1,14 +1,14 @@
 // Reads the bytes that earlier releases saved. Only someone who changes a saved type needs this.
 //
-// | Release | Version | Read as           | What was new in its bytes                                |
-// |---------|---------|-------------------|----------------------------------------------------------|
-// | First   | 1       | ThirdReleaseTank  |                                                          |
-// | Second  | 1       | ThirdReleaseTank  | A trickle's runs, unseen time and latest cycle.          |
-// | Third   | 1       | ThirdReleaseTank  | `has_heated` was only set by a gap, and not any heating. |
-// | Fourth  | 2       | FourthReleaseTank | Conditions, held-off time, rooms, settings, the stall.   |
-// | Fifth   | 3       | FifthReleaseTank  | `today`, `heated` and `first_sign`.                      |
-// | Sixth   | 4       | SixthReleaseTank  | `owed_wh`, `has_idled` and `has_had_low_power`.          |
-// | Current | 5       | Tank              | The same facts, with the inspection's regrouped.         |
+// | Release | Version | Read as           | What was new in its bytes                       |
+// |---------|---------|-------------------|-------------------------------------------------|
+// | First   | 1       | ThirdReleaseTank  |                                                 |
+// | Second  | 1       | ThirdReleaseTank  | A trickle's runs, unseen time and latest cycle  |
+// | Third   | 1       | ThirdReleaseTank  | Only a gap set `has_heated`, not all heating    |
+// | Fourth  | 2       | FourthReleaseTank | The conditions, all that they affect, the stall |
+// | Fifth   | 3       | FifthReleaseTank  | `today`, `heated` and `first_sign`              |
+// | Sixth   | 4       | SixthReleaseTank  | `owed_wh`, `has_idled` and `has_had_low_power`  |
+// | Current | 5       | Tank              | The same facts, with the inspection's regrouped |
 //
 // A field that a release didn't save is read as its default. Each `upgrade` then mends what that
 // leaves wrong, and hands the tank on to the next version. Before you change a saved type, add some
