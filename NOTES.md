@@ -25,11 +25,8 @@
   all three.
 - A held-off heater's energy, draws and quiet hours count as usual, and so does any heating that's
   seen then.
-- The first reading at or after a day's end brings its report, and a day with no readings has none.
 - Of several offsets between two readings, only the last counts. If it ends the day at the last
   reading, the next one's whole time and evidence go to its own date.
-- A day says nothing about the element or a trickle unless it has 20 hours of readings, of which at
-  least 30 minutes weren't held off. Such a day *can be judged*.
 - A day that ends over 0.5 K warmer than it began is *refilling*, perhaps after one unusual day.
 
 ### Accounts
@@ -60,7 +57,8 @@ than 10 K below it, and *halfway* is from the inlet to it. For the bottom, halfw
 to a thousandth of a degree. For the top and for the alert, it's exact. If the sum of the two
 temperatures rises by 2 K in a gap, the heater is taken to have heated, on the dates at both ends.
 
-A day that can't be judged is `unclear`. Any other goes by the first of these that fits.
+A day that has too little observed or free time to say anything is always `unclear`. Any other goes
+by the first of these that fits.
 - `no_heat`: it didn't heat, though its last reading before midnight that wasn't held off had a top
   that wasn't hot or a bottom below halfway. Its closing temperatures are still the very last.
 - `low_power`: its peak was under two thirds of the rating, rounded down to a watt, and it heated
@@ -100,19 +98,14 @@ Two more rules then apply, in this order.
 - An alert stands through gaps and any conditions, and its end goes by that reading's setting. The
   reading that ends a gap can't end one, as its power is ignored.
 
-### Resets and saves
-- `reset_clock` drops the current day, what's owed, the suspect days, any warnings, the stall and
-  the alert. It keeps the rates, the conditions and the offset.
-- A save keeps the offset, the conditions, what's owed, the stall and the alert. A restored tank
-  carries on from when it was saved. Save after each report, or a restart can bring a second report
-  of that date.
-- What an earlier release didn't save is filled in as follows.
-  - From the first five, nothing is owed, and no counted day showed low power.
-  - From the first four, the suspect days have no times by which 24 hours could account for them.
-    The fifth counts top-ups in the times that it had already found.
-  - For the part of a day that the fourth or fifth saved, whether the heater heated in all its free
-    time goes by its rests, which may have begun earlier. An older one's part was idle.
-  - The fourth's lowest setting includes held-off time. For the part of a day that it saved, that
-    setting stands, but no lower than 40 °C, and not if it was all held off.
-  - From the first three, the tank was never told any conditions.
-  - On a day that the first or second saved after any heating, the heater may have heated in a gap.
+### Saves from earlier releases
+What an earlier release didn't save is filled in as follows. old_saves/releases.stet lists them.
+- From the first five, nothing is owed, and no counted day showed low power.
+- From the first four, the suspect days have no times by which 24 hours could account for them.
+  The fifth counts top-ups in the times that it had already found.
+- For the part of a day that the fourth or fifth saved, whether the heater heated in all its free
+  time goes by its rests, which may have begun earlier. An older one's part was idle.
+- The fourth's lowest setting includes held-off time. For the part of a day that it saved, that
+  setting stands, but no lower than 40 °C, and not if it was all held off.
+- From the first three, the tank was never told any conditions.
+- On a day that the first or second saved after any heating, the heater may have heated in a gap.

@@ -1,11 +1,19 @@
 # tankwatch
-A library for a C gateway that watches electric water heaters. From each tank's power and its top
-and bottom temperatures, it recognizes draws, learns the cooling rate and estimates the heat
-remaining. Each day it reports an energy account, and evidence of a dead element, failing insulation
-or a continuous trickle. If it's told that a heater has power, it also raises an alert when that
-heater should have been heating for 30 minutes. It does no input or output, and reads no clock.
+This library helps a company service its electric water heaters before the showers turn cold. A
+gateway written in C pushes each tank's power and its top and bottom temperatures. In return it
+gets:
+- **an account** of each day, which splits the electricity into hot water use, standing loss and the
+  change in stored heat,
+- **a warning** when a dead element, failing insulation or a continuous trickle has shown on several
+  days, and
+- **an alert** when a heater that's known to have power should have been heating for 30 minutes.
+
+The library does no input or output, and reads no clock. **No threshold has been tried on a real
+heater.**
 
 ## Try it
+You need `stet` and a C compiler. These commands build the library and a small example gateway, and
+feed it three weeks of readings from four made-up heaters. Three of those develop a fault.
 ```sh
 stet release tankwatch.stet --lib c -o dist/c
 cc -O2 -iquote dist/c hosts/c/gateway.c dist/c/tankwatch_rt.c dist/c/libtankwatch.a -pthread -o dist/gateway
@@ -21,6 +29,8 @@ dist/demo_fleet | dist/gateway | grep -e '01-05 healthy' -e ALERT -e WARNING
 ```
 
 ## Call it
+Make one tank for each heater, and push that heater's readings into it. The first reading at or
+after local midnight brings the report of the day that has ended. Save this as dist/example.c.
 ```c
 #include <stdio.h>
 #include "tankwatch.h"
@@ -44,61 +54,84 @@ int main(void) {
       fprintf(stderr, "refused, for reason %d\n", pushed.failed);
     } else if (pushed.ok.report.is_some) {
       const tankwatch_Report *report = &pushed.ok.report.value;
-      printf("%lld Wh\n", (long long)report->account.reheating_wh);  // 500 Wh
+      printf("%lld Wh\n", (long long)report->account.reheating_wh);
       if (report->dead_element.warning == tankwatch_Warning_raised) puts("book a visit");
     }
   }
   tankwatch_drop_Tank(&made.ok);
 }
 ```
-The generated tankwatch.h describes every field. Each function's name begins `tankwatch_Tank_`.
-
-| Function | What it does |
-|-|-|
-| `new` | Begins to watch one heater. Make a new one if the heater is replaced. |
-| `set_conditions` | Tells it the thermostat's setting, the room's temperature and the supply. |
-| `set_utc_offset` | Tells it a new offset from UTC, as when the clocks change. |
-| `push` | Takes a reading. It may return a finished draw, a quiet hour, a finished day's report, and an alert or its end. |
-| `alert_since` | When the standing alert's stall began, or none if no alert stands. |
-| `heat_remaining` | The stored watt-hours, and the liters of 40 °C water. |
-| `account_so_far` | The current day's account. |
-| `cooling_rate` | The learned rate, in mW/K. |
-| `save`, `restore` | Turn a tank into checksummed bytes and back. Free the bytes with `tankwatch_drop_U8List`. |
-| `reset_clock` | Call it when the gateway's clock has been set back, or readings stay `out_of_order`. |
-
+With the library built as above, it prints the day's electricity.
+```sh
+cc -O2 -iquote dist/c dist/example.c dist/c/tankwatch_rt.c dist/c/libtankwatch.a -pthread -o dist/example
+dist/example
+```
+```text
+500 Wh
+```
 Push a reading every five minutes or more often. Its power and temperatures have to arrive together,
 with the mean power since the reading before, and temperatures good to 0.1 K. Readings over six
-minutes apart can't show low power, and more than 16 minutes between two is a gap, whose energy
+minutes apart can't show low power, and more than 16 minutes between two is a *gap*, whose energy
 isn't counted. The bottom sensor belongs at the height of the lowest element. A tank must be used by
 one thread at a time.
 
-Bytes that any earlier release saved can be restored, with their warnings standing. Those from
-before there were conditions give a tank that was never told any. Going back isn't supported: no
-earlier release can restore this one's bytes.
+The generated dist/c/tankwatch.h describes every field. Each function's name begins
+`tankwatch_Tank_`.
 
-## Use that's owed
+| Function | What it does |
+|-|-|
+| `new` | It begins to watch one heater. Make a new tank if the heater is replaced. |
+| `push` | It takes a reading, and may return a finished draw, a quiet hour, a day's report, and an alert or its end. |
+| `set_conditions` | It tells the tank the thermostat's setting, the room's temperature and the supply. |
+| `set_utc_offset` | It tells the tank a new offset from UTC, as when the clocks change. |
+| `account_so_far` | It gives the current day's account. |
+| `heat_remaining` | It gives the stored watt-hours, and the liters of 40 °C water that they'd make. |
+| `cooling_rate` | It gives the learned rate, in milliwatts for each kelvin above the room. |
+| `alert_since` | It gives the time when the standing alert's stall began, or none if no alert stands. |
+| `save`, `restore` | They turn a tank into checksummed bytes and back. Free the bytes with `tankwatch_drop_U8List`. |
+| `reset_clock` | Call it when the gateway's clock has been set back, or readings stay `out_of_order`. |
+
+## A day's account
+Each report has an account, whose figures balance to the watt-hour: reheating = use + loss + stored
+change + unexplained. A day with no readings has no report, and no reported day is revised.
+
+| Figure | What it means |
+|-|-|
+| `reheating_wh` | This is the electricity that went in. |
+| `use_wh` | This is the heat that left in *draws* of hot water, which show as sharp falls in temperature. It's never negative. |
+| `loss_wh` | This is the standing loss through the walls. It goes by the heater's energy label, until the tank has learned its own cooling rate from *quiet hours*, in which it only stood. |
+| `stored_change_wh` | This is how much more heat the tank held at the end of the day than at the start. |
+| `unexplained_wh` | This is the remainder: heat that left in some other way, or if it's negative, heat that came from nowhere. |
+
 The sensors overstate a draw until it's been reheated, and if that's after midnight, the new day's
-use can come out below zero. It's reported as zero, and the shortfall is owed. That comes off the
+use can come out below zero. It's reported as zero, and the shortfall is *owed*. That comes off the
 next use, however many days later, and `unexplained_wh` keeps both accounts in balance. At most half
-the heat of a full tank is owed, by the setting that the tank was made with. No reported day is
-revised. `save` keeps what's owed, and `reset_clock` drops it.
+the heat of a full tank is owed, by the setting that the tank was made with.
 
-## Daylight saving
-```c
-tankwatch_NothingOrBadHeater told = tankwatch_Tank_set_utc_offset(&tank, 3600);
-if (told.kind != tankwatch_NothingOrBadHeater_ok) puts("that's over 14 hours from UTC");
-```
-The offset is local time minus UTC, in seconds, and applies from the time of the last reading. It's
-harmless to tell the same one again. Times in readings and answers stay in UTC. The small caller
-takes `offset NAME SECONDS`, and prints every time by the latest offset that was taken.
+## Warnings
+A warning says that a heater needs a visit. For each fault, a report gives the day's evidence and a
+finding, which is `suspect`, `no_sign` or `unknown`. A warning takes several suspect days, so that
+one unusual day doesn't book a visit. It's `raised` on its first day, and `standing` after that.
 
-The day in progress keeps its date, and carries on until that date ends by the new offset. So spring
-has a day of 23 hours and autumn one of 25, each with one report, and judged like any other. A clock
-that goes back over midnight only makes the day longer. One that goes forward over midnight ends the
-day at the last reading, and the next reading brings its report. The tank keeps all that it knows,
-and both `save` and `reset_clock` keep the offset.
+| Fault | A day is suspect if | Suspect days for a warning |
+|-|-|-|
+| Dead element | the tank wanted heat and drew none, stayed cold on less than an hour's power, heated at under two thirds of its rating, or heated only its top | 3 |
+| Failing insulation | it cooled over 40% faster than in its first week | 5 |
+| Trickle | the heater never rested for four hours, and beyond its standing loss always lost at least 70 W, and at least 0.35 W a liter, rounded down | 3 |
 
-## Conditions
+Two days with no sign of a fault, and no suspect day between them, end its warning and start the
+count again. Until a dead element's warning has been raised, one such day is enough for it. An
+`unknown` day neither adds to the count nor clears it.
+
+The element's evidence also names a symptom. `no_heat`, `low_power` and `cold_bottom` are suspect,
+and `unclear` is unknown. `working` is no sign, and means that the heater warmed its bottom at full
+power, or heated and kept its tank hot. **`working` doesn't rule out low power when reheats are
+short or readings slow,** since that only shows in half an hour's unbroken heating. NOTES.md has the
+exact rules for all three faults.
+
+## Conditions and the alert
+A tank begins with its heater's setting and room, and an unknown supply. If the gateway knows
+better, it should say so, since a heater that's switched off otherwise looks dead.
 ```c
 tankwatch_Conditions now = {.thermostat = 60000, .room = 5000, .supply = tankwatch_supply_on};
 tankwatch_NothingOrBadConditions told = tankwatch_Tank_set_conditions(&tank, &now);
@@ -106,39 +139,38 @@ if (told.kind != tankwatch_NothingOrBadConditions_ok) printf("bad field %d\n", t
 ```
 The setting is from 5 to 95 °C, and the room from −20 to 40 °C. The supply is `supply_on`,
 `supply_off` (by a switch or a timer) or `supply_unknown`. Conditions apply to each later reading,
-and to its whole time since the reading before. A tank begins with its heater's setting and room,
-and an unknown supply.
+and to its whole time since the reading before, even across midnight.
 
 A heater is *held off* while its supply is off or its setting is under 40 °C. A report gives that
-time in `account.held_off_seconds`. A day needs 30 observed minutes that weren't held off to say
-anything about the element or a trickle.
+time in `account.held_off_seconds`. To say anything about the element or a trickle, a day needs 20
+hours of readings, of which at least 30 minutes weren't held off.
 
-## The alert
 A reading is *stalled* if the supply is on, the heater is neither held off nor heating, and the
 bottom is below halfway from the inlet to the setting. After 30 unbroken minutes of those, `push`
 returns an `alert`, with the time when the stall began and the shower liters left. It stands until a
 reading is heating with its bottom at or above halfway, and that reading has `alert_ended`. An alert
-isn't a wear warning, and changes no suspect days.
+isn't a warning, and changes no suspect days.
 
-## Warnings
-| Fault | A day is suspect if | Suspect days for a warning |
-|-|-|-|
-| Dead element | the tank wanted heat and drew none, stayed cold on less than an hour's power, heated at under two thirds of its rating, or heated only its top | 3 |
-| Failing insulation | it cooled over 40% faster than in its first week | 5 |
-| Trickle | the heater never rested for four hours, and beyond its standing loss always lost at least 70 W, and at least 0.35 W a liter, rounded down | 3 |
+## Clock changes and restarts
+Times in readings and answers are in UTC, and days are local. When daylight saving begins or ends,
+tell each tank its new offset, which is local time minus UTC, in seconds.
+```c
+tankwatch_NothingOrBadHeater told = tankwatch_Tank_set_utc_offset(&tank, 3600);
+if (told.kind != tankwatch_NothingOrBadHeater_ok) puts("that's over 14 hours from UTC");
+```
+The offset applies from the time of the last reading, and it's harmless to tell the same one again.
+The day in progress keeps its date, and carries on until that date ends by the new offset. So spring
+has a day of 23 hours and autumn one of 25, each with one report, and judged like any other. A clock
+that goes back over midnight only makes the day longer. One that goes forward over midnight ends the
+day at the last reading, and the next reading brings its report.
 
-Heating only the top isn't suspect on a day that has held-off time, if the heater heated in all its
-other observed time. Such a day is `unclear`.
+`save` keeps all that a tank knows, and a restored tank carries on from when it was saved. Save
+after each report, or a restart can bring a second report of that date. Bytes from any earlier
+release can be restored, with their warnings standing, but no earlier release can restore this
+one's.
 
-Two days with no sign of a fault end its warning, and start the count again. Days that say nothing,
-such as `unclear` ones, don't. Until a dead element's warning has been raised, one `working` day is
-enough to start its count again.
-
-A day is `working` if the heater drew its full power and its bottom got warm. So is one that would
-be `unclear`, if it can be judged, the heater was seen heating, and each sensor was at some time no
-more than 10 K below the day's lowest setting. That doesn't apply while a day of low power is
-counted. **`working` doesn't rule out low power when reheats are short or readings slow,** since
-that only shows in half an hour's unbroken heating.
+`reset_clock` keeps the learned rates, the conditions and the offset. It drops the current day,
+what's owed, the suspect days, any warnings, the stall and the alert.
 
 ## Limits
 Two sensors can't see everything.
@@ -208,13 +240,14 @@ These apply to what the gateway doesn't report. With an unknown supply, there's 
 A tank that's restored from an old save may report a date again, and after `reset_clock` a warning
 or an alert may be raised again.
 
-The small caller is only an example. It takes a last line that's cut short as it stands, silently
-skips a line that begins with a zero byte, and takes half a minute over a day of 10,000 heaters.
+The small gateway, hosts/c/gateway.c, is only an example, and its first lines describe its input. It
+takes a last line that's cut short as it stands, silently skips a line that begins with a zero byte,
+and takes half a minute over a day of 10,000 heaters.
 
 ## What's proved
 These hold for any heater that `new` accepts, after any sequence of `push`, `set_conditions`,
-`set_utc_offset`, `reset_clock`, and `save` followed by `restore`. The claims are in tankwatch.stet
-and proved.stet.
+`set_utc_offset`, `reset_clock`, and `save` followed by `restore`. The claims are in tankwatch.stet,
+push_claims.stet and proved.stet.
 - **Accounts.** Every account balances to the watt-hour, and its use is never negative. Together
   they hold all the energy of readings at most 16 minutes apart, to the last whole watt-hour. No
   date has two, and each opens with the stored heat that the last one closed with. Which day gets
@@ -272,10 +305,8 @@ energy and any open draw. They also assume that nothing was pushed between a `sa
 - Draws and every figure of every account match a plain model exactly, over a year of erratic
   readings, for heaters of any size and under random conditions and offsets (model.tests). The model
   takes the library's cooling rate.
-- A tank that's never told any conditions gives the third release's quiet hours, evidence and
-  warnings, over a year of those readings for each of three heaters. One that's told conditions, but
-  never a new offset or a low setting that's held off, gives all the fourth release's answers. The
-  exceptions are use that's owed, and hot days that are now `working`, with the counts they clear.
+- Checksums pin the answers to six years of those readings, three with conditions told and three
+  without (pinned_answers.tests). They catch a change, but don't say that an answer is right.
 - A simulated home that draws on one day in up to seven, on a timer of three hours or more, is given
   at most 20% and half a tank more use than it drew in eight weeks.
 - A simulated tank of 10 to 300 liters loses its warning within five days of a repair, and has each
@@ -300,4 +331,23 @@ energy and any open draw. They also assume that nothing was pushed between a `sa
 - The heat remaining, the end of a warning and the C callers have example tests. test/hosts.sh runs
   the C tests, which include a year of readings a second apart.
 
-**No threshold has been tried on a real heater.**
+## Working on it
+`stet test --fix` runs the tests. Before a change lands, `stet prove --thorough` and
+`stet test --thorough --scripts` have to pass. Start reading at `Tank.push` in tankwatch.stet.
+
+| Subject | Code | Tests |
+|-|-|-|
+| The calls, refusals and saving | tankwatch.stet, heater.stet, reading.stet | tankwatch.tests, test/hosts.sh |
+| Conditions and held-off time | conditions.stet | conditions.tests |
+| Days and offsets | today.stet | today.tests |
+| Draws | draws.stet | draws.tests, model.tests |
+| Accounts | ledger.stet, activity.stet | ledger.tests, model.tests |
+| Quiet hours, the cooling rate and insulation | activity.stet, cooling.stet | cooling.tests |
+| The element | element.stet | element.tests, element_warning.tests |
+| A trickle | trickle.stet | trickle.tests |
+| Reports and warnings | inspection.stet, wear.stet | wear.tests, unusual_day.tests |
+| The alert | stall.stet | stall.tests |
+| Saves from earlier releases | old_saves/releases.stet | old_saves/releases.tests |
+
+The tests share fixtures.tests, a simulated tank in simulator.tests, and random readings in
+erratic.tests.
