@@ -20,6 +20,7 @@ cc -O2 -iquote dist/c hosts/c/gateway.c dist/c/tankwatch_rt.c dist/c/libtankwatc
 cc -O2 hosts/c/demo_fleet.c -o dist/demo_fleet
 dist/demo_fleet | dist/gateway | grep -e '01-05 healthy' -e ALERT -e WARNING
 ```
+After the build's own report, they print one healthy day's account, and each alert and warning.
 ```text
 2027-01-05 healthy reheating 7800 Wh = use 6400 + loss 1372 + stored 28 + unexplained 0
 2027-01-11 19:30:00 dead-element ALERT not heating since 2027-01-11 19:00:00, with 0 liters left
